@@ -1,0 +1,22 @@
+// The tables.
+import server/db
+import server/idempotency_sql
+import server/members
+import server/members_sql
+import server/session_sql
+
+// The maker's people. Owners have no accounts.
+pub const accounts = members_sql.Accounts { options: members.Options { lifetime: 12h } }
+
+pub type Migrations {}
+
+// At startup the server runs any of these that it hasn't run before. To change a table, add a step
+// at the end, and never edit one that has run.
+pub Migrations is db.Schema {
+  steps = [
+    db.app_id("7e3ea1dffed5a743"),
+    idempotency_sql.create_table,
+    members_sql.create_table,
+    session_sql.create_table,
+  ]
+}
