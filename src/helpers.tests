@@ -19,3 +19,13 @@ pub fn try_login(name: Str, password: Str) -> Reply {
 pub fn signed_in(name: Str) -> TestClient {
   as_user(name).with_login(try_login(name, "the password of {name}"))
 }
+
+pub fn add_technician(admin: TestClient, name: Str) -> Reply {
+  body = json.object().put("name", name).put("password", "the password of {name}").finish()
+  admin.post("/technicians", body)
+}
+
+pub fn new_technician(admin: TestClient, name: Str) -> TestClient {
+  expect add_technician(admin, name).status() == 201
+  signed_in(name)
+}
