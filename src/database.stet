@@ -18,5 +18,14 @@ pub Migrations is db.Schema {
     idempotency_sql.create_table,
     members_sql.create_table,
     session_sql.create_table,
+    db.step(
+      "create_release",
+      """
+        create table release (
+          number bigint primary key,
+          name text not null unique,
+          is_revoked boolean not null default false)
+        """,
+    ),
   ]
 }

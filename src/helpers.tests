@@ -29,3 +29,11 @@ pub fn new_technician(admin: TestClient, name: Str) -> TestClient {
   expect add_technician(admin, name).status() == 201
   signed_in(name)
 }
+
+pub fn add_release(admin: TestClient, number: Int, name: Str) -> Reply {
+  admin.post("/releases", json.object().put("number", number).put("name", name).finish())
+}
+
+pub fn revoke_release(admin: TestClient, number: Int) -> Reply {
+  admin.post("/releases/{number}/revocation", "")
+}

@@ -13,10 +13,12 @@ import server/members_sql
 import server/session
 import server/session_sql
 import ./database { accounts }
+import ./releases
 import ./staff
 
 fn add_routes(edit router: http.Router<Text>) {
   staff.add_routes(edit router)
+  releases.add_routes(edit router)
   router.health("/healthz", () => true)
 }
 

@@ -1,0 +1,38 @@
+import server/scenarios { anonymous }
+import ./helpers { new_technician, revoke_release, signed_in, with_server }
+
+with scenarios
+
+test "releases are listed oldest first, and only an admin adds or revokes one" {
+  with_server(() => {
+    admin = signed_in("admin")
+    tess = new_technician(admin, "tess")
+    expect helpers.add_release(admin, 10, "2.0").status() == 201
+    expect helpers.add_release(admin, 9, "1.9").status() == 201
+    expect revoke_release(admin, 9).status() == 204
+    expect revoke_release(admin, 9).status() == 204
+    expect revoke_release(admin, 8).status() == 404
+
+    expect helpers.add_release(tess, 11, "2.1").status() == 403
+    expect revoke_release(tess, 10).status() == 403
+    expect anonymous().get("/releases").status() == 401
+
+    listed = tess.get("/releases")
+    expect listed.int_at("items.size") == 2
+    expect listed.json_at("items.0") == `{"number":9,"name":"1.9","is_revoked":true}`
+    expect listed.json_at("items.1") == `{"number":10,"name":"2.0","is_revoked":false}`
+  })
+}
+
+test "a revoked release can't be added again, and a bad one is refused" {
+  with_server(() => {
+    admin = signed_in("admin")
+    _ = helpers.add_release(admin, 9, "1.9")
+    _ = revoke_release(admin, 9)
+    expect helpers.add_release(admin, 9, "1.9 again").status() == 409
+    expect helpers.add_release(admin, 10, "1.9").status() == 409
+    expect helpers.add_release(admin, -1, "0.1").status() == 400
+    expect helpers.add_release(admin, 10, "").status() == 400
+    expect helpers.add_release(admin, 10, "two\nlines").status() == 400
+  })
+}
