@@ -1,5 +1,6 @@
 // The tables.
 import server/db
+import server/db_group
 import server/idempotency_sql
 import server/members
 import server/members_sql
@@ -25,6 +26,18 @@ pub Migrations is db.Schema {
           number bigint primary key,
           name text not null unique,
           is_revoked boolean not null default false)
+        """,
+    ),
+    db_group.create_table,
+    db.step(
+      "create_device",
+      """
+        create table device (
+          serial text primary key,
+          owner text not null,
+          owner_changes bigint not null,
+          floor bigint not null,
+          security_counter bigint not null)
         """,
     ),
   ]

@@ -37,3 +37,13 @@ pub fn add_release(admin: TestClient, number: Int, name: Str) -> Reply {
 pub fn revoke_release(admin: TestClient, number: Int) -> Reply {
   admin.post("/releases/{number}/revocation", "")
 }
+
+// The device starts with a floor of 7 and a security counter of 40.
+pub fn register_device(admin: TestClient, serial: Str, owner: Str) -> Reply {
+  body = json.object().put("serial", serial).put("owner", owner)
+  admin.post("/devices", body.put("floor", 7).put("security_counter", 40).finish())
+}
+
+pub fn set_owner(admin: TestClient, serial: Str, owner: Str) -> Reply {
+  admin.put("/devices/{serial}/owner", json.object().put("owner", owner).finish())
+}

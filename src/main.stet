@@ -13,12 +13,14 @@ import server/members_sql
 import server/session
 import server/session_sql
 import ./database { accounts }
+import ./devices
 import ./releases
 import ./staff
 
 fn add_routes(edit router: http.Router<Text>) {
   staff.add_routes(edit router)
   releases.add_routes(edit router)
+  devices.add_routes(edit router)
   router.health("/healthz", () => true)
 }
 

@@ -1,0 +1,68 @@
+// Every change to a device goes through `update`, so the claims of `keep_rules` cover every route,
+// including any that's added later.
+import error
+import sql
+import server/db { Tx }
+import server/db_group
+import server/tables
+import ./device_state { Device, State }
+
+type Devices {}
+
+Devices is tables.Shared {
+  name = "device"
+  fixed = ["serial"]
+}
+
+pub fn devices() -> sql.Rows<Devices> { Devices.rows().read_only() }
+
+pub fn find(edit tx: Tx, serial: Str) -> Device {
+  error.found(tx.one<Device>("select * from {devices()} where serial = {serial}"))
+}
+
+// Devices are never removed, so a serial, and the keys that name it, never pass to another.
+pub fn add(edit tx: Tx, serial: Str, device: Device) {
+  added = tx.execute_and_count("""
+    insert into {Devices.rows()} (serial, owner, owner_changes, floor, security_counter)
+    values ({serial}, {device.owner}, {device.owner_changes}, {device.floor}, {device.security_counter})
+    on conflict do nothing
+    """)
+  if added == 0 {
+    fail error.conflict("A device already has that serial.", code: "taken")
+  }
+}
+
+// Locks the device until the transaction ends. Returns what `change` returns, and the state as it's
+// now saved. Fails with 404 if there's no such device.
+pub fn update<T: Owned>(
+  edit tx: Tx,
+  serial: Str,
+  change: pure fn(edit State) -> T fails error.Error,
+) -> (T, State) {
+  unloaded = State { device: Device { owner: "", owner_changes: 0, floor: 0, security_counter: 0 } }
+  db_group.update(
+    edit tx,
+    db_group.key([serial]),
+    unloaded,
+    tables_of,
+    _ => true,
+    state => { keep_rules(edit state, change) },
+  )
+}
+
+fn tables_of(edit state: State, edit group: db_group.Tables) {
+  group.required_row("device (serial)", edit state.device)
+}
+
+fn keep_rules<T: Owned>(
+  edit state: State,
+  change: pure fn(edit State) -> T fails error.Error,
+) -> T {
+  // Every change of owner is counted, and the count never falls.
+  claim state.device.owner_changes >= (old state).device.owner_changes
+  claim if state.device.owner != (old state).device.owner {
+    state.device.owner_changes > (old state).device.owner_changes
+  }
+
+  change(edit state)
+}

@@ -1,0 +1,68 @@
+// The routes by which staff keep the record of devices and their owners.
+import error
+import json { Json }
+import smtp
+import server/db { Tx }
+import server/http
+import server/verbs { Verbs }
+import ./device_state { Counter, Device }
+import ./device_store
+import ./releases { ReleaseNumber }
+import ./staff { Admin, Technician }
+
+// A serial goes in paths and in mail, so it has no characters that would need escaping.
+pub type Serial = Text where 1 <= it.size <= 100 and it.bytes.all(is_serial_byte)
+
+fn is_serial_byte(byte: u8) -> Bool {
+  byte.is_letter() or byte.is_digit() or byte is '-' | '_' | ':'
+}
+
+pub fn add_routes(edit router: http.Router<Text>) {
+  router.change("POST /devices", register)
+  router.query("GET /devices/:serial", show_device)
+  router.change("PUT /devices/:serial/owner", change_owner)
+}
+
+data NewDevice is Json {
+  serial: Serial,
+  owner: Text,
+  floor: ReleaseNumber,
+  security_counter: Counter,
+}
+
+fn register(_: Admin, edit tx: Tx, new: NewDevice) -> http.Response {
+  device = Device {
+    owner: owner_address(new.owner),
+    owner_changes: 0,
+    floor: new.floor,
+    security_counter: new.security_counter,
+  }
+
+  device_store.add(edit tx, new.serial, device)
+  http.empty(201)
+}
+
+data DeviceView is Json { serial: Text, owner: Text, floor: Int, security_counter: Int }
+
+fn show_device(_: Technician, edit tx: Tx, serial: Serial) -> DeviceView {
+  device = device_store.find(edit tx, serial)
+  DeviceView {
+    serial,
+    owner: device.owner,
+    floor: device.floor,
+    security_counter: device.security_counter,
+  }
+}
+
+data NewOwner is Json { owner: Text }
+
+fn change_owner(_: Admin, edit tx: Tx, serial: Serial, new: NewOwner) {
+  owner = owner_address(new.owner)
+  _ = device_store.update(edit tx, serial, state => state.change_owner(owner))
+}
+
+// Addresses are kept in lower case, so that another spelling doesn't count as another owner.
+fn owner_address(text: Str) -> Text {
+  address = error.check_field("owner", smtp.Address.parse(text), "must be an email address")
+  address.as_str().lower_ascii()
+}
