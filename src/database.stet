@@ -40,5 +40,20 @@ pub Migrations is db.Schema {
           security_counter bigint not null)
         """,
     ),
+    db.step(
+      "create_event",
+      """
+        create table event (
+          id bigserial primary key,
+          serial text not null references device,
+          at timestamptz not null default now(),
+          kind text not null,
+          staff_name text,
+          owner text not null,
+          floor bigint not null,
+          security_counter bigint not null);
+        create index event_by_device on event (serial, id)
+        """,
+    ),
   ]
 }

@@ -2,11 +2,13 @@
 import error
 import json { Json }
 import smtp
-import server/db { Tx }
+import server/db { Page, Tx }
 import server/http
+import server/owned
 import server/verbs { Verbs }
 import ./device_state { Counter, Device }
 import ./device_store
+import ./history { Event }
 import ./releases { ReleaseNumber }
 import ./staff { Admin, Technician }
 
@@ -20,6 +22,7 @@ fn is_serial_byte(byte: u8) -> Bool {
 pub fn add_routes(edit router: http.Router<Text>) {
   router.change("POST /devices", register)
   router.query("GET /devices/:serial", show_device)
+  router.query("GET /devices/:serial/history", show_history)
   router.change("PUT /devices/:serial/owner", change_owner)
 }
 
@@ -30,7 +33,7 @@ data NewDevice is Json {
   security_counter: Counter,
 }
 
-fn register(_: Admin, edit tx: Tx, new: NewDevice) -> http.Response {
+fn register(admin: Admin, edit tx: Tx, new: NewDevice) -> http.Response {
   device = Device {
     owner: owner_address(new.owner),
     owner_changes: 0,
@@ -39,6 +42,7 @@ fn register(_: Admin, edit tx: Tx, new: NewDevice) -> http.Response {
   }
 
   device_store.add(edit tx, new.serial, device)
+  history.record(edit tx, new.serial, device, Event { kind: :registered, staff_id: admin.id })
   http.empty(201)
 }
 
@@ -54,11 +58,27 @@ fn show_device(_: Technician, edit tx: Tx, serial: Serial) -> DeviceView {
   }
 }
 
+fn show_history(
+  _: Technician,
+  edit tx: Tx,
+  serial: Serial,
+  paging: owned.Wanted<100>,
+) -> Page<history.Entry> {
+  _ = device_store.find(edit tx, serial)
+  history.page(edit tx, serial, paging.page())
+}
+
 data NewOwner is Json { owner: Text }
 
-fn change_owner(_: Admin, edit tx: Tx, serial: Serial, new: NewOwner) {
+fn change_owner(admin: Admin, edit tx: Tx, serial: Serial, new: NewOwner) {
   owner = owner_address(new.owner)
-  _ = device_store.update(edit tx, serial, state => state.change_owner(owner))
+  (is_changed, saved) = device_store.update(edit tx, serial, state => state.change_owner(owner))
+  if is_changed {
+    history.record(edit tx, serial, saved.device, Event {
+      kind: :owner_changed,
+      staff_id: admin.id,
+    })
+  }
 }
 
 // Addresses are kept in lower case, so that another spelling doesn't count as another owner.

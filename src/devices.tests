@@ -1,5 +1,5 @@
 import server/scenarios { anonymous }
-import ./helpers { new_technician, register_device, set_owner, signed_in, with_server }
+import ./helpers { history_of, new_technician, register_device, set_owner, signed_in, with_server }
 
 with scenarios
 
@@ -41,5 +41,23 @@ test "only an admin says who owns a device" {
     expect set_owner(admin, "S-2", "bo@example.com").status() == 404
     expect set_owner(admin, "S-1", "bo@example.com").status() == 204
     expect tess.get("/devices/S-1").text_at("owner") == "bo@example.com"
+  })
+}
+
+test "the history says who changed the owner" {
+  with_server(() => {
+    admin = signed_in("admin")
+    _ = register_device(admin, "S-1", "ann@example.com")
+    _ = register_device(admin, "S-2", "cy@example.com")
+    _ = set_owner(admin, "S-1", "ANN@example.com")  // This is no change.
+    _ = set_owner(admin, "S-1", "bo@example.com")
+    expect history_of(admin, "S-1") == ["registered", "owner_changed"]
+
+    page = admin.get("/devices/S-1/history")
+    expect page.text_at("items.0.owner") == "ann@example.com"
+    expect page.text_at("items.1.owner") == "bo@example.com"
+    expect page.text_at("items.1.staff_name") == "admin"
+    expect admin.get("/devices/S-3/history").status() == 404
+    expect anonymous().get("/devices/S-1/history").status() == 401
   })
 }

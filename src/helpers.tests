@@ -47,3 +47,9 @@ pub fn register_device(admin: TestClient, serial: Str, owner: Str) -> Reply {
 pub fn set_owner(admin: TestClient, serial: Str, owner: Str) -> Reply {
   admin.put("/devices/{serial}/owner", json.object().put("owner", owner).finish())
 }
+
+// The kind of each entry in the device's history, oldest first.
+pub fn history_of(staff: TestClient, serial: Str) -> List<Text> {
+  page = staff.get("/devices/{serial}/history")
+  List.filled_by(page.int_at("items.size"), at => page.text_at("items.{at}.kind"))
+}

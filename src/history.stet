@@ -1,0 +1,46 @@
+// What has happened to each device. Entries are only ever added.
+import json { Json }
+import sql { Row }
+import server/db { Page, Tx }
+import server/members_sql
+import server/tables
+import ./device_state { Device }
+
+pub type Kind = registered | owner_changed
+pub Kind is Json
+pub Kind is Row
+
+pub data Event {
+  kind: Kind,
+  staff_id: Text? = none,  // who did it, unless that was the device or its owner
+}
+
+// The last three fields are the device's, as the event left them.
+pub data Entry is Json, Row {
+  id: Int,
+  at: Moment,
+  kind: Kind,
+  staff_name: Text?,
+  owner: Text,
+  floor: Int,
+  security_counter: Int,
+}
+
+type Events {}
+Events is tables.Shared { name = "event" }
+
+// Call this in the transaction that made the change. It saves the staff member's name and not their
+// id, so that the entry still says who they were once their account has been removed.
+pub fn record(edit tx: Tx, serial: Str, device: Device, event: Event) {
+  staff_name =
+    tx.one<Text>("select name from {members_sql.member_names()} where id = {event.staff_id}")
+
+  tx.execute("""
+    insert into {Events.rows()} (serial, kind, staff_name, owner, floor, security_counter)
+    values ({serial}, {event.kind}, {staff_name}, {device.owner}, {device.floor}, {device.security_counter})
+    """)
+}
+
+pub fn page(edit tx: Tx, serial: Str, wanted: db.PageRequest) -> Page<Entry> {
+  tx.page<Entry>(Events.rows().where("serial = {serial}"), "id", wanted)
+}
