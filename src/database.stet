@@ -1,4 +1,5 @@
 // The tables.
+import server/api_keys_sql
 import server/db
 import server/db_group
 import server/idempotency_sql
@@ -55,5 +56,6 @@ pub Migrations is db.Schema {
         create index event_by_device on event (serial, id)
         """,
     ),
+    api_keys_sql.create_table,
   ]
 }

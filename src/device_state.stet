@@ -25,3 +25,18 @@ pub fn State.change_owner(edit self, owner: Str) -> Bool {
   @device.owner_changes += 1
   true
 }
+
+// What a device says of itself when it checks in.
+pub data Report { floor: ReleaseNumber, security_counter: Counter }
+
+// A report can only raise the floor or the counter, so a late or replayed one undoes nothing.
+// Returns whether it raised either.
+pub fn State.take_report(edit self, report: Report) -> Bool {
+  claim @device.floor == max(old @device.floor, report.floor)
+  claim @device.security_counter == max(old @device.security_counter, report.security_counter)
+
+  is_advance = report.floor > @device.floor or report.security_counter > @device.security_counter
+  @device.floor = max(@device.floor, report.floor)
+  @device.security_counter = max(@device.security_counter, report.security_counter)
+  is_advance
+}

@@ -64,5 +64,8 @@ fn keep_rules<T: Owned>(
     state.device.owner_changes > (old state).device.owner_changes
   }
 
+  // The counter never falls.
+  claim state.device.security_counter >= (old state).device.security_counter
+
   change(edit state)
 }

@@ -53,3 +53,22 @@ pub fn history_of(staff: TestClient, serial: Str) -> List<Text> {
   page = staff.get("/devices/{serial}/history")
   List.filled_by(page.int_at("items.size"), at => page.text_at("items.{at}.kind"))
 }
+
+pub fn issue_key(admin: TestClient, serial: Str, password: Str = "the password of admin") -> Reply {
+  admin.post("/devices/{serial}/key", json.object().put("password", password).finish())
+}
+
+pub fn with_key(serial: Str, key: Str) -> TestClient {
+  as_user(serial).with_header("authorization", "Bearer {key}")
+}
+
+// Registers a device, and returns a client that has its key.
+pub fn new_device(admin: TestClient, serial: Str, owner: Str) -> TestClient {
+  expect register_device(admin, serial, owner).status() == 201
+  with_key(serial, issue_key(admin, serial).text_at("key"))
+}
+
+pub fn check_in(device: TestClient, floor: Int = 7, counter: Int = 40) -> Reply {
+  body = json.object().put("floor", floor).put("security_counter", counter)
+  device.post("/check-ins", body.finish())
+}

@@ -6,7 +6,8 @@ import server/members_sql
 import server/tables
 import ./device_state { Device }
 
-pub type Kind = registered | owner_changed
+// `advanced` means that the device reported a higher floor or security counter.
+pub type Kind = registered | owner_changed | key_issued | key_revoked | advanced
 pub Kind is Json
 pub Kind is Row
 

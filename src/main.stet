@@ -5,6 +5,8 @@ import cores
 import settings
 import system
 import server/account
+import server/api_keys_sql
+import server/auth
 import server/config
 import server/db { Db }
 import server/http
@@ -12,7 +14,9 @@ import server/members
 import server/members_sql
 import server/session
 import server/session_sql
+import ./check_ins
 import ./database { accounts }
+import ./device_keys
 import ./devices
 import ./releases
 import ./staff
@@ -21,7 +25,17 @@ fn add_routes(edit router: http.Router<Text>) {
   staff.add_routes(edit router)
   releases.add_routes(edit router)
   devices.add_routes(edit router)
+  device_keys.add_routes(edit router)
+  check_ins.add_routes(edit router)
   router.health("/healthz", () => true)
+}
+
+// Staff send a session's token, and devices their key. A key only works on a route that asks for
+// one.
+fn sign_in(request: http.SignInRequest) -> auth.SignIn<Text> {
+  by_session = members_sql.identify_caller(request, accounts)
+  if by_session is not :unknown { return by_session }
+  api_keys_sql.by_api_key(request.bearer(), members_sql.account_of)
 }
 
 fn main() {
@@ -43,14 +57,7 @@ fn main() {
   with Db = opened, session.Sessions = session_sql.in_db() {
     members.add_admin_from_env("ADMIN_NAME", "ADMIN_PASSWORD", accounts, staff.admin_role)
     cores.each(config.core_count(port), _ => {
-      http.serve(
-        host,
-        port,
-        http_config,
-        request => members_sql.identify_caller(request, accounts),
-        http.json_errors,
-        add_routes,
-      )
+      http.serve(host, port, http_config, sign_in, http.json_errors, add_routes)
     })
   }
 }

@@ -1,0 +1,48 @@
+// The one route that devices call.
+import json { Json }
+import server/api_keys_sql
+import server/db { Tx }
+import server/http { SignedIn }
+import server/rate
+import server/verbs { Verbs }
+import ./device_state { Counter, Report }
+import ./device_store
+import ./history { Event }
+import ./releases { ReleaseNumber }
+
+pub fn add_routes(edit router: http.Router<Text>) {
+  router.with(http.Options { caller_kinds: ["device"] }, group => {
+    group.change("POST /check-ins", check_in)
+  })
+}
+
+// A check-in can add to the history, so this keeps a faulty device from filling the database.
+const check_in_rate = rate.Rate { name: "check_ins", n: 600, per: 1h, burst: 600 }
+
+// A caller who is within that rate.
+check CallingDevice { by: SignedIn<Text> }
+
+CallingDevice is verbs.Caller<Text> {
+  checks = ["rate"]
+
+  fn enter(by: SignedIn<Text>, _request: http.Request) { rate.enforce(check_in_rate, by.id) }
+
+  fn admit(take by: SignedIn<Text>, _given: (), edit _tx: verbs.NoDatabase) -> CallingDevice {
+    CallingDevice { by }
+  }
+}
+
+data CheckIn is Json { floor: ReleaseNumber, security_counter: Counter }
+data Answer is Json { floor: Int }
+
+fn check_in(caller: CallingDevice, edit tx: Tx, sent: CheckIn) -> Answer {
+  // The serial comes from the key, so a device can only ever speak for itself.
+  serial = api_keys_sql.lock_device(edit tx, caller.by)
+  report = Report { floor: sent.floor, security_counter: sent.security_counter }
+  (is_advance, saved) = device_store.update(edit tx, serial, state => state.take_report(report))
+  if is_advance {
+    history.record(edit tx, serial, saved.device, Event { kind: :advanced })
+  }
+
+  Answer { floor: saved.device.floor }
+}
