@@ -3,6 +3,7 @@ import server/api_keys_sql
 import server/db
 import server/db_group
 import server/idempotency_sql
+import server/jobs_sql
 import server/members
 import server/members_sql
 import server/session_sql
@@ -57,5 +58,18 @@ pub Migrations is db.Schema {
         """,
     ),
     api_keys_sql.create_table,
+    jobs_sql.create_calls_table,
+    members_sql.create_email_code_table,
+    db.step(
+      "create_request",
+      """
+        create table request (
+          id bigserial unique,
+          serial text not null references device,
+          release bigint not null references release,
+          primary key (serial, release));
+        alter table event add column request_id bigint, add column release bigint
+        """,
+    ),
   ]
 }

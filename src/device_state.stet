@@ -1,7 +1,8 @@
 // What's known about one device, and each change that can be made to it. Nothing here reads the
 // database: device_store.stet locks, loads and saves a State.
+import error
 import sql { Row }
-import ./releases { ReleaseNumber }
+import ./releases { Release, ReleaseNumber }
 
 pub type Counter = Int where it >= 0
 
@@ -14,7 +15,15 @@ pub data Device {
 
 pub Device is Row
 
-pub data State { device: Device }
+// A downgrade that's waiting for the owner's approval. Its codes belong to its id, which is never
+// used again, so they die with it.
+pub data Request { id: Int }
+pub Request is Row
+
+pub data State {
+  device: Device,
+  requests: Map<Int, Request> = Map(),  // by the number of the release that each asks for
+}
 
 // Returns false if they own it already.
 pub fn State.change_owner(edit self, owner: Str) -> Bool {
@@ -23,6 +32,7 @@ pub fn State.change_owner(edit self, owner: Str) -> Bool {
   if @device.owner == owner { return false }
   @device.owner = owner
   @device.owner_changes += 1
+  @requests.clear()
   true
 }
 
@@ -39,4 +49,24 @@ pub fn State.take_report(edit self, report: Report) -> Bool {
   @device.floor = max(@device.floor, report.floor)
   @device.security_counter = max(@device.security_counter, report.security_counter)
   is_advance
+}
+
+fn State.check_target(self, release: Release) {
+  if release.is_revoked {
+    fail error.conflict("The maker has revoked that release.", code: "release_revoked")
+  }
+
+  if release.number >= @device.floor {
+    fail error.conflict("The device can already install that release.", code: "not_below_floor")
+  }
+}
+
+// Returns the request's id, which is `new_id` unless one for this release is already waiting.
+pub fn State.request(edit self, release: Release, new_id: Int) -> Int {
+  claim succeeds == (not release.is_revoked and release.number < old @device.floor)
+
+  @check_target(release)
+  if @requests.get(release.number) is some(waiting) { return waiting.id }
+  @requests[release.number] = Request { id: new_id }
+  new_id
 }

@@ -7,12 +7,19 @@ import server/db_group
 import server/tables
 import ./device_state { Device, State }
 
-type Devices {}
+pub type Devices {}
 
 Devices is tables.Shared {
   name = "device"
   fixed = ["serial"]
 }
+
+pub type Requests {}
+Requests is tables.Shared { name = "request" }
+
+pub fn requests() -> sql.Rows<Requests> { Requests.rows().read_only() }
+
+pub fn new_request_id(edit tx: Tx) -> Int { db_group.next_id(edit tx, "request (id)") }
 
 pub fn devices() -> sql.Rows<Devices> { Devices.rows().read_only() }
 
@@ -52,6 +59,7 @@ pub fn update<T: Owned>(
 
 fn tables_of(edit state: State, edit group: db_group.Tables) {
   group.required_row("device (serial)", edit state.device)
+  group.rows("request (serial, release)", edit state.requests)
 }
 
 fn keep_rules<T: Owned>(
@@ -63,6 +71,9 @@ fn keep_rules<T: Owned>(
   claim if state.device.owner != (old state).device.owner {
     state.device.owner_changes > (old state).device.owner_changes
   }
+
+  // No request outlasts a change of owner.
+  claim if state.device.owner != (old state).device.owner { state.requests.is_empty() }
 
   // The counter never falls.
   claim state.device.security_counter >= (old state).device.security_counter

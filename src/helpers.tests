@@ -2,13 +2,21 @@
 // simulated network and clock.
 import json
 import server/db { Schema }
-import server/scenarios { Reply, TestClient, anonymous, as_user }
+import server/scenarios {
+  Reply, TestClient, anonymous, as_user, becomes_true, checkpoint, last_as_reply,
+  mail_relay_address,
+}
 import server/test_db
 import ./database
 import ./main
 
 pub fn with_server(scene: fn()) {
-  settings = ["ADMIN_NAME=admin", "ADMIN_PASSWORD=the password of admin"]
+  settings = [
+    "ADMIN_NAME=admin",
+    "ADMIN_PASSWORD=the password of admin",
+    "SMTP={mail_relay_address("smtp")}",
+    "MAIL_FROM=support@maker.example",
+  ]
   test_db.run(main.main, database.Migrations.steps, settings: settings, scene)
 }
 
@@ -71,4 +79,42 @@ pub fn new_device(admin: TestClient, serial: Str, owner: Str) -> TestClient {
 pub fn check_in(device: TestClient, floor: Int = 7, counter: Int = 40) -> Reply {
   body = json.object().put("floor", floor).put("security_counter", counter)
   device.post("/check-ins", body.finish())
+}
+
+pub data World { admin: TestClient, tess: TestClient, device: TestClient }
+
+// Makes releases 3, 5 and 7, the technician tess, and ann@example.com's device S-1.
+pub fn set_up() -> World {
+  admin = signed_in("admin")
+  for number in [3, 5, 7] {
+    expect add_release(admin, number, "{number}.0").status() == 201
+  }
+
+  tess = new_technician(admin, "tess")
+  World { admin, tess, device: new_device(admin, "S-1", "ann@example.com") }
+}
+
+pub fn request_downgrade(staff: TestClient, release: Int, serial: Str = "S-1") -> Reply {
+  staff.post("/devices/{serial}/downgrades", json.object().put("release", release).finish())
+}
+
+pub data Mailed { id: Int, code: Text, mail: Reply }
+
+// Asks for a downgrade, and waits for the mail to its owner.
+pub fn mailed_code(
+  staff: TestClient,
+  release: Int,
+  serial: Str = "S-1",
+  owner: Str = "ann@example.com",
+) -> Mailed {
+  since = checkpoint()
+  id = request_downgrade(staff, release, serial).int_at("id")
+  expect becomes_true(20s, () => not since.outgoing_calls("MAIL {owner}").is_empty())
+  mail = last_as_reply(since.outgoing_calls("MAIL {owner}"))
+  Mailed { id, code: code_in(mail), mail }
+}
+
+pub fn code_in(mail: Reply) -> Text {
+  rest = mail.body.cut_text("Code: ").1 else panic("the mail has no code")
+  rest.cut('\n').0.trim()
 }

@@ -7,13 +7,15 @@ import server/tables
 import ./device_state { Device }
 
 // `advanced` means that the device reported a higher floor or security counter.
-pub type Kind = registered | owner_changed | key_issued | key_revoked | advanced
+pub type Kind = registered | owner_changed | key_issued | key_revoked | advanced | requested
 pub Kind is Json
 pub Kind is Row
 
 pub data Event {
   kind: Kind,
   staff_id: Text? = none,  // who did it, unless that was the device or its owner
+  request_id: Int? = none,
+  release: Int? = none,
 }
 
 // The last three fields are the device's, as the event left them.
@@ -22,6 +24,8 @@ pub data Entry is Json, Row {
   at: Moment,
   kind: Kind,
   staff_name: Text?,
+  request_id: Int?,
+  release: Int?,
   owner: Text,
   floor: Int,
   security_counter: Int,
@@ -37,8 +41,11 @@ pub fn record(edit tx: Tx, serial: Str, device: Device, event: Event) {
     tx.one<Text>("select name from {members_sql.member_names()} where id = {event.staff_id}")
 
   tx.execute("""
-    insert into {Events.rows()} (serial, kind, staff_name, owner, floor, security_counter)
-    values ({serial}, {event.kind}, {staff_name}, {device.owner}, {device.floor}, {device.security_counter})
+    insert into {Events.rows()}
+      (serial, kind, staff_name, request_id, release, owner, floor, security_counter)
+    values (
+      {serial}, {event.kind}, {staff_name}, {event.request_id}, {event.release},
+      {device.owner}, {device.floor}, {device.security_counter})
     """)
 }
 

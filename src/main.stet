@@ -3,6 +3,7 @@
 
 import cores
 import settings
+import smtp
 import system
 import server/account
 import server/api_keys_sql
@@ -10,23 +11,30 @@ import server/auth
 import server/config
 import server/db { Db }
 import server/http
+import server/mail
 import server/members
 import server/members_sql
 import server/session
 import server/session_sql
 import ./check_ins
+import ./codes
 import ./database { accounts }
 import ./device_keys
 import ./devices
+import ./downgrades
 import ./releases
 import ./staff
 
-fn add_routes(edit router: http.Router<Text>) {
+fn add_routes(edit router: http.Router<Text>, relay: mail.Relay, sender: smtp.Address) {
+  from relay
+
   staff.add_routes(edit router)
   releases.add_routes(edit router)
   devices.add_routes(edit router)
   device_keys.add_routes(edit router)
   check_ins.add_routes(edit router)
+  downgrades.add_routes(edit router)
+  router.background(() => codes.send_all(relay, sender))
   router.health("/healthz", () => true)
 }
 
@@ -38,6 +46,11 @@ fn sign_in(request: http.SignInRequest) -> auth.SignIn<Text> {
   api_keys_sql.by_api_key(request.bearer(), members_sql.account_of)
 }
 
+fn relay_from_settings() -> mail.Relay {
+  relay = mail.relay("SMTP")
+  if settings.has("SMTP_LOGIN") { relay.with_login_from_env("SMTP_LOGIN") } else { relay }
+}
+
 fn main() {
   system.private_file_modes()
   host = settings.host("HOST") else "127.0.0.1"
@@ -46,6 +59,10 @@ fn main() {
 
   // Check the settings first, since a migration can't be undone.
   http_config.validate(host)
+  relay = relay_from_settings()
+  sender = settings.parsed("MAIL_FROM", text => smtp.Address.parse(text), "an email address")
+    else fail settings.invalid("MAIL_FROM", "is required")
+
   session.bearer_only()
   account.reserve_hash_memory()
 
@@ -57,7 +74,14 @@ fn main() {
   with Db = opened, session.Sessions = session_sql.in_db() {
     members.add_admin_from_env("ADMIN_NAME", "ADMIN_PASSWORD", accounts, staff.admin_role)
     cores.each(config.core_count(port), _ => {
-      http.serve(host, port, http_config, sign_in, http.json_errors, add_routes)
+      http.serve(
+        host,
+        port,
+        http_config,
+        sign_in,
+        http.json_errors,
+        router => add_routes(edit router, relay, sender),
+      )
     })
   }
 }

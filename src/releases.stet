@@ -17,11 +17,20 @@ type Name = Text where 1 <= it.char_count() <= 100 and not it.chars.any(c => c.i
 
 pub data Release is Json, Row { number: ReleaseNumber, name: Text, is_revoked: Bool }
 
-type Releases {}
+pub type Releases {}
 
 Releases is tables.Shared {
   name = "release"
   fixed = ["number", "name"]
+}
+
+pub fn all() -> sql.Rows<Releases> { Releases.rows().read_only() }
+
+// Returns a release, and makes its revocation wait for this transaction to end. So once the maker
+// has been told that it's revoked, nothing commits that went by how it was before.
+pub fn hold(edit tx: Tx, number: Int) -> Release {
+  tx.one<Release>("select * from {Releases.rows()} where number = {number} for share")
+    else fail error.new(404, "There's no such release.", code: "unknown_release")
 }
 
 pub fn add_routes(edit router: http.Router<Text>) {

@@ -1,0 +1,72 @@
+// The codes by which an owner approves a request.
+//
+// server/email_codes accepts any code that it has sent to an address. If it were given the owner's,
+// a code for one request would approve all the others, on any of that owner's devices. So it's
+// given a stand-in address for each request, and `send` delivers that address's mail to the owner.
+import smtp
+import sql { Row }
+import server/db
+import server/email_codes
+import server/http
+import server/jobs
+import server/mail
+import ./database { accounts }
+import ./device_store
+import ./releases
+
+const stand_in_suffix: Str = "@request.invalid"
+
+fn stand_in(request_id: Int) -> Text { "{request_id}{stand_in_suffix}" }
+
+// This saves a job in a transaction of its own, so call it once the request has been committed.
+pub fn queue(call: http.Request, request_id: Int) {
+  email_codes.request(call, stand_in(request_id), accounts)
+}
+
+// Mails the queued codes until the server stops.
+pub fn send_all(relay: mail.Relay, sender: smtp.Address) {
+  email_codes.send_codes(accounts, (to, code) => send(relay, sender, to, code), lifetime: 1h)
+}
+
+data Wanted is Row { id: Int, serial: Text, owner: Text, release_name: Text }
+
+fn send(relay: mail.Relay, sender: smtp.Address, to: smtp.Address, code: Str) {
+  request_id =
+    to.as_str().trim_suffix(stand_in_suffix).to_int() else panic("only `queue` asks for codes")
+
+  // A change of owner removes the request, so this finds the owner whom it was made for, or nobody.
+  wanted = db.one<Wanted>("""
+    select request.id, device.serial, device.owner, release.name as release_name
+    from {device_store.requests()}
+    join {device_store.devices()} on device.serial = request.serial
+    join {releases.all()} on release.number = request.release
+    where request.id = {request_id} and not release.is_revoked
+    """)
+    else return
+
+  owner = smtp.Address.parse(wanted.owner) else panic("an owner's address is checked as it's saved")
+  message = smtp.Mail {
+    sender: smtp.Mailbox { name: "", address: sender },
+    to: [smtp.Mailbox { name: "", address: owner }],
+    subject: "Approve older firmware for device {wanted.serial}",
+    text: wanted.mail_text(code),
+  }
+
+  // Each try has a new code, so no key marks them as the same mail.
+  jobs.require_sent(mail.try_send_smtp(relay, "", message))
+}
+
+fn Wanted.mail_text(self, code: Str) -> Text {
+  """
+    Support has asked to let your device {@serial} go back to firmware {@release_name}.
+    Older firmware may have security flaws that have since been fixed.
+
+    To approve, enter these within an hour:
+
+    Request: {@id}
+    Code: {code}
+
+    Whoever has this code can approve the downgrade, so don't give it to anyone,
+    even to support. If you don't want this, ignore this mail and nothing will change.
+    """
+}
