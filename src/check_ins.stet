@@ -39,7 +39,8 @@ fn check_in(caller: CallingDevice, edit tx: Tx, sent: CheckIn) -> Answer {
   // The serial comes from the key, so a device can only ever speak for itself.
   serial = api_keys_sql.lock_device(edit tx, caller.by)
   report = Report { floor: sent.floor, security_counter: sent.security_counter }
-  (is_advance, saved) = device_store.update(edit tx, serial, state => state.take_report(report))
+  (is_advance, saved) =
+    device_store.update(edit tx, serial, (state, _) => state.take_report(report))
   if is_advance {
     history.record(edit tx, serial, saved.device, Event { kind: :advanced })
   }

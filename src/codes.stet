@@ -5,7 +5,7 @@
 // given a stand-in address for each request, and `send` delivers that address's mail to the owner.
 import smtp
 import sql { Row }
-import server/db
+import server/db { Tx }
 import server/email_codes
 import server/http
 import server/jobs
@@ -21,6 +21,15 @@ fn stand_in(request_id: Int) -> Text { "{request_id}{stand_in_suffix}" }
 // This saves a job in a transaction of its own, so call it once the request has been committed.
 pub fn queue(call: http.Request, request_id: Int) {
   email_codes.request(call, stand_in(request_id), accounts)
+}
+
+// Shows that someone has entered a code that was mailed for this request. Only `use_up` makes one.
+pub check Approval { pub readonly request_id: Int }
+
+// Fails with 403 bad_code unless `code` is one of the request's, and otherwise ends them all.
+pub fn use_up(edit tx: Tx, request_id: Int, code: Str) -> Approval {
+  email_codes.use_up(edit tx, stand_in(request_id), code, accounts)
+  Approval { request_id }
 }
 
 // Mails the queued codes until the server stops.

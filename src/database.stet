@@ -71,5 +71,19 @@ pub Migrations is db.Schema {
         alter table event add column request_id bigint, add column release bigint
         """,
     ),
+    db.step(
+      "create_token",
+      """
+        create table token (
+          hash text primary key,
+          serial text not null references device,
+          request_id bigint not null unique,
+          release bigint not null references release,
+          security_counter bigint not null,
+          owner_changes bigint not null,
+          is_spent boolean not null);
+        create index token_by_device on token (serial, hash)
+        """,
+    ),
   ]
 }

@@ -1,7 +1,9 @@
 // What's known about one device, and each change that can be made to it. Nothing here reads the
 // database: device_store.stet locks, loads and saves a State.
 import error
+import maps
 import sql { Row }
+import ./codes { Approval }
 import ./releases { Release, ReleaseNumber }
 
 pub type Counter = Int where it >= 0
@@ -20,9 +22,22 @@ pub Device is Row
 pub data Request { id: Int }
 pub Request is Row
 
+// `security_counter` and `owner_changes` are the device's, at the moment of issue. Neither ever
+// falls on the device, so a token that they've left behind is dead for good.
+pub data Token {
+  request_id: Int,
+  release: ReleaseNumber,
+  security_counter: Counter,
+  owner_changes: Int,
+  is_spent: Bool,
+}
+
+pub Token is Row
+
 pub data State {
   device: Device,
   requests: Map<Int, Request> = Map(),  // by the number of the release that each asks for
+  tokens: Map<Text, Token> = Map(),     // by hash
 }
 
 // Returns false if they own it already.
@@ -69,4 +84,29 @@ pub fn State.request(edit self, release: Release, new_id: Int) -> Int {
   if @requests.get(release.number) is some(waiting) { return waiting.id }
   @requests[release.number] = Request { id: new_id }
   new_id
+}
+
+pub fn request_closed() -> error.Error {
+  error.conflict("That request is no longer open.", code: "request_closed")
+}
+
+// Turns the approved request into a token. The release may have been revoked since it was asked
+// for, or the floor lowered by another token, so this checks both again.
+pub fn State.issue(edit self, approval: Approval, release: Release, hash: Str) {
+  claim succeeds
+    == ((old @requests).get(release.number) == some(Request { id: approval.request_id })
+      and not release.is_revoked
+      and release.number < old @device.floor
+      and not (old @tokens).has(hash))
+
+  request = @requests.swap_remove(release.number) else fail request_closed()
+  if request.id != approval.request_id { fail request_closed() }
+  @check_target(release)
+  maps.insert(edit @tokens, hash, Token {
+    request_id: request.id,
+    release: release.number,
+    security_counter: @device.security_counter,
+    owner_changes: @device.owner_changes,
+    is_spent: false,
+  })
 }

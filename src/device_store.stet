@@ -5,7 +5,9 @@ import sql
 import server/db { Tx }
 import server/db_group
 import server/tables
-import ./device_state { Device, State }
+import ./codes { Approval }
+import ./device_state { Device, Request, State }
+import ./releases { Release }
 
 pub type Devices {}
 
@@ -39,12 +41,17 @@ pub fn add(edit tx: Tx, serial: Str, device: Device) {
   }
 }
 
+// What a change has found out elsewhere in its transaction. Most changes need neither. A change has
+// to read these from its argument, since the proof doesn't know what it has captured.
+pub data Facts { release: Release? = none, approval: Approval? = none }
+
 // Locks the device until the transaction ends. Returns what `change` returns, and the state as it's
 // now saved. Fails with 404 if there's no such device.
 pub fn update<T: Owned>(
   edit tx: Tx,
   serial: Str,
-  change: pure fn(edit State) -> T fails error.Error,
+  facts: Facts = Facts {},
+  change: pure fn(edit State, Facts) -> T fails error.Error,
 ) -> (T, State) {
   unloaded = State { device: Device { owner: "", owner_changes: 0, floor: 0, security_counter: 0 } }
   db_group.update(
@@ -53,18 +60,20 @@ pub fn update<T: Owned>(
     unloaded,
     tables_of,
     _ => true,
-    state => { keep_rules(edit state, change) },
+    state => keep_rules(edit state, facts, change),
   )
 }
 
 fn tables_of(edit state: State, edit group: db_group.Tables) {
   group.required_row("device (serial)", edit state.device)
   group.rows("request (serial, release)", edit state.requests)
+  group.rows_by_text("token (serial, hash)", edit state.tokens)
 }
 
 fn keep_rules<T: Owned>(
   edit state: State,
-  change: pure fn(edit State) -> T fails error.Error,
+  facts: Facts,
+  change: pure fn(edit State, Facts) -> T fails error.Error,
 ) -> T {
   // Every change of owner is counted, and the count never falls.
   claim state.device.owner_changes >= (old state).device.owner_changes
@@ -78,5 +87,20 @@ fn keep_rules<T: Owned>(
   // The counter never falls.
   claim state.device.security_counter >= (old state).device.security_counter
 
-  change(edit state)
+  // A token is only issued for a request that was waiting and whose code was entered, and never for
+  // a revoked release.
+  claim every hash: Text {
+    if succeeds and not (old state).tokens.has(hash) and state.tokens.get(hash) is some(token) {
+      facts.approval is some(approval)
+        and approval.request_id == token.request_id
+        and (old state).requests.get(token.release) == some(Request { id: token.request_id })
+        and facts.release is some(release)
+        and release.number == token.release
+        and not release.is_revoked
+        and token.security_counter == (old state).device.security_counter
+        and token.owner_changes == (old state).device.owner_changes
+    }
+  }
+
+  change(edit state, facts)
 }

@@ -72,7 +72,8 @@ data NewOwner is Json { owner: Text }
 
 fn change_owner(admin: Admin, edit tx: Tx, serial: Serial, new: NewOwner) {
   owner = owner_address(new.owner)
-  (is_changed, saved) = device_store.update(edit tx, serial, state => state.change_owner(owner))
+  (is_changed, saved) =
+    device_store.update(edit tx, serial, (state, _) => state.change_owner(owner))
   if is_changed {
     history.record(edit tx, serial, saved.device, Event {
       kind: :owner_changed,

@@ -1,10 +1,15 @@
-// A technician asks for a downgrade, and the device's owner is mailed a code.
+// A technician asks for a downgrade, and the device's owner enters the mailed code to get a token.
+import codec
 import json { Json }
-import server/db
-import server/http { Accepted }
+import sql { Row }
+import server/auth
+import server/db { Tx }
+import server/http { Accepted, Anyone }
+import server/rate
 import server/verbs { Verbs }
 import ./codes
-import ./device_store
+import ./device_state
+import ./device_store { Facts }
 import ./devices { Serial }
 import ./history { Event }
 import ./releases { ReleaseNumber }
@@ -12,6 +17,11 @@ import ./staff { Technician }
 
 pub fn add_routes(edit router: http.Router<Text>) {
   router.write("POST /devices/:serial/downgrades", request_downgrade)
+
+  // A token is never stored, so a retry can't be sent the same one.
+  router.with(http.Options { sensitive: true }, group => {
+    group.change("POST /downgrades/:id/approval", approve, key: :ignored)
+  })
 }
 
 data NewRequest is Json { release: ReleaseNumber }
@@ -29,7 +39,7 @@ fn request_downgrade(
     release = releases.hold(edit tx, new.release)
     new_id = device_store.new_request_id(edit tx)
     (request_id, saved) =
-      device_store.update(edit tx, serial, state => state.request(release, new_id))
+      device_store.update(edit tx, serial, (state, _) => state.request(release, new_id))
     event = Event { kind: :requested, staff_id: technician.id, request_id, release: release.number }
     history.record(edit tx, serial, saved.device, event)
     request_id
@@ -37,4 +47,43 @@ fn request_downgrade(
 
   codes.queue(call, id)
   Accepted(Requested { id })
+}
+
+type Approvals {}
+
+Approvals is http.Limit {
+  rate = rate.Rate { name: "approvals", n: 600, per: 1h, burst: 600 }
+}
+
+data Entered is Json { code: Text }
+data Target is Row { id: Int, serial: Text, release: Int }
+data Issued is Json { serial: Text, release: Int, security_counter: Int }
+
+// The code is checked first, so that nobody without one can learn anything about a request.
+fn approve(_: Anyone<Approvals>, edit tx: Tx, id: Int, entered: Entered) -> http.Response {
+  approval = codes.use_up(edit tx, id, entered.code)
+  target = tx.find<Target>(device_store.requests(), id) else fail device_state.request_closed()
+  release = releases.hold(edit tx, target.release)
+
+  token = auth.new_prefixed_token("downgrade_")
+  hash = codec.hex(token.hash)
+  (_, saved) = device_store.update(
+    edit tx,
+    target.serial,
+    Facts { release, approval },
+    (state, facts) => {
+      Facts { release: some(held), approval: some(approved) } = facts else panic("both were given")
+      state.issue(approved, held, hash)
+    },
+  )
+
+  event = Event { kind: :token_issued, request_id: id, release: release.number }
+  history.record(edit tx, target.serial, saved.device, event)
+  issued = Issued {
+    serial: target.serial,
+    release: release.number,
+    security_counter: saved.device.security_counter,
+  }
+
+  http.json(201, json.encode(issued)).with_token("token", token)
 }

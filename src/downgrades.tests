@@ -1,7 +1,11 @@
+import tasks
 import server/scenarios {
-  anonymous, becomes_true, checkpoint, consistently, count_writes_containing, kill, set_peer, start,
+  anonymous, becomes_true, checkpoint, consistently, count_writes_containing, kill, move_clock,
+  set_peer, start,
 }
-import ./helpers { history_of, mailed_code, revoke_release, set_owner, set_up, with_server }
+import ./helpers {
+  check_in, enter_code, history_of, mailed_code, revoke_release, set_owner, set_up, with_server,
+}
 
 with scenarios
 
@@ -63,5 +67,92 @@ test "a code waits out a mail outage and a restart, unless the device changes ha
     start([])
     expect becomes_true(1m, () => not since.outgoing_calls("MAIL ann@example.com").is_empty())
     expect consistently(1m, () => since.outgoing_calls("MAIL").size == 1)
+  })
+}
+
+test "a code gets one token, bound to the counter at that moment" {
+  with_server(() => {
+    world = set_up()
+    (mailed, again) = (mailed_code(world.tess, 5), mailed_code(world.tess, 5))
+    _ = check_in(world.device, counter: 41)
+    since = checkpoint()
+    issued = mailed.approve()
+    expect issued.status() == 201 and issued.text_at("serial") == "S-1"
+    expect issued.int_at("release") == 5 and issued.int_at("security_counter") == 41
+    expect since.places_reached(issued.text_at("token")) == []
+
+    expect mailed.approve().text_at("code") == "bad_code"
+    expect again.approve().text_at("code") == "bad_code"
+    expect history_of(world.admin, "S-1").count(kind => kind == "token_issued") == 1
+    expect world.admin.get("/devices/S-1").int_at("floor") == 7
+  })
+}
+
+test "a code approves only its own request, even among one owner's" {
+  with_server(() => {
+    world = set_up()
+    _ = helpers.register_device(world.admin, "S-2", "ann@example.com")
+    all = [
+      mailed_code(world.tess, 5),
+      mailed_code(world.tess, 3),
+      mailed_code(world.tess, 5, "S-2"),
+    ]
+    for wanted in all {
+      for other in all {
+        if other.id != wanted.id { expect enter_code(wanted.id, other.code).status() == 403 }
+      }
+
+      expect enter_code(wanted.id, "").status() == 403
+      expect enter_code(wanted.id + 100, wanted.code).status() == 403
+    }
+
+    for mailed in all { expect mailed.approve().status() == 201 }
+  })
+}
+
+test "a code lasts an hour" {
+  with_server(() => {
+    world = set_up()
+    (first, second) = (mailed_code(world.tess, 5), mailed_code(world.tess, 3))
+    move_clock(59m)
+    expect first.approve().status() == 201
+    move_clock(2m)
+    expect second.approve().text_at("code") == "bad_code"
+  })
+}
+
+test "no token is issued for a release that was revoked after the code was sent" {
+  with_server(() => {
+    world = set_up()
+    mailed = mailed_code(world.tess, 5)
+    _ = revoke_release(world.admin, 5)
+    expect mailed.approve().text_at("code") == "release_revoked"
+    expect not history_of(world.admin, "S-1").has("token_issued")
+  })
+}
+
+test "a code dies when the device changes hands, even if it comes back" {
+  with_server(() => {
+    world = set_up()
+    stale = mailed_code(world.tess, 5)
+    _ = set_owner(world.admin, "S-1", "bo@example.com")
+    expect stale.approve().text_at("code") == "request_closed"
+    expect enter_code(mailed_code(world.tess, 5, owner: "bo@example.com").id, stale.code).status()
+      == 403
+
+    _ = set_owner(world.admin, "S-1", "ann@example.com")
+    fresh = mailed_code(world.tess, 5)
+    expect stale.approve().text_at("code") == "request_closed"
+    expect enter_code(fresh.id, stale.code).status() == 403
+    expect fresh.approve().status() == 201
+  })
+}
+
+test "two codes for one request that are entered at once get one token" {
+  with_server(() => {
+    world = set_up()
+    both = [mailed_code(world.tess, 5), mailed_code(world.tess, 5)]
+    statuses = simulate(only: [], () => tasks.map_index(2, at => both[at].approve().status()))
+    expect statuses.sorted() == [201, 403]
   })
 }

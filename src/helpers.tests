@@ -118,3 +118,9 @@ pub fn code_in(mail: Reply) -> Text {
   rest = mail.body.cut_text("Code: ").1 else panic("the mail has no code")
   rest.cut('\n').0.trim()
 }
+
+pub fn enter_code(id: Int, code: Str) -> Reply {
+  anonymous().post("/downgrades/{id}/approval", json.object().put("code", code).finish())
+}
+
+pub fn Mailed.approve(self) -> Reply { enter_code(@id, @code) }

@@ -7,7 +7,15 @@ import server/tables
 import ./device_state { Device }
 
 // `advanced` means that the device reported a higher floor or security counter.
-pub type Kind = registered | owner_changed | key_issued | key_revoked | advanced | requested
+pub type Kind =
+  | registered
+  | owner_changed
+  | key_issued
+  | key_revoked
+  | advanced
+  | requested
+  | token_issued
+
 pub Kind is Json
 pub Kind is Row
 
