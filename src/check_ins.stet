@@ -1,12 +1,14 @@
 // The one route that devices call.
+import codec
 import json { Json }
+import sha256
 import server/api_keys_sql
 import server/db { Tx }
 import server/http { SignedIn }
 import server/rate
 import server/verbs { Verbs }
-import ./device_state { Counter, Report }
-import ./device_store
+import ./device_state { Counter, Report, Verdict }
+import ./device_store { Facts }
 import ./history { Event }
 import ./releases { ReleaseNumber }
 
@@ -32,13 +34,15 @@ CallingDevice is verbs.Caller<Text> {
   }
 }
 
-data CheckIn is Json { floor: ReleaseNumber, security_counter: Counter }
-data Answer is Json { floor: Int }
+data CheckIn is Json { floor: ReleaseNumber, security_counter: Counter, token: Text? }
+data Answer is Json { floor: Int, verdict: Verdict? = none }
 
 fn check_in(caller: CallingDevice, edit tx: Tx, sent: CheckIn) -> Answer {
   // The serial comes from the key, so a device can only ever speak for itself.
   serial = api_keys_sql.lock_device(edit tx, caller.by)
   report = Report { floor: sent.floor, security_counter: sent.security_counter }
+  if sent.token is some(token) { return present_token(edit tx, serial, report, token) }
+
   (is_advance, saved) =
     device_store.update(edit tx, serial, (state, _) => state.take_report(report))
   if is_advance {
@@ -46,4 +50,18 @@ fn check_in(caller: CallingDevice, edit tx: Tx, sent: CheckIn) -> Answer {
   }
 
   Answer { floor: saved.device.floor }
+}
+
+fn present_token(edit tx: Tx, serial: Str, report: Report, token: Str) -> Answer {
+  hash = codec.hex(sha256.sha256(token))
+  number = device_store.release_of_token(edit tx, serial, hash)
+  release = if number is some(found) { some(releases.hold(edit tx, found)) } else { none }
+  (verdict, saved) = device_store.update(edit tx, serial, Facts { release }, (state, facts) => {
+    state.redeem(report, hash, facts.release)
+  })
+
+  request_id = saved.tokens.get(hash)?.request_id
+  event = Event { kind: :token_presented, request_id, release: number, verdict }
+  history.record(edit tx, serial, saved.device, event)
+  Answer { floor: saved.device.floor, verdict }
 }

@@ -1,5 +1,7 @@
 import server/scenarios
-import ./helpers { history_of, new_device, signed_in, with_server }
+import ./helpers {
+  history_of, new_device, present, revoke_release, set_owner, set_up, signed_in, with_server,
+}
 
 with scenarios
 
@@ -15,5 +17,99 @@ test "a check-in can raise the floor and the counter, but can't lower them" {
     shown = admin.get("/devices/S-1")
     expect shown.int_at("floor") == 8 and shown.int_at("security_counter") == 41
     expect history_of(admin, "S-1") == ["registered", "key_issued", "advanced"]
+  })
+}
+
+test "a token lowers the floor to its release, once, and the history says so" {
+  with_server(() => {
+    world = set_up()
+    token = world.new_token(5)
+    expect present(world.device, token).body == `{"floor":5,"verdict":"honored"}`
+    expect world.admin.get("/devices/S-1").int_at("floor") == 5
+    expect present(world.device, token, floor: 5).body == `{"floor":5,"verdict":"already_used"}`
+    expect present(world.device, token, floor: 7).body == `{"floor":7,"verdict":"already_used"}`
+
+    page = world.tess.get("/devices/S-1/history")
+    expect history_of(world.tess, "S-1")[2..]
+      == ["requested", "token_issued", "token_presented", "token_presented", "token_presented"]
+    expect page.text_at("items.4.verdict") == "honored" and page.int_at("items.4.floor") == 5
+    expect page.int_at("items.4.request_id") == page.int_at("items.2.request_id")
+    expect page.int_at("items.4.release") == 5
+    expect page.text_at("items.5.verdict") == "already_used"
+  })
+}
+
+test "a higher counter kills every token, whatever the device reports later" {
+  with_server(() => {
+    world = set_up()
+    (first, second) = (world.new_token(5), world.new_token(3))
+    expect present(world.device, first, counter: 41).body
+      == `{"floor":7,"verdict":"counter_advanced"}`
+    for token in [first, second] {
+      expect present(world.device, token).body == `{"floor":7,"verdict":"counter_advanced"}`
+    }
+
+    third = world.new_token(5)
+    _ = helpers.check_in(world.device, counter: 42)
+    expect present(world.device, third, counter: 41).text_at("verdict") == "counter_advanced"
+    expect present(world.device, world.new_token(5), counter: 42).text_at("verdict") == "honored"
+  })
+}
+
+test "a lower counter is refused, and doesn't spend the token" {
+  with_server(() => {
+    world = set_up()
+    token = world.new_token(5)
+    expect present(world.device, token, counter: 39).body
+      == `{"floor":7,"verdict":"counter_behind"}`
+    expect present(world.device, token).text_at("verdict") == "honored"
+  })
+}
+
+test "a token dies when the device changes hands, even if it comes back" {
+  with_server(() => {
+    world = set_up()
+    token = world.new_token(5)
+    for owner in ["bo@example.com", "ann@example.com"] {
+      _ = set_owner(world.admin, "S-1", owner)
+      expect present(world.device, token).body == `{"floor":7,"verdict":"owner_changed"}`
+    }
+
+    fresh = world.new_token(5)
+    _ = set_owner(world.admin, "S-1", "Ann@example.com")  // This is no change.
+    expect present(world.device, fresh).text_at("verdict") == "honored"
+  })
+}
+
+test "a token is refused once its release is revoked" {
+  with_server(() => {
+    world = set_up()
+    (revoked, other) = (world.new_token(3), world.new_token(5))
+    _ = revoke_release(world.admin, 3)
+    expect present(world.device, revoked).body == `{"floor":7,"verdict":"release_revoked"}`
+    expect present(world.device, other).body == `{"floor":5,"verdict":"honored"}`
+  })
+}
+
+test "a token never raises the floor" {
+  with_server(() => {
+    world = set_up()
+    (higher, lower) = (world.new_token(5), world.new_token(3))
+    expect present(world.device, lower).body == `{"floor":3,"verdict":"honored"}`
+    expect present(world.device, higher, floor: 3).body == `{"floor":3,"verdict":"not_below_floor"}`
+  })
+}
+
+test "another device can neither use a token nor spend it" {
+  with_server(() => {
+    world = set_up()
+    other = new_device(world.admin, "S-2", "ann@example.com")
+    token = world.new_token(5)
+    for sent in [token, "", "downgrade_made_up", codec.hex(sha256.sha256(token))] {
+      expect present(other, sent).body == `{"floor":7,"verdict":"unknown_token"}`
+    }
+
+    expect history_of(world.admin, "S-2").count(kind => kind == "token_presented") == 4
+    expect present(world.device, token).text_at("verdict") == "honored"
   })
 }

@@ -85,5 +85,6 @@ pub Migrations is db.Schema {
         create index token_by_device on token (serial, hash)
         """,
     ),
+    db.step("add_event_verdict", "alter table event add column verdict text"),
   ]
 }

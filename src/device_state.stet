@@ -1,6 +1,7 @@
 // What's known about one device, and each change that can be made to it. Nothing here reads the
 // database: device_store.stet locks, loads and saves a State.
 import error
+import json { Json }
 import maps
 import sql { Row }
 import ./codes { Approval }
@@ -109,4 +110,65 @@ pub fn State.issue(edit self, approval: Approval, release: Release, hash: Str) {
     owner_changes: @device.owner_changes,
     is_spent: false,
   })
+}
+
+// What came of presenting a token. If several refusals apply, it gets the first.
+pub type Verdict =
+  | honored
+  | unknown_token  // including another device's
+  | already_used
+  | owner_changed
+  | counter_advanced
+  | release_revoked
+  | counter_behind
+  | not_below_floor
+
+pub Verdict is Json
+pub Verdict is Row
+
+fn Token.verdict(self, device: Device, report: Report, is_revoked: Bool) -> Verdict {
+  if @is_spent { return :already_used }
+  if device.owner_changes != @owner_changes { return :owner_changed }
+  if device.security_counter != @security_counter { return :counter_advanced }
+  if is_revoked { return :release_revoked }
+  if report.security_counter < @security_counter { return :counter_behind }
+  if @release >= device.floor { return :not_below_floor }
+  :honored
+}
+
+// Takes a check-in that comes with a token. `release` is that token's, if the device has such a
+// token. A refusal isn't a failure, since the report has to be saved: a higher counter is what
+// kills tokens.
+pub fn State.redeem(edit self, report: Report, hash: Str, release: Release?) -> Verdict {
+  claim (result == :honored)
+    == ((old @tokens).get(hash) is some(token)
+      and not token.is_spent
+      and token.owner_changes == old @device.owner_changes
+      and old @device.security_counter <= token.security_counter
+      and report.security_counter == token.security_counter
+      and release is some(target)
+      and not target.is_revoked
+      and token.release < max(old @device.floor, report.floor))
+
+  // The verdict tells the truth about what was done, and the report counts either way.
+  claim if result == :honored {
+    @tokens.get(hash) is some(token) and token.is_spent and @device.floor == token.release
+  } else {
+    identical(@tokens, old @tokens) and @device.floor == max(old @device.floor, report.floor)
+  }
+
+  claim @device.security_counter == max(old @device.security_counter, report.security_counter)
+
+  _ = @take_report(report)
+  edit token = @tokens.get(hash) else return :unknown_token
+  target = release else panic("a token's release is looked up with it")
+  if target.number != token.release { panic("that's another token's release") }
+
+  verdict = token.verdict(@device, report, target.is_revoked)
+  if verdict == :honored {
+    token.is_spent = true
+    @device.floor = token.release
+  }
+
+  verdict
 }

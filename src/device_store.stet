@@ -6,7 +6,7 @@ import server/db { Tx }
 import server/db_group
 import server/tables
 import ./codes { Approval }
-import ./device_state { Device, Request, State }
+import ./device_state { Device, Request, State, Token }
 import ./releases { Release }
 
 pub type Devices {}
@@ -18,6 +18,14 @@ Devices is tables.Shared {
 
 pub type Requests {}
 Requests is tables.Shared { name = "request" }
+
+type Tokens {}
+Tokens is tables.Shared { name = "token" }
+
+// Returns none unless this device has a token with this hash.
+pub fn release_of_token(edit tx: Tx, serial: Str, hash: Str) -> Int? {
+  tx.one<Int>("select release from {Tokens.rows()} where serial = {serial} and hash = {hash}")
+}
 
 pub fn requests() -> sql.Rows<Requests> { Requests.rows().read_only() }
 
@@ -102,5 +110,38 @@ fn keep_rules<T: Owned>(
     }
   }
 
+  // A token is never removed or changed, except to be spent, and a spent one stays spent.
+  claim every hash: Text {
+    if (old state).tokens.get(hash) is some(token) {
+      state.tokens.get(hash) == some(token)
+        or state.tokens.get(hash) == some(Token { ..token, is_spent: true })
+    }
+  }
+
+  // A token is only spent if the counter and the owner are as they were at issue, and its release
+  // isn't revoked. The floor is then exactly that release.
+  claim every hash: Text {
+    if is_newly_spent(old state, state, hash) and state.tokens.get(hash) is some(token) {
+      state.device.security_counter == token.security_counter
+        and state.device.owner_changes == token.owner_changes
+        and facts.release is some(release)
+        and release.number == token.release
+        and not release.is_revoked
+        and state.device.floor == token.release
+    }
+  }
+
+  // Nothing else lowers the floor.
+  claim if state.device.floor < (old state).device.floor {
+    any hash: Text { is_newly_spent(old state, state, hash) }
+  }
+
   change(edit state, facts)
+}
+
+spec fn is_newly_spent(was: State, now: State, hash: Text) -> Bool {
+  was.tokens.get(hash) is some(before)
+    and not before.is_spent
+    and now.tokens.get(hash) is some(after)
+    and after.is_spent
 }

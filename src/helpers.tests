@@ -124,3 +124,13 @@ pub fn enter_code(id: Int, code: Str) -> Reply {
 }
 
 pub fn Mailed.approve(self) -> Reply { enter_code(@id, @code) }
+
+// Takes S-1 through a request and its approval.
+pub fn World.new_token(self, release: Int) -> Text {
+  mailed_code(@tess, release).approve().text_at("token")
+}
+
+pub fn present(device: TestClient, token: Str, floor: Int = 7, counter: Int = 40) -> Reply {
+  body = json.object().put("floor", floor).put("security_counter", counter).put("token", token)
+  device.post("/check-ins", body.finish())
+}

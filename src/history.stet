@@ -4,9 +4,9 @@ import sql { Row }
 import server/db { Page, Tx }
 import server/members_sql
 import server/tables
-import ./device_state { Device }
+import ./device_state { Device, Verdict }
 
-// `advanced` means that the device reported a higher floor or security counter.
+// `advanced` means that the device reported a higher floor or security counter, with no token.
 pub type Kind =
   | registered
   | owner_changed
@@ -15,6 +15,7 @@ pub type Kind =
   | advanced
   | requested
   | token_issued
+  | token_presented
 
 pub Kind is Json
 pub Kind is Row
@@ -24,6 +25,7 @@ pub data Event {
   staff_id: Text? = none,  // who did it, unless that was the device or its owner
   request_id: Int? = none,
   release: Int? = none,
+  verdict: Verdict? = none,
 }
 
 // The last three fields are the device's, as the event left them.
@@ -34,6 +36,7 @@ pub data Entry is Json, Row {
   staff_name: Text?,
   request_id: Int?,
   release: Int?,
+  verdict: Verdict?,
   owner: Text,
   floor: Int,
   security_counter: Int,
@@ -50,9 +53,9 @@ pub fn record(edit tx: Tx, serial: Str, device: Device, event: Event) {
 
   tx.execute("""
     insert into {Events.rows()}
-      (serial, kind, staff_name, request_id, release, owner, floor, security_counter)
+      (serial, kind, staff_name, request_id, release, verdict, owner, floor, security_counter)
     values (
-      {serial}, {event.kind}, {staff_name}, {event.request_id}, {event.release},
+      {serial}, {event.kind}, {staff_name}, {event.request_id}, {event.release}, {event.verdict},
       {device.owner}, {device.floor}, {device.security_counter})
     """)
 }
