@@ -1,0 +1,116 @@
+// Scenes in which callers race, or in which the server, its database or a reply fails partway.
+import tasks
+import server/scenarios
+import ./helpers {
+  World, check_in, mailed_code, present, revoke_release, set_owner, set_up, with_server,
+}
+
+with scenarios
+
+// Each entry of S-1's history, as its verdict if it has one, and otherwise as its kind.
+fn outcomes(world: World) -> List<Text> {
+  page = world.admin.get("/devices/S-1/history")
+  List.filled_by(page.int_at("items.size"), at => {
+    kind = page.text_at("items.{at}.kind")
+    if kind == "token_presented" { page.text_at("items.{at}.verdict") } else { kind }
+  })
+}
+
+fn floor_of(world: World) -> Int { world.admin.get("/devices/S-1").int_at("floor") }
+
+test "a token that's presented three times at once is honored once" {
+  with_server(() => {
+    world = set_up()
+    token = world.new_token(5)
+    replies = simulate(only: [], () => tasks.map_index(3, _ => present(world.device, token)))
+    expect replies.map(reply => reply.text_at("verdict")).sorted()
+      == ["already_used", "already_used", "honored"]
+  })
+}
+
+test "a token that races a higher counter is honored only if it came first" {
+  with_server(() => {
+    world = set_up()
+    token = world.new_token(5)
+    _ = simulate(only: [], () => {
+      tasks.all(() => present(world.device, token), () => check_in(world.device, 0, 41))
+    })
+
+    ending = (copy outcomes(world)[4..], floor_of(world))
+    expect ending == (["honored", "advanced"], 5) or ending == (["advanced", "counter_advanced"], 7)
+  })
+}
+
+test "a token that races a change of owner is honored only if it came first" {
+  with_server(() => {
+    world = set_up()
+    token = world.new_token(5)
+    _ = simulate(only: [], () => {
+      tasks.all(
+        () => present(world.device, token),
+        () => set_owner(world.admin, "S-1", "bo@example.com"),
+      )
+    })
+
+    ending = (copy outcomes(world)[4..], floor_of(world))
+    expect ending == (["honored", "owner_changed"], 5)
+      or ending == (["owner_changed", "owner_changed"], 7)
+  })
+}
+
+test "a code that races a change of owner never gets a token that works" {
+  with_server(() => {
+    world = set_up()
+    mailed = mailed_code(world.tess, 5)
+    (approved, _) = simulate(only: [], () => {
+      tasks.all(() => mailed.approve(), () => set_owner(world.admin, "S-1", "bo@example.com"))
+    })
+
+    if approved.status() == 201 {
+      expect present(world.device, approved.text_at("token")).text_at("verdict") == "owner_changed"
+    } else {
+      expect approved.text_at("code") == "request_closed"
+    }
+  })
+}
+
+test "once a revocation has been answered, no token is issued or honored" {
+  with_server(() => {
+    world = set_up()
+    (token, mailed) = (world.new_token(3), mailed_code(world.tess, 3))
+    (_, _, at_revocation) = simulate(only: [], () => {
+      tasks.all(
+        () => present(world.device, token),
+        () => mailed.approve(),
+        () => {
+          expect revoke_release(world.admin, 3).status() == 204
+          outcomes(world)
+        },
+      )
+    })
+
+    for outcome in outcomes(world)[at_revocation.size..] { expect outcome == "release_revoked" }
+  })
+}
+
+test "whatever fails, a device that retries under one key is honored exactly once" {
+  with_server(() => {
+    world = set_up()
+    token = world.new_token(5)
+    retrying = world.device.with_header("idempotency-key", "check-in 1")
+    _ = simulate(() => present(retrying, token))
+    expect present(retrying, token).body == `{"floor":5,"verdict":"honored"}`
+    expect present(world.device, token, floor: 5).text_at("verdict") == "already_used"
+    expect outcomes(world)[4..] == ["honored", "already_used"]
+  })
+}
+
+test "whatever fails, a code gets exactly one token" {
+  with_server(() => {
+    world = set_up()
+    mailed = mailed_code(world.tess, 5)
+    replies = [simulate(() => mailed.approve()), mailed.approve()]
+    expect replies.count(reply => reply.end is :status(201)) <= 1
+    expect outcomes(world)[2..] == ["requested", "token_issued"]
+  })
+}
