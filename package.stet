@@ -8,3 +8,5 @@ limits src/main.stet
 
   // A group's key can name any device, so only the module that keeps the rules may make one.
   only src/device_store may use db.unchecked
+  only src/device_store, src/history, src/releases may use server/tables
+  only src/codes may use server/email_codes

@@ -20,10 +20,22 @@ import ./check_ins
 import ./codes
 import ./database { accounts }
 import ./device_keys
+import ./device_store
 import ./devices
 import ./downgrades
+import ./history
 import ./releases
 import ./staff
+
+// Only these functions write to the app's tables, so no route can go around the rules that
+// `device_store.update` keeps.
+claim never uses Db.write except [
+  device_store.add,
+  device_store.update,
+  history.record,
+  releases.add_release,
+  releases.revoke,
+]
 
 fn add_routes(edit router: http.Router<Text>, relay: mail.Relay, sender: smtp.Address) {
   from relay
