@@ -1,0 +1,120 @@
+#!/usr/bin/env python3
+# Runs two copies of the built server on one database, with the largest values that each route takes.
+# It's given the program's path in PROGRAM, free ports from PORT, and an empty database in DATABASE_URL.
+import http.client
+import json
+import os
+import re
+import subprocess
+import time
+from concurrent.futures import ThreadPoolExecutor
+
+PORTS = [int(os.environ["PORT"]), int(os.environ["PORT"]) + 1]
+PASSWORD = "the password of admin"
+LARGEST = 2**63 - 1
+SERIAL = "S" * 100
+servers = []
+
+
+def wait_for(what, find):
+    deadline = time.monotonic() + 60
+    while time.monotonic() < deadline:
+        if found := find():
+            return found
+        time.sleep(0.05)
+    raise AssertionError(f"gave up waiting for {what}")
+
+
+def call(copy, method, path, body=None, bearer=None):
+    """Returns the response's status and its JSON body."""
+    headers = {"Content-Type": "application/json"}
+    if bearer:
+        headers["Authorization"] = f"Bearer {bearer}"
+    connection = http.client.HTTPConnection("127.0.0.1", PORTS[copy], timeout=60)
+    connection.request(method, path, None if body is None else json.dumps(body), headers)
+    response = connection.getresponse()
+    text = response.read()
+    connection.close()
+    return response.status, json.loads(text) if text.startswith(b"{") else None
+
+
+def must(status, *request):
+    got, body = call(*request)
+    assert got == status, (request[:3], got, body)
+    return body
+
+
+def is_up(copy):
+    try:
+        return call(copy, "GET", "/healthz")[0] == 200
+    except ConnectionError:
+        return False
+
+
+def start_both():
+    # With SMTP=log, mail is printed to the log.
+    settings = {"ADMIN_NAME": "admin", "ADMIN_PASSWORD": PASSWORD, "SMTP": "log", "MAIL_FROM": "support@maker.example"}
+    with open("log", "a") as log:
+        for port in PORTS:
+            environment = {**os.environ, **settings, "PORT": str(port)}
+            servers.append(subprocess.Popen([os.environ["PROGRAM"]], env=environment, stdout=log, stderr=log))
+    wait_for("both copies", lambda: is_up(0) and is_up(1))
+
+
+def kill_both():
+    while servers:
+        server = servers.pop()
+        server.kill()
+        server.wait()
+
+
+def mailed_code():
+    with open("log") as log:
+        found = re.search(r"Code: ([a-z0-9-]+)", log.read())
+    return found and found[1]
+
+
+def at_once(count, send):
+    with ThreadPoolExecutor(16) as pool:
+        return list(pool.map(lambda at: send(at % 2), range(count)))
+
+
+try:
+    start_both()
+    admin = must(200, 0, "POST", "/login", {"name": "admin", "password": PASSWORD})["token"]
+    target = LARGEST - 1
+    must(201, 0, "POST", "/releases", {"number": target, "name": "é" * 100}, admin)
+    must(400, 0, "POST", "/releases", {"number": LARGEST + 1, "name": "too high"}, admin)
+
+    report = {"floor": LARGEST, "security_counter": LARGEST}
+    must(201, 1, "POST", "/devices", {"serial": SERIAL, "owner": "a" * 64 + "@example.com", **report}, admin)
+    key = must(201, 0, "POST", f"/devices/{SERIAL}/key", {"password": PASSWORD}, admin)["key"]
+    request = must(202, 1, "POST", f"/devices/{SERIAL}/downgrades", {"release": target}, admin)["id"]
+
+    # One code gets one token.
+    code = wait_for("the mail", mailed_code)
+    replies = at_once(16, lambda copy: call(copy, "POST", f"/downgrades/{request}/approval", {"code": code}))
+    assert sorted(status for status, _ in replies) == [201] + [403] * 15, replies
+    [token] = [body["token"] for status, body in replies if status == 201]
+
+    # One token is honored once, and stays spent after a crash.
+    def present(copy, sent=token):
+        return must(200, copy, "POST", "/check-ins", {**report, "token": sent}, key)
+
+    answers = at_once(16, present)
+    assert sorted(answer["verdict"] for answer in answers) == ["already_used"] * 15 + ["honored"], answers
+    assert {"floor": target, "verdict": "honored"} in answers
+    kill_both()
+    start_both()
+    assert present(0)["verdict"] == "already_used"
+    history = must(200, 1, "GET", f"/devices/{SERIAL}/history", None, admin)["items"]
+    assert [entry["verdict"] for entry in history[4:]] == ["honored"] + ["already_used"] * 16, history
+
+    assert present(0, "x" * 65_000)["verdict"] == "unknown_token"
+    must(413, 0, "POST", "/check-ins", {**report, "token": "x" * 66_000}, key)
+
+    # A device that checks in without pause is held off.
+    statuses = [call(1, "POST", "/check-ins", report, key)[0] for _ in range(700)]
+    assert set(statuses[:600]) == {200} and set(statuses[600:]) <= {200, 429} and 429 in statuses, statuses
+finally:
+    kill_both()
