@@ -15,3 +15,21 @@
 5. Once my device has reported a security counter higher than the one recorded at issue, the token is dead for good.
 6. Once a device changes hands, the codes and tokens from before are dead for good, even if it comes back to the same owner.
 7. Every token that a device presents is in its history, with what came of it.
+
+## Other rules
+- The counter at issue is the highest that the device had reported, or was registered with. If it had advanced without checking in, the token is refused, and the owner needs a new one.
+- A check-in raises the recorded floor and counter to what it reports, even if its token is refused.
+- A release has to be below the device's floor when it's asked for, approved and redeemed.
+- A revocation can't be undone.
+- A device can have requests for several releases, and several live tokens. Each needs its own approval, and using one doesn't end the others.
+- Asking again for the same release mails another code for the same request. A code lasts an hour, and the first that's used ends the request's others.
+- A request gets five mails at once, and then one every 12 minutes. Past that, the technician still gets 202 and nothing is sent.
+- No code is mailed if the owner changes or the release is revoked before it goes out.
+- An owner who loses their token, or the reply that had it, needs a new request.
+- A retry under the same idempotency key within a day gets the first reply again, even `honored`. It's the same redemption, and changes nothing.
+- A request outlasts the account of the technician who made it, since it does nothing until the owner approves.
+- Owners' addresses are ASCII, and ignore case. Giving a device the owner that it has is no change.
+- A serial has 1 to 100 ASCII letters, digits, hyphens, underscores or colons. Devices are never removed.
+- A device has one key at a time, which is shown once. A new key leaves its tokens alive, and a new owner leaves its key working.
+- A staff session lasts 12 hours.
+- Each copy of the server allows 600 check-ins an hour for a key, and 600 requests and 600 approvals an hour from a network address.

@@ -1,3 +1,70 @@
 # Owner-approved firmware downgrade
 
-An HTTP service on Postgres that lets one device go back to older firmware, once its owner has approved. SPEC.md describes it, and NOTES.md has its rules.
+An HTTP service on Postgres that lets one device go back to firmware below its anti-rollback floor. A technician asks, the device's owner is mailed a code, and entering that code gets a one-time token, which the device presents when it next checks in. NOTES.md has the rules and the open questions.
+
+## Running it
+Build it with `stet build`, which writes tmp/main. It needs Postgres 14 or later, and any number of copies can share one database.
+
+| Setting | |
+|-|-|
+| `DATABASE_URL` | The database. The server makes its own tables |
+| `ADMIN_NAME`, `ADMIN_PASSWORD` | The first admin. To add another, start it with a new name |
+| `SMTP`, `SMTP_LOGIN` | The mail relay's HOST:PORT, and user:password@HOST if it needs a login. `SMTP=log` prints mail to the log |
+| `MAIL_FROM` | The address that codes are sent from |
+| `HOST`, `PORT`, `HOSTS` | Where it listens (127.0.0.1:8080), and the names that it answers to |
+
+This runs it on a development database:
+
+    ADMIN_NAME=admin ADMIN_PASSWORD='a long password' SMTP=log MAIL_FROM=support@maker.example kit/bin/with-database tmp/main
+
+In another shell, add a release and a device, and ask for a downgrade:
+
+    url=127.0.0.1:8080
+    field() { python3 -c "import json, sys; print(json.load(sys.stdin)['$1'])"; }
+    admin="Authorization: Bearer $(curl -s $url/login --json '{"name": "admin", "password": "a long password"}' | field token)"
+    curl $url/releases -H "$admin" --json '{"number": 5, "name": "2.4.1"}'
+    curl $url/devices -H "$admin" --json '{"serial": "S-1", "owner": "ann@example.com", "floor": 7, "security_counter": 40}'
+    key=$(curl -s $url/devices/S-1/key -H "$admin" --json '{"password": "a long password"}' | field key)
+    curl $url/devices/S-1/downgrades -H "$admin" --json '{"release": 5}'
+
+Set `code` to the one in the server's log. Then approve as the owner, and check in as the device, which is answered `{"floor":5,"verdict":"honored"}`:
+
+    token=$(curl -s $url/downgrades/1/approval --json "{\"code\": \"$code\"}" | field token)
+    curl $url/check-ins -H "Authorization: Bearer $key" --json "{\"floor\": 7, \"security_counter\": 40, \"token\": \"$token\"}"
+
+## Routes
+Staff send the token from their login as a bearer token, and devices send their key. An admin can also do all that a technician can. Lists take `limit`, and the last page's `next` as `after`.
+
+| Who | Route | Body |
+|-|-|-|
+| Anyone | `POST /login` | `name`, `password` |
+| Admin | `POST /technicians`, `DELETE /technicians/:name` | `name`, `password`, to add one |
+| Admin | `POST /releases` | `number`, which is lower for an older release, and `name` |
+| Admin | `POST /releases/:number/revocation` | |
+| Admin | `POST /devices` | `serial`, `owner` (an email address), `floor` (a release's number), `security_counter` |
+| Admin | `PUT /devices/:serial/owner` | `owner` |
+| Admin | `POST /devices/:serial/key`, `DELETE /devices/:serial/key` | The admin's `password`, to issue one |
+| Technician | `POST /password`, `POST /logout` | `old_password`, `password`, to change it |
+| Technician | `GET /releases`, `GET /devices/:serial`, `GET /devices/:serial/history` | |
+| Technician | `POST /devices/:serial/downgrades` | `release`, by its number |
+| Owner | `POST /downgrades/:id/approval` | `code`. The mail has the id |
+| Device | `POST /check-ins` | `floor`, `security_counter`, and `token` if it has one |
+| Anyone | `GET /healthz` | |
+
+A check-in with a token gets 200 and a `verdict`. **A device may lower its floor only if that's `honored`,** and only to the `floor` in that reply. The others are `unknown_token`, `already_used`, `owner_changed`, `counter_advanced`, `release_revoked`, `counter_behind` and `not_below_floor`. So that a lost reply doesn't cost it the token, a device should send a new `idempotency-key` header with each check-in, and the same one when it retries.
+
+## What's proved
+These hold for every change that a route makes to a registered device, given the rows that it has read:
+- A token is issued only for a waiting request that has been approved, and not for a revoked release. It records the device's counter at that moment. A change of owner ends every waiting request.
+- A token is spent at most once, and only while the device's counter and owner haven't changed since its issue and its release isn't revoked. The recorded counter never falls, and an owner who gets a device back counts as another change.
+- Spending a token sets the floor to exactly its release, and nothing else lowers the floor.
+
+The function that judges a token says `honored` exactly when the token meets those conditions, the reported counter equals the token's, and the release is below the floor. Only then does it spend the token, and it records a higher counter either way.
+
+## What's only tested
+- That a code goes only to the owner, expires, and approves only its own request.
+- That the right device, token and release are read and locked, and that replies and the history say what was decided, including which reason is given for a refusal.
+- Sign-in, roles and keys.
+- Races, crashes and lost replies, in simulation and on two real copies. Generated steps are also compared with a plain model.
+
+Mail has only been sent to a simulated relay and to the log.
