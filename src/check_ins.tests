@@ -113,3 +113,13 @@ test "another device can neither use a token nor spend it" {
     expect present(world.device, token).text_at("verdict") == "honored"
   })
 }
+
+test "a token outlasts its device's key, but only the new key can present it" {
+  with_server(() => {
+    world = set_up()
+    token = world.new_token(5)
+    rekeyed = helpers.with_key("S-1", helpers.issue_key(world.admin, "S-1").text_at("key"))
+    expect present(world.device, token).status() == 401
+    expect present(rekeyed, token).text_at("verdict") == "honored"
+  })
+}

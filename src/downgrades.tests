@@ -156,3 +156,41 @@ test "two codes for one request that are entered at once get one token" {
     expect statuses.sorted() == [201, 403]
   })
 }
+
+test "a code that's waiting isn't mailed once its release is revoked" {
+  with_server(() => {
+    world = set_up()
+    set_peer("smtp", :down)
+    for release in [3, 5] {
+      expect helpers.request_downgrade(world.tess, release).status() == 202
+    }
+
+    _ = revoke_release(world.admin, 3)
+
+    since = checkpoint()
+    set_peer("smtp", :ok)
+    expect becomes_true(1m, () => not since.outgoing_calls("MAIL").is_empty())
+    expect consistently(1m, () => since.outgoing_calls("MAIL").size == 1)
+    expect since.outgoing_calls("MAIL")[0].contains("firmware 5.0")
+  })
+}
+
+test "asking over and over doesn't flood the owner" {
+  with_server(() => {
+    world = set_up()
+    since = checkpoint()
+    for _ in 0..5 { _ = mailed_code(world.tess, 5) }
+    expect helpers.request_downgrade(world.tess, 5).status() == 202
+    expect consistently(20s, () => since.outgoing_calls("MAIL").size == 5)
+  })
+}
+
+test "a request and its history outlast the technician's account" {
+  with_server(() => {
+    world = set_up()
+    mailed = mailed_code(world.tess, 5)
+    expect world.admin.delete("/technicians/tess").status() == 204
+    expect mailed.approve().status() == 201
+    expect world.admin.get("/devices/S-1/history").text_at("items.2.staff_name") == "tess"
+  })
+}
