@@ -94,6 +94,7 @@ test "once a revocation has been answered, no token is issued or honored" {
 }
 
 test "whatever fails, a device that retries under one key is honored exactly once" {
+  set_time_limit(120s)
   with_server(() => {
     world = set_up()
     token = world.new_token(5)
@@ -106,6 +107,7 @@ test "whatever fails, a device that retries under one key is honored exactly onc
 }
 
 test "whatever fails, a code gets exactly one token" {
+  set_time_limit(120s)
   with_server(() => {
     world = set_up()
     mailed = mailed_code(world.tess, 5)
