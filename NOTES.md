@@ -26,7 +26,7 @@
 - A request gets five mails at once, and then one every 12 minutes. Past that, the technician still gets 202 and nothing is sent.
 - No code is mailed if the owner changes or the release is revoked before it goes out.
 - An owner who loses their token, or the reply that had it, needs a new request.
-- A retry under the same idempotency key within a day gets the first reply again, even `honored`. It's the same redemption, and changes nothing.
+- A check-in that's retried within a day, with the same device key and idempotency key, gets its first reply again and changes nothing. But `honored` is only repeated while the recorded floor, counter and owner are as the token left them, and its release isn't revoked. Otherwise the retry gets `already_used`, which goes in the history.
 - A request outlasts the account of the technician who made it, since it does nothing until the owner approves.
 - Owners' addresses are ASCII, and ignore case. Giving a device the owner that it has is no change.
 - A serial has 1 to 100 ASCII letters, digits, hyphens, underscores or colons. Devices are never removed.

@@ -4,17 +4,18 @@ import json { Json }
 import sha256
 import server/api_keys_sql
 import server/db { Tx }
-import server/http { SignedIn }
+import server/http { Response, SignedIn }
+import server/idempotency_sql
 import server/rate
 import server/verbs { Verbs }
 import ./device_state { Counter, Report, Verdict }
 import ./device_store { Facts }
 import ./history { Event }
-import ./releases { ReleaseNumber }
+import ./releases { Release, ReleaseNumber }
 
 pub fn add_routes(edit router: http.Router<Text>) {
   router.with(http.Options { caller_kinds: ["device"] }, group => {
-    group.change("POST /check-ins", check_in)
+    group.write("POST /check-ins", check_in)
   })
 }
 
@@ -37,7 +38,28 @@ CallingDevice is verbs.Caller<Text> {
 data CheckIn is Json { floor: ReleaseNumber, security_counter: Counter, token: Text? }
 data Answer is Json { floor: Int, verdict: Verdict? = none }
 
-fn check_in(caller: CallingDevice, edit tx: Tx, sent: CheckIn) -> Answer {
+fn Answer.to_response(self) -> Response { http.json(200, json.encode(self)) }
+
+// A retry under the same idempotency key gets the first reply, unless that was `honored`. That one
+// lets the device lower its floor, so it's checked against the record as it is now.
+fn check_in(caller: CallingDevice, request: http.Request, sent: CheckIn) -> Response {
+  reply = idempotency_sql.write(request, caller.by, tx => {
+    take_check_in(edit tx, caller, sent).to_response().any_repeat()
+  })
+
+  if not reply.is_repeat or not says_honored(reply) { return reply }
+  token = sent.token else panic("only a check-in with a token is honored")
+  answer = db.beside_the_request(() => db.transaction(tx => take_retry(edit tx, caller, token)))
+  answer.to_response()
+}
+
+fn says_honored(reply: Response) -> Bool {
+  reply.status == 200
+    and reply.bytes() is some(body)
+    and json.decode<Answer>(body).verdict == :honored
+}
+
+fn take_check_in(edit tx: Tx, caller: CallingDevice, sent: CheckIn) -> Answer {
   // The serial comes from the key, so a device can only ever speak for itself.
   serial = api_keys_sql.lock_device(edit tx, caller.by)
   report = Report { floor: sent.floor, security_counter: sent.security_counter }
@@ -53,15 +75,42 @@ fn check_in(caller: CallingDevice, edit tx: Tx, sent: CheckIn) -> Answer {
 }
 
 fn present_token(edit tx: Tx, serial: Str, report: Report, token: Str) -> Answer {
-  hash = codec.hex(sha256.sha256(token))
-  number = device_store.release_of_token(edit tx, serial, hash)
-  release = if number is some(found) { some(releases.hold(edit tx, found)) } else { none }
+  (hash, release) = look_up(edit tx, serial, token)
   (verdict, saved) = device_store.update(edit tx, serial, Facts { release }, (state, facts) => {
     state.redeem(report, hash, facts.release)
   })
 
   request_id = saved.tokens.get(hash)?.request_id
-  event = Event { kind: :token_presented, request_id, release: number, verdict }
+  event = Event { kind: :token_presented, request_id, release: release?.number, verdict }
   history.record(edit tx, serial, saved.device, event)
   Answer { floor: saved.device.floor, verdict }
+}
+
+// The report isn't taken again, since it's from before the downgrade and would undo that in the
+// record. The history has the first answer already, so only a refusal is added to it.
+fn take_retry(edit tx: Tx, caller: CallingDevice, token: Str) -> Answer {
+  serial = api_keys_sql.lock_device(edit tx, caller.by)
+  (hash, release) = look_up(edit tx, serial, token)
+  state = device_store.lock(edit tx, serial)
+  if state.redemption_stands(hash, release) {
+    return Answer { floor: state.device.floor, verdict: :honored }
+  }
+
+  request_id = state.tokens.get(hash)?.request_id
+  event = Event {
+    kind: :token_presented,
+    request_id,
+    release: release?.number,
+    verdict: :already_used,
+  }
+
+  history.record(edit tx, serial, state.device, event)
+  Answer { floor: state.device.floor, verdict: :already_used }
+}
+
+// Returns the token's hash, and its release if the device has such a token.
+fn look_up(edit tx: Tx, serial: Str, token: Str) -> (Text, Release?) {
+  hash = codec.hex(sha256.sha256(token))
+  number = device_store.release_of_token(edit tx, serial, hash) else return (hash, none)
+  (hash, releases.hold(edit tx, number))
 }

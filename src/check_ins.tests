@@ -1,6 +1,7 @@
-import server/scenarios
+import server/scenarios { kill, move_clock, start }
 import ./helpers {
-  history_of, new_device, present, revoke_release, set_owner, set_up, signed_in, with_server,
+  history_of, new_device, present, revoke_release, set_owner, set_up, signed_in, under_key,
+  with_server,
 }
 
 with scenarios
@@ -121,5 +122,101 @@ test "a token outlasts its device's key, but only the new key can present it" {
     rekeyed = helpers.with_key("S-1", helpers.issue_key(world.admin, "S-1").text_at("key"))
     expect present(world.device, token).status() == 401
     expect present(rekeyed, token).text_at("verdict") == "honored"
+  })
+}
+
+test "a retry is told `honored` again while nothing has changed, and adds nothing" {
+  with_server(() => {
+    world = set_up()
+    (token, retrying) = (world.new_token(5), under_key(world.device, "check-in 1"))
+    expect present(retrying, token).body == `{"floor":5,"verdict":"honored"}`
+    _ = revoke_release(world.admin, 3)
+    kill()
+    start([])
+    move_clock(23h)
+    expect present(retrying, token).body == `{"floor":5,"verdict":"honored"}`
+
+    world_now = helpers.World { ..world, admin: signed_in("admin") }
+    expect world_now.outcomes()[4..] == ["honored"] and world_now.floor() == 5
+  })
+}
+
+// What can happen between a token being honored and the retry, and the floor that it leaves.
+table Since                        | floor: Int {
+  higher_counter                   | 5
+  higher_floor                     | 9
+  the_old_floor                    | 7
+  lower_floor                      | 3
+  new_owner                        | 5
+  sold_and_back                    | 5
+  revocation                       | 5
+  the_device_moved_on_and_was_sold | 9
+}
+
+test "a retry is refused once anything has changed, and the history says so" {
+  since = each(Since.all)
+  with_server(() => {
+    world = set_up()
+    (token, retrying) = (world.new_token(5), under_key(world.device, "check-in 1"))
+    expect present(retrying, token).text_at("verdict") == "honored"
+    _ = match since {
+      :higher_counter => helpers.check_in(world.device, 5, 41)
+      :higher_floor | :the_old_floor => helpers.check_in(world.device, since.floor, 40)
+      :lower_floor => present(world.device, world.new_token(3), floor: 5)
+      :new_owner => set_owner(world.admin, "S-1", "bo@example.com")
+      :sold_and_back => {
+        _ = set_owner(world.admin, "S-1", "bo@example.com")
+        set_owner(world.admin, "S-1", "ann@example.com")
+      }
+      :revocation => revoke_release(world.admin, 5)
+      :the_device_moved_on_and_was_sold => {
+        _ = helpers.check_in(world.device, 9, 41)
+        set_owner(world.admin, "S-1", "bo@example.com")
+      }
+    }
+
+    earlier = world.outcomes()
+    reply = present(retrying, token)
+    expect reply.text_at("verdict") == "already_used" and reply.int_at("floor") == since.floor
+    expect world.outcomes() == earlier + ["already_used"] and world.floor() == since.floor
+  })
+}
+
+test "a retry counts as a new check-in after a day, under a new key, or from another device" {
+  with_server(() => {
+    world = set_up()
+    other = new_device(world.admin, "S-2", "ann@example.com")
+    (token, retrying) = (world.new_token(5), under_key(world.device, "check-in 1"))
+    expect present(retrying, token).text_at("verdict") == "honored"
+    expect present(under_key(other, "check-in 1"), token).body
+      == `{"floor":7,"verdict":"unknown_token"}`
+
+    move_clock(25h)
+    expect present(retrying, token).body == `{"floor":7,"verdict":"already_used"}`
+
+    admin = signed_in("admin")
+    second = helpers.mailed_code(admin, 5).approve().text_at("token")
+    retrying_second = under_key(world.device, "check-in 2")
+    expect present(retrying_second, second).text_at("verdict") == "honored"
+    rekeyed = helpers.with_key("S-1", helpers.issue_key(admin, "S-1").text_at("key"))
+    expect present(retrying_second, second).status() == 401
+    expect present(under_key(rekeyed, "check-in 2"), second).body
+      == `{"floor":7,"verdict":"already_used"}`
+  })
+}
+
+test "any other retry gets its first reply and changes nothing, and a key fits only one body" {
+  with_server(() => {
+    world = set_up()
+    token = world.new_token(5)
+    (plain, refused) = (under_key(world.device, "plain"), under_key(world.device, "refused"))
+    expect helpers.check_in(plain).body == `{"floor":7}`
+    expect present(refused, token, counter: 39).text_at("verdict") == "counter_behind"
+    expect present(refused, token).text_at("code") == "key_reused"
+    expect present(world.device, token).text_at("verdict") == "honored"
+
+    expect helpers.check_in(plain).body == `{"floor":7}`
+    expect present(refused, token, counter: 39).text_at("verdict") == "counter_behind"
+    expect world.outcomes()[4..] == ["counter_behind", "honored"] and world.floor() == 5
   })
 }

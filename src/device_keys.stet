@@ -47,6 +47,5 @@ fn revoke_key(admin: Admin, edit tx: Tx, serial: Serial) {
 // 404 if there's no such device.
 fn end_key(edit tx: Tx, serial: Str) -> Device {
   api_keys_sql.revoke_device_keys(edit tx, serial)
-  (_, locked) = device_store.update(edit tx, serial, (_, _) => {})
-  locked.device
+  device_store.lock(edit tx, serial).device
 }

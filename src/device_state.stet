@@ -172,3 +172,17 @@ pub fn State.redeem(edit self, report: Report, hash: Str, release: Release?) -> 
 
   verdict
 }
+
+// Whether the record is still as spending this token left it, and its release isn't revoked. Only
+// then may a device that missed the reply be told `honored` again. Otherwise it could go back a
+// second time, or past a higher counter or a new owner.
+pub fn State.redemption_stands(self, hash: Str, release: Release?) -> Bool {
+  token = @tokens.get(hash) else return false
+  target = release else return false
+  token.is_spent
+    and @device.floor == token.release
+    and @device.security_counter == token.security_counter
+    and @device.owner_changes == token.owner_changes
+    and target.number == token.release
+    and not target.is_revoked
+}

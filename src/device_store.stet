@@ -72,6 +72,11 @@ pub fn update<T: Owned>(
   )
 }
 
+// Locks the device as `update` does, and returns it unchanged.
+pub fn lock(edit tx: Tx, serial: Str) -> State {
+  update(edit tx, serial, (_, _) => {}).1
+}
+
 fn tables_of(edit state: State, edit group: db_group.Tables) {
   group.required_row("device (serial)", edit state.device)
   group.rows("request (serial, release)", edit state.requests)

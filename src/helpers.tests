@@ -134,3 +134,19 @@ pub fn present(device: TestClient, token: Str, floor: Int = 7, counter: Int = 40
   body = json.object().put("floor", floor).put("security_counter", counter).put("token", token)
   device.post("/check-ins", body.finish())
 }
+
+// The same client, sending this idempotency key with every call.
+pub fn under_key(client: TestClient, key: Str) -> TestClient {
+  client.with_header("idempotency-key", key)
+}
+
+// Each entry of S-1's history, as its verdict if it has one, and otherwise as its kind.
+pub fn World.outcomes(self) -> List<Text> {
+  page = @admin.get("/devices/S-1/history")
+  List.filled_by(page.int_at("items.size"), at => {
+    kind = page.text_at("items.{at}.kind")
+    if kind == "token_presented" { page.text_at("items.{at}.verdict") } else { kind }
+  })
+}
+
+pub fn World.floor(self) -> Int { @admin.get("/devices/S-1").int_at("floor") }

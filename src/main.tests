@@ -2,21 +2,10 @@
 import tasks
 import server/scenarios
 import ./helpers {
-  World, check_in, mailed_code, present, revoke_release, set_owner, set_up, with_server,
+  check_in, mailed_code, present, revoke_release, set_owner, set_up, under_key, with_server,
 }
 
 with scenarios
-
-// Each entry of S-1's history, as its verdict if it has one, and otherwise as its kind.
-fn outcomes(world: World) -> List<Text> {
-  page = world.admin.get("/devices/S-1/history")
-  List.filled_by(page.int_at("items.size"), at => {
-    kind = page.text_at("items.{at}.kind")
-    if kind == "token_presented" { page.text_at("items.{at}.verdict") } else { kind }
-  })
-}
-
-fn floor_of(world: World) -> Int { world.admin.get("/devices/S-1").int_at("floor") }
 
 test "a token that's presented three times at once is honored once" {
   with_server(() => {
@@ -36,7 +25,7 @@ test "a token that races a higher counter is honored only if it came first" {
       tasks.all(() => present(world.device, token), () => check_in(world.device, 0, 41))
     })
 
-    ending = (copy outcomes(world)[4..], floor_of(world))
+    ending = (copy world.outcomes()[4..], world.floor())
     expect ending == (["honored", "advanced"], 5) or ending == (["advanced", "counter_advanced"], 7)
   })
 }
@@ -52,7 +41,7 @@ test "a token that races a change of owner is honored only if it came first" {
       )
     })
 
-    ending = (copy outcomes(world)[4..], floor_of(world))
+    ending = (copy world.outcomes()[4..], world.floor())
     expect ending == (["honored", "owner_changed"], 5)
       or ending == (["owner_changed", "owner_changed"], 7)
   })
@@ -84,12 +73,23 @@ test "once a revocation has been answered, no token is issued or honored" {
         () => mailed.approve(),
         () => {
           expect revoke_release(world.admin, 3).status() == 204
-          outcomes(world)
+          world.outcomes()
         },
       )
     })
 
-    for outcome in outcomes(world)[at_revocation.size..] { expect outcome == "release_revoked" }
+    for outcome in world.outcomes()[at_revocation.size..] { expect outcome == "release_revoked" }
+  })
+}
+
+test "a retry that races its first try gets the same answer, and the token is spent once" {
+  with_server(() => {
+    world = set_up()
+    token = world.new_token(5)
+    retrying = under_key(world.device, "check-in 1")
+    replies = simulate(only: [], () => tasks.map_index(3, _ => present(retrying, token)))
+    for reply in replies { expect reply.body == `{"floor":5,"verdict":"honored"}` }
+    expect world.outcomes()[4..] == ["honored"]
   })
 }
 
@@ -98,11 +98,11 @@ test "whatever fails, a device that retries under one key is honored exactly onc
   with_server(() => {
     world = set_up()
     token = world.new_token(5)
-    retrying = world.device.with_header("idempotency-key", "check-in 1")
+    retrying = under_key(world.device, "check-in 1")
     _ = simulate(() => present(retrying, token))
     expect present(retrying, token).body == `{"floor":5,"verdict":"honored"}`
     expect present(world.device, token, floor: 5).text_at("verdict") == "already_used"
-    expect outcomes(world)[4..] == ["honored", "already_used"]
+    expect world.outcomes()[4..] == ["honored", "already_used"]
   })
 }
 
@@ -113,6 +113,6 @@ test "whatever fails, a code gets exactly one token" {
     mailed = mailed_code(world.tess, 5)
     replies = [simulate(() => mailed.approve()), mailed.approve()]
     expect replies.count(reply => reply.end is :status(201)) <= 1
-    expect outcomes(world)[2..] == ["requested", "token_issued"]
+    expect world.outcomes()[2..] == ["requested", "token_issued"]
   })
 }
