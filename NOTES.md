@@ -3,6 +3,7 @@
 ## Open questions
 - **Does a token survive its release being revoked?** The spec only says that none is issued for a revoked release. For now it's refused, since the maker has said that nobody should run that release.
 - **What if a device reports a lower counter than its token has?** The spec only refuses a higher one. For now a counter is taken never to fall, even in a downgrade, so that check-in is refused and the token isn't spent. Hardware whose counter does fall would get no more downgrades until it caught up.
+- **Should check-ins be numbered?** Without that, the service can't tell a late check-in from a new one. So a report of the old floor that arrives after a downgrade is taken for an upgrade: the recorded floor goes back up, and only another token lowers it. That errs toward a higher floor, and ignoring it would hide a real upgrade. In the same way, a device that upgrades without checking in, and then repeats its honored check-in within a day, looks like one that missed the reply.
 - **How does a token get from the owner to the device?** For now the owner is shown it once, in the reply to their code, and has to load it onto the device.
 - **Should a token expire?** The spec gives no lifetime, so it has none.
 - **Is there more than one line of firmware?** For now one service has one maker and one series of releases, which fits all of its devices.

@@ -51,7 +51,7 @@ Staff send the token from their login as a bearer token, and devices send their 
 | Device | `POST /check-ins` | `floor`, `security_counter`, and `token` if it has one |
 | Anyone | `GET /healthz` | |
 
-A check-in with a token gets 200 and a `verdict`. **A device may lower its floor only if that's `honored`,** and only to the `floor` in that reply. The others are `unknown_token`, `already_used`, `owner_changed`, `counter_advanced`, `release_revoked`, `counter_behind` and `not_below_floor`. So that a lost reply doesn't cost it the token, a device should send a new `idempotency-key` header with each check-in, and the same one when it retries. It should retry before it sends any other check-in, since one that reports its old floor ends the chance.
+A check-in with a token gets 200 and a `verdict`. **A device may lower its floor only if that's `honored`,** and only to the `floor` in that reply. In any other reply, `floor` is just the service's record. The other verdicts are `unknown_token`, `already_used`, `owner_changed`, `counter_advanced`, `release_revoked`, `counter_behind` and `not_below_floor`. So that a lost reply doesn't cost it the token, a device should send a new `idempotency-key` header with each check-in, and the same one when it retries. It should retry before it sends any other check-in, since one that reports its old floor ends the chance.
 
 ## What's proved
 These hold for every change that a route makes to a registered device, given the rows that it has read:

@@ -220,3 +220,17 @@ test "any other retry gets its first reply and changes nothing, and a key fits o
     expect world.outcomes()[4..] == ["counter_behind", "honored"] and world.floor() == 5
   })
 }
+
+test "a late report of the old floor puts the record back up, until another token lowers it" {
+  with_server(() => {
+    world = set_up()
+    token = world.new_token(5)
+    expect present(world.device, token).text_at("verdict") == "honored"
+    expect helpers.check_in(world.device, 7, 40).body == `{"floor":7}`
+    expect helpers.check_in(world.device, 5, 40).body == `{"floor":7}`
+    expect present(world.device, token, floor: 5).body == `{"floor":7,"verdict":"already_used"}`
+    expect world.outcomes()[4..] == ["honored", "advanced", "already_used"]
+    expect present(world.device, world.new_token(5), floor: 5).body
+      == `{"floor":5,"verdict":"honored"}`
+  })
+}

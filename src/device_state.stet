@@ -55,11 +55,14 @@ pub fn State.change_owner(edit self, owner: Str) -> Bool {
 // What a device says of itself when it checks in.
 pub data Report { floor: ReleaseNumber, security_counter: Counter }
 
-// A report can only raise the floor or the counter, so a late or replayed one undoes nothing.
-// Returns whether it raised either.
+// A report can only raise the floor or the counter, and this returns whether it raised either. One
+// that was sent before a downgrade and arrives after it puts the recorded floor back up, since it
+// looks just like a device that has upgraded again. The token stays spent.
 pub fn State.take_report(edit self, report: Report) -> Bool {
   claim @device.floor == max(old @device.floor, report.floor)
   claim @device.security_counter == max(old @device.security_counter, report.security_counter)
+  claim result == (@device != old @device)
+  claim identical(@tokens, old @tokens)
 
   is_advance = report.floor > @device.floor or report.security_counter > @device.security_counter
   @device.floor = max(@device.floor, report.floor)

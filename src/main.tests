@@ -30,6 +30,23 @@ test "a token that races a higher counter is honored only if it came first" {
   })
 }
 
+test "a report of the old floor that races a token never gets it honored twice" {
+  with_server(() => {
+    world = set_up()
+    (token, retrying) = (world.new_token(5), under_key(world.device, "check-in 1"))
+    (presented, reported) = simulate(only: [], () => {
+      tasks.all(() => present(retrying, token), () => check_in(world.device, 7, 40))
+    })
+
+    expect presented.body == `{"floor":5,"verdict":"honored"}` and reported.body == `{"floor":7}`
+    ending =
+      (copy world.outcomes()[4..], world.floor(), present(retrying, token).text_at("verdict"))
+    expect ending == (["honored"], 5, "honored")
+      or ending == (["honored", "advanced"], 7, "already_used")
+    expect present(world.device, token).text_at("verdict") == "already_used"
+  })
+}
+
 test "a token that races a change of owner is honored only if it came first" {
   with_server(() => {
     world = set_up()
