@@ -29,7 +29,12 @@ pub fn release_of_token(edit tx: Tx, serial: Str, hash: Str) -> Int? {
 
 pub fn requests() -> sql.Rows<Requests> { Requests.rows().read_only() }
 
-pub fn new_request_id(edit tx: Tx) -> Int { db_group.next_id(edit tx, "request (id)") }
+// An id that no request has ever had. Only `new_request_id` makes one.
+pub check NewId { pub readonly value: Int }
+
+pub fn new_request_id(edit tx: Tx) -> NewId {
+  NewId { value: db_group.next_id(edit tx, "request (id)") }
+}
 
 pub fn devices() -> sql.Rows<Devices> { Devices.rows().read_only() }
 
@@ -49,9 +54,9 @@ pub fn add(edit tx: Tx, serial: Str, device: Device) {
   }
 }
 
-// What a change has found out elsewhere in its transaction. Most changes need neither. A change has
+// What a change has found out elsewhere in its transaction. Most changes need none. A change has
 // to read these from its argument, since the proof doesn't know what it has captured.
-pub data Facts { release: Release? = none, approval: Approval? = none }
+pub data Facts { release: Release? = none, approval: Approval? = none, new_id: NewId? = none }
 
 // Locks the device until the transaction ends. Returns what `change` returns, and the state as it's
 // now saved. Fails with 404 if there's no such device.
@@ -95,7 +100,22 @@ fn keep_rules<T: Owned>(
   }
 
   // No request outlasts a change of owner.
-  claim if state.device.owner != (old state).device.owner { state.requests.is_empty() }
+  claim if state.device.owner_changes != (old state).device.owner_changes {
+    state.requests.is_empty()
+  }
+
+  // A request is either as it was, or has a new id. So a closed one never comes back, and a waiting
+  // one never moves to another release. A new one is for a release that isn't revoked.
+  claim every number: Int {
+    if state.requests.get(number) is some(request)
+        and (old state).requests.get(number) != some(request) {
+      facts.new_id is some(new_id)
+        and new_id.value == request.id
+        and facts.release is some(release)
+        and release.number == number
+        and not release.is_revoked
+    }
+  }
 
   // The counter never falls.
   claim state.device.security_counter >= (old state).device.security_counter
@@ -103,7 +123,9 @@ fn keep_rules<T: Owned>(
   // A token is only issued for a request that was waiting and whose code was entered, and never for
   // a revoked release.
   claim every hash: Text {
-    if succeeds and not (old state).tokens.has(hash) and state.tokens.get(hash) is some(token) {
+    if succeeds
+        and is_newly_issued(old state, state, hash)
+        and state.tokens.get(hash) is some(token) {
       facts.approval is some(approval)
         and approval.request_id == token.request_id
         and (old state).requests.get(token.release) == some(Request { id: token.request_id })
@@ -113,6 +135,22 @@ fn keep_rules<T: Owned>(
         and token.security_counter == (old state).device.security_counter
         and token.owner_changes == (old state).device.owner_changes
     }
+  }
+
+  // A new token is unspent and closes its request, and no change issues two.
+  claim every hash: Text {
+    if succeeds
+        and is_newly_issued(old state, state, hash)
+        and state.tokens.get(hash) is some(token) {
+      not token.is_spent and not state.requests.has(token.release) and every other: Text {
+        if is_newly_issued(old state, state, other) { other == hash }
+      }
+    }
+  }
+
+  // So one approval never comes to two tokens, however many changes follow.
+  claim if succeeds and has_one_use_of_each_id(old state) and is_unused(old state, facts.new_id) {
+    has_one_use_of_each_id(state)
   }
 
   // A token is never removed or changed, except to be spent, and a spent one stays spent.
@@ -141,7 +179,39 @@ fn keep_rules<T: Owned>(
     any hash: Text { is_newly_spent(old state, state, hash) }
   }
 
+  // A new table won't compile until it's listed here. Decide what its rules are then.
+  State { device: _, requests: _, tokens: _ } = state
   change(edit state, facts)
+}
+
+// Each request is waiting for one release, or has become one token, or is gone.
+spec fn has_one_use_of_each_id(state: State) -> Bool {
+  (every a, first in state.tokens {
+    every b, second in state.tokens {
+      if first.request_id == second.request_id { a == b }
+    }
+  })
+    and (every a, first in state.requests {
+      every b, second in state.requests {
+        if first.id == second.id { a == b }
+      }
+    })
+    and every _, token in state.tokens {
+      every _, request in state.requests { token.request_id != request.id }
+    }
+}
+
+spec fn is_unused(state: State, new_id: NewId?) -> Bool {
+  if new_id is some(id) {
+    (every _, token in state.tokens { token.request_id != id.value })
+      and every _, request in state.requests { request.id != id.value }
+  } else {
+    true
+  }
+}
+
+spec fn is_newly_issued(was: State, now: State, hash: Text) -> Bool {
+  not was.tokens.has(hash) and now.tokens.has(hash)
 }
 
 spec fn is_newly_spent(was: State, now: State, hash: Text) -> Bool {

@@ -38,8 +38,17 @@ fn request_downgrade(
   id = db.transaction(tx => {
     release = releases.hold(edit tx, new.release)
     new_id = device_store.new_request_id(edit tx)
-    (request_id, saved) =
-      device_store.update(edit tx, serial, (state, _) => state.request(release, new_id))
+    (request_id, saved) = device_store.update(
+      edit tx,
+      serial,
+      Facts { release, new_id },
+      (state, facts) => {
+        Facts { release: some(held), new_id: some(unused), .. } =
+          facts else panic("both were given")
+        state.request(held, unused.value)
+      },
+    )
+
     event = Event { kind: :requested, staff_id: technician.id, request_id, release: release.number }
     history.record(edit tx, serial, saved.device, event)
     request_id
@@ -72,7 +81,8 @@ fn approve(_: Anyone<Approvals>, edit tx: Tx, id: Int, entered: Entered) -> http
     target.serial,
     Facts { release, approval },
     (state, facts) => {
-      Facts { release: some(held), approval: some(approved) } = facts else panic("both were given")
+      Facts { release: some(held), approval: some(approved), .. } =
+        facts else panic("both were given")
       state.issue(approved, held, hash)
     },
   )
