@@ -8,7 +8,7 @@ import server/http { Response, SignedIn }
 import server/idempotency_sql
 import server/rate
 import server/verbs { Verbs }
-import ./device_state { Counter, Report, Verdict }
+import ./device_state { Counter, Report, State, Verdict }
 import ./device_store { Facts }
 import ./history { Event }
 import ./releases { Release, ReleaseNumber }
@@ -43,6 +43,22 @@ fn Answer.to_response(self) -> Response { http.json(200, json.encode(self)) }
 // A retry under the same idempotency key gets the first reply, unless that was `honored`. That one
 // lets the device lower its floor, so it's checked against the record as it is now.
 fn check_in(caller: CallingDevice, request: http.Request, sent: CheckIn) -> Response {
+  // It sends a first reply, a kept one that doesn't say `honored`, or what `take_retry` decided.
+  claim if succeeds {
+    (any idempotency_sql.write<Text> returned first {
+      identical(result, first)
+        and (not first.is_repeat
+          or first.status != 200
+          or answer_in(first) is some(kept) and kept.verdict != :honored)
+    })
+      or any take_retry(_, _, token) returned answer {
+        sent.token == some(token)
+          and any Answer.to_response(shown) returned made {
+            shown == answer and identical(result, made)
+          }
+      }
+  }
+
   reply = idempotency_sql.write(request, caller.by, tx => {
     take_check_in(edit tx, caller, sent).to_response().any_repeat()
   })
@@ -54,12 +70,31 @@ fn check_in(caller: CallingDevice, request: http.Request, sent: CheckIn) -> Resp
 }
 
 fn says_honored(reply: Response) -> Bool {
-  reply.status == 200
-    and reply.bytes() is some(body)
-    and json.decode<Answer>(body).verdict == :honored
+  if reply.status != 200 { return false }
+  answer = answer_in(reply) else panic("a check-in's 200 is an Answer")
+  answer.verdict == :honored
+}
+
+fn answer_in(reply: Response) -> Answer? {
+  body = try reply.bytes()
+  json.try_decode<Answer>(try body.utf8())
 }
 
 fn take_check_in(edit tx: Tx, caller: CallingDevice, sent: CheckIn) -> Answer {
+  // Any token is judged, as the calling device's and with the floor and counter that it sent.
+  claim if succeeds {
+    if sent.token is some(token) {
+      any present_token(_, serial, report, judged) returned answer {
+        api_keys_sql.lock_device returned serial
+          and report == Report { floor: sent.floor, security_counter: sent.security_counter }
+          and judged == token
+          and result == answer
+      }
+    } else {
+      result.verdict is none
+    }
+  }
+
   // The serial comes from the key, so a device can only ever speak for itself.
   serial = api_keys_sql.lock_device(edit tx, caller.by)
   report = Report { floor: sent.floor, security_counter: sent.security_counter }
@@ -75,6 +110,22 @@ fn take_check_in(edit tx: Tx, caller: CallingDevice, sent: CheckIn) -> Answer {
 }
 
 fn present_token(edit tx: Tx, serial: Str, report: Report, token: Str) -> Answer {
+  // The answer is what `redeem` decided, and it's in this device's history.
+  claim if succeeds { is_in_history(serial, result) }
+  claim if succeeds {
+    any State.redeem(_, judged, hash, release) returned verdict {
+      judged == report
+        and look_up(_, serial, token) returned (hash, release)
+        and result.verdict == verdict
+    }
+  }
+
+  claim if succeeds {
+    any device_store.update<Verdict>(_, changed, _, _) returned (verdict, saved) {
+      changed == serial and result == Answer { floor: saved.device.floor, verdict }
+    }
+  }
+
   (hash, release) = look_up(edit tx, serial, token)
   (verdict, saved) = device_store.update(edit tx, serial, Facts { release }, (state, facts) => {
     state.redeem(report, hash, facts.release)
@@ -89,6 +140,30 @@ fn present_token(edit tx: Tx, serial: Str, report: Report, token: Str) -> Answer
 // The report isn't taken again, since it's from before the downgrade and would undo that in the
 // record. The history has the first answer already, so only a refusal is added to it.
 fn take_retry(edit tx: Tx, caller: CallingDevice, token: Str) -> Answer {
+  // A retry never sends a device below its recorded floor, or past a higher counter, a new owner or
+  // a revocation.
+  claim if succeeds and result.verdict == :honored {
+    any device_store.lock(_, serial) returned state {
+      any look_up(_, holder, presented) returned (hash, release) {
+        api_keys_sql.lock_device returned serial
+          and holder == serial
+          and presented == token
+          and state.tokens.get(hash) is some(spent)
+          and spent.is_spent
+          and result.floor == spent.release
+          and result.floor >= state.device.floor
+          and state.device.security_counter <= spent.security_counter
+          and state.device.owner_changes == spent.owner_changes
+          and release is some(target)
+          and not target.is_revoked
+      }
+    }
+  }
+
+  claim if succeeds and result.verdict != :honored {
+    any api_keys_sql.lock_device returned serial { is_in_history(serial, result) }
+  }
+
   serial = api_keys_sql.lock_device(edit tx, caller.by)
   (hash, release) = look_up(edit tx, serial, token)
   state = device_store.lock(edit tx, serial)
@@ -113,4 +188,13 @@ fn look_up(edit tx: Tx, serial: Str, token: Str) -> (Text, Release?) {
   hash = codec.hex(sha256.sha256(token))
   number = device_store.release_of_token(edit tx, serial, hash) else return (hash, none)
   (hash, releases.hold(edit tx, number))
+}
+
+spec fn is_in_history(serial: Str, answer: Answer) -> Bool {
+  any history.record(_, recorded_for, device, event) returned _ {
+    recorded_for == serial
+      and event.kind == :token_presented
+      and event.verdict == answer.verdict
+      and device.floor == answer.floor
+  }
 }

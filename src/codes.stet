@@ -28,6 +28,10 @@ pub check Approval { pub readonly request_id: Int }
 
 // Fails with 403 bad_code unless `code` is one of the request's, and otherwise ends them all.
 pub fn use_up(edit tx: Tx, request_id: Int, code: Str) -> Approval {
+  claim if succeeds {
+    result.request_id == request_id and email_codes.use_up(_, stand_in(request_id), code) returned _
+  }
+
   email_codes.use_up(edit tx, stand_in(request_id), code, accounts)
   Approval { request_id }
 }

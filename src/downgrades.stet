@@ -1,5 +1,6 @@
 // A technician asks for a downgrade, and the device's owner enters the mailed code to get a token.
 import codec
+import error
 import json { Json }
 import sql { Row }
 import server/auth
@@ -70,6 +71,10 @@ data Issued is Json { serial: Text, release: Int, security_counter: Int }
 
 // The code is checked first, so that nobody without one can learn anything about a request.
 fn approve(_: Anyone<Approvals>, edit tx: Tx, id: Int, entered: Entered) -> http.Response {
+  // Every call has its code checked, and a wrong one gets that check's refusal and no other reply.
+  claim codes.use_up(_, id, entered.code) called
+  claim every codes.use_up failed refusal { fails error.Error(sent) and identical(sent, refusal) }
+
   approval = codes.use_up(edit tx, id, entered.code)
   target = tx.find<Target>(device_store.requests(), id) else fail device_state.request_closed()
   release = releases.hold(edit tx, target.release)

@@ -11,6 +11,7 @@ import server/auth
 import server/config
 import server/db { Db }
 import server/http
+import server/idempotency_sql
 import server/mail
 import server/members
 import server/members_sql
@@ -20,6 +21,7 @@ import ./check_ins
 import ./codes
 import ./database { accounts }
 import ./device_keys
+import ./device_state
 import ./device_store
 import ./devices
 import ./downgrades
@@ -36,6 +38,23 @@ claim never uses Db.write except [
   releases.add_release,
   releases.revoke,
 ]
+
+// Tokens are only judged by the function that's proved to put each verdict in the history.
+claim never uses device_state.State.redeem except [check_ins.present_token]
+
+// What a change is told about a release, a code or an id was found in its own transaction.
+claim before device_store.update(_, _, facts, _) inside db.change,
+    db.transaction,
+    idempotency_sql.write {
+  were_found(facts)
+}
+
+spec fn were_found(facts: device_store.Facts) -> Bool {
+  has_release = if facts.release is some(release) { releases.hold returned release }
+  has_approval = if facts.approval is some(approval) { codes.use_up returned approval }
+  has_id = if facts.new_id is some(id) { device_store.new_request_id returned id }
+  has_release and has_approval and has_id
+}
 
 fn add_routes(edit router: http.Router<Text>, relay: mail.Relay, sender: smtp.Address) {
   from relay
