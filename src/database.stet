@@ -2,6 +2,7 @@
 import server/api_keys_sql
 import server/db
 import server/db_group
+import server/db_rules
 import server/idempotency_sql
 import server/jobs_sql
 import server/members
@@ -86,5 +87,21 @@ pub Migrations is db.Schema {
         """,
     ),
     db.step("add_event_verdict", "alter table event add column verdict text"),
+
+    // A proof can't see what a statement does, so the database keeps these rules, whoever writes.
+    // Earlier builds never break them. None has a subquery on `event`, since that would slow every
+    // check-in that adds to the history by a third or more.
+    db_rules.on_update(
+      "revocation_is_final",
+      "release",
+      "new.number = old.number and new.name = old.name and (new.is_revoked or not old.is_revoked)",
+    ).ignorable(),
+    db_rules.on_delete("release_is_kept", "release", "false").ignorable(),
+    db_rules.on_update("event_is_final", "event", "false").ignorable(),
+    db_rules.on_delete("event_is_kept", "event", "false").ignorable(),
+    db_rules.on_update("request_is_final", "request", "false").ignorable(),
+    db_rules.on_update("token_is_only_spent", "token", "new.is_spent and not old.is_spent")
+      .ignorable(),
+    db_rules.on_delete("token_is_kept", "token", "false").ignorable(),
   ]
 }

@@ -1,4 +1,5 @@
-// What has happened to each device. Entries are only ever added.
+// What has happened to each device. Entries are only ever added, and the database refuses any other
+// change to them.
 import json { Json }
 import sql { Row }
 import server/db { Page, Tx }
