@@ -1,0 +1,138 @@
+// Where codes, tokens and keys may go, and what someone without a code can learn.
+import codec
+import json
+import server/scenarios { Reply, anonymous, checkpoint, count_writes_containing, set_peer, wait }
+import server/test_db
+import server/two_worlds
+import ./helpers {
+  check_in, enter_code, issue_key, mailed_code, present, register_device, request_downgrade,
+  revoke_release, set_owner, set_up, under_key, with_key, with_server,
+}
+
+with scenarios
+
+// The ways that a secret could be written down without hiding it. Postgres shows bytes in hex.
+fn spellings(secret: Str) -> List<Text> {
+  bare = secret.trim_prefix("device_").trim_prefix("downgrade_").replace("-", "")
+  [copy secret, bare, codec.hex(secret), codec.hex(bare), codec.base64(secret)]
+}
+
+test "a code, a token or a key is never stored, logged or shown to staff" {
+  with_server(() => {
+    since = checkpoint()
+    world = set_up()
+
+    // Every call that has a secret is also retried, since a retry's reply may be kept.
+    issuing = under_key(world.admin, "key 1")
+    key = issue_key(issuing, "S-1").text_at("key")
+    device = with_key("S-1", key)
+    var replies: List<Reply> = [issue_key(issuing, "S-1")]
+
+    (used, unused) = (mailed_code(world.tess, 5), mailed_code(world.tess, 3))
+    (owner, path) = (under_key(anonymous(), "approval 1"), "/downgrades/{used.id}/approval")
+    entered = json.object().put("code", used.code).finish()
+    token = owner.post(path, entered).text_at("token")
+    replies.push(owner.post(path, entered))
+
+    // Most leaks are in errors, so each secret is also sent where it doesn't belong.
+    for secret in [key, token, unused.code] {
+      replies.push(enter_code(used.id, secret))
+      replies.push(anonymous().post(path, "\{\"code\": \"{secret}\", \"other\": 1}"))
+      replies.push(device.post("/check-ins", "\{\"floor\": \"{secret}\", \"token\": \"{secret}\"}"))
+      replies.push(device.post("/check-ins", "\{\"token\": \"{secret}\""))
+      replies.push(present(world.device, secret))
+      replies.push(with_key("S-1", secret).get("/devices/S-1"))
+      replies.push(present(device, secret, counter: 39))
+    }
+
+    set_peer("sql", :down)
+    for reply in [present(device, token), unused.approve()] {
+      expect reply.status() >= 500
+      replies.push(reply)
+    }
+
+    set_peer("sql", :ok)
+    wait(10s)
+    retrying = under_key(device, "check-in 1")
+    for _ in 0..2 {
+      expect present(retrying, token).text_at("verdict") == "honored"
+    }
+
+    replies += [revoke_release(world.admin, 3), unused.approve(), request_downgrade(world.tess, 3)]
+    replies += [set_owner(world.admin, "S-1", "bo@example.com"), present(retrying, token)]
+
+    // This includes any route that's added later.
+    for (method, pattern) in scenarios.served_routes() {
+      if method != "GET" { continue }
+      filled = pattern.replace(":serial", "S-1").replace(":id", "{used.id}").replace(":number", "5")
+      for staff in [world.admin, world.tess] {
+        reply = staff.get(filled)
+        expect reply.status() == 200
+        replies.push(reply)
+      }
+    }
+
+    wait(10s)  // Some of the log is written a little later.
+    rows = test_db.read_rows().map(row => "{row.key} {row.value}")
+    for secret in [key, token, used.code, unused.code] {
+      for text in spellings(secret) {
+        expect count_writes_containing(text) == 0 and not since.was_logged(text)
+        expect not rows.any(row => row.contains(text))
+        expect not replies.any(reply => reply.contains(text))
+      }
+    }
+
+    marked = [("a key", key), ("a token", token), ("a code", used.code), ("a code", unused.code)]
+    since.check_places_reached(marked.map(pair => (pair.0, pair.1[..])), """
+      a key: nowhere
+      a token: nowhere
+      a code: mail to ann@example.com
+      """)
+
+    // Each search does find what's there.
+    expect count_writes_containing("bo@example.com") > 0
+    expect rows.any(row => row.contains("bo@example.com"))
+    expect replies.any(reply => reply.contains("bo@example.com"))
+    expect since.places_reached("/check-ins") == [:log]
+  })
+}
+
+test "a wrong code gets one reply, whatever has become of the request" {
+  with_server(() => {
+    world = set_up()
+    _ = register_device(world.admin, "S-2", "bo@example.com")
+    approved = mailed_code(world.tess, 5)
+    expect approved.approve().status() == 201
+    (waiting, revoked) = (mailed_code(world.tess, 5), mailed_code(world.tess, 3))
+    sold = mailed_code(world.tess, 5, "S-2", "bo@example.com")
+    _ = revoke_release(world.admin, 3)
+    _ = set_owner(world.admin, "S-2", "cy@example.com")
+
+    for wrong in ["", "k7qm-2x9d-ht4b", approved.code] {
+      unknown = enter_code(99, wrong)
+      expect unknown.status() == 403
+      for id in [approved.id, waiting.id, revoked.id, sold.id, 0, -1, Int.max_value()] {
+        reply = enter_code(id, wrong)
+        expect (reply.status(), reply.body) == (403, unknown.body)
+      }
+    }
+
+    expect waiting.approve().status() == 201
+  })
+}
+
+test "neither a stranger nor a device can tell that a downgrade has been asked for" {
+  set_time_limit(120s)
+  two_worlds.run(with_server, worlds => {
+    world = set_up()
+    asked = worlds.secretly(owner: world.tess, outsiders: [anonymous(), world.device], () => {
+      reply = request_downgrade(world.tess, 5)
+      wait(20s)  // The code is mailed in this time.
+      reply
+    })
+
+    _ = enter_code(asked.int_at("id"), "k7qm-2x9d-ht4b")
+    _ = check_in(world.device)
+    _ = present(world.device, "downgrade_made_up")
+  })
+}
