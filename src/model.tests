@@ -1,12 +1,19 @@
 // Takes generated steps on both the server and a plain model of NOTES.md's rules, which marks codes
-// and tokens dead as things happen. The model calls none of the server's code.
-import server/scenarios
+// and tokens dead as things happen. It compares every reply, both devices' records and their whole
+// histories. The model calls none of the server's code.
+import json { Json }
+import server/scenarios { TestClient, move_clock }
 import ./helpers {
-  World, check_in, enter_code, mailed_code, present, request_downgrade, revoke_release, set_owner,
-  set_up, with_server,
+  enter_code, issue_key, mailed_code, new_device, request_downgrade, revoke_release, set_owner,
+  set_up, signed_in, under_key, with_key, with_server,
 }
 
 with scenarios
+
+table Unit | serial: Str {
+  first    | "S-1"
+  second   | "S-2"
+}
 
 table Target | number: Int {
   oldest     | 3
@@ -25,7 +32,7 @@ table Drift | change: Int {
   lower     | -1
 }
 
-// Counts back from the newest code or token.
+// Counts back from the device's newest code, token or check-in.
 type Age = Int where 0 <= it <= 2
 
 type Step =
@@ -34,130 +41,331 @@ type Step =
   | ask_and_enter(Target)
   | present(Age, Drift)
   | present_unchanged(Age)
+  | present_upgraded(Age)
+  | present_the_others_token
   | report(Drift)
   | upgrade
+  | retry(Age)
+  | retry_the_honored_one
+  | repeat_the_others_check_in
   | transfer(Owner)
   | revoke(Target)
+  | replace_key
+  | pass_an_hour
+  | pass_a_day
 
-type Steps = List<Step> where it.size <= 16
+type Steps = List<(Unit, Step)> where it.size <= 20
 
-data Code { id: Int, text: Text, release: Int, is_dead: Bool = false }
-data Token { text: Text, release: Int, counter: Int, is_dead: Bool = false }
+data Request { id: Int, mails: Int = 0 }
+data Code { id: Int, text: Text, release: Int, is_ended: Bool = false, was_sold: Bool = false }
 
-data Model {
+data Token {
+  text: Text,
+  request_id: Int,
+  release: Int,
+  counter: Int,
+  is_used: Bool = false,
+  was_sold: Bool = false,
+  was_overtaken: Bool = false,
+}
+
+data CheckIn is Json { floor: Int, security_counter: Int, token: Text? = none }
+data Sent { key: Text, body: CheckIn }
+data Answer is Json { floor: Int, verdict: Text? = none }
+
+data Entry is Json {
+  kind: Text,
+  staff_name: Text? = none,
+  request_id: Int? = none,
+  release: Int? = none,
+  verdict: Text? = none,
+  owner: Text = "",
+  floor: Int = 0,
+  security_counter: Int = 0,
+}
+
+data Device {
+  serial: Text,
+  client: TestClient,
   owner: Owner = :ann,
   floor: Int = 7,
   counter: Int = 40,
-  revoked: Set<Int> = Set(),
+  waiting: Map<Int, Request> = Map(),  // by release
   codes: List<Code> = [],
   tokens: List<Token> = [],
+  sent: List<Sent> = [],
+  last_honored: Sent? = none,
+  answers: Map<Text, Answer> = Map(),  // by idempotency key
+  history: List<Entry> = [],
 }
 
-fn Model.may_go_back_to(self, release: Int) -> Bool {
-  release < @floor and not @revoked.has(release)
+data Maker { admin: TestClient, tess: TestClient, revoked: Set<Int> = Set(), last_id: Int = 0 }
+
+fn by_age<T: Copy>(items: [T], age: Age) -> T? { items.get(items.size - 1 - age) }
+
+fn Device.record(edit self, entry: Entry) {
+  @history.push(Entry { ..entry, owner: @owner.address, floor: @floor, security_counter: @counter })
 }
 
-fn Model.ask(edit self, world: World, release: Int) {
-  if not @may_go_back_to(release) {
-    expect request_downgrade(world.tess, release).status() == 409
+fn Device.objection_to(self, maker: Maker, release: Int) -> Text? {
+  if maker.revoked.has(release) { return "release_revoked" }
+  if release >= @floor { return "not_below_floor" }
+  none
+}
+
+fn Device.ask(edit self, edit maker: Maker, release: Int) {
+  if @objection_to(maker, release) is some(why) {
+    reply = request_downgrade(maker.tess, release, @serial)
+    expect reply.status() == 409 and reply.text_at("code") == why
     return
   }
 
   // A request gets five mails at once, and the rest are dropped.
-  waiting = @codes.count(code => code.release == release and not code.is_dead)
-  if waiting == 5 {
-    expect request_downgrade(world.tess, release).status() == 202
-    return
+  request = copy @waiting.get(release)
+  if request is some(full) and full.mails == 5 {
+    reply = request_downgrade(maker.tess, release, @serial)
+    expect reply.status() == 202 and reply.int_at("id") == full.id
+  } else {
+    mailed = mailed_code(maker.tess, release, @serial, @owner.address)
+    expect if request is some(same) { mailed.id == same.id } else { mailed.id > maker.last_id }
+    maker.last_id = max(maker.last_id, mailed.id)
+    @waiting.get_or_insert(release, Request { id: mailed.id }).mails += 1
+    @codes.push(Code { id: mailed.id, text: mailed.code, release })
   }
 
-  mailed = mailed_code(world.tess, release, owner: @owner.address)
-  @codes.push(Code { id: mailed.id, text: mailed.code, release })
+  @record(Entry {
+    kind: "requested",
+    staff_name: "tess",
+    request_id: @waiting[release].id,
+    release,
+  })
 }
 
-fn Model.enter(edit self, age: Age) {
-  code = copy @codes.get(@codes.size - 1 - age) else return
+fn Device.enter(edit self, maker: Maker, age: Age) {
+  code = by_age(@codes, age) else return
   reply = enter_code(code.id, code.text)
-  if code.is_dead or not @may_go_back_to(code.release) {
-    expect reply.status() is 403 | 409
+  if code.is_ended {
+    expect reply.status() == 403 and reply.text_at("code") == "bad_code"
     return
   }
 
-  @tokens.push(Token { text: reply.text_at("token"), release: code.release, counter: @counter })
+  refusal: Text? = if code.was_sold { "request_closed" } else { @objection_to(maker, code.release) }
+  if refusal is some(why) {
+    expect reply.status() == 409 and reply.text_at("code") == why
+    return
+  }
+
+  expect reply.status() == 201 and reply.text_at("serial") == @serial
+  expect reply.int_at("release") == code.release and reply.int_at("security_counter") == @counter
+  @tokens.push(Token {
+    text: reply.text_at("token"),
+    request_id: code.id,
+    release: code.release,
+    counter: @counter,
+  })
+
+  _ = @waiting.swap_remove(code.release)
   for edit other in @codes {
-    if other.release == code.release { other.is_dead = true }
+    if other.id == code.id { other.is_ended = true }
   }
+
+  @record(Entry { kind: "token_issued", request_id: code.id, release: code.release })
 }
 
-fn Model.hear(edit self, counter: Int) {
-  @counter = max(@counter, counter)
+fn Device.token_in(self, body: CheckIn) -> Token? {
+  @tokens.first_where(token => body.token == token.text)
+}
+
+fn Device.answer(edit self, body: CheckIn, verdict: Str) -> Answer {
+  token = @token_in(body)
+  @record(Entry {
+    kind: "token_presented",
+    request_id: token?.request_id,
+    release: token?.release,
+    verdict,
+  })
+
+  Answer { floor: @floor, verdict }
+}
+
+fn Device.verdict(self, maker: Maker, body: CheckIn) -> Text {
+  token = @token_in(body) else return "unknown_token"
+  if token.is_used { return "already_used" }
+  if token.was_sold { return "owner_changed" }
+  if token.was_overtaken { return "counter_advanced" }
+  if maker.revoked.has(token.release) { return "release_revoked" }
+  if body.security_counter < token.counter { return "counter_behind" }
+  if token.release >= @floor { "not_below_floor" } else { "honored" }
+}
+
+fn Device.first_answer(edit self, maker: Maker, body: CheckIn) -> Answer {
+  was = (@floor, @counter)
+  @floor = max(@floor, body.floor)
+  @counter = max(@counter, body.security_counter)
   for edit token in @tokens {
-    if counter > token.counter { token.is_dead = true }
+    if body.security_counter > token.counter { token.was_overtaken = true }
   }
+
+  if body.token is none {
+    if (@floor, @counter) != was { @record(Entry { kind: "advanced" }) }
+    return Answer { floor: @floor }
+  }
+
+  verdict = @verdict(maker, body)
+  for edit token in @tokens {
+    if verdict == "honored" and body.token == token.text {
+      token.is_used = true
+      @floor = token.release
+    }
+  }
+
+  @answer(body, verdict)
 }
 
-fn Model.present(edit self, world: World, age: Age, counter: Int) {
-  at = @tokens.size - 1 - age
-  if at < 0 { return }
-  verdict = present(world.device, @tokens[at].text, @floor, counter).text_at("verdict")
-
-  @hear(counter)
-  token = copy @tokens[at]
-  is_honored = not token.is_dead and counter == token.counter and @may_go_back_to(token.release)
-  expect (verdict == "honored") == is_honored
-  if is_honored {
-    @floor = token.release
-    @tokens[at].is_dead = true
-  }
+fn Device.retry_answer(edit self, maker: Maker, body: CheckIn, first: Answer) -> Answer {
+  if first.verdict != "honored" { return first }
+  token = @token_in(body) else panic("it was honored")
+  is_dead = token.was_sold or token.was_overtaken or maker.revoked.has(token.release)
+  if is_dead or @floor != first.floor { @answer(body, "already_used") } else { first }
 }
 
-fn Model.transfer(edit self, world: World, owner: Owner) {
-  expect set_owner(world.admin, "S-1", owner.address).status() == 204
+fn Device.send(edit self, maker: Maker, sent: Sent) {
+  first = copy @answers.get(sent.key)
+  expected = if first is some(kept) {
+    @retry_answer(maker, sent.body, kept)
+  } else {
+    @first_answer(maker, sent.body)
+  }
+
+  expect under_key(@client, sent.key).post("/check-ins", json.encode(sent.body)).body
+    == json.encode(expected)
+  if expected.verdict == "honored" { @last_honored = sent }
+  _ = @answers.get_or_insert(sent.key, expected)
+}
+
+fn Device.check_in(edit self, maker: Maker, floor: Int, counter: Int, token: Token? = none) {
+  body = CheckIn { floor, security_counter: counter, token: token?.text }
+  sent = Sent { key: "{@serial} {@sent.size}", body }
+  @sent.push(sent)
+  @send(maker, sent)
+}
+
+fn Device.transfer(edit self, maker: Maker, owner: Owner) {
+  expect set_owner(maker.admin, @serial, owner.address).status() == 204
   if owner == @owner { return }
   @owner = owner
-  for edit code in @codes { code.is_dead = true }
-  for edit token in @tokens { token.is_dead = true }
+  @waiting.clear()
+  for edit code in @codes { code.was_sold = true }
+  for edit token in @tokens { token.was_sold = true }
+  @record(Entry { kind: "owner_changed", staff_name: "admin" })
 }
 
-fn Model.take_step(edit self, world: World, step: Step) {
+fn take_step(edit maker: Maker, edit device: Device, edit other: Device, step: Step) {
+  (floor, counter) = (device.floor, device.counter)
   match step {
-    :ask(target) => @ask(world, target.number)
-    :enter(age) => @enter(age)
+    :ask(target) => device.ask(edit maker, target.number)
+    :enter(age) => device.enter(maker, age)
     :ask_and_enter(target) => {
-      @ask(world, target.number)
-      @enter(0)
+      device.ask(edit maker, target.number)
+      device.enter(maker, 0)
     }
-    :present(age, drift) => @present(world, age, @counter + drift.change)
-    :present_unchanged(age) => @present(world, age, @counter)
-    :report(drift) => {
-      expect check_in(world.device, 0, @counter + drift.change).status() == 200
-      @hear(@counter + drift.change)
-    }
-    :upgrade => {
-      expect check_in(world.device, 7, @counter).status() == 200
-      @floor = 7
-    }
-    :transfer(owner) => @transfer(world, owner)
+    :present(age, drift) =>
+      device.check_in(maker, floor, counter + drift.change, by_age(device.tokens, age))
+    :present_unchanged(age) => device.check_in(maker, floor, counter, by_age(device.tokens, age))
+    :present_upgraded(age) => device.check_in(maker, 9, counter, by_age(device.tokens, age))
+    :present_the_others_token => device.check_in(maker, floor, counter, by_age(other.tokens, 0))
+    :report(drift) => device.check_in(maker, 0, counter + drift.change)
+    :upgrade => device.check_in(maker, 7, counter)
+    :retry(age) => device.send(maker, by_age(device.sent, age) else return)
+    :retry_the_honored_one => device.send(maker, copy device.last_honored else return)
+    :repeat_the_others_check_in => device.send(maker, by_age(other.sent, 0) else return)
+    :transfer(owner) => device.transfer(maker, owner)
     :revoke(target) => {
-      expect revoke_release(world.admin, target.number).status() == 204
-      @revoked.add(target.number)
+      expect revoke_release(maker.admin, target.number).status() == 204
+      maker.revoked.add(target.number)
     }
+    :replace_key => {
+      device.client = with_key(device.serial, issue_key(maker.admin, device.serial).text_at("key"))
+      device.answers.clear()
+      device.record(Entry { kind: "key_issued", staff_name: "admin" })
+    }
+    :pass_an_hour | :pass_a_day => {
+      is_day = step is :pass_a_day
+      move_clock(if is_day { 25h } else { 61m })
+      maker.admin = signed_in("admin")
+      maker.tess = signed_in("tess")
+      device.age(is_day)
+      other.age(is_day)
+    }
+  }
+}
+
+// Steps of an hour never add up to a day.
+fn Device.age(edit self, is_day: Bool) {
+  for edit code in @codes { code.is_ended = true }
+  if is_day { @answers.clear() }
+}
+
+fn just_registered(unit: Unit, client: TestClient) -> Device {
+  var device = Device { serial: unit.serial, client }
+  for kind in ["registered", "key_issued"] { device.record(Entry { kind, staff_name: "admin" }) }
+  device
+}
+
+// Both devices start with a token and a code, and the second has been downgraded once, so that
+// every kind of step has something to act on.
+const opening: List<(Unit, Step)> = [
+  (:first, :ask_and_enter(:older)),
+  (:first, :ask(:oldest)),
+  (:second, :ask_and_enter(:oldest)),
+  (:second, :ask_and_enter(:older)),
+  (:second, :present_unchanged(0)),
+  (:second, :ask(:oldest)),
+]
+
+fn compare(steps: [(Unit, Step)]) {
+  world = set_up()
+  var maker = Maker { admin: world.admin, tess: world.tess }
+  var first = just_registered(:first, world.device)
+  var second = just_registered(:second, new_device(world.admin, "S-2", "ann@example.com"))
+  for (unit, step) in opening + steps {
+    match unit {
+      :first => take_step(edit maker, edit first, edit second, step)
+      :second => take_step(edit maker, edit second, edit first, step)
+    }
+
+    for device in [first, second] {
+      shown = maker.tess.get("/devices/{device.serial}")
+      expect shown.int_at("floor") == device.floor
+      expect shown.int_at("security_counter") == device.counter
+      expect shown.text_at("owner") == device.owner.address
+    }
+  }
+
+  for device in [first, second] {
+    page = maker.tess.get("/devices/{device.serial}/history")
+    expect json.decode<List<Entry>>(page.json_at("items")) == device.history
   }
 }
 
 test "the server agrees with a plain model" (steps: Steps) {
   set_time_limit(120s)
-  with_server(() => {
-    world = set_up()
-    var model = Model {}
+  with_server(() => compare(steps))
+}
 
-    // It starts with a token and a code, so that every kind of step has something to act on.
-    opening: List<Step> = [:ask_and_enter(:older), :ask(:oldest)]
-    for step in opening + steps {
-      model.take_step(world, step)
-      shown = world.tess.get("/devices/S-1")
-      expect shown.int_at("floor") == model.floor
-      expect shown.int_at("security_counter") == model.counter
-      expect shown.text_at("owner") == model.owner.address
-    }
-  })
+// Generated steps seldom pile several objections on one token.
+test "a token with several things against it gets the first" {
+  with_server(() => compare([
+    (:first, :ask_and_enter(:oldest)),
+    (:first, :present_unchanged(0)),
+    (:first, :present_unchanged(1)),  // not_below_floor
+    (:first, :present(1, :lower)),    // counter_behind
+    (:first, :revoke(:older)),
+    (:first, :present(1, :lower)),  // release_revoked
+    (:first, :report(:higher)),
+    (:first, :present(1, :lower)),  // counter_advanced
+    (:first, :transfer(:bo)),
+    (:first, :present(1, :lower)),  // owner_changed
+    (:first, :present(0, :lower)),  // already_used
+  ]))
 }
