@@ -59,6 +59,21 @@ spec fn were_found(facts: device_store.Facts) -> Bool {
 fn add_routes(edit router: http.Router<Text>, relay: mail.Relay, sender: smtp.Address) {
   from relay
 
+  // Nobody but an admin gets another route that writes. A technician who could set an owner could
+  // approve their own request.
+  claim before http.Router.adds(_, route, _) {
+    route.entry is :staff
+      or not route.writes
+      or route.text is "POST /login" | "POST /password" | "POST /logout"
+        | "POST /devices/:serial/downgrades" | "POST /downgrades/:id/approval" | "POST /check-ins"
+  }
+
+  // Nor does a stranger get another route at all.
+  claim before http.Router.adds(_, route, _) {
+    route.entry is :staff | :credential
+      or route.text is "POST /login" | "POST /downgrades/:id/approval" | "GET /healthz"
+  }
+
   staff.add_routes(edit router)
   releases.add_routes(edit router)
   devices.add_routes(edit router)
