@@ -25,11 +25,13 @@ def wait_for(what, find):
     raise AssertionError(f"gave up waiting for {what}")
 
 
-def call(copy, method, path, body=None, bearer=None):
+def call(copy, method, path, body=None, bearer=None, retry_key=None):
     """Returns the response's status and its JSON body."""
     headers = {"Content-Type": "application/json"}
     if bearer:
         headers["Authorization"] = f"Bearer {bearer}"
+    if retry_key:
+        headers["Idempotency-Key"] = retry_key
     connection = http.client.HTTPConnection("127.0.0.1", PORTS[copy], timeout=60)
     connection.request(method, path, None if body is None else json.dumps(body), headers)
     response = connection.getresponse()
@@ -68,10 +70,13 @@ def kill_both():
         server.wait()
 
 
-def mailed_code():
+def read_log():
     with open("log") as log:
-        found = re.search(r"Code: ([a-z0-9-]+)", log.read())
-    return found and found[1]
+        return log.read()
+
+
+def mailed_codes():
+    return re.findall(r"Code: ([a-z0-9-]+)", read_log())
 
 
 def at_once(count, send):
@@ -92,7 +97,7 @@ try:
     request = must(202, 1, "POST", f"/devices/{SERIAL}/downgrades", {"release": target}, admin)["id"]
 
     # One code gets one token.
-    code = wait_for("the mail", mailed_code)
+    [code] = wait_for("the mail", mailed_codes)
     replies = at_once(16, lambda copy: call(copy, "POST", f"/downgrades/{request}/approval", {"code": code}))
     assert sorted(status for status, _ in replies) == [201] + [403] * 15, replies
     [token] = [body["token"] for status, body in replies if status == 201]
@@ -113,7 +118,22 @@ try:
     assert present(0, "x" * 65_000)["verdict"] == "unknown_token"
     must(413, 0, "POST", "/check-ins", {**report, "token": "x" * 66_000}, key)
 
-    # A device that checks in without pause is held off.
+    # Either copy tells a retry `honored` again, but only until something has changed.
+    request = must(202, 0, "POST", f"/devices/{SERIAL}/downgrades", {"release": target}, admin)["id"]
+    [code] = wait_for("the second mail", lambda: mailed_codes()[1:])
+    second = must(201, 1, "POST", f"/downgrades/{request}/approval", {"code": code})["token"]
+
+    def retry(copy):
+        return must(200, copy, "POST", "/check-ins", {**report, "token": second}, key, "one check-in")
+
+    assert at_once(16, retry) == [{"floor": target, "verdict": "honored"}] * 16
+    must(204, 0, "POST", f"/releases/{target}/revocation", None, admin)
+    assert at_once(16, retry) == [{"floor": target, "verdict": "already_used"}] * 16
+    assert not any(secret in read_log() for secret in [key, token, second])
+
+    # A device that checks in without pause is held off. A restart gives it a full allowance.
+    kill_both()
+    start_both()
     statuses = [call(1, "POST", "/check-ins", report, key)[0] for _ in range(700)]
     assert set(statuses[:600]) == {200} and set(statuses[600:]) <= {200, 429} and 429 in statuses, statuses
 finally:
