@@ -16,12 +16,16 @@
 5. Once my device has reported a security counter higher than the one recorded at issue, the token is dead for good.
 6. Once a device changes hands, the codes and tokens from before are dead for good, even if it comes back to the same owner.
 7. Every token that a device presents is in its history, with what came of it.
+8. A request yields at most one token, and once it's closed it never comes back.
+9. A revocation can't be undone, and history entries are only ever added.
+10. A code, a token or a device's key is only shown to the one it's issued to. It's never stored or logged.
+11. Someone who isn't staff and has no code learns nothing about a request.
 
 ## Other rules
 - The counter at issue is the highest that the device had reported, or was registered with. If it had advanced without checking in, the token is refused, and the owner needs a new one.
 - A check-in raises the recorded floor and counter to what it reports, even if its token is refused.
 - A release has to be below the device's floor when it's asked for, approved and redeemed.
-- A revocation can't be undone.
+- A check-in that's turned away unread, as for a bad key or body, a reused idempotency key or its rate, presents no token and isn't in the history.
 - A device can have requests for several releases, and several live tokens. Each needs its own approval, and using one doesn't end the others.
 - Asking again for the same release mails another code for the same request. A code lasts an hour, and the first that's used ends the request's others.
 - A request gets five mails at once, and then one every 12 minutes. Past that, the technician still gets 202 and nothing is sent.

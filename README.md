@@ -54,17 +54,34 @@ Staff send the token from their login as a bearer token, and devices send their 
 A check-in with a token gets 200 and a `verdict`. **A device may lower its floor only if that's `honored`,** and only to the `floor` in that reply. In any other reply, `floor` is just the service's record. The other verdicts are `unknown_token`, `already_used`, `owner_changed`, `counter_advanced`, `release_revoked`, `counter_behind` and `not_below_floor`. So that a lost reply doesn't cost it the token, a device should send a new `idempotency-key` header with each check-in, and the same one when it retries. It should retry before it sends any other check-in, since one that reports its old floor ends the chance.
 
 ## What's proved
-These hold for every change that a route makes to a registered device, given the rows that it has read:
+**Changes.** These hold for every change that a route makes to a registered device, given the rows that it has read:
 - A token is issued only for a waiting request that has been approved, and not for a revoked release. It records the device's counter at that moment. A change of owner ends every waiting request.
+- A token closes its request, so a request yields at most one. A closed request never comes back, and a waiting one never moves to another release. That trusts Postgres not to give out an id twice.
 - A token is spent at most once, and only while the device's counter and owner haven't changed since its issue and its release isn't revoked. The recorded counter never falls, and an owner who gets a device back counts as another change.
 - Spending a token sets the floor to exactly its release, and nothing else lowers the floor.
+- The release, the approval and the new id that those go by came from the same transaction.
 
-The function that judges a token says `honored` exactly when the token meets those conditions, the reported counter equals the token's, and the release is below the floor. Only then does it spend the token, and it records a higher counter either way.
+**Check-ins.**
+- The function that judges a token says `honored` exactly when the token meets those conditions, the reported counter equals the token's, and the release is below the floor. Only then does it spend the token, and it records a higher counter either way.
+- A new check-in's token is judged for the device whose key was sent, with the floor and counter that it reported. The answer has that verdict and the saved floor, and both are handed to that device's history.
+- A retry is never sent a saved reply that says `honored`. It's judged again, and is only `honored` if the token is spent, its release isn't revoked or below the recorded floor, and the device has no higher counter or new owner. If it's refused, that's handed to the history too.
+
+**Routes.**
+- Every approval has its code checked, and if that check refuses, the route fails with that same refusal.
+- Only logging in, approving and `/healthz` are open to strangers. Every route that writes needs an admin, apart from logging in or out, changing one's password, asking for a downgrade, approving and checking in.
+
+The proofs stop at SQL and at Stet's libraries. They don't show which rows a statement reads or writes, that a code or a key is checked correctly, or that a retry is recognized as one. They also don't cover registering a device, the line that hands a new check-in to be judged, or writing an answer as JSON and reading a saved one back.
+
+## What the database checks
+At each commit, Postgres refuses an update or a delete that would undo a revocation, remove or rename a release, change or remove a history entry, change a waiting request, remove a token or change a spent one. These are checks at run time, and not proofs. They cover other programs too, but not someone who can truncate or alter the tables.
 
 ## What's only tested
 - That a code goes only to the owner, expires, and approves only its own request.
-- That the right device, token and release are read and locked, and that replies and the history say what was decided, including which reason is given for a refusal.
-- Sign-in, roles and keys.
-- Races, crashes and lost replies, in simulation and on two real copies. Generated steps are also compared with a plain model.
+- That the right device, token and release are read and locked, which reason is given for a refusal, and what the history shows. Generated steps on two devices are compared with a plain model, in each reply's status or verdict, both records and every history entry.
+- That a retry is told `honored` again while nothing has changed, and counts as a new check-in after a day, under a new device key or from another device.
+- That no code, token or device key reaches the database, the log, the history or a later reply to staff, on good requests and on bad ones. `SMTP=log` does print codes, so it's only for development.
+- That a wrong code gets the same reply for any request, and that a stranger or a device can't tell that there is one. How long a reply takes isn't compared.
+- Sign-in and keys, and that each caller has the right role.
+- Races, crashes and lost replies, in simulation and on two real copies. That includes a late check-in, which puts the recorded floor back up but leaves the token spent.
 
 Mail has only been sent to a simulated relay and to the log.
