@@ -27,6 +27,21 @@ test "only an admin adds and removes technicians" {
   })
 }
 
+test "a technician can be removed whatever their name, even an email address" {
+  name = each("tess@maker.example", "Tess@Maker.example", "Tess O'Neil", "zoë?")
+  with_server(() => {
+    admin = signed_in("admin")
+    expect helpers.add_technician(admin, name).status() == 201
+    password = "the password of {name}"
+    tess = scenarios.as_user("tess").with_login(try_login(name, password))
+    expect tess.get("/releases").status() == 200
+
+    expect admin.delete("/technicians/{name.percent_encode()}").status() == 204
+    expect tess.get("/releases").status() == 401
+    expect try_login(name, password).status() == 401
+  })
+}
+
 test "a new password ends the old one and its sessions" {
   with_server(() => {
     tess = new_technician(signed_in("admin"), "tess")
