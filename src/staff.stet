@@ -52,8 +52,9 @@ fn add_technician(_: Admin, new: NewTechnician) -> Response {
   added.to_member().to_response(201)
 }
 
+// `by_name` would miss a name that's an email address, since nobody here confirms theirs.
 fn remove_technician(admin: Admin, name: Str) {
-  member = error.found(members_sql.by_name(name))
+  member = error.found(members_sql.any_by_name(name))
   db.transaction(
     tx => members.remove_account(edit tx, member.id, members.as_staff(admin), accounts)
   )
