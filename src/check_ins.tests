@@ -182,6 +182,34 @@ test "a retry is refused once anything has changed, and the history says so" {
   })
 }
 
+test "a device that has reported its lowered floor can't have the token honored again" {
+  with_server(() => {
+    world = set_up()
+    (token, retrying) = (world.new_token(5), under_key(world.device, "check-in 1"))
+    expect present(retrying, token).text_at("verdict") == "honored"
+    expect helpers.check_in(world.device, 5, 40).body == `{"floor":5}`
+
+    // It upgrades to 7 again, and then sends the same check-in as before.
+    expect present(retrying, token).text_at("verdict") == "already_used"
+    expect world.outcomes()[4..] == ["honored", "already_used"]
+  })
+}
+
+test "a second downgrade to the same release doesn't revive the first one's retry" {
+  with_server(() => {
+    world = set_up()
+    (first, retrying) = (world.new_token(5), under_key(world.device, "check-in 1"))
+    expect present(retrying, first).text_at("verdict") == "honored"
+    _ = helpers.check_in(world.device, 7, 40)
+    expect present(retrying, first).text_at("verdict") == "already_used"
+
+    (second, retrying_second) = (world.new_token(5), under_key(world.device, "check-in 2"))
+    expect present(retrying_second, second).text_at("verdict") == "honored"
+    expect present(retrying, first).text_at("verdict") == "already_used"
+    expect present(retrying_second, second).text_at("verdict") == "honored"
+  })
+}
+
 test "a retry counts as a new check-in after a day, under a new key, or from another device" {
   with_server(() => {
     world = set_up()
