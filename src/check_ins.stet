@@ -82,6 +82,7 @@ fn answer_in(reply: Response) -> Answer? {
 
 fn take_check_in(edit tx: Tx, caller: CallingDevice, sent: CheckIn) -> Answer {
   // Any token is judged, as the calling device's and with the floor and counter that it sent.
+  // Without one, those are still taken.
   claim if succeeds {
     if sent.token is some(token) {
       any present_token(_, serial, report, judged) returned answer {
@@ -92,6 +93,9 @@ fn take_check_in(edit tx: Tx, caller: CallingDevice, sent: CheckIn) -> Answer {
       }
     } else {
       result.verdict is none
+        and any State.take_report(_, report) returned _ {
+          report == Report { floor: sent.floor, security_counter: sent.security_counter }
+        }
     }
   }
 
@@ -140,14 +144,15 @@ fn present_token(edit tx: Tx, serial: Str, report: Report, token: Str) -> Answer
 // The report isn't taken again, since it's from before the downgrade and would undo that in the
 // record. The history has the first answer already, so only a refusal is added to it.
 fn take_retry(edit tx: Tx, caller: CallingDevice, token: Str) -> Answer {
-  // A retry never sends a device below its recorded floor, or past a higher counter, a new owner or
-  // a revocation.
+  // A retry never sends a device below its recorded floor, or past a higher counter, a new owner, a
+  // revocation or a later check-in.
   claim if succeeds and result.verdict == :honored {
     any device_store.lock(_, serial) returned state {
       any look_up(_, holder, presented) returned (hash, release) {
         api_keys_sql.lock_device returned serial
           and holder == serial
           and presented == token
+          and state.redemption_stands(hash, release)
           and state.tokens.get(hash) is some(spent)
           and spent.is_spent
           and result.floor == spent.release

@@ -64,6 +64,9 @@ pub fn State.take_report(edit self, report: Report) -> Bool {
   claim result == (@device != old @device)
   claim identical(@tokens, old @tokens)
 
+  // A device that has been heard from since can't be told `honored` again.
+  claim every hash: Text, release: Release? { not @redemption_stands(hash, release) }
+
   is_advance = report.floor > @device.floor or report.security_counter > @device.security_counter
   @device.floor = max(@device.floor, report.floor)
   @device.security_counter = max(@device.security_counter, report.security_counter)
@@ -161,6 +164,12 @@ pub fn State.redeem(edit self, report: Report, hash: Str, release: Release?) -> 
   }
 
   claim @device.security_counter == max(old @device.security_counter, report.security_counter)
+
+  // `honored` can be repeated for the token that this check-in spent, and for no other.
+  claim if result == :honored { @redemption_stands(hash, release) }
+  claim every other: Text, its_release: Release? {
+    if @redemption_stands(other, its_release) { other == hash and result == :honored }
+  }
 
   _ = @take_report(report)
   edit token = @tokens.get(hash) else return :unknown_token

@@ -179,6 +179,14 @@ fn keep_rules<T: Owned>(
     any hash: Text { is_newly_spent(old state, state, hash) }
   }
 
+  // Only spending a token lets `honored` be repeated for it. Once that has ended, it's over for
+  // good.
+  claim every hash: Text, release: Release? {
+    if state.redemption_stands(hash, release) {
+      (old state).redemption_stands(hash, release) or is_newly_spent(old state, state, hash)
+    }
+  }
+
   // A new table won't compile until it's listed here. Decide what its rules are then.
   State { device: _, requests: _, tokens: _ } = state
   change(edit state, facts)

@@ -95,6 +95,7 @@ data Device {
   tokens: List<Token> = [],
   sent: List<Sent> = [],
   last_honored: Sent? = none,
+  newest_key: Text = "",               // of the last check-in that wasn't a retry
   answers: Map<Text, Answer> = Map(),  // by idempotency key
   history: List<Entry> = [],
 }
@@ -222,18 +223,20 @@ fn Device.first_answer(edit self, maker: Maker, body: CheckIn) -> Answer {
   @answer(body, verdict)
 }
 
-fn Device.retry_answer(edit self, maker: Maker, body: CheckIn, first: Answer) -> Answer {
+// Only the newest check-in can be one whose reply the device is still waiting for.
+fn Device.retry_answer(edit self, maker: Maker, sent: Sent, first: Answer) -> Answer {
   if first.verdict != "honored" { return first }
-  token = @token_in(body) else panic("it was honored")
+  token = @token_in(sent.body) else panic("it was honored")
   is_dead = token.was_sold or token.was_overtaken or maker.revoked.has(token.release)
-  if is_dead or @floor != first.floor { @answer(body, "already_used") } else { first }
+  if is_dead or @newest_key != sent.key { @answer(sent.body, "already_used") } else { first }
 }
 
 fn Device.send(edit self, maker: Maker, sent: Sent) {
   first = copy @answers.get(sent.key)
   expected = if first is some(kept) {
-    @retry_answer(maker, sent.body, kept)
+    @retry_answer(maker, sent, kept)
   } else {
+    @newest_key = sent.key
     @first_answer(maker, sent.body)
   }
 
