@@ -3,7 +3,7 @@
 ## Open questions
 - **Does a token survive its release being revoked?** The spec only says that none is issued for a revoked release. For now it's refused, since the maker has said that nobody should run that release.
 - **What if a device reports a lower counter than its token has?** The spec only refuses a higher one. For now a counter is taken never to fall, even in a downgrade, so that check-in is refused and the token isn't spent. Hardware whose counter does fall would get no more downgrades until it caught up.
-- **Should check-ins be numbered?** Without that, the service can't tell a late check-in from a new one. So a report of the old floor that arrives after a downgrade is taken for an upgrade: the recorded floor goes back up, and only another token lowers it. That errs toward a higher floor, and ignoring it would hide a real upgrade. In the same way, a device that upgrades without checking in, and then repeats its honored check-in within a day, looks like one that missed the reply.
+- **Should check-ins be numbered?** Without that, the service can't tell a late check-in from a new one. So a report of the old floor that arrives after a downgrade is taken for an upgrade: the recorded floor goes back up, and only another token lowers it. That errs toward a higher floor, and ignoring it would hide a real upgrade. In the same way, a device that goes back and upgrades again with no check-in between, and then repeats its honored check-in within a day, looks like one that missed the reply.
 - **How does a token get from the owner to the device?** For now the owner is shown it once, in the reply to their code, and has to load it onto the device.
 - **Should a token expire?** The spec gives no lifetime, so it has none.
 - **Is there more than one line of firmware?** For now one service has one maker and one series of releases, which fits all of its devices.
@@ -31,7 +31,7 @@
 - A request gets five mails at once, and then one every 12 minutes. Past that, the technician still gets 202 and nothing is sent.
 - No code is mailed if the owner changes or the release is revoked before it goes out.
 - An owner who loses their token, or the reply that had it, needs a new request.
-- A check-in that's retried within a day, with the same device key and idempotency key, gets its first reply again and changes nothing. But `honored` is only repeated while the recorded floor, counter and owner are as the token left them, and its release isn't revoked. Otherwise the retry gets `already_used`, which goes in the history.
+- A check-in that's retried within a day, with the same device key and idempotency key, gets its first reply again and changes nothing. But `honored` is only repeated until the device sends another check-in or changes hands, or the release is revoked. Otherwise the retry gets `already_used`, which goes in the history.
 - A request outlasts the account of the technician who made it, since it does nothing until the owner approves.
 - Owners' addresses are ASCII, and ignore case. Giving a device the owner that it has is no change.
 - A serial has 1 to 100 ASCII letters, digits, hyphens, underscores or colons. Devices are never removed.

@@ -51,7 +51,7 @@ Staff send the token from their login as a bearer token, and devices send their 
 | Device | `POST /check-ins` | `floor`, `security_counter`, and `token` if it has one |
 | Anyone | `GET /healthz` | |
 
-A check-in with a token gets 200 and a `verdict`. **A device may lower its floor only if that's `honored`,** and only to the `floor` in that reply. In any other reply, `floor` is just the service's record. The other verdicts are `unknown_token`, `already_used`, `owner_changed`, `counter_advanced`, `release_revoked`, `counter_behind` and `not_below_floor`. So that a lost reply doesn't cost it the token, a device should send a new `idempotency-key` header with each check-in, and the same one when it retries. It should retry before it sends any other check-in, since one that reports its old floor ends the chance.
+A check-in with a token gets 200 and a `verdict`. **A device may lower its floor only if that's `honored`,** and only to the `floor` in that reply. In any other reply, `floor` is just the service's record. The other verdicts are `unknown_token`, `already_used`, `owner_changed`, `counter_advanced`, `release_revoked`, `counter_behind` and `not_below_floor`. So that a lost reply doesn't cost it the token, a device should send a new `idempotency-key` header with each check-in, and the same one when it retries. It should retry before it sends any other check-in, since that ends the chance. Once it has the reply, it should check in again, so that nobody can repeat it.
 
 ## What's proved
 **Changes.** These hold for every change that a route makes to a registered device, given the rows that it has read:
@@ -65,6 +65,7 @@ A check-in with a token gets 200 and a `verdict`. **A device may lower its floor
 - The function that judges a token says `honored` exactly when the token meets those conditions, the reported counter equals the token's, and the release is below the floor. Only then does it spend the token, and it records a higher counter either way.
 - A new check-in's token is judged for the device whose key was sent, with the floor and counter that it reported. The answer has that verdict and the saved floor, and both are handed to that device's history.
 - A retry is never sent a saved reply that says `honored`. It's judged again, and is only `honored` if the token is spent, its release isn't revoked or below the recorded floor, and the device has no higher counter or new owner. If it's refused, that's handed to the history too.
+- Any new check-in ends the chance to be told `honored` again for an earlier one, and no later change brings that back.
 
 **Routes.**
 - Every approval has its code checked, and if that check refuses, the route fails with that same refusal.

@@ -103,5 +103,6 @@ pub Migrations is db.Schema {
     db_rules.on_update("token_is_only_spent", "token", "new.is_spent and not old.is_spent")
       .ignorable(),
     db_rules.on_delete("token_is_kept", "token", "false").ignorable(),
+    db.step("add_device_just_honored", "alter table device add column just_honored text"),
   ]
 }

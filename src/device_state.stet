@@ -14,6 +14,9 @@ pub data Device {
   owner_changes: Int,
   floor: ReleaseNumber,
   security_counter: Counter,  // the highest that it has ever reported
+
+  // The hash of the token that it last spent, until it checks in again or changes hands.
+  just_honored: Text? = none,
 }
 
 pub Device is Row
@@ -48,6 +51,7 @@ pub fn State.change_owner(edit self, owner: Str) -> Bool {
   if @device.owner == owner { return false }
   @device.owner = owner
   @device.owner_changes += 1
+  @device.just_honored = none
   @requests.clear()
   true
 }
@@ -61,7 +65,7 @@ pub data Report { floor: ReleaseNumber, security_counter: Counter }
 pub fn State.take_report(edit self, report: Report) -> Bool {
   claim @device.floor == max(old @device.floor, report.floor)
   claim @device.security_counter == max(old @device.security_counter, report.security_counter)
-  claim result == (@device != old @device)
+  claim result == (@device != Device { ..old @device, just_honored: none })
   claim identical(@tokens, old @tokens)
 
   // A device that has been heard from since can't be told `honored` again.
@@ -70,6 +74,7 @@ pub fn State.take_report(edit self, report: Report) -> Bool {
   is_advance = report.floor > @device.floor or report.security_counter > @device.security_counter
   @device.floor = max(@device.floor, report.floor)
   @device.security_counter = max(@device.security_counter, report.security_counter)
+  @device.just_honored = none
   is_advance
 }
 
@@ -180,18 +185,21 @@ pub fn State.redeem(edit self, report: Report, hash: Str, release: Release?) -> 
   if verdict == :honored {
     token.is_spent = true
     @device.floor = token.release
+    @device.just_honored = hash
   }
 
   verdict
 }
 
-// Whether the record is still as spending this token left it, and its release isn't revoked. Only
-// then may a device that missed the reply be told `honored` again. Otherwise it could go back a
-// second time, or past a higher counter or a new owner.
+// Whether the device's latest check-in spent this token, the record is as that left it, and its
+// release isn't revoked. Only then may a device that missed the reply be told `honored` again.
+// Otherwise it could go back a second time, or past a higher counter or a new owner.
 pub fn State.redemption_stands(self, hash: Str, release: Release?) -> Bool {
   token = @tokens.get(hash) else return false
   target = release else return false
   token.is_spent
+    and @device.just_honored is some(latest)
+    and latest == hash
     and @device.floor == token.release
     and @device.security_counter == token.security_counter
     and @device.owner_changes == token.owner_changes
