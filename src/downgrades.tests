@@ -194,19 +194,3 @@ test "a request and its history outlast the technician's account" {
     expect world.admin.get("/devices/S-1/history").text_at("items.2.staff_name") == "tess"
   })
 }
-
-test "a request that's refused for its rate isn't in the history" {
-  set_time_limit(120s)
-  with_server(() => {
-    world = set_up()
-    _ = helpers.register_device(world.admin, "S-2", "bo@example.com")
-    for _ in 0..600 {
-      expect helpers.request_downgrade(world.tess, 5).status() == 202
-    }
-
-    while helpers.request_downgrade(world.tess, 5).status() == 202 {}
-
-    expect helpers.request_downgrade(world.tess, 5, "S-2").status() == 429
-    expect history_of(world.admin, "S-2") == ["registered"]
-  })
-}

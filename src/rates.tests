@@ -1,0 +1,54 @@
+// Each route that has a limit allows what NOTES.md says, and a call past it leaves no trace.
+import server/scenarios { Reply, move_clock }
+import server/test_db
+import ./helpers { Mailed, World, enter_code, mailed_code, request_downgrade, set_up, with_server }
+
+with scenarios
+
+type Limited = request | approval | check_in
+
+// Uses up one of the route's calls.
+fn spend(world: World, route: Limited) -> Reply {
+  match route {
+    :request => request_downgrade(world.tess, 5)
+    :approval => enter_code(0, "")
+    :check_in => helpers.check_in(world.device)
+  }
+}
+
+// A call that saves something, if it's let through.
+fn change(world: World, mailed: Mailed, route: Limited) -> Reply {
+  match route {
+    :request => request_downgrade(world.tess, 3)
+    :approval => mailed.approve()
+    :check_in => helpers.check_in(world.device, counter: 41)
+  }
+}
+
+// The library's tables are left out, since mail is sent in the background.
+fn app_rows() -> List<scenarios.StoredRow> {
+  test_db.read_rows().filter(row => not row.table.starts_with("st_"))
+}
+
+test "a call that's refused for its rate saves nothing, and works a little later" {
+  set_time_limit(120s)
+  route = each(Limited.all)
+  with_server(() => {
+    world = set_up()
+    mailed = mailed_code(world.tess, 5)
+    move_clock(1m)  // That request's share of the limit comes back.
+
+    // A few more calls come due while these are sent.
+    var allowed = 0
+    while allowed < 610 and spend(world, route).status() != 429 { allowed += 1 }
+    expect 600 <= allowed < 610
+
+    earlier = app_rows()
+    expect change(world, mailed, route).status() == 429
+    expect app_rows() == earlier
+
+    move_clock(1m)
+    expect change(world, mailed, route).status() < 300
+    expect app_rows() != earlier
+  })
+}
