@@ -37,4 +37,4 @@
 - A serial has 1 to 100 ASCII letters, digits, hyphens, underscores or colons. Devices are never removed.
 - A device has one key at a time, which is shown once. A new key leaves its tokens alive, and a new owner leaves its key working.
 - A staff session lasts 12 hours.
-- Each copy of the server allows 600 check-ins an hour for a key, and 600 requests and 600 approvals an hour from a network address.
+- Each copy of the server allows 600 check-ins an hour for a key, and 600 requests and 600 approvals an hour from a network address. Those that are refused for another reason count too, and one that's over the limit saves nothing.

@@ -5,6 +5,7 @@
 // given a stand-in address for each request, and `send` delivers that address's mail to the owner.
 import smtp
 import sql { Row }
+import system
 import server/db { Tx }
 import server/email_codes
 import server/http
@@ -19,8 +20,9 @@ const stand_in_suffix: Str = "@request.invalid"
 fn stand_in(request_id: Int) -> Text { "{request_id}{stand_in_suffix}" }
 
 // This saves a job in a transaction of its own, so call it once the request has been committed.
+// By then it's too late to refuse the caller for their rate, so the route has to do that first.
 pub fn queue(call: http.Request, request_id: Int) {
-  email_codes.request(call, stand_in(request_id), accounts)
+  email_codes.request(call, stand_in(request_id), accounts, max_hourly_per_ip: system.no_limit)
 }
 
 // Shows that someone has entered a code that was mailed for this request. Only `use_up` makes one.

@@ -25,6 +25,8 @@ pub fn add_routes(edit router: http.Router<Text>) {
   })
 }
 
+const request_rate = rate.Rate { name: "requests", n: 600, per: 1h, burst: 600 }
+
 data NewRequest is Json { release: ReleaseNumber }
 data Requested is Json { id: Int }
 
@@ -36,6 +38,7 @@ fn request_downgrade(
   serial: Serial,
   new: NewRequest,
 ) -> Accepted<Requested> {
+  rate.enforce(request_rate, "{call.source()}")
   id = db.transaction(tx => {
     release = releases.hold(edit tx, new.release)
     new_id = device_store.new_request_id(edit tx)

@@ -1,5 +1,5 @@
 // Each route that has a limit allows what NOTES.md says, and a call past it leaves no trace.
-import server/scenarios { Reply, move_clock }
+import server/scenarios { Reply, wait }
 import server/test_db
 import ./helpers { Mailed, World, enter_code, mailed_code, request_downgrade, set_up, with_server }
 
@@ -36,7 +36,7 @@ test "a call that's refused for its rate saves nothing, and works a little later
   with_server(() => {
     world = set_up()
     mailed = mailed_code(world.tess, 5)
-    move_clock(1m)  // That request's share of the limit comes back.
+    wait(10s)  // That request's share of the limit comes back.
 
     // A few more calls come due while these are sent.
     var allowed = 0
@@ -47,7 +47,7 @@ test "a call that's refused for its rate saves nothing, and works a little later
     expect change(world, mailed, route).status() == 429
     expect app_rows() == earlier
 
-    move_clock(1m)
+    wait(10s)
     expect change(world, mailed, route).status() < 300
     expect app_rows() != earlier
   })
