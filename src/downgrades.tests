@@ -194,3 +194,11 @@ test "a request and its history outlast the technician's account" {
     expect world.admin.get("/devices/S-1/history").text_at("items.2.staff_name") == "tess"
   })
 }
+
+test "an owner at an IPv6 address is mailed their code" {
+  with_server(() => {
+    world = set_up()
+    expect set_owner(world.admin, "S-1", "ann@[IPv6:2001:db8::1]").status() == 204
+    expect mailed_code(world.tess, 5, owner: "ann@[IPv6:2001:db8::1]").approve().status() == 201
+  })
+}
