@@ -84,6 +84,9 @@ fn change_owner(admin: Admin, edit tx: Tx, serial: Serial, new: NewOwner) {
 
 // Addresses are kept in lower case, so that another spelling doesn't count as another owner.
 fn owner_address(text: Str) -> Text {
+  // What's saved can be read back as an address, when there's a code to mail.
+  claim if succeeds { smtp.Address.parse(result) is not none }
+
   address = error.check_field("owner", smtp.Address.parse(text), "must be an email address")
   address.as_str().lower_ascii()
 }
