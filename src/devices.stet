@@ -87,6 +87,7 @@ fn owner_address(text: Str) -> Text {
   // What's saved can be read back as an address, when there's a code to mail.
   claim if succeeds { smtp.Address.parse(result) is not none }
 
-  address = error.check_field("owner", smtp.Address.parse(text), "must be an email address")
-  address.as_str().lower_ascii()
+  owner = text.lower_ascii().replace("@[ipv6:", "@[IPv6:")  // That tag has only one spelling.
+  _ = error.check_field("owner", smtp.Address.parse(owner), "must be an email address")
+  owner
 }
