@@ -47,6 +47,20 @@ test "a key is only for checking in, and nothing else can check in" {
   })
 }
 
+// The claims on routes don't tell a device's key from a technician's session. This includes any
+// route that's added later.
+test "every other route turns a device's key away" {
+  with_server(() => {
+    device = helpers.set_up().device
+    others = ["POST /check-ins", "POST /login", "POST /downgrades/:id/approval", "GET /healthz"]
+    for (method, pattern) in scenarios.served_routes() {
+      if others.has("{method} {pattern}") { continue }
+      path = pattern.replace(":serial", "S-1").replace(":number", "5").replace(":name", "tess")
+      expect device.call(method, path, "").status() == 401
+    }
+  })
+}
+
 test "of two keys that are issued at once, only one works" {
   with_server(() => {
     admin = signed_in("admin")
