@@ -12,6 +12,7 @@ Build it with `stet build`, which writes tmp/main. It needs Postgres 14 or later
 | `SMTP`, `SMTP_LOGIN` | The mail relay's HOST:PORT, and user:password@HOST if it needs a login. `SMTP=log` prints mail to the log |
 | `MAIL_FROM` | The address that codes are sent from |
 | `HOST`, `PORT`, `HOSTS` | Where it listens (127.0.0.1:8080), and the names that it answers to |
+| `STET_BEHIND_PROXY` | The server has no TLS, so put it behind a proxy that does, and set this to `https`. Otherwise all callers share the proxy's rate limits, and one stranger's wrong codes can keep every owner from approving |
 
 This runs it on a development database:
 
@@ -62,12 +63,13 @@ A check-in with a token gets 200 and a `verdict`. **A device may lower its floor
 - The release, the approval and the new id that those go by came from the same transaction.
 
 **Check-ins.**
-- The function that judges a token says `honored` exactly when the token meets those conditions, the reported counter equals the token's, and the release is below the floor. Only then does it spend the token, and it records a higher counter either way.
+- The function that judges a token says `honored` exactly when the token meets those conditions, the reported counter equals the token's, and the release is below the recorded or the reported floor. Only then does it spend the token, and it records a higher counter either way.
 - A new check-in's token is judged for the device whose key was sent, with the floor and counter that it reported. The answer has that verdict and the saved floor, and both are handed to that device's history.
 - A retry is never sent a saved reply that says `honored`. It's judged again, and is only `honored` if the token is spent, its release isn't revoked or below the recorded floor, and the device has no higher counter or new owner. If it's refused, that's handed to the history too.
 - Any new check-in ends the chance to be told `honored` again for an earlier one, and no later change brings that back.
 
 **Routes.**
+- An owner's address is valid in the spelling that's saved.
 - Every approval has its code checked, and if that check refuses, the route fails with that same refusal.
 - Only logging in, approving and `/healthz` are open to strangers. Every route that writes needs an admin, apart from logging in or out, changing one's password, asking for a downgrade, approving and checking in.
 
@@ -82,7 +84,8 @@ At each commit, Postgres refuses an update or a delete that would undo a revocat
 - That a retry is told `honored` again while nothing has changed, and counts as a new check-in after a day, under a new device key or from another device.
 - That no code, token or device key reaches the database, the log, the history or a later reply to staff, on good requests and on bad ones. `SMTP=log` does print codes, so it's only for development.
 - That a wrong code gets the same reply for any request, and that a stranger or a device can't tell that there is one. How long a reply takes isn't compared.
-- Sign-in and keys, and that each caller has the right role.
+- Sign-in and keys, that each caller has the right role, and that a device's key works on no route but its check-in.
+- The rate limits, and that a call that's over one saves nothing.
 - Races, crashes and lost replies, in simulation and on two real copies. That includes a late check-in, which puts the recorded floor back up but leaves the token spent.
 
-Mail has only been sent to a simulated relay and to the log.
+Mail has only been sent to a simulated relay, to the log and, by hand, to a local test relay with TLS and a login.
