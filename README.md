@@ -69,7 +69,7 @@ A check-in with a token gets 200 and a `verdict`. **A device may lower its floor
 - Any new check-in ends the chance to be told `honored` again for an earlier one, and no later change brings that back.
 
 **Routes.**
-- An owner's address is valid in the spelling that's saved.
+- The function that checks an owner's address only gives back a spelling that's valid for mail.
 - Every approval has its code checked, and if that check refuses, the route fails with that same refusal.
 - Only logging in, approving and `/healthz` are open to strangers. Every route that writes needs an admin, apart from logging in or out, changing one's password, asking for a downgrade, approving and checking in.
 
