@@ -1,16 +1,7 @@
 # Notes
 
 ## Open questions
-- **How is an admin removed?** For now one can't be, and nobody else can change their password. An admin who has left can still make themselves a device's owner and approve its downgrade, which only the history would show. Admins could be allowed to remove each other, but then a stolen account could remove the rest.
-- **May a floor be lowered past a revoked release?** For now only the target is checked. So with release 5 revoked, a token can take the floor from 7 to 3, and the floor then no longer keeps 5 off that device. Refusing it would rule out every release older than a revoked one.
-- **Should an admin be able to correct a counter?** For now the recorded counter never falls. So one that's too high, from a typo at registration or from anyone who has the device's key, gets all of that device's tokens refused until it catches up, which may be never. A former owner may have the key, since a sale leaves it working.
-- **Should staff see that a code wasn't mailed?** For now they get 202 and the history says `requested`, even if the address bounces, the relay is down for over an hour or the request has had too many mails.
-- **Does a token survive its release being revoked?** The spec only says that none is issued for a revoked release. For now it's refused, since the maker has said that nobody should run that release.
-- **What if a device reports a lower counter than its token has?** The spec only refuses a higher one. For now a counter is taken never to fall, even in a downgrade, so that check-in is refused and the token isn't spent. Hardware whose counter does fall would get no more downgrades until it caught up.
-- **Should check-ins be numbered?** Without that, the service can't tell a late check-in from a new one. So a report of the old floor that arrives after a downgrade is taken for an upgrade: the recorded floor goes back up, and only another token lowers it. That errs toward a higher floor, and ignoring it would hide a real upgrade. While the record is too high, a token can be honored for a release above the floor that the device reports. In the same way, a device that goes back and upgrades again with no check-in between, and then repeats its honored check-in within a day, looks like one that missed the reply, and is told `honored` again with no entry in the history. Never repeating `honored` would close that, but a lost reply would then cost the owner their token.
-- **How does a token get from the owner to the device?** For now the owner is shown it once, in the reply to their code, and has to load it onto the device.
-- **Should a token expire?** The spec gives no lifetime, so it has none. One that was approved at floor 7 still works years later at floor 99, if the counter and the owner are the same.
-- **Is there more than one line of firmware?** For now one service has one maker and one series of releases, which fits all of its devices.
+None.
 
 ## Rules that must always hold
 1. No token is issued for my device until I've entered the code that was mailed to me for that device and that release.
@@ -24,21 +15,35 @@
 9. A revocation can't be undone, and history entries are only ever added.
 10. A code, a token or a device's key is only shown to the one it's issued to. It's never stored or logged.
 11. Someone who isn't staff and has no code learns nothing about a request.
+12. No token is honored for a release above the floor that my device reports with it, or first honored once it has expired.
+13. Only an admin's correction lowers a recorded counter, and no correction ever brings a dead token back.
+14. A removed admin can do nothing, and there's always an admin left.
 
 ## Other rules
-- The counter at issue is the highest that the device had reported, or was registered with. If it had advanced without checking in, the token is refused, and the owner needs a new one.
+- There's one line of firmware: one service has one maker and one series of releases, which fits all of its devices.
+- The counter at issue is the highest that the device had reported since it was registered or last corrected, or the one that it was given then. If it had advanced without checking in, the token is refused, and the owner needs a new one.
 - A check-in raises the recorded floor and counter to what it reports, even if its token is refused.
-- A release has to be below the device's floor when it's asked for, approved and redeemed.
+- A release has to be below the recorded floor when it's asked for, approved and redeemed. When it's redeemed it may equal the reported floor, but one above that gets `not_below_floor`, and the token stays unspent.
+- A token that's presented with a lower counter than it has is refused, and stays unspent.
+- Only a token's own release is checked for revocation, so a floor may drop past a revoked one.
+- When several refusals apply, the first of these is given: `unknown_token`, `already_used`, `owner_changed`, `counter_corrected`, `counter_advanced`, `release_revoked`, `expired`, `counter_behind`, `not_below_floor`.
+- A token lasts 14 days from its issue, or the `TOKEN_SECONDS` of the copy that issued it. Its end is fixed then, and from that moment it gets `expired`. Tokens from before they had an end last 14 days from the upgrade that gave them one.
+- An admin can correct a recorded counter, up or down. That goes in the history with their name, and kills the device's unspent tokens for good. Its floor, key and waiting requests stay. Giving it the counter that it has is no change.
+- Check-ins aren't numbered. So a report of the old floor that arrives after a downgrade is taken for an upgrade: the recorded floor goes back up, and only another token lowers it.
 - A check-in that's turned away unread, as for a bad key or body, a reused idempotency key or its rate, reports no counter, presents no token and isn't in the history.
 - A device can have requests for several releases, and several live tokens. Each needs its own approval, and using one doesn't end the others.
 - Asking again for the same release mails another code for the same request. A code lasts an hour, and the first that's used ends the request's others.
 - Each copy of the server sends a request five mails at once, and then one every 12 minutes. Past that, the technician still gets 202 and nothing is sent.
 - No code is mailed if the owner changes or the release is revoked before it goes out.
+- Staff aren't told whether a mail arrived. They get 202 and the history says `requested`, even if it bounces or is never sent.
+- The owner is shown their token once, in the reply to their code, and carries it to the device.
 - An owner who loses their token, or the reply that had it, needs a new request.
-- A check-in that's retried within a day, with the same device key and idempotency key, gets its first reply again and changes nothing. But `honored` is only repeated until the device sends another check-in or changes hands, or the release is revoked. Otherwise the retry gets `already_used`, which goes in the history.
+- A check-in that's retried within a day, with the same device key and idempotency key, gets its first reply again and changes nothing. But `honored` is only repeated until the device sends another check-in, changes hands or has its counter corrected, or the release is revoked. Otherwise the retry gets `already_used`, which goes in the history. Expiry doesn't affect a retry.
 - A request outlasts the account of the technician who made it, since it does nothing until the owner approves.
 - Owners' addresses are ASCII, and ignore case. Giving a device the owner that it has is no change.
 - A serial has 1 to 100 ASCII letters, digits, hyphens, underscores or colons. Devices are never removed.
 - A device has one key at a time, which is shown once. A new key leaves its tokens alive, and a new owner leaves its key working.
 - A staff session lasts 12 hours.
+- An admin is only removed by starting a copy with `REMOVE_ADMIN`, and never by a route. Their sessions and password end on every copy, and `ADMIN_NAME` doesn't bring them back. The history keeps their name, and the device keys, technicians and owners that they set up stay.
+- A `REMOVE_ADMIN` that names no admin only logs a warning. One that would leave no admin, counting one that the same start adds, removes nobody and stops that copy from starting.
 - Each copy of the server allows 600 check-ins an hour for a key, and 600 requests and 600 approvals an hour from a network address. Those that are refused for another reason count too, and one that's over the limit saves nothing.
