@@ -262,3 +262,15 @@ test "a late report of the old floor puts the record back up, until another toke
       == `{"floor":5,"verdict":"honored"}`
   })
 }
+
+test "a token isn't honored above the floor that's reported with it, and stays unspent" {
+  with_server(() => {
+    world = set_up()
+    (lower, higher) = (world.new_token(3), world.new_token(5))
+    expect present(world.device, lower).body == `{"floor":3,"verdict":"honored"}`
+    expect helpers.check_in(world.device, 7, 40).body == `{"floor":7}`  // This one was late.
+    expect present(world.device, higher, floor: 3).body == `{"floor":7,"verdict":"not_below_floor"}`
+    expect present(world.device, higher, floor: 5).body == `{"floor":5,"verdict":"honored"}`
+    expect world.outcomes()[6..] == ["honored", "advanced", "not_below_floor", "honored"]
+  })
+}
