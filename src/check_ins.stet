@@ -59,6 +59,11 @@ fn check_in(caller: CallingDevice, request: http.Request, sent: CheckIn) -> Resp
       }
   }
 
+  // Nor does a retry give a device a floor above the one that it reports.
+  claim every take_retry returned answer {
+    if answer.verdict == :honored { answer.floor <= sent.floor }
+  }
+
   reply = idempotency_sql.write(request, caller.by, tx => {
     take_check_in(edit tx, caller, sent).to_response().any_repeat()
   })
@@ -98,6 +103,9 @@ fn take_check_in(edit tx: Tx, caller: CallingDevice, sent: CheckIn) -> Answer {
         }
     }
   }
+
+  // `honored` never gives a device a floor above the one that it has.
+  claim if succeeds and result.verdict == :honored { result.floor <= sent.floor }
 
   // The serial comes from the key, so a device can only ever speak for itself.
   serial = api_keys_sql.lock_device(edit tx, caller.by)

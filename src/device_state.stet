@@ -159,7 +159,8 @@ pub fn State.redeem(edit self, report: Report, hash: Str, release: Release?) -> 
       and report.security_counter == token.security_counter
       and release is some(target)
       and not target.is_revoked
-      and token.release < max(old @device.floor, report.floor))
+      and token.release < max(old @device.floor, report.floor)
+      and token.release <= report.floor)
 
   // The verdict tells the truth about what was done, and the report counts either way.
   claim if result == :honored {

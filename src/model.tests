@@ -35,6 +35,9 @@ table Drift | change: Int {
 // Counts back from the device's newest code, token or check-in.
 type Age = Int where 0 <= it <= 2
 
+// Is below, at, between or above the releases that a token can be for.
+type Floor = Int where 2 <= it <= 6
+
 type Step =
   | ask(Target)
   | enter(Age)
@@ -42,6 +45,7 @@ type Step =
   | present(Age, Drift)
   | present_unchanged(Age)
   | present_upgraded(Age)
+  | present_at(Age, Floor)
   | present_the_others_token
   | report(Drift)
   | upgrade
@@ -196,7 +200,7 @@ fn Device.verdict(self, maker: Maker, body: CheckIn) -> Text {
   if token.was_overtaken { return "counter_advanced" }
   if maker.revoked.has(token.release) { return "release_revoked" }
   if body.security_counter < token.counter { return "counter_behind" }
-  if token.release >= @floor { "not_below_floor" } else { "honored" }
+  if token.release >= @floor or token.release > body.floor { "not_below_floor" } else { "honored" }
 }
 
 fn Device.first_answer(edit self, maker: Maker, body: CheckIn) -> Answer {
@@ -276,6 +280,8 @@ fn take_step(edit maker: Maker, edit device: Device, edit other: Device, step: S
       device.check_in(maker, floor, counter + drift.change, by_age(device.tokens, age))
     :present_unchanged(age) => device.check_in(maker, floor, counter, by_age(device.tokens, age))
     :present_upgraded(age) => device.check_in(maker, 9, counter, by_age(device.tokens, age))
+    :present_at(age, reported) =>
+      device.check_in(maker, reported, counter, by_age(device.tokens, age))
     :present_the_others_token => device.check_in(maker, floor, counter, by_age(other.tokens, 0))
     :report(drift) => device.check_in(maker, 0, counter + drift.change)
     :upgrade => device.check_in(maker, 7, counter)
