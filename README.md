@@ -63,8 +63,9 @@ A check-in with a token gets 200 and a `verdict`. **A device may lower its floor
 - The release, the approval and the new id that those go by came from the same transaction.
 
 **Check-ins.**
-- The function that judges a token says `honored` exactly when the token meets those conditions, the reported counter equals the token's, and the release is below the recorded or the reported floor. Only then does it spend the token, and it records a higher counter either way.
+- The function that judges a token says `honored` exactly when the token meets those conditions, the reported counter equals the token's, and the release is below the reported floor, or equal to it and below the recorded one. Only then does it spend the token, and it records a higher counter either way.
 - A new check-in's token is judged for the device whose key was sent, with the floor and counter that it reported. The answer has that verdict and the saved floor, and both are handed to that device's history.
+- Honoring a token never leaves the floor above the one that the device reported, and a retry is never told `honored` with such a floor.
 - A retry is never sent a saved reply that says `honored`. It's judged again, and is only `honored` if the token is spent, its release isn't revoked or below the recorded floor, and the device has no higher counter or new owner. If it's refused, that's handed to the history too.
 - Any new check-in ends the chance to be told `honored` again for an earlier one, and no later change brings that back.
 

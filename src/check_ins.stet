@@ -51,7 +51,7 @@ fn check_in(caller: CallingDevice, request: http.Request, sent: CheckIn) -> Resp
           or first.status != 200
           or answer_in(first) is some(kept) and kept.verdict != :honored)
     })
-      or any take_retry(_, _, token) returned answer {
+      or any take_retry(_, _, token, _) returned answer {
         sent.token == some(token)
           and any Answer.to_response(shown) returned made {
             shown == answer and identical(result, made)
@@ -59,7 +59,7 @@ fn check_in(caller: CallingDevice, request: http.Request, sent: CheckIn) -> Resp
       }
   }
 
-  // Nor does a retry give a device a floor above the one that it reports.
+  // A retry never gives a device a floor above the one that it reports.
   claim every take_retry returned answer {
     if answer.verdict == :honored { answer.floor <= sent.floor }
   }
@@ -70,7 +70,9 @@ fn check_in(caller: CallingDevice, request: http.Request, sent: CheckIn) -> Resp
 
   if not reply.is_repeat or not says_honored(reply) { return reply }
   token = sent.token else panic("only a check-in with a token is honored")
-  answer = db.beside_the_request(() => db.transaction(tx => take_retry(edit tx, caller, token)))
+  answer = db.beside_the_request(
+    () => db.transaction(tx => take_retry(edit tx, caller, token, sent.floor))
+  )
   answer.to_response()
 }
 
@@ -103,9 +105,6 @@ fn take_check_in(edit tx: Tx, caller: CallingDevice, sent: CheckIn) -> Answer {
         }
     }
   }
-
-  // `honored` never gives a device a floor above the one that it has.
-  claim if succeeds and result.verdict == :honored { result.floor <= sent.floor }
 
   // The serial comes from the key, so a device can only ever speak for itself.
   serial = api_keys_sql.lock_device(edit tx, caller.by)
@@ -151,7 +150,7 @@ fn present_token(edit tx: Tx, serial: Str, report: Report, token: Str) -> Answer
 
 // The report isn't taken again, since it's from before the downgrade and would undo that in the
 // record. The history has the first answer already, so only a refusal is added to it.
-fn take_retry(edit tx: Tx, caller: CallingDevice, token: Str) -> Answer {
+fn take_retry(edit tx: Tx, caller: CallingDevice, token: Str, reported_floor: Int) -> Answer {
   // A retry never sends a device below its recorded floor, or past a higher counter, a new owner, a
   // revocation or a later check-in.
   claim if succeeds and result.verdict == :honored {
@@ -180,7 +179,9 @@ fn take_retry(edit tx: Tx, caller: CallingDevice, token: Str) -> Answer {
   serial = api_keys_sql.lock_device(edit tx, caller.by)
   (hash, release) = look_up(edit tx, serial, token)
   state = device_store.lock(edit tx, serial)
-  if state.redemption_stands(hash, release) {
+
+  // The saved reply may be from an earlier build, which didn't compare these floors.
+  if state.redemption_stands(hash, release) and state.device.floor <= reported_floor {
     return Answer { floor: state.device.floor, verdict: :honored }
   }
 

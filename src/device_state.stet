@@ -143,7 +143,7 @@ fn Token.verdict(self, device: Device, report: Report, is_revoked: Bool) -> Verd
   if device.security_counter != @security_counter { return :counter_advanced }
   if is_revoked { return :release_revoked }
   if report.security_counter < @security_counter { return :counter_behind }
-  if @release >= device.floor { return :not_below_floor }
+  if @release >= device.floor or @release > report.floor { return :not_below_floor }
   :honored
 }
 
@@ -161,6 +161,9 @@ pub fn State.redeem(edit self, report: Report, hash: Str, release: Release?) -> 
       and not target.is_revoked
       and token.release < max(old @device.floor, report.floor)
       and token.release <= report.floor)
+
+  // `honored` never gives a device a floor above the one that it has.
+  claim if result == :honored { @device.floor <= report.floor }
 
   // The verdict tells the truth about what was done, and the report counts either way.
   claim if result == :honored {
