@@ -44,6 +44,7 @@ Staff send the token from their login as a bearer token, and devices send their 
 | Admin | `POST /releases/:number/revocation` | |
 | Admin | `POST /devices` | `serial`, `owner` (an email address), `floor` (a release's number), `security_counter` |
 | Admin | `PUT /devices/:serial/owner` | `owner` |
+| Admin | `PUT /devices/:serial/counter` | `security_counter`, to correct the record. A change kills the device's unspent tokens |
 | Admin | `POST /devices/:serial/key`, `DELETE /devices/:serial/key` | The admin's `password`, to issue one |
 | Technician | `POST /password`, `POST /logout` | `old_password`, `password`, to change it |
 | Technician | `GET /releases`, `GET /devices/:serial`, `GET /devices/:serial/history` | |
@@ -52,21 +53,22 @@ Staff send the token from their login as a bearer token, and devices send their 
 | Device | `POST /check-ins` | `floor`, `security_counter`, and `token` if it has one |
 | Anyone | `GET /healthz` | |
 
-A check-in with a token gets 200 and a `verdict`. **A device may lower its floor only if that's `honored`,** and only to the `floor` in that reply. In any other reply, `floor` is just the service's record. The other verdicts are `unknown_token`, `already_used`, `owner_changed`, `counter_advanced`, `release_revoked`, `counter_behind` and `not_below_floor`. So that a lost reply doesn't cost it the token, a device should send a new `idempotency-key` header with each check-in, and the same one when it retries. It should retry before it sends any other check-in, since that ends the chance. Once it has the reply, it should check in again, so that nobody can repeat it.
+A check-in with a token gets 200 and a `verdict`. **A device may lower its floor only if that's `honored`,** and only to the `floor` in that reply. In any other reply, `floor` is just the service's record. The other verdicts are `unknown_token`, `already_used`, `owner_changed`, `counter_corrected`, `counter_advanced`, `release_revoked`, `counter_behind` and `not_below_floor`. So that a lost reply doesn't cost it the token, a device should send a new `idempotency-key` header with each check-in, and the same one when it retries. It should retry before it sends any other check-in, since that ends the chance. Once it has the reply, it should check in again, so that nobody can repeat it.
 
 ## What's proved
 **Changes.** These hold for every change that a route makes to a registered device, given the rows that it has read:
 - A token is issued only for a waiting request that has been approved, and not for a revoked release. It records the device's counter at that moment. A change of owner ends every waiting request.
 - A token closes its request, so a request yields at most one. A closed request never comes back, and a waiting one never moves to another release. That trusts Postgres not to give out an id twice.
-- A token is spent at most once, and only while the device's counter and owner haven't changed since its issue and its release isn't revoked. The recorded counter never falls, and an owner who gets a device back counts as another change.
+- A token is spent at most once, and only while the device's counter and owner haven't changed since its issue and its release isn't revoked. An owner who gets a device back counts as another change, and so does a counter that's corrected back.
+- The recorded counter only falls in a correction, which takes an admin. A token that's been spent, or killed by a higher counter, a correction or a new owner, stays dead whatever follows.
 - Spending a token sets the floor to exactly its release, and nothing else lowers the floor.
-- The release, the approval and the new id that those go by came from the same transaction.
+- The release, the approval, the new id and the correction that those go by came from the same transaction.
 
 **Check-ins.**
 - The function that judges a token says `honored` exactly when the token meets those conditions, the reported counter equals the token's, and the release is below the reported floor, or equal to it and below the recorded one. Only then does it spend the token, and it records a higher counter either way.
 - A new check-in's token is judged for the device whose key was sent, with the floor and counter that it reported. The answer has that verdict and the saved floor, and both are handed to that device's history.
 - Honoring a token never leaves the floor above the one that the device reported, and a retry is never told `honored` with such a floor.
-- A retry is never sent a saved reply that says `honored`. It's judged again, and is only `honored` if the token is spent, its release isn't revoked or below the recorded floor, and the device has no higher counter or new owner. If it's refused, that's handed to the history too.
+- A retry is never sent a saved reply that says `honored`. It's judged again, and is only `honored` if the token is spent, its release isn't revoked or below the recorded floor, and the device has no higher counter, correction or new owner. If it's refused, that's handed to the history too.
 - Any new check-in ends the chance to be told `honored` again for an earlier one, and no later change brings that back.
 
 **Routes.**

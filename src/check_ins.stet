@@ -151,8 +151,8 @@ fn present_token(edit tx: Tx, serial: Str, report: Report, token: Str) -> Answer
 // The report isn't taken again, since it's from before the downgrade and would undo that in the
 // record. The history has the first answer already, so only a refusal is added to it.
 fn take_retry(edit tx: Tx, caller: CallingDevice, token: Str, reported_floor: Int) -> Answer {
-  // A retry never sends a device below its recorded floor, or past a higher counter, a new owner, a
-  // revocation or a later check-in.
+  // A retry never sends a device below its recorded floor, or past a higher counter, a correction,
+  // a new owner, a revocation or a later check-in.
   claim if succeeds and result.verdict == :honored {
     any device_store.lock(_, serial) returned state {
       any look_up(_, holder, presented) returned (hash, release) {
@@ -165,6 +165,7 @@ fn take_retry(edit tx: Tx, caller: CallingDevice, token: Str, reported_floor: In
           and result.floor == spent.release
           and result.floor >= state.device.floor
           and state.device.security_counter <= spent.security_counter
+          and state.device.counter_corrections == spent.counter_corrections
           and state.device.owner_changes == spent.owner_changes
           and release is some(target)
           and not target.is_revoked

@@ -1,7 +1,7 @@
 import server/scenarios { kill, move_clock, start }
 import ./helpers {
-  history_of, new_device, present, revoke_release, set_owner, set_up, signed_in, under_key,
-  with_server,
+  history_of, new_device, present, revoke_release, set_counter, set_owner, set_up, signed_in,
+  under_key, with_server,
 }
 
 with scenarios
@@ -54,6 +54,27 @@ test "a higher counter kills every token, whatever the device reports later" {
     _ = helpers.check_in(world.device, counter: 42)
     expect present(world.device, third, counter: 41).text_at("verdict") == "counter_advanced"
     expect present(world.device, world.new_token(5), counter: 42).text_at("verdict") == "honored"
+  })
+}
+
+test "a correction doesn't bring back a token that a higher counter killed" {
+  with_server(() => {
+    world = set_up()
+    token = world.new_token(5)
+    _ = helpers.check_in(world.device, 7, 41)
+    expect set_counter(world.admin, "S-1", 40).status() == 204
+    expect present(world.device, token).body == `{"floor":7,"verdict":"counter_corrected"}`
+  })
+}
+
+test "giving a device the counter that it has ends neither a token nor a retry" {
+  with_server(() => {
+    world = set_up()
+    (token, retrying) = (world.new_token(5), under_key(world.device, "check-in 1"))
+    for _ in 0..2 {
+      expect set_counter(world.admin, "S-1", 40).status() == 204
+      expect present(retrying, token).body == `{"floor":5,"verdict":"honored"}`
+    }
   })
 }
 
@@ -147,6 +168,7 @@ table Since                        | floor: Int {
   higher_floor                     | 9
   the_old_floor                    | 7
   lower_floor                      | 3
+  corrected_and_back               | 5
   new_owner                        | 5
   sold_and_back                    | 5
   revocation                       | 5
@@ -163,6 +185,10 @@ test "a retry is refused once anything has changed, and the history says so" {
       :higher_counter => helpers.check_in(world.device, 5, 41)
       :higher_floor | :the_old_floor => helpers.check_in(world.device, since.floor, 40)
       :lower_floor => present(world.device, world.new_token(3), floor: 5)
+      :corrected_and_back => {
+        _ = set_counter(world.admin, "S-1", 41)
+        set_counter(world.admin, "S-1", 40)
+      }
       :new_owner => set_owner(world.admin, "S-1", "bo@example.com")
       :sold_and_back => {
         _ = set_owner(world.admin, "S-1", "bo@example.com")

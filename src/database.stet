@@ -104,5 +104,15 @@ pub Migrations is db.Schema {
       .ignorable(),
     db_rules.on_delete("token_is_kept", "token", "false").ignorable(),
     db.step("add_device_just_honored", "alter table device add column just_honored text"),
+
+    // An older build would honor a token that a correction has killed, so it must not start.
+    db.step(
+      "add_device_counter_corrections",
+      "alter table device add column counter_corrections bigint not null default 0",
+    ).block_rollback(),
+    db.step(
+      "add_token_counter_corrections",
+      "alter table token add column counter_corrections bigint not null default 0",
+    ),
   ]
 }

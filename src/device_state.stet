@@ -13,9 +13,11 @@ pub data Device {
   owner: Text,  // the email address of the owner of record
   owner_changes: Int,
   floor: ReleaseNumber,
-  security_counter: Counter,  // the highest that it has ever reported
+  security_counter: Counter,  // the highest since it was registered or last corrected
+  counter_corrections: Int = 0,
 
-  // The hash of the token that it last spent, until it checks in again or changes hands.
+  // The hash of the token that it last spent, until it checks in again, changes hands or has its
+  // counter corrected.
   just_honored: Text? = none,
 }
 
@@ -26,12 +28,14 @@ pub Device is Row
 pub data Request { id: Int }
 pub Request is Row
 
-// `security_counter` and `owner_changes` are the device's, at the moment of issue. Neither ever
-// falls on the device, so a token that they've left behind is dead for good.
+// The counter and the two counts are the device's, at the moment of issue. On the device, the
+// counts never fall, and the counter only falls in a correction. So a token that they've left
+// behind is dead for good.
 pub data Token {
   request_id: Int,
   release: ReleaseNumber,
   security_counter: Counter,
+  counter_corrections: Int,
   owner_changes: Int,
   is_spent: Bool,
 }
@@ -53,6 +57,24 @@ pub fn State.change_owner(edit self, owner: Str) -> Bool {
   @device.owner_changes += 1
   @device.just_honored = none
   @requests.clear()
+  true
+}
+
+// Returns false if that's the recorded counter already.
+pub fn State.correct_counter(edit self, counter: Counter) -> Bool {
+  claim @device.security_counter == counter and result == (old @device.security_counter != counter)
+  claim if result {
+    @device.counter_corrections > old @device.counter_corrections
+  } else {
+    identical(self, old self)
+  }
+
+  claim @device.floor == old @device.floor and identical(@requests, old @requests)
+
+  if @device.security_counter == counter { return false }
+  @device.security_counter = counter
+  @device.counter_corrections += 1
+  @device.just_honored = none
   true
 }
 
@@ -118,6 +140,7 @@ pub fn State.issue(edit self, approval: Approval, release: Release, hash: Str) {
     request_id: request.id,
     release: release.number,
     security_counter: @device.security_counter,
+    counter_corrections: @device.counter_corrections,
     owner_changes: @device.owner_changes,
     is_spent: false,
   })
@@ -129,6 +152,7 @@ pub type Verdict =
   | unknown_token  // including another device's
   | already_used
   | owner_changed
+  | counter_corrected
   | counter_advanced
   | release_revoked
   | counter_behind
@@ -140,6 +164,7 @@ pub Verdict is Row
 fn Token.verdict(self, device: Device, report: Report, is_revoked: Bool) -> Verdict {
   if @is_spent { return :already_used }
   if device.owner_changes != @owner_changes { return :owner_changed }
+  if device.counter_corrections != @counter_corrections { return :counter_corrected }
   if device.security_counter != @security_counter { return :counter_advanced }
   if is_revoked { return :release_revoked }
   if report.security_counter < @security_counter { return :counter_behind }
@@ -155,6 +180,7 @@ pub fn State.redeem(edit self, report: Report, hash: Str, release: Release?) -> 
     == ((old @tokens).get(hash) is some(token)
       and not token.is_spent
       and token.owner_changes == old @device.owner_changes
+      and token.counter_corrections == old @device.counter_corrections
       and old @device.security_counter <= token.security_counter
       and report.security_counter == token.security_counter
       and release is some(target)
@@ -197,7 +223,7 @@ pub fn State.redeem(edit self, report: Report, hash: Str, release: Release?) -> 
 
 // Whether the device's latest check-in spent this token, the record is as that left it, and its
 // release isn't revoked. Only then may a device that missed the reply be told `honored` again.
-// Otherwise it could go back a second time, or past a higher counter or a new owner.
+// Otherwise it could go back a second time, or past another counter or a new owner.
 pub fn State.redemption_stands(self, hash: Str, release: Release?) -> Bool {
   token = @tokens.get(hash) else return false
   target = release else return false
@@ -206,6 +232,7 @@ pub fn State.redemption_stands(self, hash: Str, release: Release?) -> Bool {
     and latest == hash
     and @device.floor == token.release
     and @device.security_counter == token.security_counter
+    and @device.counter_corrections == token.counter_corrections
     and @device.owner_changes == token.owner_changes
     and target.number == token.release
     and not target.is_revoked

@@ -6,8 +6,9 @@ import server/db { Tx }
 import server/db_group
 import server/tables
 import ./codes { Approval }
-import ./device_state { Device, Request, State, Token }
+import ./device_state { Counter, Device, Request, State, Token }
 import ./releases { Release }
+import ./staff { Admin }
 
 pub type Devices {}
 
@@ -36,6 +37,11 @@ pub fn new_request_id(edit tx: Tx) -> NewId {
   NewId { value: db_group.next_id(edit tx, "request (id)") }
 }
 
+// A counter that an admin has given. Only `correction_by` makes one.
+pub check Correction { pub readonly counter: Counter }
+
+pub fn correction_by(_admin: Admin, counter: Counter) -> Correction { Correction { counter } }
+
 pub fn devices() -> sql.Rows<Devices> { Devices.rows().read_only() }
 
 pub fn find(edit tx: Tx, serial: Str) -> Device {
@@ -56,7 +62,12 @@ pub fn add(edit tx: Tx, serial: Str, device: Device) {
 
 // What a change has found out elsewhere in its transaction. Most changes need none. A change has
 // to read these from its argument, since the proof doesn't know what it has captured.
-pub data Facts { release: Release? = none, approval: Approval? = none, new_id: NewId? = none }
+pub data Facts {
+  release: Release? = none,
+  approval: Approval? = none,
+  new_id: NewId? = none,
+  correction: Correction? = none,
+}
 
 // Locks the device until the transaction ends. Returns what `change` returns, and the state as it's
 // now saved. Fails with 404 if there's no such device.
@@ -117,8 +128,22 @@ fn keep_rules<T: Owned>(
     }
   }
 
-  // The counter never falls.
-  claim state.device.security_counter >= (old state).device.security_counter
+  // The counter only falls in a correction. Each of those is counted, and sets it to what an admin
+  // gave.
+  claim if state.device.counter_corrections == (old state).device.counter_corrections {
+    state.device.security_counter >= (old state).device.security_counter
+  } else {
+    state.device.counter_corrections > (old state).device.counter_corrections
+      and facts.correction is some(correction)
+      and state.device.security_counter == correction.counter
+  }
+
+  // A dead token is never spent, and nothing brings it back.
+  claim every hash: Text {
+    if is_dead(old state, hash) {
+      is_dead(state, hash) and not is_newly_spent(old state, state, hash)
+    }
+  }
 
   // A token is only issued for a request that was waiting and whose code was entered, and never for
   // a revoked release.
@@ -133,6 +158,7 @@ fn keep_rules<T: Owned>(
         and release.number == token.release
         and not release.is_revoked
         and token.security_counter == (old state).device.security_counter
+        and token.counter_corrections == (old state).device.counter_corrections
         and token.owner_changes == (old state).device.owner_changes
     }
   }
@@ -161,11 +187,12 @@ fn keep_rules<T: Owned>(
     }
   }
 
-  // A token is only spent if the counter and the owner are as they were at issue, and its release
-  // isn't revoked. The floor is then exactly that release.
+  // A token is only spent if the counter and the owner are as they were at issue, with no
+  // correction since, and its release isn't revoked. The floor is then exactly that release.
   claim every hash: Text {
     if is_newly_spent(old state, state, hash) and state.tokens.get(hash) is some(token) {
       state.device.security_counter == token.security_counter
+        and state.device.counter_corrections == token.counter_corrections
         and state.device.owner_changes == token.owner_changes
         and facts.release is some(release)
         and release.number == token.release
@@ -216,6 +243,16 @@ spec fn is_unused(state: State, new_id: NewId?) -> Bool {
   } else {
     true
   }
+}
+
+// It's spent, or since its issue the device has changed hands, had its counter corrected or
+// reported a higher one.
+spec fn is_dead(state: State, hash: Text) -> Bool {
+  state.tokens.get(hash) is some(token)
+    and (token.is_spent
+      or state.device.owner_changes > token.owner_changes
+      or (state.device.counter_corrections, state.device.security_counter)
+        > (token.counter_corrections, token.security_counter))
 }
 
 spec fn is_newly_issued(was: State, now: State, hash: Text) -> Bool {

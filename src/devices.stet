@@ -7,7 +7,7 @@ import server/http
 import server/owned
 import server/verbs { Verbs }
 import ./device_state { Counter, Device }
-import ./device_store
+import ./device_store { Facts }
 import ./history { Event }
 import ./releases { ReleaseNumber }
 import ./staff { Admin, Technician }
@@ -24,6 +24,7 @@ pub fn add_routes(edit router: http.Router<Text>) {
   router.query("GET /devices/:serial", show_device)
   router.query("GET /devices/:serial/history", show_history)
   router.change("PUT /devices/:serial/owner", change_owner)
+  router.change("PUT /devices/:serial/counter", correct_counter)
 }
 
 data NewDevice is Json {
@@ -77,6 +78,28 @@ fn change_owner(admin: Admin, edit tx: Tx, serial: Serial, new: NewOwner) {
   if is_changed {
     history.record(edit tx, serial, saved.device, Event {
       kind: :owner_changed,
+      staff_id: admin.id,
+    })
+  }
+}
+
+data NewCounter is Json { security_counter: Counter }
+
+fn correct_counter(admin: Admin, edit tx: Tx, serial: Serial, new: NewCounter) {
+  correction = device_store.correction_by(admin, new.security_counter)
+  (is_changed, saved) = device_store.update(
+    edit tx,
+    serial,
+    Facts { correction },
+    (state, facts) => {
+      given = facts.correction else panic("it was given")
+      state.correct_counter(given.counter)
+    },
+  )
+
+  if is_changed {
+    history.record(edit tx, serial, saved.device, Event {
+      kind: :counter_corrected,
       staff_id: admin.id,
     })
   }

@@ -1,5 +1,8 @@
 import server/scenarios { anonymous }
-import ./helpers { history_of, new_technician, register_device, set_owner, signed_in, with_server }
+import ./helpers {
+  history_of, mailed_code, new_device, new_technician, present, register_device, set_counter,
+  set_owner, set_up, signed_in, with_server,
+}
 
 with scenarios
 
@@ -59,5 +62,45 @@ test "the history says who changed the owner" {
     expect page.text_at("items.1.staff_name") == "admin"
     expect admin.get("/devices/S-3/history").status() == 404
     expect anonymous().get("/devices/S-1/history").status() == 401
+  })
+}
+
+test "an admin's correction unblocks a device whose counter was recorded too high" {
+  with_server(() => {
+    world = set_up()
+    device = new_device(world.admin, "S-2", "ann@example.com", counter: 400)
+    token = mailed_code(world.tess, 5, "S-2").approve().text_at("token")
+    waiting = mailed_code(world.tess, 3, "S-2")
+    expect present(device, token).text_at("verdict") == "counter_behind"
+
+    expect set_counter(world.tess, "S-2", 40).status() == 403
+    for _ in 0..2 { expect set_counter(world.admin, "S-2", 40).status() == 204 }
+    expect history_of(world.admin, "S-2")[5..] == ["token_presented", "counter_corrected"]
+    page = world.admin.get("/devices/S-2/history")
+    expect page.int_at("items.6.security_counter") == 40 and page.int_at("items.6.floor") == 7
+    expect page.text_at("items.6.staff_name") == "admin"
+
+    expect present(device, token).body == `{"floor":7,"verdict":"counter_corrected"}`
+    issued = waiting.approve()
+    expect issued.int_at("security_counter") == 40
+    expect present(device, issued.text_at("token")).body == `{"floor":3,"verdict":"honored"}`
+  })
+}
+
+test "a correction needs a real device, and a counter that could be registered" {
+  with_server(() => {
+    admin = signed_in("admin")
+    _ = register_device(admin, "S-1", "ann@example.com")
+    expect set_counter(anonymous(), "S-1", 4).status() == 401
+    expect set_counter(admin, "S-2", 4).status() == 404
+    for value in ["-1", "1.5", "null", `"4"`, "9223372036854775808"] {
+      expect admin.put("/devices/S-1/counter", "\{\"security_counter\": {value}}").status() == 400
+    }
+
+    expect history_of(admin, "S-1") == ["registered"]
+    for counter in [Int.max_value(), 0] {
+      expect set_counter(admin, "S-1", counter).status() == 204
+      expect admin.get("/devices/S-1").int_at("security_counter") == counter
+    }
   })
 }

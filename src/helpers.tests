@@ -46,14 +46,18 @@ pub fn revoke_release(admin: TestClient, number: Int) -> Reply {
   admin.post("/releases/{number}/revocation", "")
 }
 
-// The device starts with a floor of 7 and a security counter of 40.
-pub fn register_device(admin: TestClient, serial: Str, owner: Str) -> Reply {
+// The device starts with a floor of 7.
+pub fn register_device(admin: TestClient, serial: Str, owner: Str, counter: Int = 40) -> Reply {
   body = json.object().put("serial", serial).put("owner", owner)
-  admin.post("/devices", body.put("floor", 7).put("security_counter", 40).finish())
+  admin.post("/devices", body.put("floor", 7).put("security_counter", counter).finish())
 }
 
 pub fn set_owner(admin: TestClient, serial: Str, owner: Str) -> Reply {
   admin.put("/devices/{serial}/owner", json.object().put("owner", owner).finish())
+}
+
+pub fn set_counter(admin: TestClient, serial: Str, counter: Int) -> Reply {
+  admin.put("/devices/{serial}/counter", json.object().put("security_counter", counter).finish())
 }
 
 // The kind of each entry in the device's history, oldest first.
@@ -71,8 +75,8 @@ pub fn with_key(serial: Str, key: Str) -> TestClient {
 }
 
 // Registers a device, and returns a client that has its key.
-pub fn new_device(admin: TestClient, serial: Str, owner: Str) -> TestClient {
-  expect register_device(admin, serial, owner).status() == 201
+pub fn new_device(admin: TestClient, serial: Str, owner: Str, counter: Int = 40) -> TestClient {
+  expect register_device(admin, serial, owner, counter).status() == 201
   with_key(serial, issue_key(admin, serial).text_at("key"))
 }
 

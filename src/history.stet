@@ -11,6 +11,7 @@ import ./device_state { Device, Verdict }
 pub type Kind =
   | registered
   | owner_changed
+  | counter_corrected
   | key_issued
   | key_revoked
   | advanced

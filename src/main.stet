@@ -42,7 +42,8 @@ claim never uses Db.write except [
 // Tokens are only judged by the function that's proved to put each verdict in the history.
 claim never uses device_state.State.redeem except [check_ins.present_token]
 
-// What a change is told about a release, a code or an id was found in its own transaction.
+// What a change is told about a release, a code, an id or a correction was found in its own
+// transaction.
 claim before device_store.update(_, _, facts, _) inside db.change,
     db.transaction,
     idempotency_sql.write {
@@ -53,7 +54,11 @@ spec fn were_found(facts: device_store.Facts) -> Bool {
   has_release = if facts.release is some(release) { releases.hold returned release }
   has_approval = if facts.approval is some(approval) { codes.use_up returned approval }
   has_id = if facts.new_id is some(id) { device_store.new_request_id returned id }
-  has_release and has_approval and has_id
+  has_correction = if facts.correction is some(correction) {
+    device_store.correction_by returned correction
+  }
+
+  has_release and has_approval and has_id and has_correction
 }
 
 fn add_routes(edit router: http.Router<Text>, relay: mail.Relay, sender: smtp.Address) {

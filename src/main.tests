@@ -2,7 +2,8 @@
 import tasks
 import server/scenarios
 import ./helpers {
-  check_in, mailed_code, present, revoke_release, set_owner, set_up, under_key, with_server,
+  check_in, mailed_code, present, revoke_release, set_counter, set_owner, set_up, under_key,
+  with_server,
 }
 
 with scenarios
@@ -61,6 +62,22 @@ test "a token that races a change of owner is honored only if it came first" {
     ending = (copy world.outcomes()[4..], world.floor())
     expect ending == (["honored", "owner_changed"], 5)
       or ending == (["owner_changed", "owner_changed"], 7)
+  })
+}
+
+test "a token that races a correction is honored only if it came first" {
+  with_server(() => {
+    world = set_up()
+    token = world.new_token(5)
+    _ = simulate(only: [], () => {
+      tasks.all(() => present(world.device, token), () => set_counter(world.admin, "S-1", 39))
+    })
+
+    // A check-in that comes second raises the counter again.
+    counter = world.admin.get("/devices/S-1").int_at("security_counter")
+    ending = (copy world.outcomes()[4..], world.floor(), counter)
+    expect ending == (["honored", "counter_corrected"], 5, 39)
+      or ending == (["counter_corrected", "counter_corrected"], 7, 40)
   })
 }
 

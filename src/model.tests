@@ -4,8 +4,8 @@
 import json { Json }
 import server/scenarios { TestClient, move_clock }
 import ./helpers {
-  enter_code, issue_key, mailed_code, new_device, request_downgrade, revoke_release, set_owner,
-  set_up, signed_in, under_key, with_key, with_server,
+  enter_code, issue_key, mailed_code, new_device, request_downgrade, revoke_release, set_counter,
+  set_owner, set_up, signed_in, under_key, with_key, with_server,
 }
 
 with scenarios
@@ -25,7 +25,7 @@ table Owner | address: Str {
   bo        | "bo@example.com"
 }
 
-// How a reported counter compares with the highest so far.
+// How a reported or corrected counter compares with the recorded one.
 table Drift | change: Int {
   same      | 0
   higher    | 1
@@ -53,6 +53,7 @@ type Step =
   | retry_the_honored_one
   | repeat_the_others_check_in
   | transfer(Owner)
+  | correct(Drift)
   | revoke(Target)
   | replace_key
   | pass_an_hour
@@ -70,6 +71,7 @@ data Token {
   counter: Int,
   is_used: Bool = false,
   was_sold: Bool = false,
+  was_corrected: Bool = false,
   was_overtaken: Bool = false,
 }
 
@@ -197,6 +199,7 @@ fn Device.verdict(self, maker: Maker, body: CheckIn) -> Text {
   token = @token_in(body) else return "unknown_token"
   if token.is_used { return "already_used" }
   if token.was_sold { return "owner_changed" }
+  if token.was_corrected { return "counter_corrected" }
   if token.was_overtaken { return "counter_advanced" }
   if maker.revoked.has(token.release) { return "release_revoked" }
   if body.security_counter < token.counter { return "counter_behind" }
@@ -231,7 +234,8 @@ fn Device.first_answer(edit self, maker: Maker, body: CheckIn) -> Answer {
 fn Device.retry_answer(edit self, maker: Maker, sent: Sent, first: Answer) -> Answer {
   if first.verdict != "honored" { return first }
   token = @token_in(sent.body) else panic("it was honored")
-  is_dead = token.was_sold or token.was_overtaken or maker.revoked.has(token.release)
+  is_dead =
+    token.was_sold or token.was_corrected or token.was_overtaken or maker.revoked.has(token.release)
   if is_dead or @newest_key != sent.key { @answer(sent.body, "already_used") } else { first }
 }
 
@@ -267,6 +271,14 @@ fn Device.transfer(edit self, maker: Maker, owner: Owner) {
   @record(Entry { kind: "owner_changed", staff_name: "admin" })
 }
 
+fn Device.correct(edit self, maker: Maker, counter: Int) {
+  expect set_counter(maker.admin, @serial, counter).status() == 204
+  if counter == @counter { return }
+  @counter = counter
+  for edit token in @tokens { token.was_corrected = true }
+  @record(Entry { kind: "counter_corrected", staff_name: "admin" })
+}
+
 fn take_step(edit maker: Maker, edit device: Device, edit other: Device, step: Step) {
   (floor, counter) = (device.floor, device.counter)
   match step {
@@ -289,6 +301,7 @@ fn take_step(edit maker: Maker, edit device: Device, edit other: Device, step: S
     :retry_the_honored_one => device.send(maker, copy device.last_honored else return)
     :repeat_the_others_check_in => device.send(maker, by_age(other.sent, 0) else return)
     :transfer(owner) => device.transfer(maker, owner)
+    :correct(drift) => device.correct(maker, counter + drift.change)
     :revoke(target) => {
       expect revoke_release(maker.admin, target.number).status() == 204
       maker.revoked.add(target.number)
@@ -373,6 +386,8 @@ test "a token with several things against it gets the first" {
     (:first, :present(1, :lower)),  // release_revoked
     (:first, :report(:higher)),
     (:first, :present(1, :lower)),  // counter_advanced
+    (:first, :correct(:lower)),
+    (:first, :present(1, :higher)),  // counter_corrected
     (:first, :transfer(:bo)),
     (:first, :present(1, :lower)),  // owner_changed
     (:first, :present(0, :lower)),  // already_used
