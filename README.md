@@ -49,11 +49,11 @@ Staff send the token from their login as a bearer token, and devices send their 
 | Technician | `POST /password`, `POST /logout` | `old_password`, `password`, to change it |
 | Technician | `GET /releases`, `GET /devices/:serial`, `GET /devices/:serial/history` | |
 | Technician | `POST /devices/:serial/downgrades` | `release`, by its number |
-| Owner | `POST /downgrades/:id/approval` | `code`. The mail has the id |
+| Owner | `POST /downgrades/:id/approval` | `code`. The mail has the id. The reply has the `token`, and its end as `expires_at` |
 | Device | `POST /check-ins` | `floor`, `security_counter`, and `token` if it has one |
 | Anyone | `GET /healthz` | |
 
-A check-in with a token gets 200 and a `verdict`. **A device may lower its floor only if that's `honored`,** and only to the `floor` in that reply. In any other reply, `floor` is just the service's record. The other verdicts are `unknown_token`, `already_used`, `owner_changed`, `counter_corrected`, `counter_advanced`, `release_revoked`, `counter_behind` and `not_below_floor`. So that a lost reply doesn't cost it the token, a device should send a new `idempotency-key` header with each check-in, and the same one when it retries. It should retry before it sends any other check-in, since that ends the chance. Once it has the reply, it should check in again, so that nobody can repeat it.
+A check-in with a token gets 200 and a `verdict`. **A device may lower its floor only if that's `honored`,** and only to the `floor` in that reply. In any other reply, `floor` is just the service's record. The other verdicts are `unknown_token`, `already_used`, `owner_changed`, `counter_corrected`, `counter_advanced`, `release_revoked`, `expired`, `counter_behind` and `not_below_floor`. So that a lost reply doesn't cost it the token, a device should send a new `idempotency-key` header with each check-in, and the same one when it retries. It should retry before it sends any other check-in, since that ends the chance. Once it has the reply, it should check in again, so that nobody can repeat it.
 
 ## What's proved
 **Changes.** These hold for every change that a route makes to a registered device, given the rows that it has read:
@@ -61,8 +61,9 @@ A check-in with a token gets 200 and a `verdict`. **A device may lower its floor
 - A token closes its request, so a request yields at most one. A closed request never comes back, and a waiting one never moves to another release. That trusts Postgres not to give out an id twice.
 - A token is spent at most once, and only while the device's counter and owner haven't changed since its issue and its release isn't revoked. An owner who gets a device back counts as another change, and so does a counter that's corrected back.
 - The recorded counter only falls in a correction, which takes an admin. A token that's been spent, or killed by a higher counter, a correction or a new owner, stays dead whatever follows.
+- A token's end never changes, and it isn't spent in a transaction that began at or after that moment.
 - Spending a token sets the floor to exactly its release, and nothing else lowers the floor.
-- The release, the approval, the new id and the correction that those go by came from the same transaction.
+- The release, the approval, the new id, the correction and the time that those go by came from the same transaction.
 
 **Check-ins.**
 - The function that judges a token says `honored` exactly when the token meets those conditions, the reported counter equals the token's, and the release is below the reported floor, or equal to it and below the recorded one. Only then does it spend the token, and it records a higher counter either way.

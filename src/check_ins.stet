@@ -8,6 +8,7 @@ import server/http { Response, SignedIn }
 import server/idempotency_sql
 import server/rate
 import server/verbs { Verbs }
+import ./database
 import ./device_state { Counter, Report, State, Verdict }
 import ./device_store { Facts }
 import ./history { Event }
@@ -124,7 +125,7 @@ fn present_token(edit tx: Tx, serial: Str, report: Report, token: Str) -> Answer
   // The answer is what `redeem` decided, and it's in this device's history.
   claim if succeeds { is_in_history(serial, result) }
   claim if succeeds {
-    any State.redeem(_, judged, hash, release) returned verdict {
+    any State.redeem(_, judged, hash, release, _) returned verdict {
       judged == report
         and look_up(_, serial, token) returned (hash, release)
         and result.verdict == verdict
@@ -138,9 +139,15 @@ fn present_token(edit tx: Tx, serial: Str, report: Report, token: Str) -> Answer
   }
 
   (hash, release) = look_up(edit tx, serial, token)
-  (verdict, saved) = device_store.update(edit tx, serial, Facts { release }, (state, facts) => {
-    state.redeem(report, hash, facts.release)
-  })
+  now = database.now(edit tx)
+  (verdict, saved) = device_store.update(
+    edit tx,
+    serial,
+    Facts { release, now },
+    (state, facts) => {
+      state.redeem(report, hash, facts.release, facts.now else panic("it was given"))
+    },
+  )
 
   request_id = saved.tokens.get(hash)?.request_id
   event = Event { kind: :token_presented, request_id, release: release?.number, verdict }

@@ -1,16 +1,21 @@
 // The tables.
 import server/api_keys_sql
-import server/db
+import server/db { Tx }
 import server/db_group
 import server/db_rules
 import server/idempotency_sql
 import server/jobs_sql
 import server/members
 import server/members_sql
+import server/row
 import server/session_sql
 
 // The maker's people. Owners have no accounts.
 pub const accounts = members_sql.Accounts { options: members.Options { lifetime: 12h } }
+
+// When this transaction began, which is also the time of its entries in the history. Every copy of
+// the server goes by this one clock.
+pub fn now(edit tx: Tx) -> Moment { row.required(tx.one<Moment>("select now()")) }
 
 pub type Migrations {}
 
@@ -114,5 +119,13 @@ pub Migrations is db.Schema {
       "add_token_counter_corrections",
       "alter table token add column counter_corrections bigint not null default 0",
     ),
+
+    // The default is for the tokens that exist already, and any that an older build issues before
+    // it's stopped. It's in hours, since a day's length depends on the time zone. That build would
+    // honor an expired token, so it must not start again.
+    db.step(
+      "add_token_expires_at",
+      "alter table token add column expires_at timestamptz not null default now() + interval '336 hours'",
+    ).block_rollback(),
   ]
 }

@@ -37,6 +37,7 @@ pub data Token {
   security_counter: Counter,
   counter_corrections: Int,
   owner_changes: Int,
+  expires_at: Moment,
   is_spent: Bool,
 }
 
@@ -126,12 +127,15 @@ pub fn request_closed() -> error.Error {
 
 // Turns the approved request into a token. The release may have been revoked since it was asked
 // for, or the floor lowered by another token, so this checks both again.
-pub fn State.issue(edit self, approval: Approval, release: Release, hash: Str) {
+pub fn State.issue(edit self, approval: Approval, release: Release, hash: Str, expires_at: Moment) {
   claim succeeds
     == ((old @requests).get(release.number) == some(Request { id: approval.request_id })
       and not release.is_revoked
       and release.number < old @device.floor
       and not (old @tokens).has(hash))
+  claim if succeeds {
+    @tokens.get(hash) is some(token) and token.expires_at == expires_at
+  }
 
   request = @requests.swap_remove(release.number) else fail request_closed()
   if request.id != approval.request_id { fail request_closed() }
@@ -142,6 +146,7 @@ pub fn State.issue(edit self, approval: Approval, release: Release, hash: Str) {
     security_counter: @device.security_counter,
     counter_corrections: @device.counter_corrections,
     owner_changes: @device.owner_changes,
+    expires_at,
     is_spent: false,
   })
 }
@@ -155,18 +160,20 @@ pub type Verdict =
   | counter_corrected
   | counter_advanced
   | release_revoked
+  | expired
   | counter_behind
   | not_below_floor
 
 pub Verdict is Json
 pub Verdict is Row
 
-fn Token.verdict(self, device: Device, report: Report, is_revoked: Bool) -> Verdict {
+fn Token.verdict(self, device: Device, report: Report, is_revoked: Bool, now: Moment) -> Verdict {
   if @is_spent { return :already_used }
   if device.owner_changes != @owner_changes { return :owner_changed }
   if device.counter_corrections != @counter_corrections { return :counter_corrected }
   if device.security_counter != @security_counter { return :counter_advanced }
   if is_revoked { return :release_revoked }
+  if now >= @expires_at { return :expired }
   if report.security_counter < @security_counter { return :counter_behind }
   if @release >= device.floor or @release > report.floor { return :not_below_floor }
   :honored
@@ -175,7 +182,13 @@ fn Token.verdict(self, device: Device, report: Report, is_revoked: Bool) -> Verd
 // Takes a check-in that comes with a token. `release` is that token's, if the device has such a
 // token. A refusal isn't a failure, since the report has to be saved: a higher counter is what
 // kills tokens.
-pub fn State.redeem(edit self, report: Report, hash: Str, release: Release?) -> Verdict {
+pub fn State.redeem(
+  edit self,
+  report: Report,
+  hash: Str,
+  release: Release?,
+  now: Moment,
+) -> Verdict {
   claim (result == :honored)
     == ((old @tokens).get(hash) is some(token)
       and not token.is_spent
@@ -185,6 +198,7 @@ pub fn State.redeem(edit self, report: Report, hash: Str, release: Release?) -> 
       and report.security_counter == token.security_counter
       and release is some(target)
       and not target.is_revoked
+      and now < token.expires_at
       and token.release < max(old @device.floor, report.floor)
       and token.release <= report.floor)
 
@@ -211,7 +225,7 @@ pub fn State.redeem(edit self, report: Report, hash: Str, release: Release?) -> 
   target = release else panic("a token's release is looked up with it")
   if target.number != token.release { panic("that's another token's release") }
 
-  verdict = token.verdict(@device, report, target.is_revoked)
+  verdict = token.verdict(@device, report, target.is_revoked, now)
   if verdict == :honored {
     token.is_spent = true
     @device.floor = token.release

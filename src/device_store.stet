@@ -67,6 +67,7 @@ pub data Facts {
   approval: Approval? = none,
   new_id: NewId? = none,
   correction: Correction? = none,
+  now: Moment? = none,
 }
 
 // Locks the device until the transaction ends. Returns what `change` returns, and the state as it's
@@ -201,7 +202,14 @@ fn keep_rules<T: Owned>(
     }
   }
 
-  // Nothing else lowers the floor.
+  // Nor is it spent once it has expired.
+  claim every hash: Text {
+    if is_newly_spent(old state, state, hash) and state.tokens.get(hash) is some(token) {
+      facts.now is some(now) and now < token.expires_at
+    }
+  }
+
+  // Only spending a token lowers the floor.
   claim if state.device.floor < (old state).device.floor {
     any hash: Text { is_newly_spent(old state, state, hash) }
   }

@@ -9,6 +9,7 @@ import server/http { Accepted, Anyone }
 import server/rate
 import server/verbs { Verbs }
 import ./codes
+import ./database
 import ./device_state
 import ./device_store { Facts }
 import ./devices { Serial }
@@ -68,9 +69,11 @@ Approvals is http.Limit {
   rate = rate.Rate { name: "approvals", n: 600, per: 1h, burst: 600 }
 }
 
+const token_lifetime = 14 * 24h
+
 data Entered is Json { code: Text }
 data Target is Row { id: Int, serial: Text, release: Int }
-data Issued is Json { serial: Text, release: Int, security_counter: Int }
+data Issued is Json { serial: Text, release: Int, security_counter: Int, expires_at: Moment }
 
 // The code is checked first, so that nobody without one can learn anything about a request.
 fn approve(_: Anyone<Approvals>, edit tx: Tx, id: Int, entered: Entered) -> http.Response {
@@ -84,6 +87,7 @@ fn approve(_: Anyone<Approvals>, edit tx: Tx, id: Int, entered: Entered) -> http
 
   token = auth.new_prefixed_token("downgrade_")
   hash = codec.hex(token.hash)
+  expires_at = database.now(edit tx) + token_lifetime
   (_, saved) = device_store.update(
     edit tx,
     target.serial,
@@ -91,7 +95,7 @@ fn approve(_: Anyone<Approvals>, edit tx: Tx, id: Int, entered: Entered) -> http
     (state, facts) => {
       Facts { release: some(held), approval: some(approved), .. } =
         facts else panic("both were given")
-      state.issue(approved, held, hash)
+      state.issue(approved, held, hash, expires_at)
     },
   )
 
@@ -101,6 +105,7 @@ fn approve(_: Anyone<Approvals>, edit tx: Tx, id: Int, entered: Entered) -> http
     serial: target.serial,
     release: release.number,
     security_counter: saved.device.security_counter,
+    expires_at,
   }
 
   http.json(201, json.encode(issued)).with_token("token", token)

@@ -1,6 +1,7 @@
 // The steps that the scenes share. A scene runs the real server beside an empty database, on a
 // simulated network and clock.
 import json
+import sql
 import server/db { Schema }
 import server/scenarios {
   Reply, TestClient, anonymous, as_user, becomes_true, checkpoint, last_as_reply,
@@ -10,14 +11,17 @@ import server/test_db
 import ./database
 import ./main
 
-pub fn with_server(scene: fn()) {
+pub fn with_server(scene: fn()) { with_server_on(database.Migrations.steps, [], scene) }
+
+// Starts the server on a database that has had these migrations, and has these rows.
+pub fn with_server_on(migrations: [db.Step], inserts: [Sql], scene: fn()) {
   settings = [
     "ADMIN_NAME=admin",
     "ADMIN_PASSWORD=the password of admin",
     "SMTP={mail_relay_address("smtp")}",
     "MAIL_FROM=support@maker.example",
   ]
-  test_db.run(main.main, database.Migrations.steps, settings: settings, scene)
+  test_db.run(main.main, migrations, settings: settings, inserts: inserts, scene)
 }
 
 pub fn try_login(name: Str, password: Str) -> Reply {

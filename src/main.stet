@@ -42,8 +42,8 @@ claim never uses Db.write except [
 // Tokens are only judged by the function that's proved to put each verdict in the history.
 claim never uses device_state.State.redeem except [check_ins.present_token]
 
-// What a change is told about a release, a code, an id or a correction was found in its own
-// transaction.
+// What a change is told about a release, a code, an id, a correction or the time was found in its
+// own transaction.
 claim before device_store.update(_, _, facts, _) inside db.change,
     db.transaction,
     idempotency_sql.write {
@@ -58,7 +58,8 @@ spec fn were_found(facts: device_store.Facts) -> Bool {
     device_store.correction_by returned correction
   }
 
-  has_release and has_approval and has_id and has_correction
+  has_time = if facts.now is some(now) { database.now returned now }
+  has_release and has_approval and has_id and has_correction and has_time
 }
 
 fn add_routes(edit router: http.Router<Text>, relay: mail.Relay, sender: smtp.Address) {

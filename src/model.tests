@@ -58,6 +58,7 @@ type Step =
   | replace_key
   | pass_an_hour
   | pass_a_day
+  | pass_a_week
 
 type Steps = List<(Unit, Step)> where it.size <= 20
 
@@ -69,6 +70,7 @@ data Token {
   request_id: Int,
   release: Int,
   counter: Int,
+  age: Duration = 0s,
   is_used: Bool = false,
   was_sold: Bool = false,
   was_corrected: Bool = false,
@@ -202,6 +204,7 @@ fn Device.verdict(self, maker: Maker, body: CheckIn) -> Text {
   if token.was_corrected { return "counter_corrected" }
   if token.was_overtaken { return "counter_advanced" }
   if maker.revoked.has(token.release) { return "release_revoked" }
+  if token.age >= 336h { return "expired" }
   if body.security_counter < token.counter { return "counter_behind" }
   if token.release >= @floor or token.release > body.floor { "not_below_floor" } else { "honored" }
 }
@@ -311,21 +314,22 @@ fn take_step(edit maker: Maker, edit device: Device, edit other: Device, step: S
       device.answers.clear()
       device.record(Entry { kind: "key_issued", staff_name: "admin" })
     }
-    :pass_an_hour | :pass_a_day => {
-      is_day = step is :pass_a_day
-      move_clock(if is_day { 25h } else { 61m })
+    :pass_an_hour | :pass_a_day | :pass_a_week => {
+      passed = if step is :pass_a_week { 169h } else if step is :pass_a_day { 25h } else { 61m }
+      move_clock(passed)
       maker.admin = signed_in("admin")
       maker.tess = signed_in("tess")
-      device.age(is_day)
-      other.age(is_day)
+      device.age(passed)
+      other.age(passed)
     }
   }
 }
 
-// Steps of an hour never add up to a day.
-fn Device.age(edit self, is_day: Bool) {
+// Steps of an hour never add up to a day, and no steps come within an hour of a token's end.
+fn Device.age(edit self, passed: Duration) {
   for edit code in @codes { code.is_ended = true }
-  if is_day { @answers.clear() }
+  for edit token in @tokens { token.age += passed }
+  if passed >= 24h { @answers.clear() }
 }
 
 fn just_registered(unit: Unit, client: TestClient) -> Device {
@@ -382,6 +386,9 @@ test "a token with several things against it gets the first" {
     (:first, :present_unchanged(0)),
     (:first, :present_unchanged(1)),  // not_below_floor
     (:first, :present(1, :lower)),    // counter_behind
+    (:first, :pass_a_week),
+    (:first, :pass_a_week),
+    (:first, :present(1, :lower)),  // expired
     (:first, :revoke(:older)),
     (:first, :present(1, :lower)),  // release_revoked
     (:first, :report(:higher)),

@@ -1,0 +1,57 @@
+// How long a token lasts.
+import sql
+import time
+import server/db { Schema }
+import server/scenarios { move_clock }
+import ./database
+import ./helpers {
+  issue_key, mailed_code, present, set_up, signed_in, under_key, with_key, with_server,
+}
+
+with scenarios
+
+const fortnight = 336h
+
+test "the approval says that a token ends 14 days after its issue" {
+  with_server(() => {
+    world = set_up()
+    mailed = mailed_code(world.tess, 5)
+    move_clock(30m)
+    issued = mailed.approve()
+    at = world.tess.get("/devices/S-1/history").text_at("items.3.at")
+    expect issued.text_at("expires_at")
+      == "{(time.parse(at) else panic("it's a time")) + fortnight}"
+  })
+}
+
+test "a token expires, but the retry of one that was honored in time doesn't" {
+  with_server(() => {
+    world = set_up()
+    (used, unused) = (world.new_token(5), world.new_token(3))
+    retrying = under_key(world.device, "check-in 1")
+    move_clock(fortnight - 1m)
+    expect present(retrying, used).body == `{"floor":5,"verdict":"honored"}`
+    move_clock(1m)
+    expect present(retrying, used).body == `{"floor":5,"verdict":"honored"}`
+    expect present(world.device, unused, floor: 9).body == `{"floor":9,"verdict":"expired"}`
+
+    world_now = helpers.World { ..world, admin: signed_in("admin") }
+    expect world_now.outcomes()[6..] == ["honored", "expired"]
+  })
+}
+
+test "a token from before tokens had an end lasts 14 days from the upgrade" {
+  (waited, verdict) = each((fortnight - 1m, "honored"), (fortnight + 1m, "expired"))
+  old_steps = database.Migrations.steps[..22]  // up to add_device_just_honored
+  old_rows: [Sql] = [
+    "insert into release values (5, '5.0')",
+    "insert into device values ('S-1', 'ann@example.com', 0, 7, 40)",
+    "insert into token values (encode(sha256('downgrade_old'), 'hex'), 'S-1', 1, 5, 40, 0, false)",
+  ]
+
+  helpers.with_server_on(old_steps, old_rows, () => {
+    device = with_key("S-1", issue_key(signed_in("admin"), "S-1").text_at("key"))
+    move_clock(waited)
+    expect present(device, "downgrade_old").text_at("verdict") == verdict
+  })
+}
