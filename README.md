@@ -11,6 +11,7 @@ Build it with `stet build`, which writes tmp/main. It needs Postgres 14 or later
 | `ADMIN_NAME`, `ADMIN_PASSWORD` | The first admin. To add another, start it with a new name |
 | `SMTP`, `SMTP_LOGIN` | The mail relay's HOST:PORT, and user:password@HOST if it needs a login. `SMTP=log` prints mail to the log |
 | `MAIL_FROM` | The address that codes are sent from |
+| `TOKEN_SECONDS` | How long the tokens that this copy issues last, from 1 to 31536000. It's 14 days if that's unset or empty, and with any other value the copy doesn't start |
 | `HOST`, `PORT`, `HOSTS` | Where it listens (127.0.0.1:8080), and the names that it answers to |
 | `STET_BEHIND_PROXY` | The server has no TLS, so put it behind a proxy that does, and set this to `https`. Otherwise all callers share the proxy's rate limits, and one stranger's wrong codes can keep every owner from approving |
 

@@ -2,6 +2,7 @@
 import codec
 import error
 import json { Json }
+import settings
 import sql { Row }
 import server/auth
 import server/db { Tx }
@@ -69,7 +70,12 @@ Approvals is http.Limit {
   rate = rate.Rate { name: "approvals", n: 600, per: 1h, burst: 600 }
 }
 
-const token_lifetime = 14 * 24h
+pub data Policy { token_lifetime: Duration }
+
+pub fn policy_from_settings() -> Policy {
+  seconds = settings.int("TOKEN_SECONDS", min: 1, max: 31_536_000) else (14 * 86_400)
+  Policy { token_lifetime: Duration.from_seconds(seconds) }
+}
 
 data Entered is Json { code: Text }
 data Target is Row { id: Int, serial: Text, release: Int }
@@ -87,7 +93,7 @@ fn approve(_: Anyone<Approvals>, edit tx: Tx, id: Int, entered: Entered) -> http
 
   token = auth.new_prefixed_token("downgrade_")
   hash = codec.hex(token.hash)
-  expires_at = database.now(edit tx) + token_lifetime
+  expires_at = database.now(edit tx) + settings.Given<Policy>.get().token_lifetime
   (_, saved) = device_store.update(
     edit tx,
     target.serial,

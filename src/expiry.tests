@@ -2,7 +2,7 @@
 import sql
 import time
 import server/db { Schema }
-import server/scenarios { move_clock }
+import server/scenarios { move_clock, run_command, start, wait }
 import ./database
 import ./helpers {
   issue_key, mailed_code, present, set_up, signed_in, under_key, with_key, with_server,
@@ -53,5 +53,43 @@ test "a token from before tokens had an end lasts 14 days from the upgrade" {
     device = with_key("S-1", issue_key(signed_in("admin"), "S-1").text_at("key"))
     move_clock(waited)
     expect present(device, "downgrade_old").text_at("verdict") == verdict
+  })
+}
+
+test "TOKEN_SECONDS sets the lifetime of new tokens, and never moves an old one's end" {
+  with_server(() => {
+    world = set_up()
+    other = helpers.new_device(world.admin, "S-2", "ann@example.com")
+    earlier = world.new_token(3)
+    start(["TOKEN_SECONDS=5"])
+    unused = mailed_code(world.tess, 5, "S-2").approve().text_at("token")
+    (used, retrying) = (world.new_token(5), under_key(world.device, "check-in 1"))
+    expect present(retrying, used).body == `{"floor":5,"verdict":"honored"}`
+
+    wait(6s)
+    expect present(retrying, used).body == `{"floor":5,"verdict":"honored"}`
+    expect present(other, unused).body == `{"floor":7,"verdict":"expired"}`
+    expect present(world.device, earlier, floor: 5).body == `{"floor":3,"verdict":"honored"}`
+
+    start(["TOKEN_SECONDS="])
+    expect present(other, unused).body == `{"floor":7,"verdict":"expired"}`
+    expect present(other, unused, counter: 41).text_at("verdict") == "counter_advanced"
+    expect world.tess.get("/devices/S-2").int_at("security_counter") == 41
+  })
+}
+
+test "TOKEN_SECONDS is a whole number from 1 to 31536000" {
+  with_server(() => {
+    world = set_up()
+    for value in ["0", "soon", "-1", "1.5", "5s", "31536001", "99999999999999999999"] {
+      ended = run_command("PORT=8091 TOKEN_SECONDS={value}")
+      expect ended.exit_code == 2 and ended.stderr.contains("TOKEN_SECONDS")
+    }
+
+    for seconds in [1, 31_536_000] {
+      start(["TOKEN_SECONDS={seconds}"])
+      issued = mailed_code(world.tess, 5).approve()
+      expect issued.is_time_near("expires_at", Duration.from_seconds(seconds))
+    }
   })
 }

@@ -114,6 +114,7 @@ fn main() {
   relay = relay_from_settings()
   sender = settings.parsed("MAIL_FROM", text => smtp.Address.parse(text), "an email address")
     else fail settings.invalid("MAIL_FROM", "is required")
+  policy = downgrades.policy_from_settings()
 
   session.bearer_only()
   account.reserve_hash_memory()
@@ -123,7 +124,7 @@ fn main() {
   var opened = db.open_from_settings(db.all_serializable())
   opened.migrate<database.Migrations>()
 
-  with Db = opened, session.Sessions = session_sql.in_db() {
+  with Db = opened, session.Sessions = session_sql.in_db(), settings.Given = settings.give(policy) {
     members.add_admin_from_env("ADMIN_NAME", "ADMIN_PASSWORD", accounts, staff.admin_role)
     cores.each(config.core_count(port), _ => {
       http.serve(
