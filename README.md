@@ -9,6 +9,7 @@ Build it with `stet build`, which writes tmp/main. It needs Postgres 14 or later
 |-|-|
 | `DATABASE_URL` | The database. The server makes its own tables |
 | `ADMIN_NAME`, `ADMIN_PASSWORD` | The first admin. To add another, start it with a new name |
+| `REMOVE_ADMIN` | An admin to remove, on every copy and for good, before this one serves. If they're the last, counting one that `ADMIN_NAME` adds, it removes nobody and doesn't start. Any other name only logs a warning |
 | `SMTP`, `SMTP_LOGIN` | The mail relay's HOST:PORT, and user:password@HOST if it needs a login. `SMTP=log` prints mail to the log |
 | `MAIL_FROM` | The address that codes are sent from |
 | `TOKEN_SECONDS` | How long the tokens that this copy issues last, from 1 to 31536000. It's 14 days if that's unset or empty, and with any other value the copy doesn't start |

@@ -82,7 +82,7 @@ test "TOKEN_SECONDS is a whole number from 1 to 31536000" {
   with_server(() => {
     world = set_up()
     for value in ["0", "soon", "-1", "1.5", "5s", "31536001", "99999999999999999999"] {
-      ended = run_command("PORT=8091 TOKEN_SECONDS={value}")
+      ended = run_command("PORT=9001 TOKEN_SECONDS={value}")
       expect ended.exit_code == 2 and ended.stderr.contains("TOKEN_SECONDS")
     }
 

@@ -80,6 +80,10 @@ fn add_routes(edit router: http.Router<Text>, relay: mail.Relay, sender: smtp.Ad
       or route.text is "POST /login" | "POST /downgrades/:id/approval" | "GET /healthz"
   }
 
+  // No route removes an admin, which takes this permission or their own.
+  claim never uses members.allowed_by_app
+  claim never uses members.as_self
+
   staff.add_routes(edit router)
   releases.add_routes(edit router)
   devices.add_routes(edit router)
@@ -126,6 +130,7 @@ fn main() {
 
   with Db = opened, session.Sessions = session_sql.in_db(), settings.Given = settings.give(policy) {
     members.add_admin_from_env("ADMIN_NAME", "ADMIN_PASSWORD", accounts, staff.admin_role)
+    staff.remove_admin_from_env()
     cores.each(config.core_count(port), _ => {
       http.serve(
         host,

@@ -1,4 +1,5 @@
-import server/scenarios
+import tasks
+import server/scenarios { checkpoint, main_host, run_command, start, start_command, wait }
 import ./helpers { new_technician, signed_in, try_login, with_server }
 
 with scenarios
@@ -58,5 +59,104 @@ test "logging out ends the session" {
     admin = signed_in("admin")
     expect admin.post("/logout", "").status() == 204
     expect helpers.add_technician(admin, "tess").status() == 401
+  })
+}
+
+// Starts a second copy with these settings, and leaves it serving.
+fn start_copy(variables: Str) { main_host().start_service("PORT=9001 {variables}") }
+
+const with_root: Str = "ADMIN_NAME=root ADMIN_PASSWORD='the password of root'"
+
+test "a removed admin is shut out of every copy for good, and what they did stays" {
+  spelling = each("admin", "Admin")
+  with_server(() => {
+    world = helpers.set_up()
+    start_copy("{with_root} REMOVE_ADMIN={spelling}")
+    expect helpers.add_release(world.admin, 8, "8.0").status() == 401
+    expect world.admin.with_port(9001).get("/releases").status() == 401
+    expect try_login("admin", "the password of admin").status() == 401
+    expect helpers.add_release(signed_in("root"), 8, "8.0").status() == 201
+
+    expect helpers.check_in(world.device).status() == 200
+    expect world.tess.get("/devices/S-1/history").text_at("items.1.staff_name") == "admin"
+
+    start(["ADMIN_NAME={spelling}"])
+    expect try_login("admin", "the password of admin").status() == 401
+  })
+}
+
+test "an admin whose name is an email address can be removed" {
+  with_server(() => {
+    start(["ADMIN_NAME=al@maker.example"])
+    expect try_login("al@maker.example", "the password of admin").status() == 200
+    start(["REMOVE_ADMIN=al@maker.example"])
+    expect try_login("al@maker.example", "the password of admin").status() == 401
+  })
+}
+
+type Write = counter | technician | key | request
+
+test "a write that began before its admin was removed isn't saved" {
+  write = each(Write.all)
+  with_server(() => {
+    world = helpers.set_up()
+    slow = world.admin.with_slow_body(4s)
+    (reply, _) = tasks.all(
+      () => match write {
+        :counter => helpers.set_counter(slow, "S-1", 4)
+        :technician => helpers.add_technician(slow, "tom")
+        :key => helpers.issue_key(slow, "S-1")
+        :request => helpers.request_downgrade(slow, 5)
+      },
+      () => {
+        wait(1s)
+        start_copy("{with_root} REMOVE_ADMIN=admin")
+      },
+    )
+
+    // That's how the library drops a request whose caller has gone by the time its body arrives.
+    expect reply.status() == 503 and reply.contains("nothing was done")
+    expect helpers.history_of(world.tess, "S-1") == ["registered", "key_issued"]
+    expect try_login("tom", "the password of tom").status() == 401
+  })
+}
+
+test "a name that's no admin's changes nothing, and logs a warning" {
+  name = each("tess", "nobody", "no/body")
+  with_server(() => {
+    world = helpers.set_up()
+    since = checkpoint()
+    start(["REMOVE_ADMIN={name}"])
+    expect since.was_logged("warning: REMOVE_ADMIN")
+    for staff in [world.admin, world.tess] { expect staff.get("/releases").status() == 200 }
+  })
+}
+
+// Neither a technician's name nor a short password adds an admin.
+test "a copy that would remove the last admin removes nobody, and doesn't start" {
+  adding = each("ADMIN_NAME=admin", "ADMIN_NAME=tess", "ADMIN_NAME=root ADMIN_PASSWORD=short")
+  with_server(() => {
+    world = helpers.set_up()
+    ended = run_command("PORT=9001 {adding} REMOVE_ADMIN=admin")
+    expect ended.exit_code == 2 and ended.stderr.contains("last admin")
+    expect helpers.add_release(world.admin, 8, "8.0").status() == 201
+    expect try_login("admin", "the password of admin").status() == 200
+  })
+}
+
+test "two copies that would remove the last two admins at once leave one" {
+  with_server(() => {
+    start(["ADMIN_NAME=root", "ADMIN_PASSWORD=the password of root"])
+    exit_codes = simulate(only: [], () => {
+      copies = [
+        start_command("PORT=9001 REMOVE_ADMIN=admin"),
+        start_command("PORT=9002 REMOVE_ADMIN=root"),
+      ]
+      copies.map(started => started.wait_for_exit(10s))
+    })
+
+    statuses = ["admin", "root"].map(name => try_login(name, "the password of {name}").status())
+    ending = (statuses, exit_codes)
+    expect ending == ([401, 200], [none, 2]) or ending == ([200, 401], [2, none])
   })
 }
