@@ -8,6 +8,7 @@ import re
 import subprocess
 import time
 from concurrent.futures import ThreadPoolExecutor
+from datetime import datetime, timedelta
 
 PORTS = [int(os.environ["PORT"]), int(os.environ["PORT"]) + 1]
 PASSWORD = "the password of admin"
@@ -53,13 +54,18 @@ def is_up(copy):
         return False
 
 
-def start_both():
+def start(copy, **extra):
     # With SMTP=log, mail is printed to the log.
     settings = {"ADMIN_NAME": "admin", "ADMIN_PASSWORD": PASSWORD, "SMTP": "log", "MAIL_FROM": "support@maker.example"}
+    environment = {**os.environ, **settings, **extra, "PORT": str(PORTS[copy])}
     with open("log", "a") as log:
-        for port in PORTS:
-            environment = {**os.environ, **settings, "PORT": str(port)}
-            servers.append(subprocess.Popen([os.environ["PROGRAM"]], env=environment, stdout=log, stderr=log))
+        servers.append(subprocess.Popen([os.environ["PROGRAM"]], env=environment, stdout=log, stderr=log))
+    return servers[-1]
+
+
+def start_both(**extra):
+    for copy in (0, 1):
+        start(copy, **extra)
     wait_for("both copies", lambda: is_up(0) and is_up(1))
 
 
@@ -77,6 +83,10 @@ def read_log():
 
 def mailed_codes():
     return re.findall(r"Code: ([a-z0-9-]+)", read_log())
+
+
+def moment(text):
+    return datetime.strptime(text, "%Y-%m-%dT%H:%M:%S.%fZ")
 
 
 def at_once(count, send):
@@ -136,5 +146,61 @@ try:
     start_both()
     statuses = [call(1, "POST", "/check-ins", report, key)[0] for _ in range(700)]
     assert set(statuses[:600]) == {200} and set(statuses[600:]) <= {200, 429} and 429 in statuses, statuses
+
+    # A token ends by the database's clock, on the copy that didn't issue it too.
+    kill_both()
+    start(0, TOKEN_SECONDS="1")
+    start(1, TOKEN_SECONDS="31536000")
+    wait_for("both copies", lambda: is_up(0) and is_up(1))
+    must(201, 0, "POST", "/releases", {"number": 5, "name": "5.0"}, admin)
+
+    def new_token(copy, seconds):
+        earlier = len(mailed_codes())
+        request = must(202, copy, "POST", f"/devices/{SERIAL}/downgrades", {"release": 5}, admin)["id"]
+        [code] = wait_for("another mail", lambda: mailed_codes()[earlier:])
+        issued = must(201, copy, "POST", f"/downgrades/{request}/approval", {"code": code})
+        at = must(200, copy, "GET", f"/devices/{SERIAL}/history", None, admin)["items"][-1]["at"]
+        assert moment(issued["expires_at"]) - moment(at) == timedelta(seconds=seconds), (issued, at)
+        return issued["token"]
+
+    brief, lasting = new_token(0, 1), new_token(1, 31536000)
+    time.sleep(1)
+    assert present(1, brief)["verdict"] == "expired"
+
+    # A correction there and back leaves a token dead.
+    counter = f"/devices/{SERIAL}/counter"
+    must(400, 0, "PUT", counter, {"security_counter": LARGEST + 1}, admin)
+    must(204, 0, "PUT", counter, {"security_counter": 0}, admin)
+    must(204, 1, "PUT", counter, {"security_counter": LARGEST}, admin)
+    assert present(0, lasting)["verdict"] == "counter_corrected"
+
+    # An admin who keeps writing on one copy can't hold off their removal by another.
+    kill_both()
+    start(0)
+    wait_for("the first copy", lambda: is_up(0))
+    deadline = time.monotonic() + 60
+
+    def write_until_removed(_):
+        while time.monotonic() < deadline:
+            if call(0, "PUT", counter, {"security_counter": time.monotonic_ns()}, admin)[0] == 401:
+                return True
+        return False
+
+    root = "r" * 64
+    start(1, ADMIN_NAME=root, REMOVE_ADMIN="admin")
+    assert all(at_once(8, write_until_removed))
+    wait_for("the second copy", lambda: is_up(1))
+    assert present(0, lasting)["verdict"] == "counter_corrected"
+
+    # Of two copies that would remove the last two admins, one doesn't start.
+    kill_both()
+    start_both(ADMIN_NAME="other", REMOVE_ADMIN="admin")
+    kill_both()
+    names = [root, "other"]
+    copies = [start(copy, REMOVE_ADMIN=name) for copy, name in enumerate(names)]
+    [refused] = wait_for("a refusal", lambda: [copy for copy in (0, 1) if copies[copy].poll() == 2])
+    wait_for("the other copy", lambda: is_up(1 - refused))
+    for name in ["admin", *names]:
+        must(200 if name == names[refused] else 401, 1 - refused, "POST", "/login", {"name": name, "password": PASSWORD})
 finally:
     kill_both()
