@@ -1,6 +1,6 @@
 # Owner-approved firmware downgrade
 
-An HTTP service on Postgres that lets one device go back to firmware below its anti-rollback floor. A technician asks, the device's owner is mailed a code, and entering that code gets a one-time token, which the device presents when it next checks in. NOTES.md has the rules and the open questions.
+An HTTP service on Postgres that lets one device go back to firmware below its anti-rollback floor. A technician asks, the device's owner is mailed a code, and entering that code gets a one-time token, which the device presents when it next checks in. NOTES.md has the rules.
 
 ## Running it
 Build it with `stet build`, which writes tmp/main. It needs Postgres 14 or later, and any number of copies can share one database.
@@ -15,6 +15,8 @@ Build it with `stet build`, which writes tmp/main. It needs Postgres 14 or later
 | `TOKEN_SECONDS` | How long the tokens that this copy issues last, from 1 to 31536000. It's 14 days if that's unset or empty, and with any other value the copy doesn't start |
 | `HOST`, `PORT`, `HOSTS` | Where it listens (127.0.0.1:8080), and the names that it answers to |
 | `STET_BEHIND_PROXY` | The server has no TLS, so put it behind a proxy that does, and set this to `https`. Otherwise all callers share the proxy's rate limits, and one stranger's wrong codes can keep every owner from approving |
+
+When you upgrade, stop every older copy. One from before tokens expired would go on honoring those that this build refuses. It can't be started again once this build has run.
 
 This runs it on a development database:
 
@@ -55,7 +57,17 @@ Staff send the token from their login as a bearer token, and devices send their 
 | Device | `POST /check-ins` | `floor`, `security_counter`, and `token` if it has one |
 | Anyone | `GET /healthz` | |
 
-A check-in with a token gets 200 and a `verdict`. **A device may lower its floor only if that's `honored`,** and only to the `floor` in that reply. In any other reply, `floor` is just the service's record. The other verdicts are `unknown_token`, `already_used`, `owner_changed`, `counter_corrected`, `counter_advanced`, `release_revoked`, `expired`, `counter_behind` and `not_below_floor`. So that a lost reply doesn't cost it the token, a device should send a new `idempotency-key` header with each check-in, and the same one when it retries. It should retry before it sends any other check-in, since that ends the chance. Once it has the reply, it should check in again, so that nobody can repeat it.
+A check-in with a token gets 200 and a `verdict`. **A device may lower its floor only if that's `honored`,** and only to the `floor` in that reply. In any other reply, `floor` is just the service's record. The other verdicts are `unknown_token`, `already_used`, `owner_changed`, `counter_corrected`, `counter_advanced`, `release_revoked`, `expired`, `counter_behind` and `not_below_floor`, and the first that applies is given. So that a lost reply doesn't cost it the token, a device should send a new `idempotency-key` header with each check-in, and the same one when it retries. It should retry before it sends any other check-in, since that ends the chance. Once it has the reply, it should check in again, so that nobody can repeat it.
+
+## Limits
+- **A floor may drop past a revoked release.** Only a token's own release is checked, so with release 5 revoked, a token for 3 leaves the device able to install 5. A token for 5 is refused, even one that was issued before.
+- **A counter that's lower than the token's is refused,** as `counter_behind`, and the token isn't spent. If the record is too high, an admin has to correct it, and the owner then needs a new token.
+- **Check-ins aren't numbered,** so a late one looks like an upgrade. It puts the recorded floor back up until another token lowers it, and it can raise a counter that was just corrected. A device that goes back and upgrades again, with no check-in between, can repeat its honored check-in for a day and be told `honored` again.
+- **A check-in that's turned away unread reports nothing.** That's one with a bad key or body, a reused idempotency key, or over its rate. A higher counter in it kills no token.
+- **Staff aren't told whether a mail arrived.** They get 202 even if it bounces or is never sent.
+- **The owner carries the token to the device,** before it expires. It's shown once, so a lost one takes a new request.
+- **There's one line of firmware.** Every release is taken to fit every device.
+- **Removing an admin doesn't undo what they did.** If you don't trust them, also replace the device keys that they saw, remove the technicians whose passwords they know, and check the owners that they set.
 
 ## What's proved
 **Changes.** These hold for every change that a route makes to a registered device, given the rows that it has read:
@@ -79,6 +91,8 @@ A check-in with a token gets 200 and a `verdict`. **A device may lower its floor
 - Every approval has its code checked, and if that check refuses, the route fails with that same refusal.
 - Only logging in, approving and `/healthz` are open to strangers. Every route that writes needs an admin, apart from logging in or out, changing one's password, asking for a downgrade, approving and checking in.
 
+**Admins.** `REMOVE_ADMIN` only removes an admin once the same transaction has found another. Finding them is only tested. No route has the permission that it takes to remove one.
+
 The proofs stop at SQL and at Stet's libraries. They don't show which rows a statement reads or writes, that a code or a key is checked correctly, or that a retry is recognized as one. They also don't cover registering a device, the line that hands a new check-in to be judged, or writing an answer as JSON and reading a saved one back.
 
 ## What the database checks
@@ -90,6 +104,9 @@ At each commit, Postgres refuses an update or a delete that would undo a revocat
 - That a retry is told `honored` again while nothing has changed, and counts as a new check-in after a day, under a new device key or from another device.
 - That no code, token or device key reaches the database, the log, the history or a later reply to staff, on good requests and on bad ones. `SMTP=log` does print codes, so it's only for development.
 - That a wrong code gets the same reply for any request, and that a stranger or a device can't tell that there is one. How long a reply takes isn't compared.
+- That a token ends 14 days or `TOKEN_SECONDS` after its issue, as `expires_at` says, and one from an older build 14 days after the upgrade.
+- That a correction is in the history, and that its route leaves the floor, the key and waiting requests alone.
+- That a removed admin's sessions and password fail on every copy, even for a request whose body is still arriving, that their name isn't added again, and that two copies that start at once leave an admin.
 - Sign-in and keys, that each caller has the right role, and that a device's key works on no route but its check-in.
 - The rate limits, and that a call that's over one saves nothing.
 - Races, crashes and lost replies, in simulation and on two real copies. That includes a late check-in, which puts the recorded floor back up but leaves the token spent.
