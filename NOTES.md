@@ -18,6 +18,9 @@ None.
 12. No token is honored for a release above the floor that my device reports with it, or first honored once it has expired.
 13. Only an admin's correction lowers a recorded counter, and no correction ever brings a dead token back.
 14. A removed admin can do nothing, and there's always an admin left.
+15. However often its token is collected, one approval lowers a floor at most once, and only my device is ever given that token.
+16. A request or a token that's been declined or cancelled is dead for good.
+17. Opening a link changes nothing.
 
 ## Other rules
 - There's one line of firmware: one service has one maker and one series of releases, which fits all of its devices.
@@ -26,19 +29,26 @@ None.
 - A release has to be below the recorded floor when it's asked for, approved and redeemed. When it's redeemed it may equal the reported floor, but one above that gets `not_below_floor`, and the token stays unspent.
 - A token that's presented with a lower counter than it has is refused, and stays unspent.
 - Only a token's own release is checked for revocation, so a floor may drop past a revoked one.
-- When several refusals apply, the first of these is given: `unknown_token`, `already_used`, `owner_changed`, `counter_corrected`, `counter_advanced`, `release_revoked`, `expired`, `counter_behind`, `not_below_floor`.
+- When several refusals apply, the first of these is given: `unknown_token`, `already_used`, `owner_changed`, `counter_corrected`, `counter_advanced`, `release_revoked`, `expired`, `cancelled`, `counter_behind`, `not_below_floor`.
 - A token lasts 14 days from its issue, or the `TOKEN_SECONDS` of the copy that issued it. Its end is fixed then, and from that moment it gets `expired`. Tokens from before they had an end last 14 days from the upgrade that gave them one.
 - An admin can correct a recorded counter, up or down. That goes in the history with their name, and kills the device's unspent tokens for good. Its floor, key and waiting requests stay. Giving it the counter that it has is no change.
 - Check-ins aren't numbered. So a report of the old floor that arrives after a downgrade is taken for an upgrade: the recorded floor goes back up, and only another token lowers it.
 - A check-in that's turned away unread, as for a bad key or body, a reused idempotency key or its rate, reports no counter, presents no token and isn't in the history.
-- A device can have requests for several releases, and several live tokens. Each needs its own approval, and using one doesn't end the others.
+- A device can have requests for several releases, and several live tokens. Each needs its own approval, and using one doesn't end those from the JSON route.
+- An unspent token from the page is cancelled when a later one is approved there for that device, or another of the device's tokens is honored. That adds nothing to the history. A retry that's told `honored` again cancels nothing.
+- A technician can cancel a device's downgrades. That closes its waiting requests, whose codes then get `request_closed`, and cancels its unspent tokens of both kinds. It adds one `cancelled` entry with their name, even if nothing was open. Spent tokens and their retries are unaffected.
 - Asking again for the same release mails another code for the same request. A code lasts an hour, and the first that's used ends the request's others.
 - Each copy of the server sends a request five mails at once, and then one every 12 minutes. Past that, the technician still gets 202 and nothing is sent.
-- No code is mailed if the owner changes or the release is revoked before it goes out.
+- No code is mailed if the request is closed or the release is revoked before it goes out.
+- A mail has a link to its request's page if the copy that sends it has a `PUBLIC_URL`. The link never has the code. The page is served either way, and is the same for every id, whether or not a request has it.
+- Approving on the page has the JSON route's checks and statuses. An answer other than `approve` or `decline` gets 400, and uses no code.
+- Declining takes a right code, and works even if the release is revoked or isn't below the floor. It closes that request, ends its codes and adds `declined` to the history. The device's other requests and its tokens stay.
 - Staff aren't told whether a mail arrived. They get 202 and the history says `requested`, even if it bounces or is never sent.
-- The owner is shown their token once, in the reply to their code, and carries it to the device.
-- An owner who loses their token, or the reply that had it, needs a new request.
-- A check-in that's retried within a day, with the same device key and idempotency key, gets its first reply again and changes nothing. But `honored` is only repeated until the device sends another check-in, changes hands or has its counter corrected, or the release is revoked. Otherwise the retry gets `already_used`, which goes in the history. Expiry doesn't affect a retry.
+- A token from the JSON route is shown to the owner once, in the reply to their code, and is never collected. They carry it to the device, and need a new request if they lose it or that reply.
+- A token from the page is never shown to the owner. It's *waiting* whenever a check-in with the recorded floor and counter would have it honored, and a new check-in that leaves one waiting is told `token_waiting`. That's the first that a device learns of a downgrade.
+- A device can collect a token as often as it's waiting. Each time, even under the same idempotency key, it gets new text, any earlier text becomes `unknown_token`, and the history gets `token_collected`. The token's counter and end stay those of its approval.
+- A collection isn't a check-in: it reports nothing, and doesn't end the chance to retry one.
+- A check-in that's retried within a day, with the same device key and idempotency key, gets its first reply again, with `token_waiting` as it was then, and changes nothing. But `honored` is only repeated until the device sends another check-in, changes hands or has its counter corrected, or the release is revoked. Otherwise the retry gets `already_used`, which goes in the history. Expiry doesn't affect a retry.
 - A request outlasts the account of the technician who made it, since it does nothing until the owner approves.
 - Owners' addresses are ASCII, and ignore case. Giving a device the owner that it has is no change.
 - A serial has 1 to 100 ASCII letters, digits, hyphens, underscores or colons. Devices are never removed.
@@ -46,4 +56,4 @@ None.
 - A staff session lasts 12 hours.
 - An admin is only removed by starting a copy with `REMOVE_ADMIN`, and never by a route. Their sessions and password end on every copy, and `ADMIN_NAME` doesn't bring them back. The history keeps their name, and the device keys, technicians and owners that they set up stay.
 - A `REMOVE_ADMIN` that names no admin only logs a warning. One that would leave no admin, counting one that the same start adds, removes nobody and stops that copy from starting.
-- Each copy of the server allows 600 check-ins an hour for a key, and 600 requests and 600 approvals an hour from a network address. Those that are refused for another reason count too, and one that's over the limit saves nothing.
+- Each copy of the server allows a key 600 check-ins and collections an hour between them. From a network address it allows 600 requests an hour, and 600 answers between the page and the JSON route. Opening the page doesn't count. Calls that are refused for another reason count too, and one that's over the limit saves nothing.
