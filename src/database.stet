@@ -127,5 +127,27 @@ pub Migrations is db.Schema {
       "add_token_expires_at",
       "alter table token add column expires_at timestamptz not null default now() + interval '336 hours'",
     ).block_rollback(),
+
+    // An older build would take a cancelled token for a live one, so it must not start.
+    db.step(
+      "add_token_is_cancelled",
+      "alter table token add column is_cancelled boolean not null default false",
+    ).block_rollback(),
+    db_rules.on_update(
+      "token_keeps_its_terms",
+      "token",
+      """
+        (new.hash, new.serial, new.request_id, new.release, new.security_counter,
+          new.counter_corrections, new.owner_changes, new.expires_at)
+        = (old.hash, old.serial, old.request_id, old.release, old.security_counter,
+          old.counter_corrections, old.owner_changes, old.expires_at)
+        """,
+    ),
+    db_rules.on_update(
+      "ended_token_is_final",
+      "token",
+      "not old.is_spent and not old.is_cancelled",
+    ),
+    db_rules.drop("token_is_only_spent"),
   ]
 }

@@ -53,7 +53,36 @@ test "a waiting request can't move to another release" {
 test "a spent token can't come back" {
   with_server(() => {
     fill_tables()
-    expect send("update token set is_spent = false").contains("token_is_only_spent")
+    expect send("update token set is_spent = false").contains("ended_token_is_final")
     expect send("delete from token").contains("token_is_kept")
+  })
+}
+
+test "a cancelled token can't come back or be spent" {
+  with_server(() => {
+    world = set_up()
+    _ = world.new_token(5)
+    _ = helpers.cancel_downgrades(world.tess)
+    expect send("update token set is_cancelled = false").contains("ended_token_is_final")
+    expect send("update token set is_spent = true").contains("ended_token_is_final")
+  })
+}
+
+test "a live token's terms can't change" {
+  with_server(() => {
+    world = set_up()
+    _ = world.new_token(5)
+    _ = helpers.register_device(world.admin, "S-2", "bo@example.com")
+    refusals = [
+      send("update token set hash = 'other'"),
+      send("update token set serial = 'S-2'"),
+      send("update token set request_id = 99"),
+      send("update token set release = 3"),
+      send("update token set security_counter = 41"),
+      send("update token set counter_corrections = 1"),
+      send("update token set owner_changes = 1"),
+      send("update token set expires_at = expires_at + interval '1 second'"),
+    ]
+    for refusal in refusals { expect refusal.contains("token_keeps_its_terms") }
   })
 }

@@ -39,6 +39,7 @@ pub data Token {
   owner_changes: Int,
   expires_at: Moment,
   is_spent: Bool,
+  is_cancelled: Bool = false,
 }
 
 pub Token is Row
@@ -151,6 +152,14 @@ pub fn State.issue(edit self, approval: Approval, release: Release, hash: Str, e
   })
 }
 
+// Closes every waiting request, and cancels every unspent token.
+pub fn State.cancel_downgrades(edit self) {
+  @requests.clear()
+  for _, edit token in @tokens {
+    if not token.is_spent { token.is_cancelled = true }
+  }
+}
+
 // What came of presenting a token. If several refusals apply, it gets the first.
 pub type Verdict =
   | honored
@@ -161,6 +170,7 @@ pub type Verdict =
   | counter_advanced
   | release_revoked
   | expired
+  | cancelled
   | counter_behind
   | not_below_floor
 
@@ -174,6 +184,7 @@ fn Token.verdict(self, device: Device, report: Report, is_revoked: Bool, now: Mo
   if device.security_counter != @security_counter { return :counter_advanced }
   if is_revoked { return :release_revoked }
   if now >= @expires_at { return :expired }
+  if @is_cancelled { return :cancelled }
   if report.security_counter < @security_counter { return :counter_behind }
   if @release >= device.floor or @release > report.floor { return :not_below_floor }
   :honored
@@ -192,6 +203,7 @@ pub fn State.redeem(
   claim (result == :honored)
     == ((old @tokens).get(hash) is some(token)
       and not token.is_spent
+      and not token.is_cancelled
       and token.owner_changes == old @device.owner_changes
       and token.counter_corrections == old @device.counter_corrections
       and old @device.security_counter <= token.security_counter

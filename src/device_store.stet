@@ -180,11 +180,14 @@ fn keep_rules<T: Owned>(
     has_one_use_of_each_id(state)
   }
 
-  // A token is never removed or changed, except to be spent, and a spent one stays spent.
+  // A token is never removed or changed, except to be spent or cancelled, and then it stays so.
   claim every hash: Text {
     if (old state).tokens.get(hash) is some(token) {
       state.tokens.get(hash) == some(token)
-        or state.tokens.get(hash) == some(Token { ..token, is_spent: true })
+        or (not token.is_spent
+          and not token.is_cancelled
+          and (state.tokens.get(hash) == some(Token { ..token, is_spent: true })
+            or state.tokens.get(hash) == some(Token { ..token, is_cancelled: true })))
     }
   }
 
@@ -253,11 +256,12 @@ spec fn is_unused(state: State, new_id: NewId?) -> Bool {
   }
 }
 
-// It's spent, or since its issue the device has changed hands, had its counter corrected or
-// reported a higher one.
+// It's spent or cancelled, or since its issue the device has changed hands, had its counter
+// corrected or reported a higher one.
 spec fn is_dead(state: State, hash: Text) -> Bool {
   state.tokens.get(hash) is some(token)
     and (token.is_spent
+      or token.is_cancelled
       or state.device.owner_changes > token.owner_changes
       or (state.device.counter_corrections, state.device.security_counter)
         > (token.counter_corrections, token.security_counter))

@@ -20,6 +20,7 @@ import ./staff { Technician }
 
 pub fn add_routes(edit router: http.Router<Text>) {
   router.write("POST /devices/:serial/downgrades", request_downgrade)
+  router.change("DELETE /devices/:serial/downgrades", cancel_downgrades)
 
   // A token is never stored, so a retry can't be sent the same one.
   router.with(http.Options { sensitive: true }, group => {
@@ -62,6 +63,11 @@ fn request_downgrade(
 
   codes.queue(call, id)
   Accepted(Requested { id })
+}
+
+fn cancel_downgrades(technician: Technician, edit tx: Tx, serial: Serial) {
+  (_, saved) = device_store.update(edit tx, serial, (state, _) => state.cancel_downgrades())
+  history.record(edit tx, serial, saved.device, Event { kind: :cancelled, staff_id: technician.id })
 }
 
 type Approvals {}

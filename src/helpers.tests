@@ -106,6 +106,10 @@ pub fn request_downgrade(staff: TestClient, release: Int, serial: Str = "S-1") -
   staff.post("/devices/{serial}/downgrades", json.object().put("release", release).finish())
 }
 
+pub fn cancel_downgrades(staff: TestClient, serial: Str = "S-1") -> Reply {
+  staff.delete("/devices/{serial}/downgrades")
+}
+
 pub data Mailed { id: Int, code: Text, mail: Reply }
 
 // Asks for a downgrade, and waits for the mail to its owner.

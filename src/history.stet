@@ -18,6 +18,7 @@ pub type Kind =
   | requested
   | token_issued
   | token_presented
+  | cancelled
 
 pub Kind is Json
 pub Kind is Row

@@ -71,7 +71,8 @@ fn add_routes(edit router: http.Router<Text>, relay: mail.Relay, sender: smtp.Ad
     route.entry is :staff
       or not route.writes
       or route.text is "POST /login" | "POST /password" | "POST /logout"
-        | "POST /devices/:serial/downgrades" | "POST /downgrades/:id/approval" | "POST /check-ins"
+        | "POST /devices/:serial/downgrades" | "DELETE /devices/:serial/downgrades"
+        | "POST /downgrades/:id/approval" | "POST /check-ins"
   }
 
   // Nor does a stranger get another route at all.

@@ -4,8 +4,8 @@
 import json { Json }
 import server/scenarios { TestClient, move_clock }
 import ./helpers {
-  enter_code, issue_key, mailed_code, new_device, request_downgrade, revoke_release, set_counter,
-  set_owner, set_up, signed_in, under_key, with_key, with_server,
+  cancel_downgrades, enter_code, issue_key, mailed_code, new_device, request_downgrade,
+  revoke_release, set_counter, set_owner, set_up, signed_in, under_key, with_key, with_server,
 }
 
 with scenarios
@@ -54,6 +54,7 @@ type Step =
   | repeat_the_others_check_in
   | transfer(Owner)
   | correct(Drift)
+  | cancel
   | revoke(Target)
   | replace_key
   | pass_an_hour
@@ -63,7 +64,7 @@ type Step =
 type Steps = List<(Unit, Step)> where it.size <= 20
 
 data Request { id: Int, mails: Int = 0 }
-data Code { id: Int, text: Text, release: Int, is_ended: Bool = false, was_sold: Bool = false }
+data Code { id: Int, text: Text, release: Int, is_ended: Bool = false, is_closed: Bool = false }
 
 data Token {
   text: Text,
@@ -75,6 +76,7 @@ data Token {
   was_sold: Bool = false,
   was_corrected: Bool = false,
   was_overtaken: Bool = false,
+  was_cancelled: Bool = false,
 }
 
 data CheckIn is Json { floor: Int, security_counter: Int, token: Text? = none }
@@ -158,7 +160,12 @@ fn Device.enter(edit self, maker: Maker, age: Age) {
     return
   }
 
-  refusal: Text? = if code.was_sold { "request_closed" } else { @objection_to(maker, code.release) }
+  refusal: Text? = if code.is_closed {
+    "request_closed"
+  } else {
+    @objection_to(maker, code.release)
+  }
+
   if refusal is some(why) {
     expect reply.status() == 409 and reply.text_at("code") == why
     return
@@ -205,6 +212,7 @@ fn Device.verdict(self, maker: Maker, body: CheckIn) -> Text {
   if token.was_overtaken { return "counter_advanced" }
   if maker.revoked.has(token.release) { return "release_revoked" }
   if token.age >= 336h { return "expired" }
+  if token.was_cancelled { return "cancelled" }
   if body.security_counter < token.counter { return "counter_behind" }
   if token.release >= @floor or token.release > body.floor { "not_below_floor" } else { "honored" }
 }
@@ -269,7 +277,7 @@ fn Device.transfer(edit self, maker: Maker, owner: Owner) {
   if owner == @owner { return }
   @owner = owner
   @waiting.clear()
-  for edit code in @codes { code.was_sold = true }
+  for edit code in @codes { code.is_closed = true }
   for edit token in @tokens { token.was_sold = true }
   @record(Entry { kind: "owner_changed", staff_name: "admin" })
 }
@@ -280,6 +288,14 @@ fn Device.correct(edit self, maker: Maker, counter: Int) {
   @counter = counter
   for edit token in @tokens { token.was_corrected = true }
   @record(Entry { kind: "counter_corrected", staff_name: "admin" })
+}
+
+fn Device.cancel(edit self, maker: Maker) {
+  expect cancel_downgrades(maker.tess, @serial).status() == 204
+  @waiting.clear()
+  for edit code in @codes { code.is_closed = true }
+  for edit token in @tokens { token.was_cancelled = true }
+  @record(Entry { kind: "cancelled", staff_name: "tess" })
 }
 
 fn take_step(edit maker: Maker, edit device: Device, edit other: Device, step: Step) {
@@ -305,6 +321,7 @@ fn take_step(edit maker: Maker, edit device: Device, edit other: Device, step: S
     :repeat_the_others_check_in => device.send(maker, by_age(other.sent, 0) else return)
     :transfer(owner) => device.transfer(maker, owner)
     :correct(drift) => device.correct(maker, counter + drift.change)
+    :cancel => device.cancel(maker)
     :revoke(target) => {
       expect revoke_release(maker.admin, target.number).status() == 204
       maker.revoked.add(target.number)
@@ -386,6 +403,8 @@ test "a token with several things against it gets the first" {
     (:first, :present_unchanged(0)),
     (:first, :present_unchanged(1)),  // not_below_floor
     (:first, :present(1, :lower)),    // counter_behind
+    (:first, :cancel),
+    (:first, :present(1, :lower)),  // cancelled
     (:first, :pass_a_week),
     (:first, :pass_a_week),
     (:first, :present(1, :lower)),  // expired

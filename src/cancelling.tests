@@ -1,0 +1,96 @@
+// How a downgrade is stopped once it has been asked for or approved.
+import tasks
+import server/scenarios { anonymous, checkpoint, consistently, set_peer, wait }
+import ./helpers {
+  cancel_downgrades, history_of, mailed_code, new_device, present, request_downgrade, set_up,
+  under_key, with_server,
+}
+
+with scenarios
+
+test "a technician cancels one device's requests and unspent tokens" {
+  with_server(() => {
+    world = set_up()
+    other = new_device(world.admin, "S-2", "ann@example.com")
+    (token, mailed) = (world.new_token(5), mailed_code(world.tess, 3))
+    others_token = mailed_code(world.tess, 5, "S-2").approve().text_at("token")
+    expect cancel_downgrades(world.tess).status() == 204
+
+    expect present(world.device, token).body == `{"floor":7,"verdict":"cancelled"}`
+    expect mailed.approve().text_at("code") == "request_closed"
+    expect present(other, others_token).text_at("verdict") == "honored"
+
+    // Asking again brings neither back.
+    again = mailed_code(world.tess, 3)
+    expect again.id != mailed.id and mailed.approve().text_at("code") == "request_closed"
+    expect present(world.device, token).text_at("verdict") == "cancelled"
+    expect present(world.device, again.approve().text_at("token")).text_at("verdict") == "honored"
+  })
+}
+
+test "cancelling takes staff and a real device, and is in the history even if nothing was open" {
+  with_server(() => {
+    world = set_up()
+    expect cancel_downgrades(anonymous()).status() == 401
+    expect cancel_downgrades(world.device).status() == 401
+    expect cancel_downgrades(world.tess, "S-2").status() == 404
+    expect cancel_downgrades(world.tess).status() == 204
+    expect history_of(world.tess, "S-1")[2..] == ["cancelled"]
+    expect world.tess.get("/devices/S-1/history").text_at("items.2.staff_name") == "tess"
+  })
+}
+
+test "cancelling leaves a spent token and its retry alone" {
+  with_server(() => {
+    world = set_up()
+    (token, retrying) = (world.new_token(5), under_key(world.device, "check-in 1"))
+    expect present(retrying, token).text_at("verdict") == "honored"
+    expect cancel_downgrades(world.tess).status() == 204
+    expect present(retrying, token).body == `{"floor":5,"verdict":"honored"}`
+    expect present(world.device, token, floor: 5).body == `{"floor":5,"verdict":"already_used"}`
+  })
+}
+
+test "a code that's waiting isn't mailed once its request is cancelled" {
+  with_server(() => {
+    world = set_up()
+    set_peer("smtp", :down)
+    expect request_downgrade(world.tess, 3).status() == 202
+    wait(5s)  // The first try fails in this time.
+    _ = cancel_downgrades(world.tess)
+
+    since = checkpoint()
+    set_peer("smtp", :ok)
+    _ = mailed_code(world.tess, 5)
+    expect consistently(1m, () => since.outgoing_calls("MAIL").size == 1)
+  })
+}
+
+test "a token that races a cancellation is honored only if it came first" {
+  with_server(() => {
+    world = set_up()
+    token = world.new_token(5)
+    _ = simulate(only: [], () => {
+      tasks.all(() => present(world.device, token), () => cancel_downgrades(world.tess))
+    })
+
+    ending = (copy world.outcomes()[4..], world.floor())
+    expect ending == (["honored", "cancelled"], 5) or ending == (["cancelled", "cancelled"], 7)
+  })
+}
+
+test "a code that races a cancellation never gets a token that works" {
+  with_server(() => {
+    world = set_up()
+    mailed = mailed_code(world.tess, 5)
+    (approved, _) = simulate(only: [], () => {
+      tasks.all(() => mailed.approve(), () => cancel_downgrades(world.tess))
+    })
+
+    if approved.status() == 201 {
+      expect present(world.device, approved.text_at("token")).text_at("verdict") == "cancelled"
+    } else {
+      expect approved.text_at("code") == "request_closed"
+    }
+  })
+}
