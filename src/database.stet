@@ -149,5 +149,9 @@ pub Migrations is db.Schema {
       "not old.is_spent and not old.is_cancelled",
     ),
     db_rules.drop("token_is_only_spent"),
+    db.step(
+      "add_token_is_from_page",
+      "alter table token add column is_from_page boolean not null default false",
+    ),
   ]
 }

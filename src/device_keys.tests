@@ -52,7 +52,14 @@ test "a key is only for checking in, and nothing else can check in" {
 test "every other route turns a device's key away" {
   with_server(() => {
     device = helpers.set_up().device
-    others = ["POST /check-ins", "POST /login", "POST /downgrades/:id/approval", "GET /healthz"]
+    others = [
+      "POST /check-ins",
+      "POST /login",
+      "POST /downgrades/:id/approval",
+      "GET /approve/:id",
+      "POST /approve/:id",
+      "GET /healthz",
+    ]
     for (method, pattern) in scenarios.served_routes() {
       if others.has("{method} {pattern}") { continue }
       path = pattern.replace(":serial", "S-1").replace(":number", "5").replace(":name", "tess")

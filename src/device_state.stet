@@ -40,6 +40,7 @@ pub data Token {
   expires_at: Moment,
   is_spent: Bool,
   is_cancelled: Bool = false,
+  is_from_page: Bool = false,  // so nobody was shown the text that it was issued with
 }
 
 pub Token is Row
@@ -128,14 +129,23 @@ pub fn request_closed() -> error.Error {
 
 // Turns the approved request into a token. The release may have been revoked since it was asked
 // for, or the floor lowered by another token, so this checks both again.
-pub fn State.issue(edit self, approval: Approval, release: Release, hash: Str, expires_at: Moment) {
+pub fn State.issue(
+  edit self,
+  approval: Approval,
+  release: Release,
+  hash: Str,
+  expires_at: Moment,
+  is_from_page: Bool,
+) {
   claim succeeds
     == ((old @requests).get(release.number) == some(Request { id: approval.request_id })
       and not release.is_revoked
       and release.number < old @device.floor
       and not (old @tokens).has(hash))
   claim if succeeds {
-    @tokens.get(hash) is some(token) and token.expires_at == expires_at
+    @tokens.get(hash) is some(token)
+      and token.expires_at == expires_at
+      and token.is_from_page == is_from_page
   }
 
   request = @requests.swap_remove(release.number) else fail request_closed()
@@ -149,6 +159,7 @@ pub fn State.issue(edit self, approval: Approval, release: Release, hash: Str, e
     owner_changes: @device.owner_changes,
     expires_at,
     is_spent: false,
+    is_from_page,
   })
 }
 

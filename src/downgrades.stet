@@ -4,18 +4,19 @@ import error
 import json { Json }
 import settings
 import sql { Row }
+import client/new_token { NewToken }
 import server/auth
 import server/db { Tx }
 import server/http { Accepted, Anyone }
 import server/rate
 import server/verbs { Verbs }
-import ./codes
+import ./codes { Approval }
 import ./database
 import ./device_state
 import ./device_store { Facts }
 import ./devices { Serial }
 import ./history { Event }
-import ./releases { ReleaseNumber }
+import ./releases { Release, ReleaseNumber }
 import ./staff { Technician }
 
 pub fn add_routes(edit router: http.Router<Text>) {
@@ -70,9 +71,10 @@ fn cancel_downgrades(technician: Technician, edit tx: Tx, serial: Serial) {
   history.record(edit tx, serial, saved.device, Event { kind: :cancelled, staff_id: technician.id })
 }
 
-type Approvals {}
+// The page's answers count toward this too.
+pub type Approvals {}
 
-Approvals is http.Limit {
+pub Approvals is http.Limit {
   rate = rate.Rate { name: "approvals", n: 600, per: 1h, burst: 600 }
 }
 
@@ -84,7 +86,7 @@ pub fn policy_from_settings() -> Policy {
 }
 
 data Entered is Json { code: Text }
-data Target is Row { id: Int, serial: Text, release: Int }
+
 data Issued is Json { serial: Text, release: Int, security_counter: Int, expires_at: Moment }
 
 // The code is checked first, so that nobody without one can learn anything about a request.
@@ -94,11 +96,28 @@ fn approve(_: Anyone<Approvals>, edit tx: Tx, id: Int, entered: Entered) -> http
   claim every codes.use_up failed refusal { fails error.Error(sent) and identical(sent, refusal) }
 
   approval = codes.use_up(edit tx, id, entered.code)
+  token = new_token()
+  granted = issue(edit tx, approval, codec.hex(token.hash), is_from_page: false)
+  issued = Issued {
+    serial: granted.serial,
+    release: granted.release.number,
+    security_counter: granted.security_counter,
+    expires_at: granted.expires_at,
+  }
+
+  http.json(201, json.encode(issued)).with_token("token", token)
+}
+
+pub fn new_token() -> NewToken { auth.new_prefixed_token("downgrade_") }
+
+data Target is Row { id: Int, serial: Text, release: Int }
+pub data Granted { serial: Text, release: Release, security_counter: Int, expires_at: Moment }
+
+// Turns the approved request into a token that has this hash.
+pub fn issue(edit tx: Tx, approval: Approval, hash: Str, is_from_page: Bool) -> Granted {
+  id = approval.request_id
   target = tx.find<Target>(device_store.requests(), id) else fail device_state.request_closed()
   release = releases.hold(edit tx, target.release)
-
-  token = auth.new_prefixed_token("downgrade_")
-  hash = codec.hex(token.hash)
   expires_at = database.now(edit tx) + settings.Given<Policy>.get().token_lifetime
   (_, saved) = device_store.update(
     edit tx,
@@ -107,18 +126,16 @@ fn approve(_: Anyone<Approvals>, edit tx: Tx, id: Int, entered: Entered) -> http
     (state, facts) => {
       Facts { release: some(held), approval: some(approved), .. } =
         facts else panic("both were given")
-      state.issue(approved, held, hash, expires_at)
+      state.issue(approved, held, hash, expires_at, is_from_page)
     },
   )
 
   event = Event { kind: :token_issued, request_id: id, release: release.number }
   history.record(edit tx, target.serial, saved.device, event)
-  issued = Issued {
+  Granted {
     serial: target.serial,
-    release: release.number,
+    release,
     security_counter: saved.device.security_counter,
     expires_at,
   }
-
-  http.json(201, json.encode(issued)).with_token("token", token)
 }

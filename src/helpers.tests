@@ -137,6 +137,12 @@ pub fn enter_code(id: Int, code: Str) -> Reply {
 
 pub fn Mailed.approve(self) -> Reply { enter_code(@id, @code) }
 
+pub fn post_form(id: Int, code: Str, answer: Str = "approve") -> Reply {
+  anonymous().post("/approve/{id}", "code={code.percent_encode()}&answer={answer}", :form)
+}
+
+pub fn Mailed.answer(self, answer: Str) -> Reply { post_form(@id, @code, answer) }
+
 // Takes S-1 through a request and its approval.
 pub fn World.new_token(self, release: Int) -> Text {
   mailed_code(@tess, release).approve().text_at("token")

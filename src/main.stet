@@ -17,6 +17,7 @@ import server/members
 import server/members_sql
 import server/session
 import server/session_sql
+import ./approval_page
 import ./check_ins
 import ./codes
 import ./database { accounts }
@@ -72,13 +73,14 @@ fn add_routes(edit router: http.Router<Text>, relay: mail.Relay, sender: smtp.Ad
       or not route.writes
       or route.text is "POST /login" | "POST /password" | "POST /logout"
         | "POST /devices/:serial/downgrades" | "DELETE /devices/:serial/downgrades"
-        | "POST /downgrades/:id/approval" | "POST /check-ins"
+        | "POST /downgrades/:id/approval" | "POST /approve/:id" | "POST /check-ins"
   }
 
   // Nor does a stranger get another route at all.
   claim before http.Router.adds(_, route, _) {
     route.entry is :staff | :credential
-      or route.text is "POST /login" | "POST /downgrades/:id/approval" | "GET /healthz"
+      or route.text is "POST /login" | "POST /downgrades/:id/approval" | "GET /approve/:id"
+        | "POST /approve/:id" | "GET /healthz"
   }
 
   // No route removes an admin, which takes this permission or their own.
@@ -91,6 +93,7 @@ fn add_routes(edit router: http.Router<Text>, relay: mail.Relay, sender: smtp.Ad
   device_keys.add_routes(edit router)
   check_ins.add_routes(edit router)
   downgrades.add_routes(edit router)
+  approval_page.add_routes(edit router)
   router.background(() => codes.send_all(relay, sender))
   router.health("/healthz", () => true)
 }

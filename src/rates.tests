@@ -1,17 +1,20 @@
 // Each route that has a limit allows what NOTES.md says, and a call past it leaves no trace.
 import server/scenarios { Reply, wait }
 import server/test_db
-import ./helpers { Mailed, World, enter_code, mailed_code, request_downgrade, set_up, with_server }
+import ./helpers {
+  Mailed, World, enter_code, mailed_code, post_form, request_downgrade, set_up, with_server,
+}
 
 with scenarios
 
-type Limited = request | approval | check_in
+type Limited = request | approval | answer | check_in
 
 // Uses up one of the route's calls.
 fn spend(world: World, route: Limited) -> Reply {
   match route {
     :request => request_downgrade(world.tess, 5)
     :approval => enter_code(0, "")
+    :answer => post_form(0, "")
     :check_in => helpers.check_in(world.device)
   }
 }
@@ -21,6 +24,7 @@ fn change(world: World, mailed: Mailed, route: Limited) -> Reply {
   match route {
     :request => request_downgrade(world.tess, 3)
     :approval => mailed.approve()
+    :answer => mailed.answer("approve")
     :check_in => helpers.check_in(world.device, counter: 41)
   }
 }
@@ -32,7 +36,16 @@ fn app_rows() -> List<scenarios.StoredRow> {
 
 test "a call that's refused for its rate saves nothing, and works a little later" {
   set_time_limit(120s)
-  route = each(Limited.all)
+
+  // Some routes share a limit, so calls to one use up the other's.
+  cases: List<(Limited, Limited)> = [
+    (:request, :request),
+    (:approval, :approval),
+    (:answer, :approval),
+    (:approval, :answer),
+    (:check_in, :check_in),
+  ]
+  (spent, route) = each(cases)
   with_server(() => {
     world = set_up()
     mailed = mailed_code(world.tess, 5)
@@ -40,7 +53,7 @@ test "a call that's refused for its rate saves nothing, and works a little later
 
     // A few more calls come due while these are sent.
     var allowed = 0
-    while allowed < 610 and spend(world, route).status() != 429 { allowed += 1 }
+    while allowed < 610 and spend(world, spent).status() != 429 { allowed += 1 }
     expect 600 <= allowed < 610
 
     earlier = app_rows()

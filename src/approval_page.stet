@@ -1,0 +1,106 @@
+// The page on which an owner answers a request.
+import codec
+import error
+import markup
+import time
+import server/db { Tx }
+import server/http { Anyone, Response }
+import server/page
+import server/verbs { Verbs }
+import ./codes
+import ./downgrades { Approvals, Granted }
+
+pub fn add_routes(edit router: http.Router<Text>) {
+  router.read("GET /approve/:id", show_form)
+  router.with(http.Options { sensitive: true }, group => {
+    group.change("POST /approve/:id", take_answer, key: :ignored)
+  })
+}
+
+// Mail scanners open links too. This looks nothing up, so it can't tell them about a request.
+fn show_form(_: Anyone, _id: Int) -> Response {
+  respond(
+    200,
+    "Approve older firmware?",
+    """
+      <p>Your mail from support names a device, and the firmware that it would go back to. Older
+      firmware may have security flaws that have since been fixed.</p>
+      {code_form}
+      """,
+  )
+}
+
+// With no `action`, it posts to its own address, whatever a proxy has put in front of that.
+const code_form: Html = """
+  <form method="post">
+    <label for="code">Code from the mail</label>
+    <input id="code" name="code" type="text" required autocomplete="one-time-code"
+      autocapitalize="none" autocorrect="off" spellcheck="false">
+    <button type="submit" name="answer" value="approve">Approve</button>
+  </form>
+  """
+
+type Answer = approve
+data Answered is http.Form { code: Text, answer: Answer }
+
+// The code is checked first, so that nobody without one can learn anything about a request.
+fn take_answer(_: Anyone<Approvals>, edit tx: Tx, id: Int, sent: Answered) -> Response {
+  // Every call has its code checked, and a wrong one gets that check's refusal and no other reply.
+  claim codes.use_up(_, id, sent.code) called
+  claim every codes.use_up failed refusal { fails error.Error(given) and identical(given, refusal) }
+
+  approval = codes.use_up(edit tx, id, sent.code)
+  match sent.answer {
+    :approve => {
+      // The token's text is thrown away.
+      hash = codec.hex(downgrades.new_token().hash)
+      approved(downgrades.issue(edit tx, approval, hash, is_from_page: true))
+    }
+  }
+}
+
+fn approved(granted: Granted) -> Response {
+  end = granted.expires_at
+  respond(
+    200,
+    "You've approved the downgrade",
+    """
+      <p>Your device <bdi>{granted.serial}</bdi> may now go back to firmware
+      <bdi>{granted.release.name}</bdi>.</p>
+      <p>It has to check in by <time datetime="{time.format(end)}">{in_words(end)}</time>, so keep
+      it switched on and connected. It will do the rest itself.</p>
+      <p>If you change your mind before then, ask support to cancel it.</p>
+      """,
+  )
+}
+
+// This drops any part of a second, so the time that's shown is never later than the real one.
+fn in_words(moment: Moment) -> Text {
+  (date, clock) = (time.date(moment), time.time_of_day(moment))
+  day = "{date.day} {time.month_names[date.month - 1]} {date.year}"
+  "{clock.hour.zero_pad(2)}:{clock.minute.zero_pad(2)}:{clock.second.zero_pad(2)} UTC on {day}"
+}
+
+const style: Html = embed "approval_style.html"
+
+fn respond(status: u16, title: Str, content: Html) -> Response {
+  whole: Html = """
+    <!doctype html>
+    <html lang="en">
+    <head>
+    <meta charset="utf-8">
+    <meta name="viewport" content="width=device-width, initial-scale=1">
+    <title>{title}</title>
+    {style}
+    </head>
+    <body>
+    <main>
+    <h1>{title}</h1>
+    {content}
+    </main>
+    </body>
+    </html>
+    """
+
+  page.html(status, whole)
+}

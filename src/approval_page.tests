@@ -1,0 +1,80 @@
+import tasks
+import server/scenarios { anonymous, move_clock }
+import server/test_db
+import ./helpers { add_release, history_of, mailed_code, post_form, set_up, with_server }
+
+with scenarios
+
+test "anyone gets the same form for any id, and opening it changes nothing" {
+  with_server(() => {
+    world = set_up()
+    mailed = mailed_code(world.tess, 5)
+    scenarios.wait(10s)  // The mail's job has ended by then.
+    earlier = test_db.read_rows()
+    form = anonymous().get("/approve/{mailed.id}")
+    expect form.status() == 200 and form.header("content-type") == "text/html; charset=utf-8"
+    for part in [`<form method="post">`, `name="code"`, `name="answer" value="approve"`] {
+      expect form.body.contains(part)
+    }
+
+    for outside in ["<script", "src=", "href=", "url("] { expect not form.body.contains(outside) }
+
+    for path in ["99", "0", "{mailed.id}?code={mailed.code}&answer=approve"] {
+      other = anonymous().get("/approve/{path}")
+      expect (other.status(), other.body) == (200, form.body)
+    }
+
+    expect test_db.read_rows() == earlier
+    expect mailed.answer("approve").status() == 200
+  })
+}
+
+test "approving names the device, the release and the token's end, but not the token" {
+  with_server(() => {
+    world = set_up()
+    _ = add_release(world.admin, 4, "<b>2.0</b> & up")
+    mailed = mailed_code(world.tess, 4)
+    move_clock(5m)
+    shown = mailed.answer("approve")
+    expect shown.status() == 200 and shown.body.contains("<bdi>S-1</bdi>")
+    expect shown.body.contains("<bdi>&lt;b&gt;2.0&lt;/b&gt; &amp; up</bdi>")
+    expect not shown.contains("downgrade_") and not shown.contains(mailed.code)
+
+    entry = world.tess.get("/devices/S-1/history")
+    expect entry.text_at("items.3.kind") == "token_issued" and entry.int_at("items.3.release") == 4
+    expect entry.int_at("items.3.request_id") == mailed.id
+
+    // A scene begins on 1 March.
+    at = entry.text_at("items.3.at")
+    expect shown.body.contains(">{at[11..19]} UTC on 15 March 2027<")
+    expect mailed.answer("approve").status() == 403 and mailed.approve().status() == 403
+  })
+}
+
+test "any other answer gets 400, and uses no code" {
+  with_server(() => {
+    world = set_up()
+    mailed = mailed_code(world.tess, 5)
+    for answer in ["maybe", "", "Approve", "approve&answer=decline"] {
+      expect mailed.answer(answer).status() == 400
+      expect post_form(99, "wrong", answer).status() == 400
+    }
+
+    expect anonymous().post("/approve/{mailed.id}", "code={mailed.code}", :form).status() == 400
+    expect history_of(world.tess, "S-1")[2..] == ["requested"]
+    expect mailed.answer("approve").status() == 200
+  })
+}
+
+test "a code that's entered on the page and as JSON at once gets one token" {
+  with_server(() => {
+    world = set_up()
+    mailed = mailed_code(world.tess, 5)
+    statuses = simulate(only: [], () => {
+      tasks.all(() => mailed.answer("approve").status(), () => mailed.approve().status())
+    })
+
+    expect statuses == (200, 403) or statuses == (403, 201)
+    expect world.outcomes()[2..] == ["requested", "token_issued"]
+  })
+}
