@@ -21,7 +21,7 @@ pub fn add_routes(edit router: http.Router<Text>) {
 fn show_form(_: Anyone, _id: Int) -> Response {
   respond(
     200,
-    "Approve older firmware?",
+    "Go back to older firmware?",
     """
       <p>Your mail from support names a device, and the firmware that it would go back to. Older
       firmware may have security flaws that have since been fixed.</p>
@@ -37,10 +37,11 @@ const code_form: Html = """
     <input id="code" name="code" type="text" required autocomplete="one-time-code"
       autocapitalize="none" autocorrect="off" spellcheck="false">
     <button type="submit" name="answer" value="approve">Approve</button>
+    <button type="submit" name="answer" value="decline">Decline</button>
   </form>
   """
 
-type Answer = approve
+type Answer = approve | decline
 data Answered is http.Form { code: Text, answer: Answer }
 
 // The code is checked first, so that nobody without one can learn anything about a request.
@@ -56,6 +57,7 @@ fn take_answer(_: Anyone<Approvals>, edit tx: Tx, id: Int, sent: Answered) -> Re
       hash = codec.hex(downgrades.new_token().hash)
       approved(downgrades.issue(edit tx, approval, hash, is_from_page: true))
     }
+    :decline => declined(downgrades.decline(edit tx, approval))
   }
 }
 
@@ -70,6 +72,17 @@ fn approved(granted: Granted) -> Response {
       <p>It has to check in by <time datetime="{time.format(end)}">{in_words(end)}</time>, so keep
       it switched on and connected. It will do the rest itself.</p>
       <p>If you change your mind before then, ask support to cancel it.</p>
+      """,
+  )
+}
+
+fn declined(serial: Str) -> Response {
+  respond(
+    200,
+    "You've declined the downgrade",
+    """
+      <p>This request for your device <bdi>{serial}</bdi> is closed, and its codes no longer work.</p>
+      <p>If you change your mind, ask support to send a new one.</p>
       """,
   )
 }

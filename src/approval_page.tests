@@ -13,7 +13,12 @@ test "anyone gets the same form for any id, and opening it changes nothing" {
     earlier = test_db.read_rows()
     form = anonymous().get("/approve/{mailed.id}")
     expect form.status() == 200 and form.header("content-type") == "text/html; charset=utf-8"
-    for part in [`<form method="post">`, `name="code"`, `name="answer" value="approve"`] {
+    for part in [
+      `<form method="post">`,
+      `name="code"`,
+      `name="answer" value="approve"`,
+      `name="answer" value="decline"`,
+    ] {
       expect form.body.contains(part)
     }
 
@@ -76,5 +81,65 @@ test "a code that's entered on the page and as JSON at once gets one token" {
 
     expect statuses == (200, 403) or statuses == (403, 201)
     expect world.outcomes()[2..] == ["requested", "token_issued"]
+  })
+}
+
+test "declining closes one request for good, and ends all of its codes" {
+  with_server(() => {
+    world = set_up()
+    other = mailed_code(world.tess, 3)
+    (first, second) = (mailed_code(world.tess, 5), mailed_code(world.tess, 5))
+    expect post_form(first.id, other.code, "decline").status() == 403
+    shown = first.answer("decline")
+    expect shown.status() == 200 and shown.contains("declined") and shown.contains("S-1")
+
+    entry = world.tess.get("/devices/S-1/history")
+    expect entry.int_at("items.size") == 6 and entry.text_at("items.5.kind") == "declined"
+    expect entry.int_at("items.5.request_id") == first.id and entry.int_at("items.5.release") == 5
+
+    expect mailed_code(world.tess, 5).id != first.id
+    for mailed in [first, second] {
+      expect mailed.answer("approve").status() == 403 and mailed.answer("decline").status() == 403
+      expect mailed.approve().status() == 403
+    }
+
+    expect other.approve().status() == 201
+  })
+}
+
+test "a request that can no longer be approved can still be declined" {
+  with_server(() => {
+    world = set_up()
+    (revoked, reached) = (mailed_code(world.tess, 3), mailed_code(world.tess, 5))
+    _ = add_release(world.admin, 4, "4.0")
+    expect helpers.present(world.device, world.new_token(4)).text_at("verdict") == "honored"
+    _ = helpers.revoke_release(world.admin, 3)
+    for mailed in [revoked, reached] {
+      expect mailed.answer("approve").status() == 409 and mailed.answer("decline").status() == 200
+    }
+  })
+}
+
+test "a closed request's code can't decline the one that took its place" {
+  with_server(() => {
+    world = set_up()
+    stale = mailed_code(world.tess, 5)
+    _ = helpers.cancel_downgrades(world.tess)
+    fresh = mailed_code(world.tess, 5)
+    expect stale.answer("decline").status() == 409 and stale.answer("approve").status() == 409
+    expect fresh.answer("approve").status() == 200
+  })
+}
+
+test "of an approval and a decline that are sent at once, only one counts" {
+  with_server(() => {
+    world = set_up()
+    (first, second) = (mailed_code(world.tess, 5), mailed_code(world.tess, 5))
+    statuses = simulate(only: [], () => {
+      tasks.all(() => first.answer("approve").status(), () => second.answer("decline").status())
+    })
+
+    ending = (statuses, copy world.outcomes()[4..])
+    expect ending == ((200, 403), ["token_issued"]) or ending == ((403, 200), ["declined"])
   })
 }

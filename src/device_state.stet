@@ -163,6 +163,12 @@ pub fn State.issue(
   })
 }
 
+// Closes the request whose code was entered, whatever has become of its release.
+pub fn State.decline(edit self, approval: Approval, release: Int) {
+  request = @requests.swap_remove(release) else fail request_closed()
+  if request.id != approval.request_id { fail request_closed() }
+}
+
 // Closes every waiting request, and cancels every unspent token.
 pub fn State.cancel_downgrades(edit self) {
   @requests.clear()

@@ -111,12 +111,17 @@ fn approve(_: Anyone<Approvals>, edit tx: Tx, id: Int, entered: Entered) -> http
 pub fn new_token() -> NewToken { auth.new_prefixed_token("downgrade_") }
 
 data Target is Row { id: Int, serial: Text, release: Int }
+
+fn target_of(edit tx: Tx, approval: Approval) -> Target {
+  tx.find<Target>(device_store.requests(), approval.request_id)
+    else fail device_state.request_closed()
+}
+
 pub data Granted { serial: Text, release: Release, security_counter: Int, expires_at: Moment }
 
 // Turns the approved request into a token that has this hash.
 pub fn issue(edit tx: Tx, approval: Approval, hash: Str, is_from_page: Bool) -> Granted {
-  id = approval.request_id
-  target = tx.find<Target>(device_store.requests(), id) else fail device_state.request_closed()
+  target = target_of(edit tx, approval)
   release = releases.hold(edit tx, target.release)
   expires_at = database.now(edit tx) + settings.Given<Policy>.get().token_lifetime
   (_, saved) = device_store.update(
@@ -130,7 +135,7 @@ pub fn issue(edit tx: Tx, approval: Approval, hash: Str, is_from_page: Bool) -> 
     },
   )
 
-  event = Event { kind: :token_issued, request_id: id, release: release.number }
+  event = Event { kind: :token_issued, request_id: target.id, release: release.number }
   history.record(edit tx, target.serial, saved.device, event)
   Granted {
     serial: target.serial,
@@ -138,4 +143,18 @@ pub fn issue(edit tx: Tx, approval: Approval, hash: Str, is_from_page: Bool) -> 
     security_counter: saved.device.security_counter,
     expires_at,
   }
+}
+
+// Closes the request whose code was entered, and returns its device's serial.
+pub fn decline(edit tx: Tx, approval: Approval) -> Text {
+  target = target_of(edit tx, approval)
+  (_, saved) = device_store.update(
+    edit tx,
+    target.serial,
+    (state, _) => state.decline(approval, target.release),
+  )
+
+  event = Event { kind: :declined, request_id: target.id, release: target.release }
+  history.record(edit tx, target.serial, saved.device, event)
+  target.serial
 }

@@ -16,6 +16,7 @@ pub type Kind =
   | key_revoked
   | advanced
   | requested
+  | declined
   | token_issued
   | token_presented
   | cancelled
