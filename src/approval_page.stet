@@ -1,10 +1,11 @@
 // The page on which an owner answers a request.
 import codec
 import error
+import error
 import markup
 import time
 import server/db { Tx }
-import server/http { Anyone, Response }
+import server/http { Anyone, Request, Response }
 import server/page
 import server/verbs { Verbs }
 import ./codes
@@ -92,6 +93,57 @@ fn in_words(moment: Moment) -> Text {
   (date, clock) = (time.date(moment), time.time_of_day(moment))
   day = "{date.day} {time.month_names[date.month - 1]} {date.year}"
   "{clock.hour.zero_pad(2)}:{clock.minute.zero_pad(2)}:{clock.second.zero_pad(2)} UTC on {day}"
+}
+
+pub fn is_called_by(request: Request) -> Bool { request.path.starts_with("/approve/") }
+
+// Says what went wrong, and what to do next. It's given the library's refusals too.
+pub fn refusal(failure: error.Error) -> Response {
+  claim result.status == failure.status
+
+  (title, advice) = explain(failure.status, failure.client_code())
+  form: Html = if failure.client_code() == "bad_code" or failure.status == 400 {
+    code_form
+  } else {
+    ""
+  }
+
+  respond(failure.status, title, "<p>{advice}</p>\n{form}")
+}
+
+table explain(status: u16, code: Str) -> (Str, Str) {
+  403       | "bad_code"        => (
+    "That code didn't work",
+    "Check it against the mail that had this link, and enter it again. A code lasts an hour, and ends once you've answered. If you need a new one, ask support.",
+  )
+  409       | "request_closed"  => (
+    "This request is closed",
+    "It was cancelled, or the device has changed hands. If you still want older firmware, ask support for a new request.",
+  )
+  409       | "release_revoked" => (
+    "That firmware has been withdrawn",
+    "The maker no longer allows it. Ask support whether your device can go back to another release.",
+  )
+  409       | "not_below_floor" => (
+    "There's nothing to approve",
+    "Your device is already allowed to install that firmware. If it won't, ask support for help.",
+  )
+  400       | _                 => (
+    "Your answer couldn't be read",
+    "Enter the code from your mail, and then press Approve or Decline.",
+  )
+  429       | _                 => (
+    "There have been too many tries",
+    "Your answer wasn't saved. Wait a few minutes, and then open the link in your mail and try again.",
+  )
+  500..=599 | _                 => (
+    "Something went wrong on our side",
+    "Wait a few minutes, and then open the link in your mail and try again. If your code no longer works, your answer may have been saved, so ask support.",
+  )
+  _         | _                 => (
+    "That didn't work",
+    "Open the whole link in your mail, and try again. If you still get this page, ask support.",
+  )
 }
 
 const style: Html = embed "approval_style.html"

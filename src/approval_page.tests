@@ -1,5 +1,5 @@
 import tasks
-import server/scenarios { anonymous, move_clock }
+import server/scenarios { Reply, anonymous, move_clock, set_peer }
 import server/test_db
 import ./helpers { add_release, history_of, mailed_code, post_form, set_up, with_server }
 
@@ -141,5 +141,62 @@ test "of an approval and a decline that are sent at once, only one counts" {
 
     ending = (statuses, copy world.outcomes()[4..])
     expect ending == ((200, 403), ["token_issued"]) or ending == ((403, 200), ["declined"])
+  })
+}
+
+fn is_page(reply: Reply, status: Int, words: Str) -> Bool {
+  reply.status() == status
+    and reply.header("content-type").starts_with("text/html")
+    and reply.contains(words)
+}
+
+test "a wrong code shows the form again, and not the code" {
+  with_server(() => {
+    world = set_up()
+    mailed = mailed_code(world.tess, 5)
+    reply = post_form(mailed.id, "k7qm-2x9d-ht4b")
+    expect is_page(reply, 403, "enter it again") and reply.body.contains("<form")
+    expect not reply.contains("k7qm")
+
+    // A phone may add a capital or a space.
+    expect post_form(mailed.id, "{mailed.code.upper_ascii()} ").status() == 200
+  })
+}
+
+test "a refused approval gets the JSON route's status, on a page that says why" {
+  with_server(() => {
+    world = set_up()
+    (revoked, reached) = (mailed_code(world.tess, 3), mailed_code(world.tess, 5))
+    _ = add_release(world.admin, 4, "4.0")
+    _ = helpers.present(world.device, world.new_token(4))
+    _ = helpers.revoke_release(world.admin, 3)
+    expect is_page(revoked.answer("approve"), revoked.approve().status(), "withdrawn")
+    expect is_page(reached.answer("approve"), reached.approve().status(), "already allowed")
+    _ = helpers.cancel_downgrades(world.tess)
+    expect is_page(reached.answer("approve"), reached.approve().status(), "for a new request")
+  })
+}
+
+test "the library's refusals are pages too" {
+  with_server(() => {
+    world = set_up()
+    mailed = mailed_code(world.tess, 5)
+    expect is_page(mailed.answer("maybe"), 400, "press Approve or Decline")
+    expect is_page(anonymous().get("/approve/{mailed.id}x"), 404, "Open the whole link")
+    expect is_page(post_form(mailed.id, "x".repeat(70_000)), 413, "try again")
+
+    set_peer("sql", :down)
+    expect is_page(mailed.answer("approve"), mailed.approve().status(), "on our side")
+    expect anonymous().get("/approve/{mailed.id}").status() == 200
+  })
+}
+
+test "too many tries get a page that says to wait" {
+  with_server(() => {
+    last =
+      List.filled_by(620, _ => post_form(0, "", "maybe")).last_where(reply => reply.status() != 400)
+    expect last is some(reply) and is_page(reply, 429, "Wait a few minutes")
+    expect last is some(limited) and limited.header("retry-after").to_int() is not none
+    expect anonymous().get("/approve/0").status() == 200
   })
 }

@@ -2,6 +2,7 @@
 // of copies can share the database. NOTES.md lists the rules that must always hold.
 
 import cores
+import error
 import settings
 import smtp
 import system
@@ -106,6 +107,14 @@ fn sign_in(request: http.SignInRequest) -> auth.SignIn<Text> {
   api_keys_sql.by_api_key(request.bearer(), members_sql.account_of)
 }
 
+// An owner in a browser is refused with a page, and everyone else with JSON.
+fn refusal(request: http.Request, failure: error.Error) -> http.Response {
+  claim result.status == failure.status
+
+  if approval_page.is_called_by(request) { return approval_page.refusal(failure) }
+  http.json_errors(request, failure)
+}
+
 fn relay_from_settings() -> mail.Relay {
   relay = mail.relay("SMTP")
   if settings.has("SMTP_LOGIN") { relay.with_login_from_env("SMTP_LOGIN") } else { relay }
@@ -141,7 +150,7 @@ fn main() {
         port,
         http_config,
         sign_in,
-        http.json_errors,
+        refusal,
         router => add_routes(edit router, relay, sender),
       )
     })

@@ -97,7 +97,14 @@ test "a code, a token or a key is never stored, logged or shown to staff" {
   })
 }
 
+type Way = as_json | approve | decline
+
+fn send_code(way: Way, id: Int, code: Str) -> Reply {
+  if way is :as_json { enter_code(id, code) } else { helpers.post_form(id, code, way.name) }
+}
+
 test "a wrong code gets one reply, whatever has become of the request" {
+  way = each(Way.all)
   with_server(() => {
     world = set_up()
     _ = register_device(world.admin, "S-2", "bo@example.com")
@@ -109,10 +116,10 @@ test "a wrong code gets one reply, whatever has become of the request" {
     _ = set_owner(world.admin, "S-2", "cy@example.com")
 
     for wrong in ["", "k7qm-2x9d-ht4b", approved.code] {
-      unknown = enter_code(99, wrong)
+      unknown = send_code(way, 99, wrong)
       expect unknown.status() == 403
       for id in [approved.id, waiting.id, revoked.id, sold.id, 0, -1, Int.max_value()] {
-        reply = enter_code(id, wrong)
+        reply = send_code(way, id, wrong)
         expect (reply.status(), reply.body) == (403, unknown.body)
       }
     }
