@@ -54,7 +54,7 @@ fn take_answer(_: Anyone<Approvals>, edit tx: Tx, id: Int, sent: Answered) -> Re
   approval = codes.use_up(edit tx, id, sent.code)
   match sent.answer {
     :approve => {
-      // The token's text is thrown away.
+      // This text is thrown away. The device gets other text when it collects the token.
       hash = codec.hex(downgrades.new_token().hash)
       approved(downgrades.issue(edit tx, approval, hash, is_from_page: true))
     }

@@ -1,4 +1,4 @@
-// The one route that devices call.
+// The route by which a device reports its floor and counter, and presents a token.
 import codec
 import json { Json }
 import sha256
@@ -20,13 +20,14 @@ pub fn add_routes(edit router: http.Router<Text>) {
   })
 }
 
-// A check-in can add to the history, so this keeps a faulty device from filling the database.
+// A check-in or a collection can add to the history, so this keeps a faulty device from filling the
+// database.
 const check_in_rate = rate.Rate { name: "check_ins", n: 600, per: 1h, burst: 600 }
 
 // A caller who is within that rate.
-check CallingDevice { by: SignedIn<Text> }
+pub check CallingDevice { pub readonly by: SignedIn<Text> }
 
-CallingDevice is verbs.Caller<Text> {
+pub CallingDevice is verbs.Caller<Text> {
   checks = ["rate"]
 
   fn enter(by: SignedIn<Text>, _request: http.Request) { rate.enforce(check_in_rate, by.id) }
@@ -205,11 +206,12 @@ fn take_retry(edit tx: Tx, caller: CallingDevice, token: Str, reported_floor: In
   Answer { floor: state.device.floor, verdict: :already_used }
 }
 
-// Returns the token's hash, and its release if the device has such a token.
+// Returns the hash that the device's token is kept by, and its release. If it has no such token,
+// the hash is one that finds none.
 fn look_up(edit tx: Tx, serial: Str, token: Str) -> (Text, Release?) {
   hash = codec.hex(sha256.sha256(token))
-  number = device_store.release_of_token(edit tx, serial, hash) else return (hash, none)
-  (hash, releases.hold(edit tx, number))
+  found = device_store.find_token(edit tx, serial, hash) else return (hash, none)
+  (found.hash, releases.hold(edit tx, found.release))
 }
 
 spec fn is_in_history(serial: Str, answer: Answer) -> Bool {

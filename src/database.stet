@@ -153,5 +153,11 @@ pub Migrations is db.Schema {
       "add_token_is_from_page",
       "alter table token add column is_from_page boolean not null default false",
     ),
+    db.step("add_token_collected_hash", "alter table token add column collected_hash text"),
+    db_rules.on_update(
+      "only_page_token_is_collected",
+      "token",
+      "new.is_from_page = old.is_from_page and (new.is_from_page or new.collected_hash is null)",
+    ),
   ]
 }

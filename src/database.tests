@@ -86,3 +86,11 @@ test "a live token's terms can't change" {
     for refusal in refusals { expect refusal.contains("token_keeps_its_terms") }
   })
 }
+
+test "a token from the JSON route can't be collected" {
+  with_server(() => {
+    _ = set_up().new_token(5)
+    expect send("update token set collected_hash = 'x'").contains("only_page_token_is_collected")
+    expect send("update token set is_from_page = true").contains("only_page_token_is_collected")
+  })
+}

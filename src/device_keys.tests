@@ -54,6 +54,7 @@ test "every other route turns a device's key away" {
     device = helpers.set_up().device
     others = [
       "POST /check-ins",
+      "POST /token-collections",
       "POST /login",
       "POST /downgrades/:id/approval",
       "GET /approve/:id",

@@ -41,6 +41,9 @@ pub data Token {
   is_spent: Bool,
   is_cancelled: Bool = false,
   is_from_page: Bool = false,  // so nobody was shown the text that it was issued with
+
+  // The hash of the text that its device last collected. No other text then presents it.
+  collected_hash: Text? = none,
 }
 
 pub Token is Row
@@ -48,7 +51,7 @@ pub Token is Row
 pub data State {
   device: Device,
   requests: Map<Int, Request> = Map(),  // by the number of the release that each asks for
-  tokens: Map<Text, Token> = Map(),     // by hash
+  tokens: Map<Text, Token> = Map(),     // by the hash of the text that each was issued with
 }
 
 // Returns false if they own it already.
@@ -205,6 +208,26 @@ fn Token.verdict(self, device: Device, report: Report, is_revoked: Bool, now: Mo
   if report.security_counter < @security_counter { return :counter_behind }
   if @release >= device.floor or @release > report.floor { return :not_below_floor }
   :honored
+}
+
+// The only kind of token that can be waiting.
+pub fn Token.is_open_from_page(self) -> Bool {
+  @is_from_page and not @is_spent and not @is_cancelled
+}
+
+// Whether this token is from the page, and would be honored with the recorded floor and counter.
+pub fn State.is_waiting(self, hash: Str, release: Release, now: Moment) -> Bool {
+  token = @tokens.get(hash) else return false
+  as_recorded = Report { floor: @device.floor, security_counter: @device.security_counter }
+  token.is_from_page
+    and token.release == release.number
+    and token.verdict(@device, as_recorded, release.is_revoked, now) == :honored
+}
+
+// Gives a waiting token new text, in place of any that it had.
+pub fn State.collect(edit self, hash: Str, release: Release, now: Moment, collected_hash: Str) {
+  if not @is_waiting(hash, release, now) { panic("only a waiting token is collected") }
+  @tokens[hash].collected_hash = collected_hash
 }
 
 // Takes a check-in that comes with a token. `release` is that token's, if the device has such a

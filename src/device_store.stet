@@ -23,9 +23,15 @@ Requests is tables.Shared { name = "request" }
 type Tokens {}
 Tokens is tables.Shared { name = "token" }
 
-// Returns none unless this device has a token with this hash.
-pub fn release_of_token(edit tx: Tx, serial: Str, hash: Str) -> Int? {
-  tx.one<Int>("select release from {Tokens.rows()} where serial = {serial} and hash = {hash}")
+pub data FoundToken { hash: Text, release: Int }
+FoundToken is sql.Row
+
+// Returns none unless this device has a token whose present text has this hash.
+pub fn find_token(edit tx: Tx, serial: Str, text_hash: Str) -> FoundToken? {
+  tx.one<FoundToken>("""
+    select hash, release from {Tokens.rows()}
+    where serial = {serial} and coalesce(collected_hash, hash) = {text_hash}
+    """)
 }
 
 pub fn requests() -> sql.Rows<Requests> { Requests.rows().read_only() }
@@ -180,14 +186,17 @@ fn keep_rules<T: Owned>(
     has_one_use_of_each_id(state)
   }
 
-  // A token is never removed or changed, except to be spent or cancelled, and then it stays so.
+  // A token is never removed or changed, except to be collected, spent or cancelled. Once it's
+  // spent or cancelled, it stays as it is.
   claim every hash: Text {
     if (old state).tokens.get(hash) is some(token) {
       state.tokens.get(hash) == some(token)
         or (not token.is_spent
           and not token.is_cancelled
           and (state.tokens.get(hash) == some(Token { ..token, is_spent: true })
-            or state.tokens.get(hash) == some(Token { ..token, is_cancelled: true })))
+            or state.tokens.get(hash) == some(Token { ..token, is_cancelled: true })
+            or state.tokens.get(hash) is some(after)
+              and after == Token { ..token, collected_hash: after.collected_hash }))
     }
   }
 

@@ -148,6 +148,13 @@ pub fn World.new_token(self, release: Int) -> Text {
   mailed_code(@tess, release).approve().text_at("token")
 }
 
+// Takes S-1 through a request and its approval on the page.
+pub fn World.approve_on_page(self, release: Int) {
+  expect mailed_code(@tess, release).answer("approve").status() == 200
+}
+
+pub fn collect(device: TestClient) -> Reply { device.post("/token-collections", "") }
+
 pub fn present(device: TestClient, token: Str, floor: Int = 7, counter: Int = 40) -> Reply {
   body = json.object().put("floor", floor).put("security_counter", counter).put("token", token)
   device.post("/check-ins", body.finish())

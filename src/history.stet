@@ -18,6 +18,7 @@ pub type Kind =
   | requested
   | declined
   | token_issued
+  | token_collected
   | token_presented
   | cancelled
 

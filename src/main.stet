@@ -21,6 +21,7 @@ import server/session_sql
 import ./approval_page
 import ./check_ins
 import ./codes
+import ./collections
 import ./database { accounts }
 import ./device_keys
 import ./device_state
@@ -75,6 +76,7 @@ fn add_routes(edit router: http.Router<Text>, relay: mail.Relay, sender: smtp.Ad
       or route.text is "POST /login" | "POST /password" | "POST /logout"
         | "POST /devices/:serial/downgrades" | "DELETE /devices/:serial/downgrades"
         | "POST /downgrades/:id/approval" | "POST /approve/:id" | "POST /check-ins"
+        | "POST /token-collections"
   }
 
   // Nor does a stranger get another route at all.
@@ -93,6 +95,7 @@ fn add_routes(edit router: http.Router<Text>, relay: mail.Relay, sender: smtp.Ad
   devices.add_routes(edit router)
   device_keys.add_routes(edit router)
   check_ins.add_routes(edit router)
+  collections.add_routes(edit router)
   downgrades.add_routes(edit router)
   approval_page.add_routes(edit router)
   router.background(() => codes.send_all(relay, sender))

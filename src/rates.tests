@@ -7,7 +7,7 @@ import ./helpers {
 
 with scenarios
 
-type Limited = request | approval | answer | check_in
+type Limited = request | approval | answer | check_in | collection
 
 // Uses up one of the route's calls.
 fn spend(world: World, route: Limited) -> Reply {
@@ -16,6 +16,7 @@ fn spend(world: World, route: Limited) -> Reply {
     :approval => enter_code(0, "")
     :answer => post_form(0, "")
     :check_in => helpers.check_in(world.device)
+    :collection => helpers.collect(world.device)
   }
 }
 
@@ -26,6 +27,7 @@ fn change(world: World, mailed: Mailed, route: Limited) -> Reply {
     :approval => mailed.approve()
     :answer => mailed.answer("approve")
     :check_in => helpers.check_in(world.device, counter: 41)
+    :collection => helpers.collect(world.device)
   }
 }
 
@@ -44,10 +46,13 @@ test "a call that's refused for its rate saves nothing, and works a little later
     (:answer, :approval),
     (:approval, :answer),
     (:check_in, :check_in),
+    (:check_in, :collection),
+    (:collection, :check_in),
   ]
   (spent, route) = each(cases)
   with_server(() => {
     world = set_up()
+    if route is :collection { world.approve_on_page(3) }
     mailed = mailed_code(world.tess, 5)
     wait(10s)  // That request's share of the limit comes back.
 

@@ -1,0 +1,67 @@
+// The route by which a device collects a token that its owner approved on the page.
+import codec
+import json { Json }
+import server/api_keys_sql
+import server/db { Tx }
+import server/http { Response }
+import server/verbs { Verbs }
+import ./check_ins { CallingDevice }
+import ./database
+import ./device_state { State }
+import ./device_store { Facts }
+import ./downgrades
+import ./history { Event }
+import ./releases { Release }
+
+pub fn add_routes(edit router: http.Router<Text>) {
+  // A token's text is never stored, so a retry gets new text like any other collection.
+  router.with(http.Options { caller_kinds: ["device"] }, group => {
+    group.change("POST /token-collections", collect_token, key: :ignored)
+  })
+}
+
+data Waiting { hash: Text, release: Release, now: Moment }
+
+// `state` has to be locked. This reads nothing more for a device with no open token from the page.
+fn find_waiting(edit tx: Tx, state: State) -> Waiting? {
+  for hash, token in state.tokens {
+    if not token.is_open_from_page() { continue }
+    release = releases.hold(edit tx, token.release)
+    now = database.now(edit tx)
+    if state.is_waiting(hash, release, now) { return Waiting { hash, release, now } }
+  }
+
+  none
+}
+
+data Collected is Json { release: Int, security_counter: Int, expires_at: Moment }
+
+fn collect_token(caller: CallingDevice, edit tx: Tx) -> Response {
+  // The serial comes from the key, so a device can only ever collect its own token.
+  serial = api_keys_sql.lock_device(edit tx, caller.by)
+  state = device_store.lock(edit tx, serial)
+  waiting = find_waiting(edit tx, state) else return http.empty(204)
+
+  text = downgrades.new_token()
+  collected_hash = codec.hex(text.hash)
+  (_, saved) = device_store.update(
+    edit tx,
+    serial,
+    Facts { release: waiting.release, now: waiting.now },
+    (locked, facts) => {
+      Facts { release: some(held), now: some(now), .. } = facts else panic("both were given")
+      locked.collect(waiting.hash, held, now, collected_hash)
+    },
+  )
+
+  token = saved.tokens[waiting.hash]
+  event = Event { kind: :token_collected, request_id: token.request_id, release: token.release }
+  history.record(edit tx, serial, saved.device, event)
+  collected = Collected {
+    release: token.release,
+    security_counter: token.security_counter,
+    expires_at: token.expires_at,
+  }
+
+  http.json(200, json.encode(collected)).with_token("token", text)
+}

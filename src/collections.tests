@@ -1,0 +1,160 @@
+import tasks
+import server/scenarios { anonymous, move_clock, start, wait }
+import ./helpers {
+  add_release, cancel_downgrades, check_in, collect, history_of, issue_key, mailed_code, new_device,
+  present, revoke_release, set_counter, set_owner, set_up, under_key, with_key, with_server,
+}
+
+with scenarios
+
+test "a device collects its own token as often as it likes, and it's honored once" {
+  with_server(() => {
+    world = set_up()
+    other = new_device(world.admin, "S-2", "ann@example.com")
+    mailed = mailed_code(world.tess, 5)
+    expect collect(world.device).status() == 204
+    approved = mailed.answer("approve")
+    expect collect(other).status() == 204
+    expect collect(world.tess).status() == 401 and collect(anonymous()).status() == 401
+
+    // Even a retry gets new text.
+    retrying = under_key(world.device, "collection 1")
+    first = collect(retrying)
+    move_clock(1h)
+    second = collect(retrying)
+    for reply in [first, second] {
+      expect reply.status() == 200
+      expect reply.int_at("release") == 5 and reply.int_at("security_counter") == 40
+      expect approved.body.contains("datetime=\"{reply.text_at("expires_at")}\"")
+    }
+
+    (stale, token) = (first.text_at("token"), second.text_at("token"))
+    expect present(world.device, stale).text_at("verdict") == "unknown_token"
+    expect present(other, token).body == `{"floor":7,"verdict":"unknown_token"}`
+    expect present(world.device, token).body == `{"floor":5,"verdict":"honored"}`
+    expect collect(world.device).status() == 204
+    expect history_of(world.tess, "S-1")[3..] == [
+      "token_issued", "token_collected", "token_collected", "token_presented", "token_presented",
+    ]
+
+    entry = world.tess.get("/devices/S-1/history")
+    expect entry.int_at("items.4.request_id") == mailed.id and entry.int_at("items.4.release") == 5
+
+    // Upgrading again doesn't make it wait again.
+    expect present(world.device, token).body == `{"floor":7,"verdict":"already_used"}`
+    expect present(world.device, stale).body == `{"floor":7,"verdict":"unknown_token"}`
+    expect collect(world.device).status() == 204
+  })
+}
+
+type Harm = higher_counter | corrected_and_back | sold_and_back | revocation | cancellation
+
+test "a token that wouldn't be honored isn't collected" {
+  harm = each(Harm.all)
+  with_server(() => {
+    world = set_up()
+    world.approve_on_page(5)
+    match harm {
+      :higher_counter => expect check_in(world.device, 7, 41).body == `{"floor":7}`
+      :corrected_and_back => for counter in [39, 40] {
+        _ = set_counter(world.admin, "S-1", counter)
+      }
+      :sold_and_back => for owner in ["bo", "ann"] {
+        _ = set_owner(world.admin, "S-1", "{owner}@example.com")
+      }
+      :revocation => _ = revoke_release(world.admin, 5)
+      :cancellation => _ = cancel_downgrades(world.tess)
+    }
+
+    expect collect(world.device).status() == 204 and check_in(world.device).body == `{"floor":7}`
+    expect not history_of(world.tess, "S-1").has("token_collected")
+  })
+}
+
+test "a token from the JSON route is never collected" {
+  with_server(() => {
+    world = set_up()
+    token = world.new_token(5)
+    expect collect(world.device).status() == 204 and check_in(world.device).body == `{"floor":7}`
+    expect present(world.device, token).text_at("verdict") == "honored"
+  })
+}
+
+test "a collected token ends TOKEN_SECONDS after its approval" {
+  with_server(() => {
+    world = set_up()
+    _ = add_release(world.admin, 4, "<b>2.0</b> & up")
+    start(["TOKEN_SECONDS=5"])
+    world.approve_on_page(4)
+    token = collect(world.device).text_at("token")
+    wait(6s)
+    expect collect(world.device).status() == 204
+    expect present(world.device, token).body == `{"floor":7,"verdict":"expired"}`
+  })
+}
+
+test "only the device's present key collects" {
+  with_server(() => {
+    world = set_up()
+    world.approve_on_page(5)
+    rekeyed = with_key("S-1", issue_key(world.admin, "S-1").text_at("key"))
+    expect collect(world.device).status() == 401 and collect(rekeyed).status() == 200
+  })
+}
+
+test "a collection doesn't end the chance to retry a check-in" {
+  with_server(() => {
+    world = set_up()
+    world.approve_on_page(5)
+    (token, retrying) =
+      (collect(world.device).text_at("token"), under_key(world.device, "check-in 1"))
+    expect present(retrying, token).body == `{"floor":5,"verdict":"honored"}`
+    expect collect(world.device).status() == 204
+    world.approve_on_page(3)
+    expect collect(world.device).int_at("release") == 3
+    expect present(retrying, token).body == `{"floor":5,"verdict":"honored"}`
+    expect collect(world.device).int_at("release") == 3
+  })
+}
+
+test "of three texts that are collected at once, one is honored" {
+  with_server(() => {
+    world = set_up()
+    world.approve_on_page(5)
+    replies = simulate(only: [], () => tasks.map_index(3, _ => collect(world.device)))
+    expect replies
+        .map(reply => present(world.device, reply.text_at("token")).text_at("verdict"))
+        .sorted()
+      == ["honored", "unknown_token", "unknown_token"]
+  })
+}
+
+test "a collection that races a check-in never gets the token honored twice" {
+  with_server(() => {
+    world = set_up()
+    world.approve_on_page(5)
+    token = collect(world.device).text_at("token")
+    (presented, collected) = simulate(only: [], () => {
+      tasks.all(() => present(world.device, token), () => collect(world.device))
+    })
+
+    if collected.status() == 204 {
+      expect presented.text_at("verdict") == "honored"
+    } else {
+      expect presented.text_at("verdict") == "unknown_token"
+      expect present(world.device, collected.text_at("token")).text_at("verdict") == "honored"
+    }
+  })
+}
+
+test "whatever fails in a collection, the device can collect again and be honored" {
+  set_time_limit(120s)
+  with_server(() => {
+    world = set_up()
+    world.approve_on_page(5)
+    _ = simulate(() => collect(world.device))
+    expect present(world.device, collect(world.device).text_at("token")).body
+      == `{"floor":5,"verdict":"honored"}`
+    expect collect(world.device).status() == 204
+  })
+}
