@@ -8,6 +8,7 @@ import server/http { Response, SignedIn }
 import server/idempotency_sql
 import server/rate
 import server/verbs { Verbs }
+import ./collections
 import ./database
 import ./device_state { Counter, Report, State, Verdict }
 import ./device_store { Facts }
@@ -38,7 +39,12 @@ pub CallingDevice is verbs.Caller<Text> {
 }
 
 data CheckIn is Json { floor: ReleaseNumber, security_counter: Counter, token: Text? }
-data Answer is Json { floor: Int, verdict: Verdict? = none }
+data Answer is Json { floor: Int, verdict: Verdict? = none, token_waiting: Bool? = none }
+
+// The reply leaves the field out unless it's true.
+fn token_waiting(edit tx: Tx, saved: State) -> Bool? {
+  if collections.find_waiting(edit tx, saved) is none { none } else { true }
+}
 
 fn Answer.to_response(self) -> Response { http.json(200, json.encode(self)) }
 
@@ -119,7 +125,7 @@ fn take_check_in(edit tx: Tx, caller: CallingDevice, sent: CheckIn) -> Answer {
     history.record(edit tx, serial, saved.device, Event { kind: :advanced })
   }
 
-  Answer { floor: saved.device.floor }
+  Answer { floor: saved.device.floor, token_waiting: token_waiting(edit tx, saved) }
 }
 
 fn present_token(edit tx: Tx, serial: Str, report: Report, token: Str) -> Answer {
@@ -135,7 +141,7 @@ fn present_token(edit tx: Tx, serial: Str, report: Report, token: Str) -> Answer
 
   claim if succeeds {
     any device_store.update<Verdict>(_, changed, _, _) returned (verdict, saved) {
-      changed == serial and result == Answer { floor: saved.device.floor, verdict }
+      changed == serial and result.floor == saved.device.floor and result.verdict == verdict
     }
   }
 
@@ -153,7 +159,7 @@ fn present_token(edit tx: Tx, serial: Str, report: Report, token: Str) -> Answer
   request_id = saved.tokens.get(hash)?.request_id
   event = Event { kind: :token_presented, request_id, release: release?.number, verdict }
   history.record(edit tx, serial, saved.device, event)
-  Answer { floor: saved.device.floor, verdict }
+  Answer { floor: saved.device.floor, verdict, token_waiting: token_waiting(edit tx, saved) }
 }
 
 // The report isn't taken again, since it's from before the downgrade and would undo that in the

@@ -20,10 +20,10 @@ pub fn add_routes(edit router: http.Router<Text>) {
   })
 }
 
-data Waiting { hash: Text, release: Release, now: Moment }
+pub data Waiting { hash: Text, release: Release, now: Moment }
 
 // `state` has to be locked. This reads nothing more for a device with no open token from the page.
-fn find_waiting(edit tx: Tx, state: State) -> Waiting? {
+pub fn find_waiting(edit tx: Tx, state: State) -> Waiting? {
   for hash, token in state.tokens {
     if not token.is_open_from_page() { continue }
     release = releases.hold(edit tx, token.release)

@@ -14,7 +14,8 @@ test "a device collects its own token as often as it likes, and it's honored onc
     mailed = mailed_code(world.tess, 5)
     expect collect(world.device).status() == 204
     approved = mailed.answer("approve")
-    expect collect(other).status() == 204
+    expect check_in(world.device).body == `{"floor":7,"token_waiting":true}`
+    expect check_in(other).body == `{"floor":7}` and collect(other).status() == 204
     expect collect(world.tess).status() == 401 and collect(anonymous()).status() == 401
 
     // Even a retry gets new text.
@@ -29,7 +30,8 @@ test "a device collects its own token as often as it likes, and it's honored onc
     }
 
     (stale, token) = (first.text_at("token"), second.text_at("token"))
-    expect present(world.device, stale).text_at("verdict") == "unknown_token"
+    expect present(world.device, stale).body
+      == `{"floor":7,"verdict":"unknown_token","token_waiting":true}`
     expect present(other, token).body == `{"floor":7,"verdict":"unknown_token"}`
     expect present(world.device, token).body == `{"floor":5,"verdict":"honored"}`
     expect collect(world.device).status() == 204
@@ -90,6 +92,24 @@ test "a collected token ends TOKEN_SECONDS after its approval" {
     wait(6s)
     expect collect(world.device).status() == 204
     expect present(world.device, token).body == `{"floor":7,"verdict":"expired"}`
+  })
+}
+
+test "whether a token is waiting goes by the record, and a retry gets its first reply" {
+  with_server(() => {
+    world = set_up()
+    (early, late) = (under_key(world.device, "early"), under_key(world.device, "late"))
+    expect check_in(early).body == `{"floor":7}`
+    world.approve_on_page(5)
+    expect check_in(early).body == `{"floor":7}`
+    expect check_in(late, 3, 39).body == `{"floor":7,"token_waiting":true}`
+
+    token = collect(world.device).text_at("token")
+    expect present(world.device, token, counter: 39).body
+      == `{"floor":7,"verdict":"counter_behind","token_waiting":true}`
+    expect present(world.device, token, counter: 41).body
+      == `{"floor":7,"verdict":"counter_advanced"}`
+    expect check_in(late, 3, 39).body == `{"floor":7,"token_waiting":true}`
   })
 }
 
