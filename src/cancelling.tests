@@ -2,8 +2,8 @@
 import tasks
 import server/scenarios { anonymous, checkpoint, consistently, set_peer, wait }
 import ./helpers {
-  cancel_downgrades, history_of, mailed_code, new_device, present, request_downgrade, set_up,
-  under_key, with_server,
+  cancel_downgrades, check_in, collect, history_of, mailed_code, new_device, present,
+  request_downgrade, set_up, under_key, with_server,
 }
 
 with scenarios
@@ -24,7 +24,12 @@ test "a technician cancels one device's requests and unspent tokens" {
     again = mailed_code(world.tess, 3)
     expect again.id != mailed.id and mailed.approve().text_at("code") == "request_closed"
     expect present(world.device, token).text_at("verdict") == "cancelled"
-    expect present(world.device, again.approve().text_at("token")).text_at("verdict") == "honored"
+    expect mailed.answer("approve").status() == 409
+
+    world.approve_on_page(5)
+    expect present(world.device, collect(world.device).text_at("token")).text_at("verdict")
+      == "honored"
+    expect again.approve().status() == 201
   })
 }
 
@@ -92,5 +97,80 @@ test "a code that races a cancellation never gets a token that works" {
     } else {
       expect approved.text_at("code") == "request_closed"
     }
+  })
+}
+
+test "a later approval on the page cancels the earlier one's token" {
+  with_server(() => {
+    world = set_up()
+    world.approve_on_page(3)
+    earlier = collect(world.device).text_at("token")
+    world.approve_on_page(5)
+    expect present(world.device, earlier).body
+      == `{"floor":7,"verdict":"cancelled","token_waiting":true}`
+
+    later = collect(world.device)
+    expect later.int_at("release") == 5
+    expect present(world.device, later.text_at("token")).body == `{"floor":5,"verdict":"honored"}`
+    expect collect(world.device).status() == 204
+    expect not history_of(world.tess, "S-1").has("cancelled")
+  })
+}
+
+test "honoring another token cancels the one from the page, but none from the JSON route" {
+  with_server(() => {
+    world = set_up()
+    (higher, lower) = (world.new_token(5), world.new_token(3))
+    expect collect(world.device).status() == 204
+    world.approve_on_page(3)
+    expect present(world.device, higher).body == `{"floor":5,"verdict":"honored"}`
+    expect collect(world.device).status() == 204
+
+    expect check_in(world.device, 7).body == `{"floor":7}`
+    expect present(world.device, lower).body == `{"floor":3,"verdict":"honored"}`
+  })
+}
+
+test "nothing else that an owner answers cancels a token from the page" {
+  with_server(() => {
+    world = set_up()
+    world.approve_on_page(5)
+    _ = world.new_token(5)
+    expect mailed_code(world.tess, 5).answer("decline").status() == 200
+    refused = mailed_code(world.tess, 3)
+    _ = helpers.revoke_release(world.admin, 3)
+    expect refused.answer("approve").status() == 409
+    expect collect(world.device).int_at("release") == 5
+  })
+}
+
+test "of two approvals on the page at once, only the later one's token is left" {
+  with_server(() => {
+    world = set_up()
+    both = [mailed_code(world.tess, 5), mailed_code(world.tess, 3)]
+    statuses =
+      simulate(only: [], () => tasks.map_index(2, at => both[at].answer("approve").status()))
+    expect statuses == [200, 200]
+
+    later = world.tess.get("/devices/S-1/history").int_at("items.5.release")
+    expect present(world.device, collect(world.device).text_at("token")).int_at("floor") == later
+    expect check_in(world.device, 7).body == `{"floor":7}`
+  })
+}
+
+test "a collection that races a cancellation never gets a token that works" {
+  with_server(() => {
+    world = set_up()
+    world.approve_on_page(5)
+    (collected, _) = simulate(only: [], () => {
+      tasks.all(() => collect(world.device), () => cancel_downgrades(world.tess))
+    })
+
+    if collected.status() != 204 {
+      expect present(world.device, collected.text_at("token")).body
+        == `{"floor":7,"verdict":"cancelled"}`
+    }
+
+    expect collect(world.device).status() == 204
   })
 }

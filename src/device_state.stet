@@ -154,6 +154,7 @@ pub fn State.issue(
   request = @requests.swap_remove(release.number) else fail request_closed()
   if request.id != approval.request_id { fail request_closed() }
   @check_target(release)
+  if is_from_page { @cancel_page_tokens() }
   maps.insert(edit @tokens, hash, Token {
     request_id: request.id,
     release: release.number,
@@ -164,6 +165,13 @@ pub fn State.issue(
     is_spent: false,
     is_from_page,
   })
+}
+
+// A device acts on such a token with nobody beside it, so one mustn't linger after it's overtaken.
+fn State.cancel_page_tokens(edit self) {
+  for _, edit token in @tokens {
+    if token.is_open_from_page() { token.is_cancelled = true }
+  }
 }
 
 // Closes the request whose code was entered, whatever has become of its release.
@@ -282,6 +290,7 @@ pub fn State.redeem(
     token.is_spent = true
     @device.floor = token.release
     @device.just_honored = hash
+    @cancel_page_tokens()
   }
 
   verdict
