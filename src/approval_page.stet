@@ -3,7 +3,9 @@ import codec
 import error
 import error
 import markup
+import settings
 import time
+import url
 import server/db { Tx }
 import server/http { Anyone, Request, Response }
 import server/page
@@ -17,6 +19,30 @@ pub fn add_routes(edit router: http.Router<Text>) {
     group.change("POST /approve/:id", take_answer, key: :ignored)
   })
 }
+
+// The service's address as owners reach it, with no final slash.
+pub fn public_url_from_settings() -> Text? {
+  settings.parsed(
+    "PUBLIC_URL",
+    parse_public_url,
+    "an http or https address, with no user, query or fragment",
+  )
+}
+
+// A link is made by adding to its path, so nothing may follow that.
+fn parse_public_url(text: Str) -> Text? {
+  parts = try url.parse(text)
+  host = try parts.raw_host
+  scheme = try parts.normalized_scheme()
+  if scheme is not "http" | "https" or host.is_empty() or parts.port == 0 { return none }
+  if parts.userinfo is not none or parts.query is not none or parts.fragment is not none {
+    return none
+  }
+
+  text.trim_suffix("/")
+}
+
+pub fn link(public_url: Str, request_id: Int) -> Text { "{public_url}/approve/{request_id}" }
 
 // Mail scanners open links too. This looks nothing up, so it can't tell them about a request.
 fn show_form(_: Anyone, _id: Int) -> Response {

@@ -1,5 +1,5 @@
 import tasks
-import server/scenarios { Reply, anonymous, move_clock, set_peer }
+import server/scenarios { Reply, anonymous, move_clock, run_command, set_peer, start }
 import server/test_db
 import ./helpers { add_release, history_of, mailed_code, post_form, set_up, with_server }
 
@@ -198,5 +198,48 @@ test "too many tries get a page that says to wait" {
     expect last is some(reply) and is_page(reply, 429, "Wait a few minutes")
     expect last is some(limited) and limited.header("retry-after").to_int() is not none
     expect anonymous().get("/approve/0").status() == 200
+  })
+}
+
+test "with a PUBLIC_URL, the mail links to the page, and not with the code" {
+  with_server(() => {
+    world = set_up()
+    plain = mailed_code(world.tess, 3)
+    expect not plain.mail.contains("Link")
+    expect plain.mail.body.replace("\r", "").contains("Code: {plain.code}\n\nWhoever has")
+
+    for (setting, base) in [
+      ("https://fw.maker.example/", "https://fw.maker.example"),
+      ("http://[::1]:8080", "http://[::1]:8080"),
+      ("https://maker.example/firmware/", "https://maker.example/firmware"),
+    ] {
+      start(["PUBLIC_URL={setting}"])
+      mailed = mailed_code(world.tess, 5)
+      lines = mailed.mail.body.lines()
+      expect lines.has("Request: {mailed.id}") and lines.has("Code: {mailed.code}")
+      expect lines.has("Link: {base}/approve/{mailed.id}")
+      expect mailed.mail.body.count(mailed.code) == 1
+    }
+  })
+}
+
+test "a copy doesn't start unless PUBLIC_URL is an http or https address" {
+  with_server(() => {
+    for value in [
+      "maker",
+      "fw.maker.example:8080",
+      "//fw.maker.example",
+      "https://",
+      "https:fw.maker.example",
+      "ftp://fw.maker.example",
+      "wss://fw.maker.example",
+      "https://fw.maker.example:0",
+      "https://ann@fw.maker.example",
+      "https://fw.maker.example/?a=1",
+      "https://fw.maker.example/#top",
+    ] {
+      ended = run_command("PORT=9001 PUBLIC_URL={value}")
+      expect ended.exit_code == 2 and ended.stderr.contains("PUBLIC_URL")
+    }
   })
 }

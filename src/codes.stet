@@ -11,6 +11,7 @@ import server/email_codes
 import server/http
 import server/jobs
 import server/mail
+import ./approval_page
 import ./database { accounts }
 import ./device_store
 import ./releases
@@ -39,13 +40,17 @@ pub fn use_up(edit tx: Tx, request_id: Int, code: Str) -> Approval {
 }
 
 // Mails the queued codes until the server stops.
-pub fn send_all(relay: mail.Relay, sender: smtp.Address) {
-  email_codes.send_codes(accounts, (to, code) => send(relay, sender, to, code), lifetime: 1h)
+pub fn send_all(relay: mail.Relay, sender: smtp.Address, public_url: Text?) {
+  email_codes.send_codes(
+    accounts,
+    (to, code) => send(relay, sender, public_url, to, code),
+    lifetime: 1h,
+  )
 }
 
 data Wanted is Row { id: Int, serial: Text, owner: Text, release_name: Text }
 
-fn send(relay: mail.Relay, sender: smtp.Address, to: smtp.Address, code: Str) {
+fn send(relay: mail.Relay, sender: smtp.Address, public_url: Text?, to: smtp.Address, code: Str) {
   request_id =
     to.as_str().trim_suffix(stand_in_suffix).to_int() else panic("only `queue` asks for codes")
 
@@ -64,14 +69,20 @@ fn send(relay: mail.Relay, sender: smtp.Address, to: smtp.Address, code: Str) {
     sender: smtp.Mailbox { name: "", address: sender },
     to: [smtp.Mailbox { name: "", address: owner }],
     subject: "Approve older firmware for device {wanted.serial}",
-    text: wanted.mail_text(code),
+    text: wanted.mail_text(code, public_url),
   }
 
   // Each try has a new code, so no key marks them as the same mail.
   jobs.require_sent(mail.try_send_smtp(relay, "", message))
 }
 
-fn Wanted.mail_text(self, code: Str) -> Text {
+fn Wanted.mail_text(self, code: Str, public_url: Text?) -> Text {
+  link_lines: Text = if public_url is some(base) {
+    "\nYou can enter the code on this page, to approve or to decline:\n\nLink: {approval_page.link(base, @id)}\n"
+  } else {
+    ""
+  }
+
   """
     Support has asked to let your device {@serial} go back to firmware {@release_name}.
     Older firmware may have security flaws that have since been fixed.
@@ -80,7 +91,7 @@ fn Wanted.mail_text(self, code: Str) -> Text {
 
     Request: {@id}
     Code: {code}
-
+    {link_lines}
     Whoever has this code can approve the downgrade, so don't give it to anyone,
     even to support. If you don't want this, ignore this mail and nothing will change.
     """

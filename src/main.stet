@@ -65,7 +65,12 @@ spec fn were_found(facts: device_store.Facts) -> Bool {
   has_release and has_approval and has_id and has_correction and has_time
 }
 
-fn add_routes(edit router: http.Router<Text>, relay: mail.Relay, sender: smtp.Address) {
+fn add_routes(
+  edit router: http.Router<Text>,
+  relay: mail.Relay,
+  sender: smtp.Address,
+  public_url: Text?,
+) {
   from relay
 
   // Nobody but an admin gets another route that writes. A technician who could set an owner could
@@ -98,7 +103,7 @@ fn add_routes(edit router: http.Router<Text>, relay: mail.Relay, sender: smtp.Ad
   collections.add_routes(edit router)
   downgrades.add_routes(edit router)
   approval_page.add_routes(edit router)
-  router.background(() => codes.send_all(relay, sender))
+  router.background(() => codes.send_all(relay, sender, public_url))
   router.health("/healthz", () => true)
 }
 
@@ -135,6 +140,7 @@ fn main() {
   sender = settings.parsed("MAIL_FROM", text => smtp.Address.parse(text), "an email address")
     else fail settings.invalid("MAIL_FROM", "is required")
   policy = downgrades.policy_from_settings()
+  public_url = approval_page.public_url_from_settings()
 
   session.bearer_only()
   account.reserve_hash_memory()
@@ -154,7 +160,7 @@ fn main() {
         http_config,
         sign_in,
         refusal,
-        router => add_routes(edit router, relay, sender),
+        router => add_routes(edit router, relay, sender, public_url),
       )
     })
   }
