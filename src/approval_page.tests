@@ -243,3 +243,17 @@ test "a copy doesn't start unless PUBLIC_URL is an http or https address" {
     }
   })
 }
+
+// Over plain http, a browser only says which origin a form came from.
+test "a form is taken from a name in HOSTS, and not from another site" {
+  with_server(() => {
+    world = set_up()
+    start(["PUBLIC_URL=http://fw.maker.example", "HOSTS=fw.maker.example"])
+    mailed = mailed_code(world.tess, 5)
+    (path, form) = ("/approve/{mailed.id}", "code={mailed.code}&answer=approve")
+    foreign = anonymous().with_header("origin", "http://other.example")
+    expect is_page(foreign.post(path, form, :form), 403, "Open the whole link")
+    own = anonymous().with_header("origin", "http://fw.maker.example")
+    expect own.post(path, form, :form).status() == 200
+  })
+}
