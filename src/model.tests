@@ -4,8 +4,9 @@
 import json { Json }
 import server/scenarios { TestClient, move_clock }
 import ./helpers {
-  cancel_downgrades, enter_code, issue_key, mailed_code, new_device, request_downgrade,
-  revoke_release, set_counter, set_owner, set_up, signed_in, under_key, with_key, with_server,
+  cancel_downgrades, collect, enter_code, issue_key, post_form, mailed_code, new_device,
+  request_downgrade, revoke_release, set_counter, set_owner, set_up, signed_in, under_key, with_key,
+  with_server,
 }
 
 with scenarios
@@ -32,16 +33,22 @@ table Drift | change: Int {
   lower     | -1
 }
 
-// Counts back from the device's newest code, token or check-in.
+// Counts back from the device's newest code, token's text or check-in.
 type Age = Int where 0 <= it <= 2
 
 // Is below, at, between or above the releases that a token can be for.
 type Floor = Int where 2 <= it <= 6
 
+// How an owner sends a code. The last two are the page's answers.
+type Way = as_json | approve | decline
+
 type Step =
   | ask(Target)
-  | enter(Age)
+  | enter(Age, Way)
   | ask_and_enter(Target)
+  | ask_and_approve(Target)
+  | collect
+  | collect_and_present
   | present(Age, Drift)
   | present_unchanged(Age)
   | present_upgraded(Age)
@@ -67,7 +74,8 @@ data Request { id: Int, mails: Int = 0 }
 data Code { id: Int, text: Text, release: Int, is_ended: Bool = false, is_closed: Bool = false }
 
 data Token {
-  text: Text,
+  text: Text?,  // the only one that presents it
+  is_from_page: Bool,
   request_id: Int,
   release: Int,
   counter: Int,
@@ -81,7 +89,7 @@ data Token {
 
 data CheckIn is Json { floor: Int, security_counter: Int, token: Text? = none }
 data Sent { key: Text, body: CheckIn }
-data Answer is Json { floor: Int, verdict: Text? = none }
+data Answer is Json { floor: Int, verdict: Text? = none, token_waiting: Bool? = none }
 
 data Entry is Json {
   kind: Text,
@@ -103,6 +111,7 @@ data Device {
   waiting: Map<Int, Request> = Map(),  // by release
   codes: List<Code> = [],
   tokens: List<Token> = [],
+  texts: List<Text> = [],  // all that it has been given, by its owner or in a collection
   sent: List<Sent> = [],
   last_honored: Sent? = none,
   newest_key: Text = "",               // of the last check-in that wasn't a retry
@@ -152,40 +161,91 @@ fn Device.ask(edit self, edit maker: Maker, release: Int) {
   })
 }
 
-fn Device.enter(edit self, maker: Maker, age: Age) {
+fn Device.enter(edit self, maker: Maker, age: Age, way: Way) {
   code = by_age(@codes, age) else return
-  reply = enter_code(code.id, code.text)
+  is_on_page = way != :as_json
+  reply = if is_on_page {
+    post_form(code.id, code.text, way.name)
+  } else {
+    enter_code(code.id, code.text)
+  }
+
   if code.is_ended {
-    expect reply.status() == 403 and reply.text_at("code") == "bad_code"
+    expect reply.status() == 403 and (is_on_page or reply.text_at("code") == "bad_code")
     return
   }
 
   refusal: Text? = if code.is_closed {
     "request_closed"
+  } else if way == :decline {
+    none
   } else {
     @objection_to(maker, code.release)
   }
 
   if refusal is some(why) {
-    expect reply.status() == 409 and reply.text_at("code") == why
+    expect reply.status() == 409 and (is_on_page or reply.text_at("code") == why)
     return
   }
 
-  expect reply.status() == 201 and reply.text_at("serial") == @serial
-  expect reply.int_at("release") == code.release and reply.int_at("security_counter") == @counter
-  @tokens.push(Token {
-    text: reply.text_at("token"),
-    request_id: code.id,
-    release: code.release,
-    counter: @counter,
-  })
+  var text: Text? = none
+  if is_on_page {
+    expect reply.status() == 200 and reply.contains(@serial)
+  } else {
+    expect reply.status() == 201 and reply.text_at("serial") == @serial
+    expect reply.int_at("release") == code.release and reply.int_at("security_counter") == @counter
+    text = reply.text_at("token")
+    @texts.push(reply.text_at("token"))
+  }
+
+  if way == :approve { @cancel_those_from_page() }
+  if way != :decline {
+    @tokens.push(Token {
+      text,
+      is_from_page: is_on_page,
+      request_id: code.id,
+      release: code.release,
+      counter: @counter,
+    })
+  }
 
   _ = @waiting.swap_remove(code.release)
   for edit other in @codes {
     if other.id == code.id { other.is_ended = true }
   }
 
-  @record(Entry { kind: "token_issued", request_id: code.id, release: code.release })
+  kind: Text = if way == :decline { "declined" } else { "token_issued" }
+  @record(Entry { kind, request_id: code.id, release: code.release })
+}
+
+// A spent token is `already_used`, however it's marked.
+fn Device.cancel_those_from_page(edit self) {
+  for edit token in @tokens {
+    if token.is_from_page { token.was_cancelled = true }
+  }
+}
+
+fn Device.find_waiting(self, maker: Maker) -> Int? {
+  as_recorded = CheckIn { floor: @floor, security_counter: @counter }
+  @tokens.find_where(
+    token => token.is_from_page and @verdict(maker, token, as_recorded) == "honored"
+  )
+}
+
+fn Device.collect(edit self, maker: Maker) {
+  reply = collect(@client)
+  at = @find_waiting(maker) else {
+    expect reply.status() == 204
+    return
+  }
+
+  (token, text) = (copy @tokens[at], reply.text_at("token"))
+  expect reply.status() == 200 and not @texts.has(text)
+  expect reply.int_at("release") == token.release
+    and reply.int_at("security_counter") == token.counter
+  @tokens[at].text = text
+  @texts.push(text)
+  @record(Entry { kind: "token_collected", request_id: token.request_id, release: token.release })
 }
 
 fn Device.token_in(self, body: CheckIn) -> Token? {
@@ -204,8 +264,7 @@ fn Device.answer(edit self, body: CheckIn, verdict: Str) -> Answer {
   Answer { floor: @floor, verdict }
 }
 
-fn Device.verdict(self, maker: Maker, body: CheckIn) -> Text {
-  token = @token_in(body) else return "unknown_token"
+fn Device.verdict(self, maker: Maker, token: Token, body: CheckIn) -> Text {
   if token.is_used { return "already_used" }
   if token.was_sold { return "owner_changed" }
   if token.was_corrected { return "counter_corrected" }
@@ -230,7 +289,8 @@ fn Device.first_answer(edit self, maker: Maker, body: CheckIn) -> Answer {
     return Answer { floor: @floor }
   }
 
-  verdict = @verdict(maker, body)
+  verdict = @verdict(maker, @token_in(body) else return @answer(body, "unknown_token"), body)
+  if verdict == "honored" { @cancel_those_from_page() }
   for edit token in @tokens {
     if verdict == "honored" and body.token == token.text {
       token.is_used = true
@@ -256,7 +316,8 @@ fn Device.send(edit self, maker: Maker, sent: Sent) {
     @retry_answer(maker, sent, kept)
   } else {
     @newest_key = sent.key
-    @first_answer(maker, sent.body)
+    answer = @first_answer(maker, sent.body)
+    if @find_waiting(maker) is none { answer } else { Answer { ..answer, token_waiting: true } }
   }
 
   expect under_key(@client, sent.key).post("/check-ins", json.encode(sent.body)).body
@@ -265,8 +326,8 @@ fn Device.send(edit self, maker: Maker, sent: Sent) {
   _ = @answers.get_or_insert(sent.key, expected)
 }
 
-fn Device.check_in(edit self, maker: Maker, floor: Int, counter: Int, token: Token? = none) {
-  body = CheckIn { floor, security_counter: counter, token: token?.text }
+fn Device.check_in(edit self, maker: Maker, floor: Int, counter: Int, token: Text? = none) {
+  body = CheckIn { floor, security_counter: counter, token }
   sent = Sent { key: "{@serial} {@sent.size}", body }
   @sent.push(sent)
   @send(maker, sent)
@@ -302,18 +363,23 @@ fn take_step(edit maker: Maker, edit device: Device, edit other: Device, step: S
   (floor, counter) = (device.floor, device.counter)
   match step {
     :ask(target) => device.ask(edit maker, target.number)
-    :enter(age) => device.enter(maker, age)
-    :ask_and_enter(target) => {
+    :enter(age, way) => device.enter(maker, age, way)
+    :ask_and_enter(target) | :ask_and_approve(target) => {
       device.ask(edit maker, target.number)
-      device.enter(maker, 0)
+      device.enter(maker, 0, if step is :ask_and_approve(_) { :approve } else { :as_json })
+    }
+    :collect => device.collect(maker)
+    :collect_and_present => {
+      device.collect(maker)
+      device.check_in(maker, floor, counter, by_age(device.texts, 0))
     }
     :present(age, drift) =>
-      device.check_in(maker, floor, counter + drift.change, by_age(device.tokens, age))
-    :present_unchanged(age) => device.check_in(maker, floor, counter, by_age(device.tokens, age))
-    :present_upgraded(age) => device.check_in(maker, 9, counter, by_age(device.tokens, age))
+      device.check_in(maker, floor, counter + drift.change, by_age(device.texts, age))
+    :present_unchanged(age) => device.check_in(maker, floor, counter, by_age(device.texts, age))
+    :present_upgraded(age) => device.check_in(maker, 9, counter, by_age(device.texts, age))
     :present_at(age, reported) =>
-      device.check_in(maker, reported, counter, by_age(device.tokens, age))
-    :present_the_others_token => device.check_in(maker, floor, counter, by_age(other.tokens, 0))
+      device.check_in(maker, reported, counter, by_age(device.texts, age))
+    :present_the_others_token => device.check_in(maker, floor, counter, by_age(other.texts, 0))
     :report(drift) => device.check_in(maker, 0, counter + drift.change)
     :upgrade => device.check_in(maker, 7, counter)
     :retry(age) => device.send(maker, by_age(device.sent, age) else return)
@@ -355,14 +421,16 @@ fn just_registered(unit: Unit, client: TestClient) -> Device {
   device
 }
 
-// Both devices start with a token and a code, and the second has been downgraded once, so that
-// every kind of step has something to act on.
+// Both devices start with a token of each kind and a code, and the second has been downgraded once,
+// so that every kind of step has something to act on.
 const opening: List<(Unit, Step)> = [
   (:first, :ask_and_enter(:older)),
+  (:first, :ask_and_approve(:oldest)),
   (:first, :ask(:oldest)),
   (:second, :ask_and_enter(:oldest)),
   (:second, :ask_and_enter(:older)),
   (:second, :present_unchanged(0)),
+  (:second, :ask_and_approve(:oldest)),
   (:second, :ask(:oldest)),
 ]
 
