@@ -51,6 +51,7 @@ test "a token from before tokens had an end lasts 14 days from the upgrade" {
 
   helpers.with_server_on(old_steps, old_rows, () => {
     device = with_key("S-1", issue_key(signed_in("admin"), "S-1").text_at("key"))
+    expect helpers.collect(device).status() == 204
     move_clock(waited)
     expect present(device, "downgrade_old").text_at("verdict") == verdict
   })

@@ -97,6 +97,43 @@ test "a code, a token or a key is never stored, logged or shown to staff" {
   })
 }
 
+test "a code that's sent to the page, or a collected token, is never stored, logged or shown again" {
+  with_server(() => {
+    since = checkpoint()
+    world = set_up()
+    (used, unused) = (mailed_code(world.tess, 5), mailed_code(world.tess, 3))
+    (owner, path) = (under_key(anonymous(), "answer 1"), "/approve/{used.id}")
+    var replies = List.filled_by(2, _ => owner.post(path, "code={used.code}&answer=approve", :form))
+    retrying = under_key(world.device, "collection 1")
+    texts = List.filled_by(2, _ => helpers.collect(retrying).text_at("token"))
+
+    secrets = texts + [used.code, unused.code]
+    for secret in secrets {
+      replies.push(helpers.post_form(used.id, secret))
+      replies.push(helpers.post_form(unused.id, secret, answer: secret))
+      replies.push(anonymous().get("{path}?code={secret}"))
+      replies.push(present(under_key(world.device, "try {replies.size}"), secret, counter: 39))
+    }
+
+    set_peer("sql", :down)
+    replies.push(unused.answer("decline"))
+    set_peer("sql", :ok)
+    wait(10s)
+    replies += [present(world.device, texts[1]), world.admin.get("/devices/S-1/history")]
+    expect world.floor() == 5
+
+    wait(10s)  // Some of the log is written a little later.
+    rows = test_db.read_rows().map(row => "{row.key} {row.value}")
+    for secret in secrets {
+      for text in spellings(secret) {
+        expect count_writes_containing(text) == 0 and not since.was_logged(text)
+        expect not rows.any(row => row.contains(text))
+        expect not replies.any(reply => reply.contains(text))
+      }
+    }
+  })
+}
+
 type Way = as_json | approve | decline
 
 fn send_code(way: Way, id: Int, code: Str) -> Reply {
@@ -139,6 +176,9 @@ test "neither a stranger nor a device can tell that a downgrade has been asked f
     })
 
     _ = enter_code(asked.int_at("id"), "k7qm-2x9d-ht4b")
+    _ = anonymous().get("/approve/{asked.int_at("id")}")
+    _ = helpers.post_form(asked.int_at("id"), "k7qm-2x9d-ht4b", "decline")
+    _ = helpers.collect(world.device)
     _ = check_in(world.device)
     _ = present(world.device, "downgrade_made_up")
   })
