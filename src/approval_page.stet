@@ -46,6 +46,8 @@ pub fn link(public_url: Str, request_id: Int) -> Text { "{public_url}/approve/{r
 
 // Mail scanners open links too. This looks nothing up, so it can't tell them about a request.
 fn show_form(_: Anyone, _id: Int) -> Response {
+  claim never uses db.Db
+
   respond(
     200,
     "Go back to older firmware?",
@@ -76,6 +78,10 @@ fn take_answer(_: Anyone<Approvals>, edit tx: Tx, id: Int, sent: Answered) -> Re
   // Every call has its code checked, and a wrong one gets that check's refusal and no other reply.
   claim codes.use_up(_, id, sent.code) called
   claim every codes.use_up failed refusal { fails error.Error(given) and identical(given, refusal) }
+
+  // Declining issues no token, and approving never shows one.
+  claim if sent.answer == :decline { downgrades.issue never called }
+  claim Response.with_token never called
 
   approval = codes.use_up(edit tx, id, sent.code)
   match sent.answer {

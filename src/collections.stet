@@ -37,6 +37,9 @@ pub fn find_waiting(edit tx: Tx, state: State) -> Waiting? {
 data Collected is Json { release: Int, security_counter: Int, expires_at: Moment }
 
 fn collect_token(caller: CallingDevice, edit tx: Tx) -> Response {
+  // The only device whose tokens it reads or changes is the one whose key was sent.
+  claim before device_store.update(_, changed, _, _) { api_keys_sql.lock_device returned changed }
+
   // The serial comes from the key, so a device can only ever collect its own token.
   serial = api_keys_sql.lock_device(edit tx, caller.by)
   state = device_store.lock(edit tx, serial)

@@ -176,12 +176,28 @@ fn State.cancel_page_tokens(edit self) {
 
 // Closes the request whose code was entered, whatever has become of its release.
 pub fn State.decline(edit self, approval: Approval, release: Int) {
+  claim succeeds == ((old @requests).get(release) == some(Request { id: approval.request_id }))
+  claim if succeeds {
+    every number: Int {
+      @requests.get(number) == if number == release { none } else { (old @requests).get(number) }
+    }
+  }
+
+  claim identical(@tokens, old @tokens) and @device == old @device
+
   request = @requests.swap_remove(release) else fail request_closed()
   if request.id != approval.request_id { fail request_closed() }
 }
 
 // Closes every waiting request, and cancels every unspent token.
 pub fn State.cancel_downgrades(edit self) {
+  claim @requests.is_empty() and every _, token in @tokens { token.is_spent or token.is_cancelled }
+
+  // A retry is told what it would have been.
+  claim every hash: Text, release: Release? {
+    @redemption_stands(hash, release) == (old self).redemption_stands(hash, release)
+  }
+
   @requests.clear()
   for _, edit token in @tokens {
     if not token.is_spent { token.is_cancelled = true }
@@ -225,6 +241,20 @@ pub fn Token.is_open_from_page(self) -> Bool {
 
 // Whether this token is from the page, and would be honored with the recorded floor and counter.
 pub fn State.is_waiting(self, hash: Str, release: Release, now: Moment) -> Bool {
+  // These are the conditions in `redeem`'s first claim, for a report of what's recorded.
+  claim result
+    == (@tokens.get(hash) is some(token)
+      and token.is_from_page
+      and not token.is_spent
+      and not token.is_cancelled
+      and token.owner_changes == @device.owner_changes
+      and token.counter_corrections == @device.counter_corrections
+      and token.security_counter == @device.security_counter
+      and token.release == release.number
+      and not release.is_revoked
+      and now < token.expires_at
+      and token.release < @device.floor)
+
   token = @tokens.get(hash) else return false
   as_recorded = Report { floor: @device.floor, security_counter: @device.security_counter }
   token.is_from_page
@@ -234,6 +264,8 @@ pub fn State.is_waiting(self, hash: Str, release: Release, now: Moment) -> Bool 
 
 // Gives a waiting token new text, in place of any that it had.
 pub fn State.collect(edit self, hash: Str, release: Release, now: Moment, collected_hash: Str) {
+  claim @device == old @device and identical(@requests, old @requests)
+
   if not @is_waiting(hash, release, now) { panic("only a waiting token is collected") }
   @tokens[hash].collected_hash = collected_hash
 }

@@ -221,6 +221,32 @@ fn keep_rules<T: Owned>(
     }
   }
 
+  // A token only gets new text if it's from the page, and could be honored as things stand.
+  claim every hash: Text {
+    if (old state).tokens.get(hash) is some(token)
+        and state.tokens.get(hash) is some(after)
+        and after.collected_hash != token.collected_hash {
+      facts.release is some(release)
+        and facts.now is some(now)
+        and (old state).is_waiting(hash, release, now)
+        and token.is_from_page
+        and not is_dead(old state, hash)
+    }
+  }
+
+  // An approval on the page doesn't linger once there's a later one, or a token has been spent.
+  claim every hash: Text, other: Text {
+    if succeeds
+        and other != hash
+        and state.tokens.get(hash) is some(token)
+        and (is_newly_spent(old state, state, hash)
+          or (is_newly_issued(old state, state, hash) and token.is_from_page))
+        and state.tokens.get(other) is some(overtaken)
+        and overtaken.is_from_page {
+      overtaken.is_spent or overtaken.is_cancelled
+    }
+  }
+
   // Only spending a token lowers the floor.
   claim if state.device.floor < (old state).device.floor {
     any hash: Text { is_newly_spent(old state, state, hash) }

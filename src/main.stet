@@ -45,6 +45,9 @@ claim never uses Db.write except [
 // Tokens are only judged by the function that's proved to put each verdict in the history.
 claim never uses device_state.State.redeem except [check_ins.present_token]
 
+// Only a device's own route gives a token new text.
+claim never uses device_state.State.collect except [collections.collect_token]
+
 // What a change is told about a release, a code, an id, a correction or the time was found in its
 // own transaction.
 claim before device_store.update(_, _, facts, _) inside db.change,
