@@ -1,7 +1,6 @@
 // The page on which an owner answers a request.
 import codec
 import error
-import error
 import markup
 import settings
 import time
@@ -146,7 +145,7 @@ pub fn refusal(failure: error.Error) -> Response {
 table explain(status: u16, code: Str) -> (Str, Str) {
   403       | "bad_code"        => (
     "That code didn't work",
-    "Check it against the mail that had this link, and enter it again. A code lasts an hour, and ends once you've answered. If you need a new one, ask support.",
+    "Check it against the mail that had this link, and enter it again. A code lasts an hour, so you may need to ask support for a new one. If you've already answered, that answer stands.",
   )
   409       | "request_closed"  => (
     "This request is closed",
