@@ -7,6 +7,8 @@ import os
 import re
 import subprocess
 import time
+import urllib.error
+import urllib.request
 from concurrent.futures import ThreadPoolExecutor
 from datetime import datetime, timedelta
 
@@ -45,6 +47,19 @@ def must(status, *request):
     got, body = call(*request)
     assert got == status, (request[:3], got, body)
     return body
+
+
+def post_form(copy, request, code, answer):
+    """Returns the response's status and its page."""
+    form = f"code={code}&answer={answer}".encode()
+    direct = urllib.request.build_opener(urllib.request.ProxyHandler({}))
+    try:
+        response = direct.open(f"http://127.0.0.1:{PORTS[copy]}/approve/{request}", form, timeout=60)
+    except urllib.error.HTTPError as refusal:
+        response = refusal
+    with response:
+        assert response.headers.get_content_type() == "text/html"
+        return response.status, response.read().decode()
 
 
 def is_up(copy):
@@ -173,6 +188,50 @@ try:
     must(204, 0, "PUT", counter, {"security_counter": 0}, admin)
     must(204, 1, "PUT", counter, {"security_counter": LARGEST}, admin)
     assert present(0, lasting)["verdict"] == "counter_corrected"
+
+    # One approval on the page lowers the floor once, however many collections race its check-ins.
+    kill_both()
+    start_both(PUBLIC_URL="https://fw.maker.example/")
+    must(201, 0, "POST", "/releases", {"number": target - 1, "name": "<" * 100}, admin)
+    downgrades = f"/devices/{SERIAL}/downgrades"
+
+    def ask(copy):
+        earlier = len(mailed_codes())
+        request = must(202, copy, "POST", downgrades, {"release": target - 1}, admin)["id"]
+        wait_for("the link", lambda: f'"Link: https://fw.maker.example/approve/{request}"' in read_log())
+        [code] = mailed_codes()[earlier:]
+        return request, code
+
+    def collect(copy):
+        return call(copy, "POST", "/token-collections", None, key)
+
+    request, code = ask(0)
+    pages = at_once(16, lambda copy: post_form(copy, request, code, "approve"))
+    assert sorted(status for status, _ in pages) == [200] + [403] * 15, pages
+    assert SERIAL in min(pages)[1] and "&lt;" * 100 in min(pages)[1]
+    assert must(200, 1, "POST", "/check-ins", report, key) == {"floor": LARGEST, "token_waiting": True}
+
+    def collect_and_present(copy):
+        status, body = collect(copy)
+        if status == 204:
+            return "nothing"
+        assert status == 200 and body["security_counter"] == LARGEST, (status, body)
+        return present(1 - copy, body["token"])["verdict"]
+
+    verdicts = at_once(32, collect_and_present)
+    assert verdicts.count("honored") == 1 and set(verdicts) <= {"honored", "unknown_token", "nothing"}, verdicts
+
+    # What one copy has declined or cancelled is dead on the other.
+    must(200, 0, "POST", "/check-ins", report, key)
+    request, code = ask(1)
+    assert post_form(0, LARGEST, "x" * 65_000, "decline")[0] == 403
+    assert post_form(0, request, "x" * 66_000, "decline")[0] == 413
+    assert [post_form(0, request, code, "decline")[0], post_form(1, request, code, "approve")[0]] == [200, 403]
+    assert post_form(1, *ask(0), "approve")[0] == 200
+    collected = collect(0)[1]["token"]
+    must(204, 1, "DELETE", downgrades, None, admin)
+    assert collect(0)[0] == 204 and present(0, collected) == {"floor": LARGEST, "verdict": "cancelled"}
+    assert collected not in read_log()
 
     # An admin who keeps writing on one copy can't hold off their removal by another.
     kill_both()
