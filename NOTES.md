@@ -40,7 +40,7 @@ None.
 - Asking again for the same release mails another code for the same request. A code lasts an hour, and the first that's used ends the request's others.
 - Each copy of the server sends a request five mails at once, and then one every 12 minutes. Past that, the technician still gets 202 and nothing is sent.
 - No code is mailed if the request is closed or the release is revoked before it goes out.
-- A mail has a link to its request's page if the copy that sends it has a `PUBLIC_URL`. The link never has the code. The page is served either way, and is the same for every id, whether or not a request has it.
+- A mail has a link to its request's page if the copy that sends it has a `PUBLIC_URL`. The link never has the code. A `PUBLIC_URL` with a path is for a proxy that takes that path off, since the routes don't move. The page is served either way, and is the same for every id, whether or not a request has it. An id that isn't a number gets a 404 page, and a form that's posted from another site gets 403.
 - Approving on the page has the JSON route's checks and statuses. An answer other than `approve` or `decline` gets 400, and uses no code.
 - Declining takes a right code, and works even if the release is revoked or isn't below the floor. It closes that request, ends its codes and adds `declined` to the history. The device's other requests and its tokens stay.
 - Staff aren't told whether a mail arrived. They get 202 and the history says `requested`, even if it bounces or is never sent.

@@ -1,6 +1,6 @@
 # Owner-approved firmware downgrade
 
-An HTTP service on Postgres that lets one device go back to firmware below its anti-rollback floor. A technician asks, the device's owner is mailed a code, and entering that code gets a one-time token, which the device presents when it next checks in. NOTES.md has the rules.
+An HTTP service on Postgres that lets one device go back to firmware below its anti-rollback floor. A technician asks, the device's owner is mailed a code, and entering that code gets a one-time token, which the device presents when it next checks in. If the owner answers in a browser, the device collects that token itself. NOTES.md has the rules.
 
 ## Running it
 Build it with `stet build`, which writes tmp/main. It needs Postgres 14 or later, and any number of copies can share one database.
@@ -12,11 +12,12 @@ Build it with `stet build`, which writes tmp/main. It needs Postgres 14 or later
 | `REMOVE_ADMIN` | An admin to remove, on every copy and for good, before this one serves. If they're the last, counting one that `ADMIN_NAME` adds, it removes nobody and doesn't start. Any other name only logs a warning |
 | `SMTP`, `SMTP_LOGIN` | The mail relay's HOST:PORT, and user:password@HOST if it needs a login. `SMTP=log` prints mail to the log |
 | `MAIL_FROM` | The address that codes are sent from |
+| `PUBLIC_URL` | The service's http or https address, with no user, query or fragment. If it's set and not empty, the mail that this copy sends links to `PUBLIC_URL/approve/ID`. With any other value the copy doesn't start. **Put its name in `HOSTS` too,** or the form gets 403 over plain http and in older browsers |
 | `TOKEN_SECONDS` | How long the tokens that this copy issues last, from 1 to 31536000. It's 14 days if that's unset or empty, and with any other value the copy doesn't start |
 | `HOST`, `PORT`, `HOSTS` | Where it listens (127.0.0.1:8080), and the names that it answers to |
 | `STET_BEHIND_PROXY` | The server has no TLS, so put it behind a proxy that does, and set this to `https`. Otherwise all callers share the proxy's rate limits, and one stranger's wrong codes can keep every owner from approving |
 
-When you upgrade, stop every older copy. One from before tokens expired would go on honoring those that this build refuses. It can't be started again once this build has run.
+When you upgrade, stop every older copy. One from before tokens could expire or be cancelled would take those for live ones. It can't be started again once this build has run.
 
 This runs it on a development database:
 
@@ -37,6 +38,10 @@ Set `code` to the one in the server's log. Then approve as the owner, and check 
     token=$(curl -s $url/downgrades/1/approval --json "{\"code\": \"$code\"}" | field token)
     curl $url/check-ins -H "Authorization: Bearer $key" --json "{\"floor\": 7, \"security_counter\": 40, \"token\": \"$token\"}"
 
+Or open `http://127.0.0.1:8080/approve/1` and approve there, and have the device collect the token that it then presents:
+
+    token=$(curl -s -X POST $url/token-collections -H "Authorization: Bearer $key" | field token)
+
 ## Routes
 Staff send the token from their login as a bearer token, and devices send their key. An admin can also do all that a technician can. Lists take `limit`, and the last page's `next` as `after`.
 
@@ -53,11 +58,17 @@ Staff send the token from their login as a bearer token, and devices send their 
 | Technician | `POST /password`, `POST /logout` | `old_password`, `password`, to change it |
 | Technician | `GET /releases`, `GET /devices/:serial`, `GET /devices/:serial/history` | |
 | Technician | `POST /devices/:serial/downgrades` | `release`, by its number |
+| Technician | `DELETE /devices/:serial/downgrades` | None. It closes the device's waiting requests, and cancels its unspent tokens |
+| Anyone | `GET /approve/:id` | None. It's a page with a form, and the same for every id |
+| Owner | `POST /approve/:id` | That form's `code`, and `answer` (`approve` or `decline`). The reply is a page, even if it's a refusal, and never has the token |
 | Owner | `POST /downgrades/:id/approval` | `code`. The mail has the id. The reply has the `token`, and its end as `expires_at` |
 | Device | `POST /check-ins` | `floor`, `security_counter`, and `token` if it has one |
+| Device | `POST /token-collections` | None. The reply has `token`, `release`, `security_counter` and `expires_at`, or is 204 if no token is waiting |
 | Anyone | `GET /healthz` | |
 
-A check-in with a token gets 200 and a `verdict`. **A device may lower its floor only if that's `honored`,** and only to the `floor` in that reply. In any other reply, `floor` is just the service's record. The other verdicts are `unknown_token`, `already_used`, `owner_changed`, `counter_corrected`, `counter_advanced`, `release_revoked`, `expired`, `counter_behind` and `not_below_floor`, and the first that applies is given. So that a lost reply doesn't cost it the token, a device should send a new `idempotency-key` header with each check-in, and the same one when it retries. It should retry before it sends any other check-in, since that ends the chance. Once it has the reply, it should check in again, so that nobody can repeat it.
+A check-in with a token gets 200 and a `verdict`. **A device may lower its floor only if that's `honored`,** and only to the `floor` in that reply. In any other reply, `floor` is just the service's record. The other verdicts are `unknown_token`, `already_used`, `owner_changed`, `counter_corrected`, `counter_advanced`, `release_revoked`, `expired`, `cancelled`, `counter_behind` and `not_below_floor`, and the first that applies is given. So that a lost reply doesn't cost it the token, a device should send a new `idempotency-key` header with each check-in, and the same one when it retries. It should retry before it sends any other check-in, since that ends the chance. Once it has the reply, it should check in again, so that nobody can repeat it.
+
+A check-in's reply has `"token_waiting": true` if it leaves a token from the page that would be honored with the recorded floor and counter. The device should then collect it, and present it in a new check-in. If a collection's reply is lost, it can collect again, and only the newest text works. A later approval on the page cancels such a token, and so does honoring any other.
 
 ## Limits
 - **A floor may drop past a revoked release.** Only a token's own release is checked, so with release 5 revoked, a token for 3 leaves the device able to install 5. A token for 5 is refused, even one that was issued before.
@@ -65,7 +76,9 @@ A check-in with a token gets 200 and a `verdict`. **A device may lower its floor
 - **Check-ins aren't numbered,** so a late one looks like an upgrade. It puts the recorded floor back up until another token lowers it, and it can raise a counter that was just corrected. A device that goes back and upgrades again, with no check-in between, can repeat its honored check-in for a day and be told `honored` again.
 - **A check-in that's turned away unread reports nothing.** That's one with a bad key or body, a reused idempotency key, or over its rate. A higher counter in it kills no token.
 - **Staff aren't told whether a mail arrived.** They get 202 even if it bounces or is never sent.
-- **The owner carries the token to the device,** before it expires. It's shown once, so a lost one takes a new request.
+- **The owner carries a token from the JSON route to the device,** before it expires. It's shown once and can't be collected, so a lost one takes a new request.
+- **Whoever has a device's key can collect its token.** A new owner leaves the key working, so replace it if the last one may have a copy.
+- **Cancelling doesn't undo a token that's been honored,** or stop that check-in's retry.
 - **There's one line of firmware.** Every release is taken to fit every device.
 - **Removing an admin doesn't undo what they did.** If you don't trust them, also replace the device keys that they saw, remove the technicians whose passwords they know, and check the owners that they set.
 
@@ -74,41 +87,54 @@ A check-in with a token gets 200 and a `verdict`. **A device may lower its floor
 - A token is issued only for a waiting request that has been approved, and not for a revoked release. It records the device's counter at that moment. A change of owner ends every waiting request.
 - A token closes its request, so a request yields at most one. A closed request never comes back, and a waiting one never moves to another release. That trusts Postgres not to give out an id twice.
 - A token is spent at most once, and only while the device's counter and owner haven't changed since its issue and its release isn't revoked. An owner who gets a device back counts as another change, and so does a counter that's corrected back.
-- The recorded counter only falls in a correction, which takes an admin. A token that's been spent, or killed by a higher counter, a correction or a new owner, stays dead whatever follows.
-- A token's end never changes, and it isn't spent in a transaction that began at or after that moment.
+- The recorded counter only falls in a correction, which takes an admin. A token that's been spent or cancelled, or killed by a higher counter, a correction or a new owner, stays dead whatever follows.
+- A token's release, counter and end never change, and it isn't spent in a transaction that began at or after that end.
+- A token only gets new text if it's from the page and is waiting. It's still the same token, so it's spent at most once however often that happens.
+- Once a token is issued from the page, or any token is spent, every other of the device's from the page is spent or cancelled.
 - Spending a token sets the floor to exactly its release, and nothing else lowers the floor.
 - The release, the approval, the new id, the correction and the time that those go by came from the same transaction.
 
 **Check-ins.**
-- The function that judges a token says `honored` exactly when the token meets those conditions, the reported counter equals the token's, and the release is below the reported floor, or equal to it and below the recorded one. Only then does it spend the token, and it records a higher counter either way.
+- The function that judges a token says `honored` exactly when the token meets those conditions and isn't cancelled, the reported counter equals the token's, and the release is below the reported floor, or equal to it and below the recorded one. Only then does it spend the token, and it records a higher counter either way.
 - A new check-in's token is judged for the device whose key was sent, with the floor and counter that it reported. The answer has that verdict and the saved floor, and both are handed to that device's history.
 - Honoring a token never leaves the floor above the one that the device reported, and a retry is never told `honored` with such a floor.
 - A retry is never sent a saved reply that says `honored`. It's judged again, and is only `honored` if the token is spent, its release isn't revoked or below the recorded floor, and the device has no higher counter, correction or new owner. If it's refused, that's handed to the history too.
 - Any new check-in ends the chance to be told `honored` again for an earlier one, and no later change brings that back.
 
+**Declining, cancelling and collecting.**
+- The function that declines closes just the request whose code was entered, whatever its release, and leaves the tokens and the device's record alone.
+- The function that cancels leaves no waiting request and no token that's neither spent nor cancelled, and doesn't change whether a redemption still stands for a retry.
+- The function that says whether a token is waiting says so exactly when it's from the page and meets the conditions for `honored` with the recorded floor and counter.
+- A collection only locks or changes the device whose key was sent, and the compiler checks that no other route calls the function that gives a token new text.
+
+That the routes call those functions with the right values, and what they reply, is only tested.
+
 **Routes.**
 - The function that checks an owner's address only gives back a spelling that's valid for mail.
-- Every approval has its code checked, and if that check refuses, the route fails with that same refusal.
-- Only logging in, approving and `/healthz` are open to strangers. Every route that writes needs an admin, apart from logging in or out, changing one's password, asking for a downgrade, approving and checking in.
+- Every approval or decline has its code checked, and if that check refuses, the route fails with that same refusal. A refusal's page has the status that its JSON would.
+- Declining on the page never issues a token. The compiler checks that the handler that shows the form doesn't use the database.
+- Only logging in, the page, approving and `/healthz` are open to strangers. Every route that writes needs an admin, apart from logging in or out, changing one's password, asking for or cancelling a downgrade, approving, declining, checking in and collecting.
 
 **Admins.** `REMOVE_ADMIN` only removes an admin once the same transaction has found another. Finding them is only tested. No route has the permission that it takes to remove one.
 
 The proofs stop at SQL and at Stet's libraries. They don't show which rows a statement reads or writes, that a code or a key is checked correctly, or that a retry is recognized as one. They also don't cover registering a device, the line that hands a new check-in to be judged, or writing an answer as JSON and reading a saved one back.
 
 ## What the database checks
-At each commit, Postgres refuses an update or a delete that would undo a revocation, remove or rename a release, change or remove a history entry, change a waiting request, remove a token or change a spent one. These are checks at run time, and not proofs. They cover other programs too, but not someone who can truncate or alter the tables.
+At each commit, Postgres refuses an update or a delete that would undo a revocation, remove or rename a release, change or remove a history entry, change a waiting request, remove a token, change its terms, change a spent or cancelled one, or give new text to one from the JSON route. These are checks at run time, and not proofs. They cover other programs too, but not someone who can truncate or alter the tables.
 
 ## What's only tested
 - That a code goes only to the owner, expires, and approves only its own request.
 - That the right device, token and release are read and locked, which reason is given for a refusal, and what the history shows. Generated steps on two devices are compared with a plain model, in each reply's status or verdict, both records and every history entry.
+- That only a token's newest text presents it, and that a check-in says `token_waiting` just when a collection would get one.
+- The link and `PUBLIC_URL`, what each page says, that names on it are escaped, and that it has no script, token or code. The tests read the pages' HTML, and no browser has shown them.
 - That a retry is told `honored` again while nothing has changed, and counts as a new check-in after a day, under a new device key or from another device.
 - That no code, token or device key reaches the database, the log, the history or a later reply to staff, on good requests and on bad ones. `SMTP=log` does print codes, so it's only for development.
 - That a wrong code gets the same reply for any request, and that a stranger or a device can't tell that there is one. How long a reply takes isn't compared.
 - That a token ends 14 days or `TOKEN_SECONDS` after its issue, as `expires_at` says, and one from an older build 14 days after the upgrade.
 - That a correction is in the history, and that its route leaves the floor, the key and waiting requests alone.
 - That a removed admin's sessions and password fail on every copy, even for a request whose body is still arriving, that their name isn't added again, and that two copies that start at once leave an admin.
-- Sign-in and keys, that each caller has the right role, and that a device's key works on no route but its check-in.
-- The rate limits, and that a call that's over one saves nothing.
+- Sign-in and keys, that each caller has the right role, and that a device's key works on no route but its check-in and its collection.
+- The rate limits, which routes share one, and that a call that's over one saves nothing.
 - Races, crashes and lost replies, in simulation and on two real copies. That includes a late check-in, which puts the recorded floor back up but leaves the token spent.
 
 Mail has only been sent to a simulated relay, to the log and, by hand, to a local test relay with TLS and a login.
