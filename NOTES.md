@@ -21,6 +21,8 @@ None.
 15. However often its token is collected, one approval lowers a floor at most once, and only my device is ever given that token.
 16. A request or a token that's been declined or cancelled is dead for good.
 17. Opening a link changes nothing.
+18. The device and the release that I'm shown are the ones that my answer applies to.
+19. Until I answer, my request and its codes stay as they were.
 
 ## Other rules
 - There's one line of firmware: one service has one maker and one series of releases, which fits all of its devices.
@@ -41,7 +43,11 @@ None.
 - Each copy of the server sends a request five mails at once, and then one every 12 minutes. Past that, the technician still gets 202 and nothing is sent.
 - No code is mailed if the request is closed or the release is revoked before it goes out.
 - A mail has a link to its request's page if the copy that sends it has a `PUBLIC_URL`. The link never has the code. A `PUBLIC_URL` with a path is for a proxy that takes that path off, since the routes don't move. The page is served either way, and is the same for every id, whether or not a request has it. An id that isn't a number gets a 404 page, and a form that's posted from another site gets 403.
-- Approving on the page has the JSON route's checks and statuses. An answer other than `approve` or `decline` gets 400, and uses no code.
+- The link's page only asks for the code, since anyone can open it (rule 11). Continue, or Enter in that field, *looks* at the request, and neither approves nor declines. A wrong code gets the 403 that an answer would.
+- Looking shows the device's serial, the release's name, the oldest firmware that the device may install now and the warning about security flaws, as the record then stands. That firmware is the name of the release at the recorded floor, even a revoked one, or the floor's number if no release has it.
+- Looking offers Approve and Decline. If the release is revoked, or else isn't below the floor, it says so and offers only Decline, still with 200. A request that was cancelled, or whose device has changed hands, gets 409 and is said to be closed, with no details and neither button.
+- The page that offers those buttons holds the code that was just entered, in a hidden field, so that the owner types it once. No other page has it, and no cache may keep that one.
+- Approving on the page has the JSON route's checks and statuses, whatever was shown before, and an answer needs no look first. An `answer` other than `approve`, `decline` or `look` gets 400, and uses no code.
 - Declining takes a right code, and works even if the release is revoked or isn't below the floor. It closes that request, ends its codes and adds `declined` to the history. The device's other requests and its tokens stay.
 - Staff aren't told whether a mail arrived. They get 202 and the history says `requested`, even if it bounces or is never sent.
 - A token from the JSON route is shown to the owner once, in the reply to their code, and is never collected. They carry it to the device, and need a new request if they lose it or that reply.
@@ -56,4 +62,4 @@ None.
 - A staff session lasts 12 hours.
 - An admin is only removed by starting a copy with `REMOVE_ADMIN`, and never by a route. Their sessions and password end on every copy, and `ADMIN_NAME` doesn't bring them back. The history keeps their name, and the device keys, technicians and owners that they set up stay.
 - A `REMOVE_ADMIN` that names no admin only logs a warning. One that would leave no admin, counting one that the same start adds, removes nobody and stops that copy from starting.
-- Each copy of the server allows a key 600 check-ins and collections an hour between them. From a network address it allows 600 requests an hour, and 600 answers between the page and the JSON route. Opening the page doesn't count. Calls that are refused for another reason count too, and one that's over the limit saves nothing.
+- Each copy of the server allows a key 600 check-ins and collections an hour between them. From a network address it allows 600 requests an hour, and 600 answers between the page and the JSON route. Opening the page doesn't count, but looking counts as an answer. Calls that are refused for another reason count too, and one that's over the limit saves nothing.
