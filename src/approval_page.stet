@@ -1,4 +1,4 @@
-// The page on which an owner answers a request.
+// The page on which an owner looks at a request, and answers it.
 import codec
 import error
 import markup
@@ -10,12 +10,12 @@ import server/http { Anyone, Request, Response }
 import server/page
 import server/verbs { Verbs }
 import ./codes
-import ./downgrades { Approvals, Granted }
+import ./downgrades { Approvals, Granted, Preview }
 
 pub fn add_routes(edit router: http.Router<Text>) {
   router.read("GET /approve/:id", show_form)
   router.with(http.Options { sensitive: true }, group => {
-    group.change("POST /approve/:id", take_answer, key: :ignored)
+    group.write("POST /approve/:id", take_form)
   })
 }
 
@@ -51,46 +51,86 @@ fn show_form(_: Anyone, _id: Int) -> Response {
     200,
     "Go back to older firmware?",
     """
-      <p>Your mail from support names a device, and the firmware that it would go back to. Older
-      firmware may have security flaws that have since been fixed.</p>
+      <p>Enter the code from your mail to see the device, and the firmware that it would go back to.
+      Nothing changes until you answer on the next page.</p>
+      {warning}
       {code_form}
       """,
   )
 }
 
-// With no `action`, it posts to its own address, whatever a proxy has put in front of that.
+const warning: Html = "<p>Older firmware may have security flaws that have since been fixed.</p>"
+
+// With no `action`, a form posts to its own address, whatever a proxy has put in front of that.
+// Enter in a text field presses its form's first button, so this one has none that answers.
 const code_form: Html = """
   <form method="post">
+    <input type="hidden" name="answer" value="look">
     <label for="code">Code from the mail</label>
     <input id="code" name="code" type="text" required autocomplete="one-time-code"
       autocapitalize="none" autocorrect="off" spellcheck="false">
-    <button type="submit" name="answer" value="approve">Approve</button>
-    <button type="submit" name="answer" value="decline">Decline</button>
+    <button type="submit">Continue</button>
   </form>
   """
 
-type Answer = approve | decline
+type Answer = look | approve | decline
 data Answered is http.Form { code: Text, answer: Answer }
 
-// The code is checked first, so that nobody without one can learn anything about a request.
-fn take_answer(_: Anyone<Approvals>, edit tx: Tx, id: Int, sent: Answered) -> Response {
-  // Every call has its code checked, and a wrong one gets that check's refusal and no other reply.
-  claim codes.use_up(_, id, sent.code) called
-  claim every codes.use_up failed refusal { fails error.Error(given) and identical(given, refusal) }
-
-  // Declining issues no token, and approving never shows one.
-  claim if sent.answer == :decline { downgrades.issue never called }
+// Either way the code is checked first, so nobody without one can learn anything about a request.
+fn take_form(_: Anyone<Approvals>, id: Int, sent: Answered) -> Response {
+  // Only approving issues a token, and it never shows one.
+  claim if sent.answer != :approve { downgrades.issue never called }
   claim Response.with_token never called
 
-  approval = codes.use_up(edit tx, id, sent.code)
   match sent.answer {
-    :approve => {
-      // This text is thrown away. The device gets other text when it collects the token.
-      hash = codec.hex(downgrades.new_token().hash)
-      approved(downgrades.issue(edit tx, approval, hash, is_from_page: true))
-    }
-    :decline => declined(downgrades.decline(edit tx, approval))
+    :look => look(id, sent.code)
+    :approve => db.transaction(tx => take_answer(edit tx, id, sent.code, approves: true))
+    :decline => db.transaction(tx => take_answer(edit tx, id, sent.code, approves: false))
   }
+}
+
+fn look(id: Int, code: Str) -> Response {
+  viewer = codes.verify(id, code)
+  preview = db.snapshot(tx => downgrades.preview(edit tx, viewer))
+  ask_for_answer(preview, code).header("cache-control", "no-store")  // It has the code.
+}
+
+// The code goes in the form, and not in a cookie, so that each tab answers the request it shows.
+fn ask_for_answer(preview: Preview, code: Str) -> Response {
+  oldest = preview.release_at_floor?.name else "{preview.floor}"
+  respond(
+    200,
+    "Go back to older firmware?",
+    """
+      <dl>
+      <dt>Your device's serial</dt>
+      <dd><bdi>{preview.serial}</bdi></dd>
+      <dt>Firmware that it would go back to</dt>
+      <dd><bdi>{preview.release.name}</bdi></dd>
+      <dt>Oldest firmware that it may install now</dt>
+      <dd><bdi>{oldest}</bdi></dd>
+      </dl>
+      {warning}
+      <form method="post">
+        <input type="hidden" name="code" value="{code}">
+        <button type="submit" name="answer" value="approve">Approve</button>
+        <button type="submit" name="answer" value="decline">Decline</button>
+      </form>
+      """,
+  )
+}
+
+fn take_answer(edit tx: Tx, id: Int, code: Str, approves: Bool) -> Response {
+  // Every call has its code checked, and a wrong one gets that check's refusal and no other reply.
+  claim codes.use_up(_, id, code) called
+  claim every codes.use_up failed refusal { fails error.Error(given) and identical(given, refusal) }
+
+  approval = codes.use_up(edit tx, id, code)
+  if not approves { return declined(downgrades.decline(edit tx, approval)) }
+
+  // This text is thrown away. The device gets other text when it collects the token.
+  hash = codec.hex(downgrades.new_token().hash)
+  approved(downgrades.issue(edit tx, approval, hash, is_from_page: true))
 }
 
 fn approved(granted: Granted) -> Response {
@@ -161,7 +201,7 @@ table explain(status: u16, code: Str) -> (Str, Str) {
   )
   400       | _                 => (
     "Your answer couldn't be read",
-    "Enter the code from your mail, and then press Approve or Decline.",
+    "Enter the code from your mail to see the request, and then press Approve or Decline.",
   )
   429       | _                 => (
     "There have been too many tries",

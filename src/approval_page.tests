@@ -13,12 +13,7 @@ test "anyone gets the same form for any id, and opening it changes nothing" {
     earlier = test_db.read_rows()
     form = anonymous().get("/approve/{mailed.id}")
     expect form.status() == 200 and form.header("content-type") == "text/html; charset=utf-8"
-    for part in [
-      `<form method="post">`,
-      `name="code"`,
-      `name="answer" value="approve"`,
-      `name="answer" value="decline"`,
-    ] {
+    for part in [`<form method="post">`, `name="code"`, `name="answer" value="look"`] {
       expect form.body.contains(part)
     }
 

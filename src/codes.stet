@@ -3,6 +3,7 @@
 // server/email_codes accepts any code that it has sent to an address. If it were given the owner's,
 // a code for one request would approve all the others, on any of that owner's devices. So it's
 // given a stand-in address for each request, and `send` delivers that address's mail to the owner.
+import error
 import smtp
 import sql { Row }
 import system
@@ -37,6 +38,18 @@ pub fn use_up(edit tx: Tx, request_id: Int, code: Str) -> Approval {
 
   email_codes.use_up(edit tx, stand_in(request_id), code, accounts)
   Approval { request_id }
+}
+
+// Shows that someone has a code for this request, so they may see it. Only `verify` makes one.
+pub check Viewer { pub readonly request_id: Int }
+
+// Fails as `use_up` does unless `code` is one of the request's, but ends none of them.
+pub fn verify(request_id: Int, code: Str) -> Viewer {
+  if not email_codes.is_valid(stand_in(request_id), code, accounts) {
+    fail error.new(403, "That code is wrong, or has ended.", code: "bad_code")
+  }
+
+  Viewer { request_id }
 }
 
 // Mails the queued codes until the server stops.

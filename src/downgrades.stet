@@ -10,7 +10,7 @@ import server/db { Tx }
 import server/http { Accepted, Anyone }
 import server/rate
 import server/verbs { Verbs }
-import ./codes { Approval }
+import ./codes { Approval, Viewer }
 import ./database
 import ./device_state
 import ./device_store { Facts }
@@ -112,16 +112,31 @@ pub fn new_token() -> NewToken { auth.new_prefixed_token("downgrade_") }
 
 data Target is Row { id: Int, serial: Text, release: Int }
 
-fn target_of(edit tx: Tx, approval: Approval) -> Target {
-  tx.find<Target>(device_store.requests(), approval.request_id)
-    else fail device_state.request_closed()
+// A request's row never changes, so an answer finds the same device and release that a look did.
+fn target_of(edit tx: Tx, request_id: Int) -> Target {
+  tx.find<Target>(device_store.requests(), request_id) else fail device_state.request_closed()
+}
+
+pub data Preview { serial: Text, release: Release, floor: Int, release_at_floor: Release? }
+
+// What an answer to this request would apply to.
+pub fn preview(edit tx: Tx, viewer: Viewer) -> Preview {
+  target = target_of(edit tx, viewer.request_id)
+  release = releases.find(edit tx, target.release) else panic("a release is never removed")
+  device = device_store.find(edit tx, target.serial)
+  Preview {
+    serial: target.serial,
+    release,
+    floor: device.floor,
+    release_at_floor: releases.find(edit tx, device.floor),
+  }
 }
 
 pub data Granted { serial: Text, release: Release, security_counter: Int, expires_at: Moment }
 
 // Turns the approved request into a token that has this hash.
 pub fn issue(edit tx: Tx, approval: Approval, hash: Str, is_from_page: Bool) -> Granted {
-  target = target_of(edit tx, approval)
+  target = target_of(edit tx, approval.request_id)
   release = releases.hold(edit tx, target.release)
   expires_at = database.now(edit tx) + settings.Given<Policy>.get().token_lifetime
   (_, saved) = device_store.update(
@@ -147,7 +162,7 @@ pub fn issue(edit tx: Tx, approval: Approval, hash: Str, is_from_page: Bool) -> 
 
 // Closes the request whose code was entered, and returns its device's serial.
 pub fn decline(edit tx: Tx, approval: Approval) -> Text {
-  target = target_of(edit tx, approval)
+  target = target_of(edit tx, approval.request_id)
   (_, saved) = device_store.update(
     edit tx,
     target.serial,

@@ -26,6 +26,10 @@ Releases is tables.Shared {
 
 pub fn all() -> sql.Rows<Releases> { Releases.rows().read_only() }
 
+pub fn find(edit tx: Tx, number: Int) -> Release? {
+  tx.one<Release>("select * from {all()} where number = {number}")
+}
+
 // Returns a release, and makes its revocation wait for this transaction to end. So once the maker
 // has been told that it's revoked, nothing commits that went by how it was before.
 pub fn hold(edit tx: Tx, number: Int) -> Release {

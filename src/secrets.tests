@@ -134,7 +134,7 @@ test "a code that's sent to the page, or a collected token, is never stored, log
   })
 }
 
-type Way = as_json | approve | decline
+type Way = as_json | look | approve | decline
 
 fn send_code(way: Way, id: Int, code: Str) -> Reply {
   if way is :as_json { enter_code(id, code) } else { helpers.post_form(id, code, way.name) }
@@ -177,6 +177,7 @@ test "neither a stranger nor a device can tell that a downgrade has been asked f
 
     _ = enter_code(asked.int_at("id"), "k7qm-2x9d-ht4b")
     _ = anonymous().get("/approve/{asked.int_at("id")}")
+    _ = helpers.post_form(asked.int_at("id"), "k7qm-2x9d-ht4b", "look")
     _ = helpers.post_form(asked.int_at("id"), "k7qm-2x9d-ht4b", "decline")
     _ = helpers.collect(world.device)
     _ = check_in(world.device)
