@@ -95,29 +95,44 @@ fn look(id: Int, code: Str) -> Response {
   ask_for_answer(preview, code).header("cache-control", "no-store")  // It has the code.
 }
 
-// The code goes in the form, and not in a cookie, so that each tab answers the request it shows.
 fn ask_for_answer(preview: Preview, code: Str) -> Response {
+  obstacle = preview.obstacle else {
+    form = answer_form(code, [approve_button, decline_button])
+    return respond(200, "Go back to older firmware?", "{details(preview)}\n{form}")
+  }
+
+  // These are the words that an approval would be refused with.
+  (title, advice) = explain(409, obstacle.name)
+  form = answer_form(code, [decline_button])
+  respond(200, title, "<p>{advice}</p>\n{details(preview)}\n{form}")
+}
+
+fn details(preview: Preview) -> Html {
   oldest = preview.release_at_floor?.name else "{preview.floor}"
-  respond(
-    200,
-    "Go back to older firmware?",
+  """
+    <dl>
+    <dt>Your device's serial</dt>
+    <dd><bdi>{preview.serial}</bdi></dd>
+    <dt>Firmware that it would go back to</dt>
+    <dd><bdi>{preview.release.name}</bdi></dd>
+    <dt>Oldest firmware that it may install now</dt>
+    <dd><bdi>{oldest}</bdi></dd>
+    </dl>
+    {warning}
     """
-      <dl>
-      <dt>Your device's serial</dt>
-      <dd><bdi>{preview.serial}</bdi></dd>
-      <dt>Firmware that it would go back to</dt>
-      <dd><bdi>{preview.release.name}</bdi></dd>
-      <dt>Oldest firmware that it may install now</dt>
-      <dd><bdi>{oldest}</bdi></dd>
-      </dl>
-      {warning}
-      <form method="post">
-        <input type="hidden" name="code" value="{code}">
-        <button type="submit" name="answer" value="approve">Approve</button>
-        <button type="submit" name="answer" value="decline">Decline</button>
-      </form>
-      """,
-  )
+}
+
+const approve_button: Html = `<button type="submit" name="answer" value="approve">Approve</button>`
+const decline_button: Html = `<button type="submit" name="answer" value="decline">Decline</button>`
+
+// The code goes in the form, and not in a cookie, so that each tab answers the request it shows.
+fn answer_form(code: Str, buttons: List<Html>) -> Html {
+  """
+    <form method="post">
+      <input type="hidden" name="code" value="{code}">
+      {buttons}
+    </form>
+    """
 }
 
 fn take_answer(edit tx: Tx, id: Int, code: Str, approves: Bool) -> Response {

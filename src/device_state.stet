@@ -106,13 +106,22 @@ pub fn State.take_report(edit self, report: Report) -> Bool {
   is_advance
 }
 
-fn State.check_target(self, release: Release) {
-  if release.is_revoked {
-    fail error.conflict("The maker has revoked that release.", code: "release_revoked")
-  }
+// Why a release can't be asked for or approved. If both apply, it's the first.
+pub type Obstacle = release_revoked | not_below_floor
 
-  if release.number >= @device.floor {
-    fail error.conflict("The device can already install that release.", code: "not_below_floor")
+pub fn Device.obstacle_to(self, release: Release) -> Obstacle? {
+  if release.is_revoked { return :release_revoked }
+  if release.number >= @floor { return :not_below_floor }
+  none
+}
+
+fn State.check_target(self, release: Release) {
+  obstacle = @device.obstacle_to(release) else return
+  fail match obstacle {
+    :release_revoked =>
+      error.conflict("The maker has revoked that release.", code: "release_revoked")
+    :not_below_floor =>
+      error.conflict("The device can already install that release.", code: "not_below_floor")
   }
 }
 

@@ -12,7 +12,7 @@ import server/rate
 import server/verbs { Verbs }
 import ./codes { Approval, Viewer }
 import ./database
-import ./device_state
+import ./device_state { Obstacle }
 import ./device_store { Facts }
 import ./devices { Serial }
 import ./history { Event }
@@ -117,7 +117,13 @@ fn target_of(edit tx: Tx, request_id: Int) -> Target {
   tx.find<Target>(device_store.requests(), request_id) else fail device_state.request_closed()
 }
 
-pub data Preview { serial: Text, release: Release, floor: Int, release_at_floor: Release? }
+pub data Preview {
+  serial: Text,
+  release: Release,
+  floor: Int,
+  release_at_floor: Release?,
+  obstacle: Obstacle?,  // what approving it would be refused for
+}
 
 // What an answer to this request would apply to.
 pub fn preview(edit tx: Tx, viewer: Viewer) -> Preview {
@@ -129,6 +135,7 @@ pub fn preview(edit tx: Tx, viewer: Viewer) -> Preview {
     release,
     floor: device.floor,
     release_at_floor: releases.find(edit tx, device.floor),
+    obstacle: device.obstacle_to(release),
   }
 }
 

@@ -93,6 +93,45 @@ test "names are shown as they're written, and a floor that no release has as its
   })
 }
 
+test "a release that's no longer below the floor can only be declined" {
+  with_server(() => {
+    world = set_up_named()
+    mailed = mailed_code(world.tess, 5)
+    world.approve_on_page(3)
+    token = helpers.collect(world.device).text_at("token")
+    expect helpers.present(world.device, token).text_at("verdict") == "honored"
+
+    tab = look(mailed)
+    expect_details(tab, "S-1", "2.4.1", "2.2.0")
+    expect tab.reply.contains("nothing to approve") and tab.offers() == ["Decline"]
+
+    // A device that upgrades again has something to go back from.
+    _ = check_in(world.device, floor: 7)
+    expect look(mailed).offers() == ["Approve", "Decline"]
+    expect tab.press("Decline").reply.status() == 200
+  })
+}
+
+test "a release that's been revoked is said to be withdrawn, and can only be declined" {
+  is_at_floor_too = each(false, true)
+  with_server(() => {
+    world = set_up_named()
+    token = world.new_token(3)
+    mailed = mailed_code(world.tess, 3)
+    earlier = look(mailed)
+    if is_at_floor_too { _ = helpers.present(world.device, token) }
+    _ = helpers.revoke_release(world.admin, 3)
+
+    tab = look(mailed)
+    expect_details(tab, "S-1", "2.2.0", if is_at_floor_too { "2.2.0" } else { "3.0.0" })
+    expect tab.reply.contains("withdrawn") and not tab.reply.contains("nothing to approve")
+    expect tab.offers() == ["Decline"]
+    expect mailed.answer("approve").status() == 409
+    expect earlier.press("Approve").reply.status() == 409
+    expect tab.press("Decline").reply.status() == 200 and world.outcomes().last() == "declined"
+  })
+}
+
 test "a request that was cancelled, or whose device was sold, is closed and shows nothing" {
   is_sold = each(false, true)
   with_server(() => {
