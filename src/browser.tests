@@ -79,10 +79,10 @@ pub fn Tab.press(self, label: Str) -> Tab {
   )
 }
 
-pub fn follow_link(mailed: Mailed) -> Tab {
-  path = "/approve/{mailed.id}"
+pub fn follow_link(request_id: Int) -> Tab {
+  path = "/approve/{request_id}"
   read_page(path, anonymous().get(path))
 }
 
 // Goes as far as an owner can without approving or declining.
-pub fn look(mailed: Mailed) -> Tab { follow_link(mailed).type_and_enter(mailed.code) }
+pub fn look(mailed: Mailed) -> Tab { follow_link(mailed.id).type_and_enter(mailed.code) }

@@ -153,7 +153,7 @@ test "Enter in the code field neither approves nor declines, on any page that ha
   with_server(() => {
     world = set_up_named()
     mailed = mailed_code(world.tess, 5)
-    form = follow_link(mailed)
+    form = follow_link(mailed.id)
     again = form.type_and_enter("k7qm-2x9d-ht4b")
     expect again.reply.status() == 403 and again.details.is_empty()
     for tab in [form, again] {
@@ -171,11 +171,11 @@ test "a code only shows its own request, and looking doesn't make it last longer
   with_server(() => {
     world = set_up_named()
     (mailed, other) = (mailed_code(world.tess, 5), mailed_code(world.tess, 3))
-    expect follow_link(mailed).type_and_enter(other.code).reply.status() == 403
+    expect follow_link(mailed.id).type_and_enter(other.code).reply.status() == 403
 
     // A phone may add a capital or a space.
     move_clock(55m)
-    tab = follow_link(mailed).type_and_enter("{mailed.code.upper_ascii()} ")
+    tab = follow_link(mailed.id).type_and_enter("{mailed.code.upper_ascii()} ")
     expect_details(tab, "S-1", "2.4.1", "3.0.0")
     move_clock(6m)
     expect look(mailed).reply.status() == 403 and tab.press("Approve").reply.status() == 403

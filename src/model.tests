@@ -3,6 +3,7 @@
 // histories. The model calls none of the server's code.
 import json { Json }
 import server/scenarios { TestClient, move_clock }
+import ./browser
 import ./helpers {
   cancel_downgrades, collect, enter_code, issue_key, post_form, mailed_code, new_device,
   request_downgrade, revoke_release, set_counter, set_owner, set_up, signed_in, under_key, with_key,
@@ -44,6 +45,7 @@ type Way = as_json | approve | decline
 
 type Step =
   | ask(Target)
+  | look(Age)
   | enter(Age, Way)
   | ask_and_enter(Target)
   | ask_and_approve(Target)
@@ -159,6 +161,24 @@ fn Device.ask(edit self, edit maker: Maker, release: Int) {
     request_id: @waiting[release].id,
     release,
   })
+}
+
+// Looking changes nothing in the model, so later steps show if it changed anything on the server.
+fn Device.look(self, maker: Maker, age: Age) {
+  code = by_age(@codes, age) else return
+  tab = browser.follow_link(code.id).type_and_enter(code.text)
+  if code.is_ended or code.is_closed {
+    expect tab.reply.status() == if code.is_ended { 403 } else { 409 }
+    expect tab.details.is_empty() and not tab.offers().any(label => label is "Approve" | "Decline")
+    return
+  }
+
+  oldest = if @floor is 3 | 5 | 7 { "{@floor}.0" } else { "{@floor}" }
+  expect tab.details.map(detail => detail.1) == [@serial, "{code.release}.0", oldest]
+  objection = @objection_to(maker, code.release)
+  expect tab.reply.contains("withdrawn") == (objection == "release_revoked")
+  expect tab.reply.contains("nothing to approve") == (objection == "not_below_floor")
+  expect tab.offers().has("Decline") and tab.offers().has("Approve") == (objection is none)
 }
 
 fn Device.enter(edit self, maker: Maker, age: Age, way: Way) {
@@ -363,6 +383,7 @@ fn take_step(edit maker: Maker, edit device: Device, edit other: Device, step: S
   (floor, counter) = (device.floor, device.counter)
   match step {
     :ask(target) => device.ask(edit maker, target.number)
+    :look(age) => device.look(maker, age)
     :enter(age, way) => device.enter(maker, age, way)
     :ask_and_enter(target) | :ask_and_approve(target) => {
       device.ask(edit maker, target.number)
@@ -486,4 +507,19 @@ test "a token with several things against it gets the first" {
     (:first, :present(1, :lower)),  // owner_changed
     (:first, :present(0, :lower)),  // already_used
   ]))
+}
+
+// Nor do they often look at one request as all of this befalls it.
+test "a request is shown as it stands" {
+  with_server(() => {
+    changes: List<Step> = [
+      :present_upgraded(2),  // It has no such token, so this just reports floor 9.
+      :collect_and_present,
+      :upgrade,
+      :revoke(:oldest),
+      :transfer(:bo),
+      :pass_an_hour,
+    ]
+    compare(changes.flat_map(step => [(Unit.first, step), (Unit.first, Step.look(0))]))
+  })
 }
