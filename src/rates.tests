@@ -7,13 +7,14 @@ import ./helpers {
 
 with scenarios
 
-type Limited = request | approval | answer | check_in | collection
+type Limited = request | approval | look | answer | check_in | collection
 
 // Uses up one of the route's calls.
 fn spend(world: World, route: Limited) -> Reply {
   match route {
     :request => request_downgrade(world.tess, 5)
     :approval => enter_code(0, "")
+    :look => post_form(0, "", "look")
     :answer => post_form(0, "")
     :check_in => helpers.check_in(world.device)
     :collection => helpers.collect(world.device)
@@ -25,7 +26,7 @@ fn change(world: World, mailed: Mailed, route: Limited) -> Reply {
   match route {
     :request => request_downgrade(world.tess, 3)
     :approval => mailed.approve()
-    :answer => mailed.answer("approve")
+    :look | :answer => mailed.answer("approve")
     :check_in => helpers.check_in(world.device, counter: 41)
     :collection => helpers.collect(world.device)
   }
@@ -45,6 +46,7 @@ test "a call that's refused for its rate saves nothing, and works a little later
     (:approval, :approval),
     (:answer, :approval),
     (:approval, :answer),
+    (:look, :answer),
     (:check_in, :check_in),
     (:check_in, :collection),
     (:collection, :check_in),

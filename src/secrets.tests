@@ -110,13 +110,14 @@ test "a code that's sent to the page, or a collected token, is never stored, log
     secrets = texts + [used.code, unused.code]
     for secret in secrets {
       replies.push(helpers.post_form(used.id, secret))
+      replies.push(helpers.post_form(used.id, secret, "look"))
       replies.push(helpers.post_form(unused.id, secret, answer: secret))
       replies.push(anonymous().get("{path}?code={secret}"))
       replies.push(present(under_key(world.device, "try {replies.size}"), secret, counter: 39))
     }
 
     set_peer("sql", :down)
-    replies.push(unused.answer("decline"))
+    replies += [unused.answer("look"), unused.answer("decline")]
     set_peer("sql", :ok)
     wait(10s)
     replies += [present(world.device, texts[1]), world.admin.get("/devices/S-1/history")]

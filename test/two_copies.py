@@ -205,7 +205,13 @@ try:
     def collect(copy):
         return call(copy, "POST", "/token-collections", None, key)
 
+    # Looking leaves the code working, however often it's done. Hyphens in a code don't matter.
     request, code = ask(0)
+    [(status, page)] = set(at_once(16, lambda copy: post_form(copy, request, code, "look")))
+    assert status == 200 and re.findall("<bdi>(.*)</bdi>", page) == [SERIAL, "&lt;" * 100, str(LARGEST)], page
+    assert post_form(1, request, code + "-" * 65_000, "look")[0] == 200
+    assert post_form(1, LARGEST, "x" * 65_000, "look")[0] == 403
+
     pages = at_once(16, lambda copy: post_form(copy, request, code, "approve"))
     assert sorted(status for status, _ in pages) == [200] + [403] * 15, pages
     assert SERIAL in min(pages)[1] and "&lt;" * 100 in min(pages)[1]
