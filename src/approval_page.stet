@@ -10,6 +10,7 @@ import server/http { Anyone, Request, Response }
 import server/page
 import server/verbs { Verbs }
 import ./codes
+import ./device_store
 import ./downgrades { Approvals, Granted, Preview }
 
 pub fn add_routes(edit router: http.Router<Text>) {
@@ -82,6 +83,15 @@ fn take_form(_: Anyone<Approvals>, id: Int, sent: Answered) -> Response {
   claim if sent.answer != :approve { downgrades.issue never called }
   claim Response.with_token never called
 
+  // A look ends no code, and changes no device or request.
+  claim if sent.answer == :look {
+    codes.use_up never called and device_store.update never called
+  }
+
+  // An answer only succeeds by using the code that was sent, for the request in its address.
+  claim if succeeds and sent.answer != :look { codes.use_up returned _ }
+  claim before codes.use_up(_, request_id, code) { request_id == id and code == sent.code }
+
   match sent.answer {
     :look => look(id, sent.code)
     :approve => db.transaction(tx => take_answer(edit tx, id, sent.code, approves: true))
@@ -90,6 +100,14 @@ fn take_form(_: Anyone<Approvals>, id: Int, sent: Answered) -> Response {
 }
 
 fn look(id: Int, code: Str) -> Response {
+  // A request is only read once one of its own codes has been accepted, and nothing is written.
+  claim before downgrades.preview(_, viewer) {
+    viewer.request_id == id and codes.verify(id, code) returned viewer
+  }
+
+  claim never uses db.Db.execute
+  claim never uses db.Db.commit
+
   viewer = codes.verify(id, code)
   preview = db.snapshot(tx => downgrades.preview(edit tx, viewer))
   ask_for_answer(preview, code).header("cache-control", "no-store")  // It has the code.

@@ -45,6 +45,11 @@ pub check Viewer { pub readonly request_id: Int }
 
 // Fails as `use_up` does unless `code` is one of the request's, but ends none of them.
 pub fn verify(request_id: Int, code: Str) -> Viewer {
+  claim if succeeds {
+    result.request_id == request_id
+      and email_codes.is_valid(stand_in(request_id), code) returned true
+  }
+
   if not email_codes.is_valid(stand_in(request_id), code, accounts) {
     fail error.new(403, "That code is wrong, or has ended.", code: "bad_code")
   }

@@ -110,6 +110,10 @@ pub fn State.take_report(edit self, report: Report) -> Bool {
 pub type Obstacle = release_revoked | not_below_floor
 
 pub fn Device.obstacle_to(self, release: Release) -> Obstacle? {
+  // These are the conditions on the release in `issue`'s first claim.
+  claim (result is none) == (not release.is_revoked and release.number < @floor)
+  claim (result == :release_revoked) == release.is_revoked
+
   if release.is_revoked { return :release_revoked }
   if release.number >= @floor { return :not_below_floor }
   none
