@@ -183,6 +183,17 @@ test "a code only shows its own request, and looking doesn't make it last longer
   })
 }
 
+// The library ignores punctuation in a code, so a right one may come with markup.
+test "a code that's typed with markup is carried to the answer as text" {
+  with_server(() => {
+    world = set_up_named()
+    mailed = mailed_code(world.tess, 5)
+    tab = follow_link(mailed.id).type_and_enter(`"><!--&` + mailed.code)
+    expect not tab.reply.body.contains("<!--") and tab.offers() == ["Approve", "Decline"]
+    expect tab.press("Approve").reply.status() == 200
+  })
+}
+
 test "the code that a look sends back isn't logged, or kept by a cache or for a retry" {
   with_server(() => {
     world = set_up_named()
