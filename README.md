@@ -1,6 +1,6 @@
 # Owner-approved firmware downgrade
 
-An HTTP service on Postgres that lets one device go back to firmware below its anti-rollback floor. A technician asks, the device's owner is mailed a code, and entering that code gets a one-time token, which the device presents when it next checks in. If the owner answers in a browser, the device collects that token itself. NOTES.md has the rules.
+An HTTP service on Postgres that lets one device go back to firmware below its anti-rollback floor. A technician asks, the device's owner is mailed a code, and entering that code gets a one-time token, which the device presents when it next checks in. If the owner answers in a browser, they're shown the device and the firmware first, and the device collects that token itself. NOTES.md has the rules.
 
 ## Running it
 Build it with `stet build`, which writes tmp/main. It needs Postgres 14 or later, and any number of copies can share one database.
@@ -38,7 +38,7 @@ Set `code` to the one in the server's log. Then approve as the owner, and check 
     token=$(curl -s $url/downgrades/1/approval --json "{\"code\": \"$code\"}" | field token)
     curl $url/check-ins -H "Authorization: Bearer $key" --json "{\"floor\": 7, \"security_counter\": 40, \"token\": \"$token\"}"
 
-Or open `http://127.0.0.1:8080/approve/1` and approve there, and have the device collect the token that it then presents:
+Or open `http://127.0.0.1:8080/approve/1`, enter the code and approve there, and have the device collect the token that it then presents:
 
     token=$(curl -s -X POST $url/token-collections -H "Authorization: Bearer $key" | field token)
 
@@ -59,8 +59,8 @@ Staff send the token from their login as a bearer token, and devices send their 
 | Technician | `GET /releases`, `GET /devices/:serial`, `GET /devices/:serial/history` | |
 | Technician | `POST /devices/:serial/downgrades` | `release`, by its number |
 | Technician | `DELETE /devices/:serial/downgrades` | None. It closes the device's waiting requests, and cancels its unspent tokens |
-| Anyone | `GET /approve/:id` | None. It's a page with a form, and the same for every id |
-| Owner | `POST /approve/:id` | That form's `code`, and `answer` (`approve` or `decline`). The reply is a page, even if it's a refusal, and never has the token |
+| Anyone | `GET /approve/:id` | None. It's a page that asks for the code, and the same for every id |
+| Owner | `POST /approve/:id` | A form with `code`, and `answer` (`look`, `approve` or `decline`). `look` changes nothing, and shows the device, the release, the oldest firmware that it may install now and the buttons. The reply is a page, even if it's a refusal, and never has the token |
 | Owner | `POST /downgrades/:id/approval` | `code`. The mail has the id. The reply has the `token`, and its end as `expires_at` |
 | Device | `POST /check-ins` | `floor`, `security_counter`, and `token` if it has one |
 | Device | `POST /token-collections` | None. The reply has `token`, `release`, `security_counter` and `expires_at`, or is 204 if no token is waiting |
@@ -75,6 +75,7 @@ A check-in's reply has `"token_waiting": true` if it leaves a token from the pag
 - **A counter that's lower than the token's is refused,** as `counter_behind`, and the token isn't spent. If the record is too high, an admin has to correct it, and the owner then needs a new token.
 - **Check-ins aren't numbered,** so a late one looks like an upgrade. It puts the recorded floor back up until another token lowers it, and it can raise a counter that was just corrected. A device that goes back and upgrades again, with no check-in between, can repeat its honored check-in for a day and be told `honored` again.
 - **A check-in that's turned away unread reports nothing.** That's one with a bad key or body, a reused idempotency key, or over its rate. A higher counter in it kills no token.
+- **An owner enters their code before they see the request,** since anyone can guess a link. The page that they then see isn't updated, but their answer is checked afresh.
 - **Staff aren't told whether a mail arrived.** They get 202 even if it bounces or is never sent.
 - **The owner carries a token from the JSON route to the device,** before it expires. It's shown once and can't be collected, so a lost one takes a new request.
 - **Whoever has a device's key can collect its token.** A new owner leaves the key working, so replace it if the last one may have a copy.
@@ -111,8 +112,10 @@ That the routes call those functions with the right values, and what they reply,
 
 **Routes.**
 - The function that checks an owner's address only gives back a spelling that's valid for mail.
-- Every approval or decline has its code checked, and if that check refuses, the route fails with that same refusal. A refusal's page has the status that its JSON would.
-- Declining on the page never issues a token. The compiler checks that the handler that shows the form doesn't use the database.
+- Every approval or decline has its code checked, and if that check refuses, its transaction fails with that same refusal. An answer on the page only succeeds by using the code that was sent, for the request in its address. A refusal's page has the status that its JSON would.
+- Looking or declining on the page never issues a token. The compiler checks that the handler that asks for the code doesn't use the database.
+- A look only fetches a request's details once the code has been accepted for that same request. It ends no code and changes no device or request, and the compiler checks that it commits nothing to the database.
+- The function that decides whether Approve is offered says so exactly when the release isn't revoked and is below the recorded floor, and gives revocation as the reason whenever that applies. That the page follows it is only tested.
 - Only logging in, the page, approving and `/healthz` are open to strangers. Every route that writes needs an admin, apart from logging in or out, changing one's password, asking for or cancelling a downgrade, approving, declining, checking in and collecting.
 
 **Admins.** `REMOVE_ADMIN` only removes an admin once the same transaction has found another. Finding them is only tested. No route has the permission that it takes to remove one.
@@ -126,7 +129,8 @@ At each commit, Postgres refuses an update or a delete that would undo a revocat
 - That a code goes only to the owner, expires, and approves only its own request.
 - That the right device, token and release are read and locked, which reason is given for a refusal, and what the history shows. Generated steps on two devices are compared with a plain model, in each reply's status or verdict, both records and every history entry.
 - That only a token's newest text presents it, and that a check-in says `token_waiting` just when a collection would get one.
-- The link and `PUBLIC_URL`, what each page says, that names on it are escaped, and that it has no script, token or code. The tests read the pages' HTML, and no browser has shown them.
+- The link and `PUBLIC_URL`, what each page says, that names on it are escaped, and that it has no script or token. Only a look's page has a code, which is the one just entered, and it's sent with `no-store`. The tests read the pages' HTML, and no browser has shown them.
+- That a look shows the record as it stands, that its buttons answer the request that it shows, even with several tabs open, and that Enter in the code field only looks. The tests fill in each page's own form, as a browser would.
 - That a retry is told `honored` again while nothing has changed, and counts as a new check-in after a day, under a new device key or from another device.
 - That no code, token or device key reaches the database, the log, the history or a later reply to staff, on good requests and on bad ones. `SMTP=log` does print codes, so it's only for development.
 - That a wrong code gets the same reply for any request, and that a stranger or a device can't tell that there is one. How long a reply takes isn't compared.
