@@ -84,43 +84,62 @@ A check-in's reply has `"token_waiting": true` if it leaves a token from the pag
 - **Removing an admin doesn't undo what they did.** If you don't trust them, also replace the device keys that they saw, remove the technicians whose passwords they know, and check the owners that they set.
 
 ## What's proved
-**Changes.** These hold for every change that a route makes to a registered device, given the rows that it has read:
-- A token is issued only for a waiting request that has been approved, and not for a revoked release. It records the device's counter at that moment. A change of owner ends every waiting request.
-- A token closes its request, so a request yields at most one. A closed request never comes back, and a waiting one never moves to another release. That trusts Postgres not to give out an id twice.
-- A token is spent at most once, and only while the device's counter and owner haven't changed since its issue and its release isn't revoked. An owner who gets a device back counts as another change, and so does a counter that's corrected back.
-- The recorded counter only falls in a correction, which takes an admin. A token that's been spent or cancelled, or killed by a higher counter, a correction or a new owner, stays dead whatever follows.
-- A token's release, counter and end never change, and it isn't spent in a transaction that began at or after that end.
-- A token only gets new text if it's from the page and is waiting. It's still the same token, so it's spent at most once however often that happens.
-- Once a token is issued from the page, or any token is spent, every other of the device's from the page is spent or cancelled.
+Read these with "Where the proofs stop", below. A floor or a counter is the one in the service's record, unless it's called *reported*. A token is *spent* when it's first honored.
+
+**Tokens.** These hold for every change that a route makes to a registered device.
+- A token is only issued for a waiting request whose code has been accepted, and never for a revoked release. It records the device's counter at that moment.
+- A request yields at most one token. It never moves to another release, and once it's closed it never comes back. A change of owner closes all of the device's requests.
+- A token is spent at most once, though a retry may be told `honored` again (see Retries).
+- A token isn't spent if its release is revoked, or if it had expired when the check-in's transaction began.
+- A token dies for good when it's spent or cancelled, when the counter rises or is corrected, or when the device changes hands. Putting the counter or the owner back doesn't revive it.
+- A token's release, counter and expiry never change.
 - Spending a token sets the floor to exactly its release, and nothing else lowers the floor.
-- The release, the approval, the new id, the correction and the time that those go by came from the same transaction.
+- Only an admin's correction lowers the counter.
+- Only a waiting token from the page can be collected. However often that happens, it's still one token.
+- An unspent token from the page is cancelled when the device gets a later one from the page, or spends any other.
+- The release, the code and the time that these rules go by are checked in the same transaction as the change.
 
 **Check-ins.**
-- The function that judges a token says `honored` exactly when the token meets those conditions and isn't cancelled, the reported counter equals the token's, and the release is below the reported floor, or equal to it and below the recorded one. Only then does it spend the token, and it records a higher counter either way.
-- A new check-in's token is judged for the device whose key was sent, with the floor and counter that it reported. The answer has that verdict and the saved floor, and both are handed to that device's history.
-- Honoring a token never leaves the floor above the one that the device reported, and a retry is never told `honored` with such a floor.
-- A retry is never sent a saved reply that says `honored`. It's judged again, and is only `honored` if the token is spent, its release isn't revoked or below the recorded floor, and the device has no higher counter, correction or new owner. If it's refused, that's handed to the history too.
-- Any new check-in ends the chance to be told `honored` again for an earlier one, and no later change brings that back.
+- A token is judged for the device whose key was sent, with the floor and counter that it reported. The answer has that verdict and the saved floor, and both are passed to the device's history.
+- The function that judges a token says `honored`, and spends it, exactly when all of these are true:
+  - The token is that device's, it hasn't died or expired, and its release isn't revoked.
+  - The reported counter equals the token's.
+  - The token's release is below the reported floor, or equals that and is below the recorded one.
+- That function takes a higher reported counter even when it refuses the token.
+- `honored` never gives a device a higher floor than it reported, even in a retry.
 
-**Declining, cancelling and collecting.**
-- The function that declines closes just the request whose code was entered, whatever its release, and leaves the tokens and the device's record alone.
-- The function that cancels leaves no waiting request and no token that's neither spent nor cancelled, and doesn't change whether a redemption still stands for a retry.
-- The function that says whether a token is waiting says so exactly when it's from the page and meets the conditions for `honored` with the recorded floor and counter.
-- A collection only locks or changes the device whose key was sent, and the compiler checks that no other route calls the function that gives a token new text.
+**Retries.**
+- A saved reply that says `honored` is never just sent again. The retry is judged afresh, and a refusal is passed to the history.
+- It's only told `honored` if its token is spent, and the token's release isn't revoked or below the floor. The device must have had no higher counter, correction or new owner since.
+- Once a later check-in from the device has been saved, the retry is never told `honored` again.
 
-That the routes call those functions with the right values, and what they reply, is only tested.
+**Owners' answers.**
+- Every approval or decline has its code checked, and fails with that check's refusal if there is one. On the page, the check is given the code that was entered and the request in the page's address.
+- A look only fetches the details once its code has passed such a check. It uses up no code, and saves nothing.
+- Looking or declining never issues a token. The page that asks for the code is made without the database.
+- A refusal on the page has the same status as it would in JSON.
 
-**Routes.**
-- The function that checks an owner's address only gives back a spelling that's valid for mail.
-- Every approval or decline has its code checked, and if that check refuses, its transaction fails with that same refusal. An answer on the page only succeeds by using the code that was sent, for the request in its address. A refusal's page has the status that its JSON would.
-- Looking or declining on the page never issues a token. The compiler checks that the handler that asks for the code doesn't use the database.
-- A look only fetches a request's details once the code has been accepted for that same request. It ends no code and changes no device or request, and the compiler checks that it commits nothing to the database.
-- The function that decides whether Approve is offered says so exactly when the release isn't revoked and is below the recorded floor, and gives revocation as the reason whenever that applies. That the page follows it is only tested.
-- Only logging in, the page, approving and `/healthz` are open to strangers. Every route that writes needs an admin, apart from logging in or out, changing one's password, asking for or cancelling a downgrade, approving, declining, checking in and collecting.
+**Access.**
+- Strangers can only reach logging in, the owner's page, approving and `/healthz`.
+- Every route that writes needs an admin, except logging in or out, changing one's password, asking for or cancelling a downgrade, an owner's answer, checking in and collecting.
+- A collection only changes the device whose key was sent, and no other route collects a token.
+- No route has the permission to remove an admin. `REMOVE_ADMIN` only removes one once it has found another. Finding them is only tested.
 
-**Admins.** `REMOVE_ADMIN` only removes an admin once the same transaction has found another. Finding them is only tested. No route has the permission that it takes to remove one.
+**Single steps.** Each of these is proved of one function. That the routes call it with the right values, and follow its answer, is only tested.
+- Declining closes just that request, whatever has become of its release. It leaves the tokens and the device's record alone.
+- Cancelling closes every waiting request, and cancels every unspent token. It doesn't change what a retry is told.
+- A token is *waiting* exactly when it's from the page, and would be honored with the recorded floor and counter.
+- Approve is offered exactly when the release isn't revoked and is below the floor. If it's revoked, that's the reason given.
+- An owner's address is refused unless it's valid for mail, in the spelling that's to be saved. That's checked on every call.
 
-The proofs stop at SQL and at Stet's libraries. They don't show which rows a statement reads or writes, that a code or a key is checked correctly, or that a retry is recognized as one. They also don't cover registering a device, the line that hands a new check-in to be judged, or writing an answer as JSON and reading a saved one back.
+**Where the proofs stop.** They trust Stet's libraries, and that Postgres never gives out an id twice. These are only tested:
+- **That a code works only for the request that it was mailed for.** The proofs show that a code is checked, but not what the check accepts.
+- **That what a check-in reports is saved in its device's record.** It has to be, before a higher counter kills a token or a later check-in ends a retry.
+- That a key, a password or a session is checked correctly, who counts as an admin, and that a device's key opens no staff route.
+- Which rows a SQL statement reads or writes. So the rules above hold for the rows that were read, and the history is only proved to be given an entry.
+- That a new token gets the right expiry, and is marked as from the page just when it was approved there.
+- That a retry is told apart from a new check-in, and that a new one is handed on to be judged.
+- Registering a device, what a page says, and writing a reply as JSON or reading a saved one back.
 
 ## What the database checks
 At each commit, Postgres refuses an update or a delete that would undo a revocation, remove or rename a release, change or remove a history entry, change a waiting request, remove a token, change its terms, change a spent or cancelled one, or give new text to one from the JSON route. These are checks at run time, and not proofs. They cover other programs too, but not someone who can truncate or alter the tables.
