@@ -32,3 +32,25 @@ README.md or NOTES.md allows each of these. I saw each happen, and each could hu
 
 ### Also noticed
 Under the random load with nothing killed, about one call in 200 got 503. The log showed deadlocks on the table of codes, and Postgres errors in `CreatePredicateLock`. No rule was broken, and 48 callers at once on separate devices got no errors.
+
+## 2027-01-07, at dc9e799
+No new bug. The code is the same as in the review above, so its bug and its gaps are still open.
+
+### What I tried
+I ran the built server on Postgres, with a local TLS mail relay, and looked where that review didn't. Again no browser was at hand.
+- A device's key revoked, and a technician or an admin removed, while their request's body was still arriving. All 12 calls got 401. An admin who kept adding technicians added none once removed.
+- Staff named by email address, a technician's name as `ADMIN_NAME`, a removed admin's name in another case, and a device's key after its admin's new password.
+- The link with tracking parameters and with webmail's headers, the form with stray cookies and credentials, and codes pasted with odd spaces and dashes.
+- Release 0, paging from it to the largest number, an empty token, and the longest serial and non-ASCII release name in a real mail.
+- A relay that was down for 200 s, after which the waiting mail came within two minutes. A code that was already mailed outlived 24 failed tries to send others, and 100 deferred mails held up a good one by under 3 s.
+- A database outage, a restore from a backup, a copy frozen under load, and a revocation while 32 devices with tokens for that release checked in.
+- A whole downgrade for each of 400 devices, 32 at a time. All were honored, with no errors.
+- Staff's writes repeated under one idempotency key.
+
+### For the owner to decide
+The documents don't rule these out. I saw each happen.
+1. **Restoring a backup brings dead tokens and codes back.** I took a `pg_dump`, spent a token, revoked release 4, and sold a device that had a request for 4. After a plain `pg_restore`, the token was `honored` a second time, and the former owner's code approved the revoked release. README.md says nothing about restores. It could say to repeat later revocations and sales, to cancel open downgrades, and to end the codes as `stet doc SQL-OPERATIONS.backups` shows.
+2. **A retried ask undoes a decline or a cancellation.** `POST /devices/:serial/downgrades` ignores `idempotency-key`, though cancelling honors it. Ask under a key, cancel or have the owner decline, and repeat that ask: it opens a new request and mails a code, which got a token that was `honored`. After a sale, the repeat mails the new owner. Each still needs the owner's approval.
+3. **`/healthz` says `ok` while the database can't be reached.** Check-ins, owners' answers and staff's calls all got 503 meanwhile, so a monitor or a load balancer that goes by it sees nothing wrong.
+4. **The limit of five mails doesn't protect an owner's inbox.** It's for each request, so asking and cancelling in turn sent one owner 50 mails in a row for one device and release. It takes a technician's account.
+5. **A release's name can tell an owner nothing.** A name of one space is accepted, and the page then shows a blank as the firmware that the device would go back to. With a release named `9` and a floor of 9 that no release has, it shows 9 for both. A name can't be changed.
