@@ -247,6 +247,19 @@ fn keep_rules<T: Owned>(
     }
   }
 
+  // If an owner's request closes without a token, as when they decline it, no earlier token for
+  // that release can still be spent. A change of owner kills those in its own way.
+  claim every hash: Text {
+    if succeeds
+        and state.tokens.get(hash) is some(token)
+        and (old state).requests.has(token.release)
+        and not state.requests.has(token.release)
+        and state.device.owner_changes == (old state).device.owner_changes
+        and not (any issued: Text { is_newly_issued(old state, state, issued) }) {
+      token.is_spent or token.is_cancelled
+    }
+  }
+
   // Only spending a token lowers the floor.
   claim if state.device.floor < (old state).device.floor {
     any hash: Text { is_newly_spent(old state, state, hash) }

@@ -49,6 +49,7 @@ type Step =
   | enter(Age, Way)
   | ask_and_enter(Target)
   | ask_and_approve(Target)
+  | ask_and_decline(Target)
   | collect
   | collect_and_present
   | present(Age, Drift)
@@ -219,7 +220,11 @@ fn Device.enter(edit self, maker: Maker, age: Age, way: Way) {
   }
 
   if way == :approve { @cancel_those_from_page() }
-  if way != :decline {
+  if way == :decline {
+    for edit token in @tokens {
+      if token.release == code.release { token.was_cancelled = true }
+    }
+  } else {
     @tokens.push(Token {
       text,
       is_from_page: is_on_page,
@@ -353,6 +358,11 @@ fn Device.check_in(edit self, maker: Maker, floor: Int, counter: Int, token: Tex
   @send(maker, sent)
 }
 
+// This shows a token that should have died, even if no step presented it.
+fn Device.present_every_text(edit self, maker: Maker) {
+  for text in copy @texts { @check_in(maker, @floor, @counter, text) }
+}
+
 fn Device.transfer(edit self, maker: Maker, owner: Owner) {
   expect set_owner(maker.admin, @serial, owner.address).status() == 204
   if owner == @owner { return }
@@ -388,6 +398,10 @@ fn take_step(edit maker: Maker, edit device: Device, edit other: Device, step: S
     :ask_and_enter(target) | :ask_and_approve(target) => {
       device.ask(edit maker, target.number)
       device.enter(maker, 0, if step is :ask_and_approve(_) { :approve } else { :as_json })
+    }
+    :ask_and_decline(target) => {
+      device.ask(edit maker, target.number)
+      device.enter(maker, 0, :decline)
     }
     :collect => device.collect(maker)
     :collect_and_present => {
@@ -474,6 +488,8 @@ fn compare(steps: [(Unit, Step)]) {
     }
   }
 
+  first.present_every_text(maker)
+  second.present_every_text(maker)
   for device in [first, second] {
     page = maker.tess.get("/devices/{device.serial}/history")
     expect json.decode<List<Entry>>(page.json_at("items")) == device.history
