@@ -97,6 +97,7 @@ Read these with "Where the proofs stop", below. A floor or a counter is the one 
 - Only an admin's correction lowers the counter.
 - Only a waiting token from the page can be collected. However often that happens, it's still one token.
 - An unspent token from the page is cancelled when the device gets a later one from the page, or spends any other.
+- When a request closes without a token, as in a decline, the device's unspent tokens for that release are cancelled. A change of owner kills them instead.
 - The release, the code and the time that these rules go by are checked in the same transaction as the change.
 
 **Check-ins.**
@@ -126,7 +127,7 @@ Read these with "Where the proofs stop", below. A floor or a counter is the one 
 - No route has the permission to remove an admin. `REMOVE_ADMIN` only removes one once it has found another. Finding them is only tested.
 
 **Single steps.** Each of these is proved of one function. That the routes call it with the right values, and follow its answer, is only tested.
-- Declining closes just that request, whatever has become of its release. It leaves the tokens and the device's record alone.
+- Declining closes just that request, whatever has become of its release, and cancels just that release's unspent tokens. It leaves the device's record alone.
 - Cancelling closes every waiting request, and cancels every unspent token. It doesn't change what a retry is told.
 - A token is *waiting* exactly when it's from the page, and would be honored with the recorded floor and counter.
 - Approve is offered exactly when the release isn't revoked and is below the floor. If it's revoked, that's the reason given.

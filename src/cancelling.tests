@@ -136,7 +136,7 @@ test "nothing else that an owner answers cancels a token from the page" {
     world = set_up()
     world.approve_on_page(5)
     _ = world.new_token(5)
-    expect mailed_code(world.tess, 5).answer("decline").status() == 200
+    expect mailed_code(world.tess, 3).answer("decline").status() == 200
     refused = mailed_code(world.tess, 3)
     _ = helpers.revoke_release(world.admin, 3)
     expect refused.answer("approve").status() == 409

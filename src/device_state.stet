@@ -187,7 +187,8 @@ fn State.cancel_page_tokens(edit self) {
   }
 }
 
-// Closes the request whose code was entered, whatever has become of its release.
+// Closes the request whose code was entered, whatever has become of its release, and cancels that
+// release's unspent tokens.
 pub fn State.decline(edit self, approval: Approval, release: Int) {
   claim succeeds == ((old @requests).get(release) == some(Request { id: approval.request_id }))
   claim if succeeds {
@@ -196,10 +197,24 @@ pub fn State.decline(edit self, approval: Approval, release: Int) {
     }
   }
 
-  claim identical(@tokens, old @tokens) and @device == old @device
+  claim @device == old @device
+  claim every hash: Text {
+    @tokens.get(hash)
+      == if (old @tokens).get(hash) is some(token)
+          and succeeds
+          and token.release == release
+          and not token.is_spent {
+            some(Token { ..token, is_cancelled: true })
+          } else {
+            (old @tokens).get(hash)
+          }
+  }
 
   request = @requests.swap_remove(release) else fail request_closed()
   if request.id != approval.request_id { fail request_closed() }
+  for _, edit token in @tokens {
+    if token.release == release and not token.is_spent { token.is_cancelled = true }
+  }
 }
 
 // Closes every waiting request, and cancels every unspent token.
