@@ -49,7 +49,7 @@ None.
 - Looking offers Approve and Decline. If the release is revoked, or else isn't below the floor, it says so and offers only Decline, still with 200. A request that was cancelled, or whose device has changed hands, gets 409 and is said to be closed, with no details and neither button.
 - The page that offers those buttons holds the code that was just entered, in a hidden field, so that the owner types it once. No other page has it, and no cache may keep that one.
 - Approving on the page has the JSON route's checks and statuses, whatever was shown before, and an answer needs no look first. An `answer` other than `approve`, `decline` or `look` gets 400, and uses no code.
-- Declining takes a right code, and works even if the release is revoked or isn't below the floor. It closes that request, ends its codes and cancels the device's unspent tokens for that release, of both kinds. The history gets only `declined`. Requests and tokens for other releases stay, and spent tokens and their retries are unaffected.
+- Declining takes a right code, and works even if the release is revoked or isn't below the floor. It closes that request, ends its codes and cancels the device's unspent tokens for that release, of both kinds. The history gets only `declined`. Requests and tokens for other releases stay, and spent tokens and their retries are unaffected. A decline that an older build recorded counts too, from the upgrade on.
 - Staff aren't told whether a mail arrived. They get 202 and the history says `requested`, even if it bounces or is never sent.
 - A token from the JSON route is shown to the owner once, in the reply to their code, and is never collected. They carry it to the device, and need a new request if they lose it or that reply.
 - A token from the page is never shown to the owner. It's *waiting* whenever a check-in with the recorded floor and counter would have it honored, and a new check-in that leaves one waiting is told `token_waiting`. That's the first that a device learns of a downgrade.

@@ -159,5 +159,19 @@ pub Migrations is db.Schema {
       "token",
       "new.is_from_page = old.is_from_page and (new.is_from_page or new.collected_hash is null)",
     ),
+
+    // In an older build, declining a release left the tokens that had been approved for it.
+    db.step(
+      "cancel_declined_tokens",
+      """
+        update token set is_cancelled = true
+        where not is_spent and not is_cancelled and exists (
+          select from event issued
+          join event declined on declined.serial = issued.serial and declined.id > issued.id
+          where issued.serial = token.serial and issued.request_id = token.request_id
+            and issued.kind = 'token_issued'
+            and declined.kind = 'declined' and declined.release = token.release)
+        """,
+    ),
   ]
 }
