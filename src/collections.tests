@@ -178,3 +178,39 @@ test "whatever fails in a collection, the device can collect again and be honore
     expect collect(world.device).status() == 204
   })
 }
+
+test "a device whose counter is behind is told of its token until it has collected it" {
+  with_server(() => {
+    world = set_up()
+    device = new_device(world.admin, "S-2", "ann@example.com", counter: 400)
+    expect mailed_code(world.tess, 5, "S-2").answer("approve").status() == 200
+    for _ in 0..2 {
+      expect check_in(device).body == `{"floor":7,"token_waiting":true}`
+    }
+
+    expect present(device, collect(device).text_at("token")).body
+      == `{"floor":7,"verdict":"counter_behind"}`
+    expect check_in(device).body == `{"floor":7}`
+    expect history_of(world.tess, "S-2")[4..] == ["token_collected", "token_presented"]
+
+    expect check_in(device, counter: 400).body == `{"floor":7,"token_waiting":true}`
+    expect present(device, collect(device).text_at("token"), counter: 400).body
+      == `{"floor":5,"verdict":"honored"}`
+  })
+}
+
+test "a device whose floor is below the release is told of its token until it has collected it" {
+  with_server(() => {
+    world = set_up()
+    world.approve_on_page(5)
+    expect check_in(world.device, floor: 3).body == `{"floor":7,"token_waiting":true}`
+    expect present(world.device, collect(world.device).text_at("token"), floor: 3).body
+      == `{"floor":7,"verdict":"not_below_floor"}`
+    expect check_in(world.device, floor: 3).body == `{"floor":7}`
+    expect collect(world.device).status() == 200
+
+    expect check_in(world.device, floor: 5).body == `{"floor":7,"token_waiting":true}`
+    expect present(world.device, collect(world.device).text_at("token"), floor: 5).body
+      == `{"floor":5,"verdict":"honored"}`
+  })
+}
