@@ -214,3 +214,28 @@ test "a device whose floor is below the release is told of its token until it ha
       == `{"floor":5,"verdict":"honored"}`
   })
 }
+
+test "a device that does as it's told comes to rest, whatever it reports" {
+  // These are around the token's release, 5, and the record's floor of 7 and counter of 40.
+  (floor, counter) = (each(4..9), each(39..42))
+  with_server(() => {
+    world = set_up()
+    world.approve_on_page(5)
+    var reply = check_in(world.device, floor, counter)
+    if reply.contains("token_waiting") {
+      reply = present(world.device, collect(world.device).text_at("token"), floor, counter)
+    }
+
+    expect not reply.contains("token_waiting")
+    expect not check_in(world.device, floor, counter).contains("token_waiting")
+
+    // Support can see what came of the approval.
+    outcome: Text = match counter {
+      39 => "counter_behind"
+      40 => if floor < 5 { "not_below_floor" } else { "honored" }
+      else => "advanced"
+    }
+
+    expect world.outcomes().has(outcome)
+  })
+}

@@ -257,6 +257,12 @@ fn Device.find_waiting(self, maker: Maker) -> Int? {
   )
 }
 
+// A token from the page has no text until it's first collected.
+fn Device.tells_of_token(self, maker: Maker, body: CheckIn) -> Bool {
+  token = @tokens[@find_waiting(maker) else return false]
+  token.text is none or @verdict(maker, token, body) == "honored"
+}
+
 fn Device.collect(edit self, maker: Maker) {
   reply = collect(@client)
   at = @find_waiting(maker) else {
@@ -342,7 +348,11 @@ fn Device.send(edit self, maker: Maker, sent: Sent) {
   } else {
     @newest_key = sent.key
     answer = @first_answer(maker, sent.body)
-    if @find_waiting(maker) is none { answer } else { Answer { ..answer, token_waiting: true } }
+    if @tells_of_token(maker, sent.body) {
+      Answer { ..answer, token_waiting: true }
+    } else {
+      answer
+    }
   }
 
   expect under_key(@client, sent.key).post("/check-ins", json.encode(sent.body)).body
