@@ -52,7 +52,7 @@ None.
 - Declining takes a right code, and works even if the release is revoked or isn't below the floor. It closes that request, ends its codes and cancels the device's unspent tokens for that release, of both kinds. The history gets only `declined`. Requests and tokens for other releases stay, and spent tokens and their retries are unaffected. A decline that an older build recorded counts too, from the upgrade on.
 - Staff aren't told whether a mail arrived. They get 202 and the history says `requested`, even if it bounces or is never sent.
 - A token from the JSON route is shown to the owner once, in the reply to their code, and is never collected. They carry it to the device, and need a new request if they lose it or that reply.
-- A token from the page is never shown to the owner. It's *waiting* whenever a check-in with the recorded floor and counter would have it honored, and a new check-in that leaves one waiting is told `token_waiting`. That's the first that a device learns of a downgrade.
+- A token from the page is never shown to the owner. It's *waiting* whenever a check-in with the recorded floor and counter would have it honored, and until it's first collected, a new check-in that leaves it waiting is told `token_waiting`. That's the first that a device learns of a downgrade. From then on, a new check-in is only told so if the token would also be honored with the floor and counter that it reported.
 - A device can collect a token as often as it's waiting. Each time, even under the same idempotency key, it gets new text, any earlier text becomes `unknown_token`, and the history gets `token_collected`. The token's counter and end stay those of its approval.
 - A collection isn't a check-in: it reports nothing, and doesn't end the chance to retry one.
 - A check-in that's retried within a day, with the same device key and idempotency key, gets its first reply again, with `token_waiting` as it was then, and changes nothing. But `honored` is only repeated until the device sends another check-in, changes hands or has its counter corrected, or the release is revoked. Otherwise the retry gets `already_used`, which goes in the history. Expiry doesn't affect a retry.

@@ -68,7 +68,7 @@ Staff send the token from their login as a bearer token, and devices send their 
 
 A check-in with a token gets 200 and a `verdict`. **A device may lower its floor only if that's `honored`,** and only to the `floor` in that reply. In any other reply, `floor` is just the service's record. The other verdicts are `unknown_token`, `already_used`, `owner_changed`, `counter_corrected`, `counter_advanced`, `release_revoked`, `expired`, `cancelled`, `counter_behind` and `not_below_floor`, and the first that applies is given. So that a lost reply doesn't cost it the token, a device should send a new `idempotency-key` header with each check-in, and the same one when it retries. It should retry before it sends any other check-in, since that ends the chance. Once it has the reply, it should check in again, so that nobody can repeat it.
 
-A check-in's reply has `"token_waiting": true` if it leaves a token from the page that would be honored with the recorded floor and counter. The device should then collect it, and present it in a new check-in. If a collection's reply is lost, it can collect again, and only the newest text works. A later approval on the page cancels such a token, and so does honoring any other.
+A check-in's reply has `"token_waiting": true` if it leaves a token from the page that would be honored with the recorded floor and counter. The device should then collect it, and present it in a new check-in. Once it's been collected, a reply only says so if it would also be honored with the floor and counter which that check-in reported. So a device that can't use its token leaves one refusal in the history and stops, and the token stays unspent. If a collection's reply is lost, it can collect again, and only the newest text works. A later approval on the page cancels such a token, and so does honoring any other.
 
 ## Limits
 - **A floor may drop past a revoked release.** Only a token's own release is checked, so with release 5 revoked, a token for 3 leaves the device able to install 5. A token for 5 is refused, even one that was issued before.
@@ -130,6 +130,7 @@ Read these with "Where the proofs stop", below. A floor or a counter is the one 
 - Declining closes just that request, whatever has become of its release, and cancels just that release's unspent tokens. It leaves the device's record alone.
 - Cancelling closes every waiting request, and cancels every unspent token. It doesn't change what a retry is told.
 - A token is *waiting* exactly when it's from the page, and would be honored with the recorded floor and counter.
+- A waiting token is announced to a check-in exactly when it has never been collected, or would be honored with the reported floor and counter.
 - Approve is offered exactly when the release isn't revoked and is below the floor. If it's revoked, that's the reason given.
 - An owner's address is refused unless it's valid for mail, in the spelling that's to be saved. That's checked on every call.
 
@@ -148,7 +149,7 @@ At each commit, Postgres refuses an update or a delete that would undo a revocat
 ## What's only tested
 - That a code goes only to the owner, expires, and approves only its own request.
 - That the right device, token and release are read and locked, which reason is given for a refusal, and what the history shows. Generated steps on two devices are compared with a plain model, in each reply's status or verdict, both records and every history entry.
-- That only a token's newest text presents it, and that a check-in says `token_waiting` just when a collection would get one.
+- That only a token's newest text presents it, that a check-in only says `token_waiting` when a collection would get one, and that a device which follows its replies comes to rest.
 - The link and `PUBLIC_URL`, what each page says, that names on it are escaped, and that it has no script or token. Only a look's page has a code, which is the one just entered, and it's sent with `no-store`. The tests read the pages' HTML, and no browser has shown them.
 - That a look shows the record as it stands, that its buttons answer the request that it shows, even with several tabs open, and that Enter in the code field only looks. The tests fill in each page's own form, as a browser would.
 - That a retry is told `honored` again while nothing has changed, and counts as a new check-in after a day, under a new device key or from another device.

@@ -42,8 +42,9 @@ data CheckIn is Json { floor: ReleaseNumber, security_counter: Counter, token: T
 data Answer is Json { floor: Int, verdict: Verdict? = none, token_waiting: Bool? = none }
 
 // The reply leaves the field out unless it's true.
-fn token_waiting(edit tx: Tx, saved: State) -> Bool? {
-  if collections.find_waiting(edit tx, saved) is none { none } else { true }
+fn token_waiting(edit tx: Tx, saved: State, report: Report) -> Bool? {
+  waiting = try collections.find_waiting(edit tx, saved)
+  if saved.announces(waiting.hash, waiting.release, waiting.now, report) { true } else { none }
 }
 
 fn Answer.to_response(self) -> Response { http.json(200, json.encode(self)) }
@@ -125,7 +126,7 @@ fn take_check_in(edit tx: Tx, caller: CallingDevice, sent: CheckIn) -> Answer {
     history.record(edit tx, serial, saved.device, Event { kind: :advanced })
   }
 
-  Answer { floor: saved.device.floor, token_waiting: token_waiting(edit tx, saved) }
+  Answer { floor: saved.device.floor, token_waiting: token_waiting(edit tx, saved, report) }
 }
 
 fn present_token(edit tx: Tx, serial: Str, report: Report, token: Str) -> Answer {
@@ -159,7 +160,11 @@ fn present_token(edit tx: Tx, serial: Str, report: Report, token: Str) -> Answer
   request_id = saved.tokens.get(hash)?.request_id
   event = Event { kind: :token_presented, request_id, release: release?.number, verdict }
   history.record(edit tx, serial, saved.device, event)
-  Answer { floor: saved.device.floor, verdict, token_waiting: token_waiting(edit tx, saved) }
+  Answer {
+    floor: saved.device.floor,
+    verdict,
+    token_waiting: token_waiting(edit tx, saved, report),
+  }
 }
 
 // The report isn't taken again, since it's from before the downgrade and would undo that in the

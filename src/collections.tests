@@ -95,7 +95,7 @@ test "a collected token ends TOKEN_SECONDS after its approval" {
   })
 }
 
-test "whether a token is waiting goes by the record, and a retry gets its first reply" {
+test "a token that's not yet collected is announced by the record, and a retry gets its first reply" {
   with_server(() => {
     world = set_up()
     (early, late) = (under_key(world.device, "early"), under_key(world.device, "late"))
@@ -106,7 +106,7 @@ test "whether a token is waiting goes by the record, and a retry gets its first 
 
     token = collect(world.device).text_at("token")
     expect present(world.device, token, counter: 39).body
-      == `{"floor":7,"verdict":"counter_behind","token_waiting":true}`
+      == `{"floor":7,"verdict":"counter_behind"}`
     expect present(world.device, token, counter: 41).body
       == `{"floor":7,"verdict":"counter_advanced"}`
     expect check_in(late, 3, 39).body == `{"floor":7,"token_waiting":true}`

@@ -290,6 +290,26 @@ pub fn State.is_waiting(self, hash: Str, release: Release, now: Moment) -> Bool 
     and token.verdict(@device, as_recorded, release.is_revoked, now) == :honored
 }
 
+// Whether the check-in that reported this is told of the token. Until it's first collected, it's
+// enough that it's waiting, so that a device that can't use it leaves one refusal in the history.
+// After that it has to work for this report, or the device would collect and present it forever.
+pub fn State.announces(self, hash: Str, release: Release, now: Moment, report: Report) -> Bool {
+  // A report that's been taken is never above the record. The last two conditions are those on the
+  // report in `redeem`'s first claim.
+  claim if report.security_counter <= @device.security_counter {
+    result
+      == (@is_waiting(hash, release, now)
+        and @tokens.get(hash) is some(token)
+        and (token.collected_hash is none
+          or (report.security_counter == token.security_counter and token.release <= report.floor)))
+  }
+
+  if not @is_waiting(hash, release, now) { return false }
+  token = @tokens[hash]
+  token.collected_hash is none
+    or token.verdict(@device, report, release.is_revoked, now) == :honored
+}
+
 // Gives a waiting token new text, in place of any that it had.
 pub fn State.collect(edit self, hash: Str, release: Release, now: Moment, collected_hash: Str) {
   claim @device == old @device and identical(@requests, old @requests)
