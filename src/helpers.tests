@@ -24,6 +24,19 @@ pub fn with_server_on(migrations: [db.Step], inserts: [Sql], scene: fn()) {
   test_db.run(main.main, migrations, settings: settings, inserts: inserts, scene)
 }
 
+// Takes README.md's steps for restoring, as if from a backup that was taken just now.
+pub fn restore() {
+  scenarios.send_sigterm()
+  mark_as_restored()
+  scenarios.start([])
+}
+
+pub fn mark_as_restored() {
+  with db.Pool = db.new_pool(), db.Db = test_db.of_scene() {
+    db.transaction(tx => tx.execute("update st_origin set is_copy = true"))
+  }
+}
+
 pub fn try_login(name: Str, password: Str) -> Reply {
   anonymous().post("/login", json.object().put("name", name).put("password", password).finish())
 }

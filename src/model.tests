@@ -2,7 +2,7 @@
 // and tokens dead as things happen. It compares every reply, both devices' records and their whole
 // histories. The model calls none of the server's code.
 import json { Json }
-import server/scenarios { TestClient, move_clock }
+import server/scenarios { TestClient, move_clock, start }
 import ./browser
 import ./helpers {
   cancel_downgrades, collect, enter_code, issue_key, post_form, mailed_code, new_device,
@@ -67,6 +67,8 @@ type Step =
   | cancel
   | revoke(Target)
   | replace_key
+  | restart
+  | restore
   | pass_an_hour
   | pass_a_day
   | pass_a_week
@@ -399,6 +401,23 @@ fn Device.cancel(edit self, maker: Maker) {
   @record(Entry { kind: "cancelled", staff_name: "tess" })
 }
 
+// A copy only forgets how many mails it has sent.
+fn Device.restart(edit self) {
+  for _, edit request in @waiting { request.mails = 0 }
+}
+
+fn Device.restore(edit self) {
+  @waiting.clear()
+  for edit code in @codes { code.is_ended = true }
+  for edit token in @tokens { token.was_cancelled = true }
+  @newest_key = ""
+}
+
+fn Maker.sign_in_again(edit self) {
+  @admin = signed_in("admin")
+  @tess = signed_in("tess")
+}
+
 fn take_step(edit maker: Maker, edit device: Device, edit other: Device, step: Step) {
   (floor, counter) = (device.floor, device.counter)
   match step {
@@ -442,11 +461,21 @@ fn take_step(edit maker: Maker, edit device: Device, edit other: Device, step: S
       device.answers.clear()
       device.record(Entry { kind: "key_issued", staff_name: "admin" })
     }
+    :restart => {
+      start([])
+      device.restart()
+      other.restart()
+    }
+    :restore => {
+      helpers.restore()
+      maker.sign_in_again()
+      device.restore()
+      other.restore()
+    }
     :pass_an_hour | :pass_a_day | :pass_a_week => {
       passed = if step is :pass_a_week { 169h } else if step is :pass_a_day { 25h } else { 61m }
       move_clock(passed)
-      maker.admin = signed_in("admin")
-      maker.tess = signed_in("tess")
+      maker.sign_in_again()
       device.age(passed)
       other.age(passed)
     }
@@ -548,4 +577,17 @@ test "a request is shown as it stands" {
     ]
     compare(changes.flat_map(step => [(Unit.first, step), (Unit.first, Step.look(0))]))
   })
+}
+
+// Nor do they often try everything that a device has, just after the server has stopped.
+test "a restore ends everything that was open, and a restart ends nothing" {
+  stop = each(Step.restore, Step.restart)
+  next = each(
+    Step.retry_the_honored_one,
+    Step.look(0),
+    Step.enter(0, :as_json),
+    Step.collect_and_present,
+    Step.ask_and_enter(:oldest),
+  )
+  with_server(() => compare([(:first, stop), (:second, next), (:second, :restart)]))
 }
