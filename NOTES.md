@@ -24,6 +24,7 @@ None.
 18. The device and the release that I'm shown are the ones that my answer applies to.
 19. Until I answer, my request and its codes stay as they were.
 20. Once I've declined a release, no token that I approved for it earlier is ever spent.
+21. A restore that follows README.md brings no token, request or code back to life.
 
 ## Other rules
 - There's one line of firmware: one service has one maker and one series of releases, which fits all of its devices.
@@ -55,7 +56,8 @@ None.
 - A token from the page is never shown to the owner. It's *waiting* whenever a check-in with the recorded floor and counter would have it honored, and until it's first collected, a new check-in that leaves it waiting is told `token_waiting`. That's the first that a device learns of a downgrade. From then on, a new check-in is only told so if the token would also be honored with the floor and counter that it reported.
 - A device can collect a token as often as it's waiting. Each time, even under the same idempotency key, it gets new text, any earlier text becomes `unknown_token`, and the history gets `token_collected`. The token's counter and end stay those of its approval.
 - A collection isn't a check-in: it reports nothing, and doesn't end the chance to retry one.
-- A check-in that's retried within a day, with the same device key and idempotency key, gets its first reply again, with `token_waiting` as it was then, and changes nothing. But `honored` is only repeated until the device sends another check-in, changes hands or has its counter corrected, or the release is revoked. Otherwise the retry gets `already_used`, which goes in the history. Expiry doesn't affect a retry.
+- A check-in that's retried within a day, with the same device key and idempotency key, gets its first reply again, with `token_waiting` as it was then, and changes nothing. But `honored` is only repeated until the device sends another check-in, changes hands or has its counter corrected, or the release is revoked or the database restored. Otherwise the retry gets `already_used`, which goes in the history. Expiry doesn't affect a retry.
+- After a restore, a code from the backup gets 403 `bad_code`. A request's id from after the backup may be given out again, but its old codes don't work for the new request.
 - A request outlasts the account of the technician who made it, since it does nothing until the owner approves.
 - Owners' addresses are ASCII, and ignore case. Giving a device the owner that it has is no change.
 - A serial has 1 to 100 ASCII letters, digits, hyphens, underscores or colons. Devices are never removed.

@@ -42,6 +42,30 @@ Or open `http://127.0.0.1:8080/approve/1`, enter the code and approve there, and
 
     token=$(curl -s -X POST $url/token-collections -H "Authorization: Bearer $key" | field token)
 
+## Restoring a backup
+Take a backup with Postgres's own tools:
+
+    pg_dump -Fc -f backup.dump "$DATABASE_URL"
+
+It has tokens, requests and codes that may have been used or ended since. So take all of these steps **before any copy starts** on it.
+
+1. Stop every copy, and keep anything from starting one.
+2. Set `DATABASE_URL` to a new, empty database that the service's role owns, and restore into that:
+
+       pg_restore --single-transaction --no-owner -d "$DATABASE_URL" backup.dump
+
+3. Mark it as restored. Do this after any other kind of restore too, such as from a snapshot or to a point in time. It has to print `UPDATE 1`:
+
+       psql "$DATABASE_URL" -c "update st_origin set is_copy = true"
+
+4. Start this build or a later one, even if the backup is older. An older build would use up the mark, and leave the tokens alive.
+
+Before it serves, that first start closes every request, ends every code and staff session, and cancels every unspent token. No earlier check-in is told `honored` again. None of this goes in the history, and new downgrades work as usual. An ordinary restart or upgrade ends nothing.
+
+**A restore that skips these steps isn't noticed,** and a token that was spent after the backup can then be honored again.
+
+**Whatever was changed after the backup is lost, and has to be made again.** That includes revocations, sales, corrected counters, replaced or revoked keys, new passwords and removed staff. Make them before anyone asks for a downgrade, since until then a revoked release can be asked for, a former owner is mailed the code, and an old key or password works.
+
 ## Routes
 Staff send the token from their login as a bearer token, and devices send their key. An admin can also do all that a technician can. Lists take `limit`, and the last page's `next` as `after`.
 
@@ -158,6 +182,7 @@ At each commit, Postgres refuses an update or a delete that would undo a revocat
 - That a token ends 14 days or `TOKEN_SECONDS` after its issue, as `expires_at` says, and one from an older build 14 days after the upgrade.
 - That a correction is in the history, and that its route leaves the floor, the key and waiting requests alone.
 - That a removed admin's sessions and password fail on every copy, even for a request whose body is still arriving, that their name isn't added again, and that two copies that start at once leave an admin.
+- That a restore by the steps above ends every request, code, unspent token and retry of `honored`, and that a restart ends none. One test restores a real `pg_dump`, with this page's commands.
 - Sign-in and keys, that each caller has the right role, and that a device's key works on no route but its check-in and its collection.
 - The rate limits, which routes share one, and that a call that's over one saves nothing.
 - Races, crashes and lost replies, in simulation and on two real copies. That includes a late check-in, which puts the recorded floor back up but leaves the token spent.

@@ -173,5 +173,14 @@ pub Migrations is db.Schema {
             and declined.kind = 'declined' and declined.release = token.release)
         """,
     ),
+
+    // These run at the first start on a database that's marked as restored (see README.md), when
+    // the library also ends every code. Whatever was open in the backup may have been ended since.
+    // Unlike a step, one of these is edited when its table changes.
+    db.clear_in_copies("delete from request"),
+    db.clear_in_copies(
+      "update token set is_cancelled = true where not is_spent and not is_cancelled"
+    ),
+    db.clear_in_copies("update device set just_honored = null where just_honored is not null"),
   ]
 }

@@ -17,7 +17,7 @@ pub data Device {
   counter_corrections: Int = 0,
 
   // The hash of the token that it last spent, until it checks in again, changes hands or has its
-  // counter corrected.
+  // counter corrected, or the database is restored.
   just_honored: Text? = none,
 }
 

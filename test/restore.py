@@ -1,6 +1,7 @@
 #!/usr/bin/env python3
-# Backs up a real database, goes on using it, and then restores the backup.
+# Backs up a real database, goes on using it, and then restores the backup as README.md says.
 import subprocess
+from pathlib import Path
 
 from served import PASSWORD, call, kill_both, mailed_codes, must, post_form, start_both, wait_for
 
@@ -37,6 +38,9 @@ def present(serial, token, retry_key=None):
 def histories():
     return [must(200, 0, "GET", f"/devices/{serial}/history", None, admin) for serial in SERIALS]
 
+
+readme = (Path(__file__).parent.parent / "README.md").read_text()
+assert all(command in readme for command in [BACK_UP, RESTORE, MARK])
 
 try:
     start_both()

@@ -1,0 +1,45 @@
+// The first start on a restored database. model.tests says what that ends, and test/restore.py
+// restores a real backup.
+import server/scenarios { checkpoint, consistently, kill, set_peer, start, wait }
+import ./helpers {
+  mailed_code, mark_as_restored, present, request_downgrade, set_up, signed_in, with_server,
+}
+
+with scenarios
+
+test "a mail that was waiting in the backup isn't sent" {
+  with_server(() => {
+    world = set_up()
+    set_peer("smtp", :down)
+    expect request_downgrade(world.tess, 3).status() == 202
+    wait(5s)  // The first try fails in this time.
+    helpers.restore()
+
+    since = checkpoint()
+    set_peer("smtp", :ok)
+    _ = mailed_code(signed_in("tess"), 5)
+    expect consistently(1m, () => since.outgoing_calls("MAIL").size == 1)
+  })
+}
+
+test "a restore ends staff's sessions, and leaves devices' keys" {
+  with_server(() => {
+    world = set_up()
+    helpers.restore()
+    for staff in [world.admin, world.tess] { expect staff.get("/releases").status() == 401 }
+    expect helpers.check_in(world.device).status() == 200
+  })
+}
+
+test "whatever fails in the first start, nothing from the backup is honored" {
+  set_time_limit(120s)
+  with_server(() => {
+    world = set_up()
+    (token, mailed) = (world.new_token(5), mailed_code(world.tess, 3))
+    kill()
+    mark_as_restored()
+    simulate(() => start([]))
+    expect present(world.device, token).text_at("verdict") == "cancelled"
+    expect mailed.approve().status() == 403
+  })
+}
