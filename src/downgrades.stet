@@ -42,6 +42,9 @@ fn request_downgrade(
   serial: Serial,
   new: NewRequest,
 ) -> Accepted<Requested> {
+  // Whatever failed in an earlier try, a 202 comes only once a code is queued for its request.
+  claim if succeeds { codes.queue(_, result.value.id) returned _ }
+
   rate.enforce(request_rate, "{call.source()}")
   id = db.transaction(tx => {
     release = releases.hold(edit tx, new.release)

@@ -34,7 +34,7 @@ table Drift | change: Int {
   lower     | -1
 }
 
-// Counts back from the device's newest code, token's text or check-in.
+// Counts back from the device's newest ask under a key, code, token's text or check-in.
 type Age = Int where 0 <= it <= 2
 
 // Is below, at, between or above the releases that a token can be for.
@@ -45,6 +45,8 @@ type Way = as_json | approve | decline
 
 type Step =
   | ask(Target)
+  | ask_under_key(Target)
+  | repeat_ask(Age)
   | look(Age)
   | enter(Age, Way)
   | ask_and_enter(Target)
@@ -75,6 +77,7 @@ type Step =
 
 type Steps = List<(Unit, Step)> where it.size <= 20
 
+data Ask { key: Text, release: Int }
 data Request { id: Int, mails: Int = 0 }
 data Code { id: Int, text: Text, release: Int, is_ended: Bool = false, is_closed: Bool = false }
 
@@ -114,6 +117,8 @@ data Device {
   floor: Int = 7,
   counter: Int = 40,
   waiting: Map<Int, Request> = Map(),  // by release
+  asks: List<Ask> = [],
+  asked: Map<Text, Int> = Map(),  // the id that each ask was given, by idempotency key
   codes: List<Code> = [],
   tokens: List<Token> = [],
   texts: List<Text> = [],  // all that it has been given, by its owner or in a collection
@@ -138,32 +143,54 @@ fn Device.objection_to(self, maker: Maker, release: Int) -> Text? {
   none
 }
 
-fn Device.ask(edit self, edit maker: Maker, release: Int) {
+fn Maker.asker(self, key: Text?) -> TestClient {
+  if key is some(text) { under_key(@tess, text) } else { @tess }
+}
+
+fn Device.ask(edit self, edit maker: Maker, release: Int, key: Text? = none) {
   if @objection_to(maker, release) is some(why) {
-    reply = request_downgrade(maker.tess, release, @serial)
+    reply = request_downgrade(maker.asker(key), release, @serial)
     expect reply.status() == 409 and reply.text_at("code") == why
     return
   }
 
-  // A request gets five mails at once, and the rest are dropped.
-  request = copy @waiting.get(release)
-  if request is some(full) and full.mails == 5 {
-    reply = request_downgrade(maker.tess, release, @serial)
-    expect reply.status() == 202 and reply.int_at("id") == full.id
-  } else {
-    mailed = mailed_code(maker.tess, release, @serial, @owner.address)
-    expect if request is some(same) { mailed.id == same.id } else { mailed.id > maker.last_id }
-    maker.last_id = max(maker.last_id, mailed.id)
-    @waiting.get_or_insert(release, Request { id: mailed.id }).mails += 1
-    @codes.push(Code { id: mailed.id, text: mailed.code, release })
+  is_new = not @waiting.has(release)
+  id = @ask_for_code(maker.asker(key), release)
+  expect if is_new { id > maker.last_id } else { id == @waiting[release].id }
+  maker.last_id = max(maker.last_id, id)
+  if key is some(text) { @asked[text] = id }
+  @record(Entry { kind: "requested", staff_name: "tess", request_id: id, release })
+}
+
+// Returns the id in the 202. A request gets five mails at once, and the rest are dropped.
+fn Device.ask_for_code(edit self, staff: TestClient, release: Int) -> Int {
+  if @waiting.get(release) is some(full) and full.mails == 5 {
+    reply = request_downgrade(staff, release, @serial)
+    expect reply.status() == 202
+    return reply.int_at("id")
   }
 
-  @record(Entry {
-    kind: "requested",
-    staff_name: "tess",
-    request_id: @waiting[release].id,
-    release,
-  })
+  mailed = mailed_code(staff, release, @serial, @owner.address)
+  @waiting.get_or_insert(release, Request { id: mailed.id }).mails += 1
+  @codes.push(Code { id: mailed.id, text: mailed.code, release })
+  mailed.id
+}
+
+fn Device.ask_under_new_key(edit self, edit maker: Maker, release: Int) {
+  key: Text = "{@serial} ask {@asks.size}"
+  @asks.push(Ask { key, release })
+  @ask(edit maker, release, key)
+}
+
+// An ask that was refused, or is a day old, counts as a new one.
+fn Device.repeat_ask(edit self, edit maker: Maker, ask: Ask) {
+  id = copy @asked.get(ask.key) else return @ask(edit maker, ask.release, ask.key)
+  if @waiting.get(ask.release)?.id == id and not maker.revoked.has(ask.release) {
+    expect @ask_for_code(maker.asker(ask.key), ask.release) == id
+  } else {
+    reply = request_downgrade(maker.asker(ask.key), ask.release, @serial)
+    expect reply.status() == 202 and reply.int_at("id") == id
+  }
 }
 
 // Looking changes nothing in the model, so later steps show if it changed anything on the server.
@@ -422,14 +449,16 @@ fn take_step(edit maker: Maker, edit device: Device, edit other: Device, step: S
   (floor, counter) = (device.floor, device.counter)
   match step {
     :ask(target) => device.ask(edit maker, target.number)
+    :ask_under_key(target) => device.ask_under_new_key(edit maker, target.number)
+    :repeat_ask(age) => device.repeat_ask(edit maker, by_age(device.asks, age) else return)
     :look(age) => device.look(maker, age)
     :enter(age, way) => device.enter(maker, age, way)
     :ask_and_enter(target) | :ask_and_approve(target) => {
-      device.ask(edit maker, target.number)
+      device.ask_under_new_key(edit maker, target.number)
       device.enter(maker, 0, if step is :ask_and_approve(_) { :approve } else { :as_json })
     }
     :ask_and_decline(target) => {
-      device.ask(edit maker, target.number)
+      device.ask_under_new_key(edit maker, target.number)
       device.enter(maker, 0, :decline)
     }
     :collect => device.collect(maker)
@@ -486,7 +515,10 @@ fn take_step(edit maker: Maker, edit device: Device, edit other: Device, step: S
 fn Device.age(edit self, passed: Duration) {
   for edit code in @codes { code.is_ended = true }
   for edit token in @tokens { token.age += passed }
-  if passed >= 24h { @answers.clear() }
+  if passed >= 24h {
+    @answers.clear()
+    @asked.clear()
+  }
 }
 
 fn just_registered(unit: Unit, client: TestClient) -> Device {
@@ -505,7 +537,7 @@ const opening: List<(Unit, Step)> = [
   (:second, :ask_and_enter(:older)),
   (:second, :present_unchanged(0)),
   (:second, :ask_and_approve(:oldest)),
-  (:second, :ask(:oldest)),
+  (:second, :ask_under_key(:oldest)),
 ]
 
 fn compare(steps: [(Unit, Step)]) {
@@ -584,6 +616,7 @@ test "a restore ends everything that was open, and a restart ends nothing" {
   stop = each(Step.restore, Step.restart)
   next = each(
     Step.retry_the_honored_one,
+    Step.repeat_ask(0),
     Step.look(0),
     Step.enter(0, :as_json),
     Step.collect_and_present,
