@@ -25,6 +25,7 @@ None.
 19. Until I answer, my request and its codes stay as they were.
 20. Once I've declined a release, no token that I approved for it earlier is ever spent.
 21. A restore that follows README.md brings no token, request or code back to life.
+22. Repeating an ask never opens a request.
 
 ## Other rules
 - There's one line of firmware: one service has one maker and one series of releases, which fits all of its devices.
@@ -42,6 +43,7 @@ None.
 - An unspent token from the page is cancelled when a later one is approved there for that device, or another of the device's tokens is honored. That adds nothing to the history. A retry that's told `honored` again cancels nothing.
 - A technician can cancel a device's downgrades. That closes its waiting requests, whose codes then get `request_closed`, and cancels its unspent tokens of both kinds. It adds one `cancelled` entry with their name, even if nothing was open. Spent tokens and their retries are unaffected.
 - Asking again for the same release mails another code for the same request. A code lasts an hour, and the first that's used ends the request's others.
+- An ask is a *repeat* if the same staff member, in any session, has had one saved under that idempotency key within a day. One that was refused leaves its key free, and an empty key is none. Asks' keys are apart from those of other routes. A repeat counts toward the rate limit, and mails another code if its request is still open.
 - Each copy of the server sends a request five mails at once, and then one every 12 minutes. Past that, the technician still gets 202 and nothing is sent.
 - No code is mailed if the request is closed or the release is revoked before it goes out.
 - A mail has a link to its request's page if the copy that sends it has a `PUBLIC_URL`. The link never has the code. A `PUBLIC_URL` with a path is for a proxy that takes that path off, since the routes don't move. The page is served either way, and is the same for every id, whether or not a request has it. An id that isn't a number gets a 404 page, and a form that's posted from another site gets 403.

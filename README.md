@@ -64,7 +64,7 @@ Before it serves, that first start closes every request, ends every code and sta
 
 **A restore that skips these steps isn't noticed,** and a token that was spent after the backup can then be honored again.
 
-**Whatever was changed after the backup is lost, and has to be made again.** That includes revocations, sales, corrected counters, replaced or revoked keys, new passwords and removed staff. Make them before anyone asks for a downgrade, since until then a revoked release can be asked for, a former owner is mailed the code, and an old key or password works.
+**Whatever was changed after the backup is lost, and has to be made again.** That includes revocations, sales, corrected counters, replaced or revoked keys, new passwords and removed staff. Make them before anyone asks for a downgrade, since until then a revoked release can be asked for, a former owner is mailed the code, and an old key or password works. Asks from after the backup are forgotten too, so a repeat of one counts as new.
 
 ## Routes
 Staff send the token from their login as a bearer token, and devices send their key. An admin can also do all that a technician can. Lists take `limit`, and the last page's `next` as `after`.
@@ -89,6 +89,8 @@ Staff send the token from their login as a bearer token, and devices send their 
 | Device | `POST /check-ins` | `floor`, `security_counter`, and `token` if it has one |
 | Device | `POST /token-collections` | None. The reply has `token`, `release`, `security_counter` and `expires_at`, or is 204 if no token is waiting |
 | Anyone | `GET /healthz` | |
+
+Asking for a downgrade gets 202 and the request's `id`. Send it with a new `idempotency-key` header, and the same one when you retry. For a day, the same staff member's repeat gets that 202 and `id` again, opens no request and adds nothing to the history. It mails another code only while that request is still open. The same key with another device or release gets 409 `key_reused`.
 
 A check-in with a token gets 200 and a `verdict`. **A device may lower its floor only if that's `honored`,** and only to the `floor` in that reply. In any other reply, `floor` is just the service's record. The other verdicts are `unknown_token`, `already_used`, `owner_changed`, `counter_corrected`, `counter_advanced`, `release_revoked`, `expired`, `cancelled`, `counter_behind` and `not_below_floor`, and the first that applies is given. So that a lost reply doesn't cost it the token, a device should send a new `idempotency-key` header with each check-in, and the same one when it retries. It should retry before it sends any other check-in, since that ends the chance. Once it has the reply, it should check in again, so that nobody can repeat it.
 
@@ -138,6 +140,8 @@ Read these with "Where the proofs stop", below. A floor or a counter is the one 
 - It's only told `honored` if its token is spent, and the token's release isn't revoked or below the floor. The device must have had no higher counter, correction or new owner since.
 - Once a later check-in from the device has been saved, the retry is never told `honored` again.
 
+**Asking.** An ask only gets 202, even in a repeat, once the library has been asked to queue a code for that request and hasn't failed. Past the limit on mails, it queues none.
+
 **Owners' answers.**
 - Every approval or decline has its code checked, and fails with that check's refusal if there is one. On the page, the check is given the code that was entered and the request in the page's address.
 - A look only fetches the details once its code has passed such a check. It uses up no code, and saves nothing.
@@ -177,6 +181,7 @@ At each commit, Postgres refuses an update or a delete that would undo a revocat
 - The link and `PUBLIC_URL`, what each page says, that names on it are escaped, and that it has no script or token. Only a look's page has a code, which is the one just entered, and it's sent with `no-store`. The tests read the pages' HTML, and no browser has shown them.
 - That a look shows the record as it stands, that its buttons answer the request that it shows, even with several tabs open, and that Enter in the code field only looks. The tests fill in each page's own form, as a browser would.
 - That a retry is told `honored` again while nothing has changed, and counts as a new check-in after a day, under a new device key or from another device.
+- That a repeated ask gets its first id, opens no request, adds nothing to the history and mails nobody once its request has closed, and that its owner gets a code whatever failed in the first try.
 - That no code, token or device key reaches the database, the log, the history or a later reply to staff, on good requests and on bad ones. `SMTP=log` does print codes, so it's only for development.
 - That a wrong code gets the same reply for any request, and that a stranger or a device can't tell that there is one. How long a reply takes isn't compared.
 - That a token ends 14 days or `TOKEN_SECONDS` after its issue, as `expires_at` says, and one from an older build 14 days after the upgrade.

@@ -9,6 +9,7 @@ import server/auth
 import server/db { Tx }
 import server/http { Accepted, Anyone }
 import server/rate
+import server/repeats
 import server/verbs { Verbs }
 import ./codes { Approval, Viewer }
 import ./database
@@ -34,8 +35,9 @@ const request_rate = rate.Rate { name: "requests", n: 600, per: 1h, burst: 600 }
 data NewRequest is Json { release: ReleaseNumber }
 data Requested is Json { id: Int }
 
-// Asking again finds the same request and mails another code. That's also the cure if this fails
-// between saving the request and queueing its code, in which case the technician gets no 202.
+// Asking again finds the same request and mails another code. A repeat under the same idempotency
+// key only gets the first id, but it queues a code too, since the first try may have failed between
+// saving the request and queueing one. No code is sent for a request that has closed.
 fn request_downgrade(
   technician: Technician,
   call: http.Request,
@@ -46,27 +48,44 @@ fn request_downgrade(
   claim if succeeds { codes.queue(_, result.value.id) returned _ }
 
   rate.enforce(request_rate, "{call.source()}")
+  key = key_of_ask(technician, call, new)
   id = db.transaction(tx => {
-    release = releases.hold(edit tx, new.release)
-    new_id = device_store.new_request_id(edit tx)
-    (request_id, saved) = device_store.update(
-      edit tx,
-      serial,
-      Facts { release, new_id },
-      (state, facts) => {
-        Facts { release: some(held), new_id: some(unused), .. } =
-          facts else panic("both were given")
-        state.request(held, unused.value)
-      },
-    )
-
-    event = Event { kind: :requested, staff_id: technician.id, request_id, release: release.number }
-    history.record(edit tx, serial, saved.device, event)
-    request_id
+    match tx.once(key, same => save_request(edit same, technician, serial, new.release)) {
+      :first(request_id) | :repeat(request_id) => request_id
+      :different => fail error.conflict("That key was for another ask.", code: "key_reused")
+      :running => fail repeats.still_running()
+    }
   })
 
-  codes.queue(call, id)
+  db.beside_the_request(() => codes.queue(call, id))
   Accepted(Requested { id })
+}
+
+// These are kept apart from the technician's other keys, so an ask never blocks a cancellation.
+fn key_of_ask(technician: Technician, call: http.Request, new: NewRequest) -> repeats.Key? {
+  text = try call.header("idempotency-key")
+  if text.is_empty() { return none }
+  whose: Text = "asks of {technician.id}"
+  repeats.key(call, whose, text, compared: new, lifetime: 24h)
+}
+
+// Returns the id of the device's request for this release, which is opened unless one is waiting.
+fn save_request(edit tx: Tx, technician: Technician, serial: Str, number: Int) -> Int {
+  release = releases.hold(edit tx, number)
+  new_id = device_store.new_request_id(edit tx)
+  (request_id, saved) = device_store.update(
+    edit tx,
+    serial,
+    Facts { release, new_id },
+    (state, facts) => {
+      Facts { release: some(held), new_id: some(unused), .. } = facts else panic("both were given")
+      state.request(held, unused.value)
+    },
+  )
+
+  event = Event { kind: :requested, staff_id: technician.id, request_id, release: release.number }
+  history.record(edit tx, serial, saved.device, event)
+  request_id
 }
 
 fn cancel_downgrades(technician: Technician, edit tx: Tx, serial: Serial) {

@@ -1,8 +1,9 @@
 // Asks for a downgrade that are sent again under the same idempotency key.
-import server/scenarios { becomes_true, checkpoint, consistently, last_as_reply }
+import tasks
+import server/scenarios { becomes_true, checkpoint, consistently, last_as_reply, move_clock }
 import ./helpers {
   cancel_downgrades, code_in, enter_code, history_of, mailed_code, register_device,
-  request_downgrade, set_owner, set_up, under_key, with_server,
+  request_downgrade, set_owner, set_up, signed_in, under_key, with_server,
 }
 
 with scenarios
@@ -50,5 +51,69 @@ test "an ask that's repeated at once is one request, and its key fits no other" 
     expect becomes_true(20s, () => not since.outgoing_calls("MAIL ann@example.com").is_empty())
     code = code_in(last_as_reply(since.outgoing_calls("MAIL ann@example.com")))
     expect enter_code(first.int_at("id"), code).status() == 201
+  })
+}
+
+test "a key is one staff member's, in any of their sessions, for a day" {
+  with_server(() => {
+    world = set_up()
+    first = request_downgrade(under_key(world.tess, "ask 1"), 5).int_at("id")
+    _ = cancel_downgrades(world.tess)
+    expect request_downgrade(under_key(world.admin, "ask 1"), 3).status() == 202
+
+    move_clock(24h - 1m)
+    retrying = under_key(signed_in("tess"), "ask 1")
+    expect retrying.post("/devices/S-1/downgrades", `{ "release" : 5 }`).int_at("id") == first
+    move_clock(2m)
+    expect request_downgrade(retrying, 5).int_at("id") != first
+  })
+}
+
+test "a key is still free after a refusal, and for a cancellation, and an empty one is none" {
+  with_server(() => {
+    world = set_up()
+    retrying = under_key(world.tess, "ticket 1")
+    expect request_downgrade(retrying, 7).text_at("code") == "not_below_floor"
+    expect request_downgrade(retrying, 5).status() == 202
+    expect cancel_downgrades(retrying).status() == 204
+    for release in [5, 3] {
+      expect request_downgrade(under_key(world.tess, ""), release).status() == 202
+    }
+
+    expect history_of(world.tess, "S-1")[2..]
+      == ["requested", "cancelled", "requested", "requested"]
+  })
+}
+
+test "repeats that race their first try and a cancellation ask once" {
+  with_server(() => {
+    world = set_up()
+    retrying = under_key(world.tess, "ask 1")
+    (replies, _) = simulate(only: [], () => {
+      tasks.all(
+        () => tasks.map_index(3, _ => request_downgrade(retrying, 5)),
+        () => cancel_downgrades(world.tess),
+      )
+    })
+
+    for reply in replies {
+      expect reply.status() == 202 and reply.body == replies[0].body
+    }
+
+    expect history_of(world.tess, "S-1")[2..].sorted() == ["cancelled", "requested"]
+  })
+}
+
+test "whatever fails, an ask that's repeated opens one request, and its owner gets a code" {
+  set_time_limit(120s)
+  with_server(() => {
+    world = set_up()
+    (retrying, since) = (under_key(world.tess, "ask 1"), checkpoint())
+    _ = simulate(() => request_downgrade(retrying, 5))
+    id = request_downgrade(retrying, 5).int_at("id")
+    expect history_of(world.tess, "S-1")[2..] == ["requested"]
+    expect becomes_true(2m, () => not since.outgoing_calls("MAIL ann@example.com").is_empty())
+    code = code_in(last_as_reply(since.outgoing_calls("MAIL ann@example.com")))
+    expect enter_code(id, code).status() == 201
   })
 }

@@ -15,6 +15,16 @@ def moment(text):
     return datetime.strptime(text, "%Y-%m-%dT%H:%M:%S.%fZ")
 
 
+def whole_history():
+    entries, query = [], ""
+    while True:
+        page = must(200, 0, "GET", f"/devices/{SERIAL}/history{query}", None, admin)
+        entries += page["items"]
+        if not page.get("next"):
+            return entries
+        query = f"?after={page['next']}"
+
+
 def at_once(count, send):
     with ThreadPoolExecutor(16) as pool:
         return list(pool.map(lambda at: send(at % 2), range(count)))
@@ -149,6 +159,15 @@ try:
     must(204, 1, "DELETE", downgrades, None, admin)
     assert collect(0)[0] == 204 and present(0, collected) == {"floor": LARGEST, "verdict": "cancelled"}
     assert collected not in read_log()
+
+    # Repeats of an ask open one request between both copies, and don't open another once it's closed.
+    def repeat_ask(copy):
+        return must(202, copy, "POST", downgrades, {"release": target - 1}, admin, "k" * 30_000)["id"]
+
+    [request] = set(at_once(16, repeat_ask))
+    must(204, 1, "DELETE", downgrades, None, admin)
+    assert at_once(16, repeat_ask) == [request] * 16
+    assert [entry["kind"] for entry in whole_history()[-3:]] == ["token_presented", "requested", "cancelled"]
 
     # An admin who keeps writing on one copy can't hold off their removal by another.
     kill_both()
