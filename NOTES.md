@@ -45,7 +45,7 @@ None.
 - Asking again for the same release mails another code for the same request. A code lasts an hour, and the first that's used ends the request's others.
 - An ask is a *repeat* if the same staff member, in any session, has had one saved under that idempotency key within a day. One that was refused leaves its key free, and an empty key is none. Asks' keys are apart from those of other routes. A repeat counts toward the rate limit, and mails another code if its request is still open.
 - Each copy of the server sends a request five mails at once, and then one every 12 minutes. Past that, the technician still gets 202 and nothing is sent.
-- No code is mailed if the request is closed or the release is revoked before it goes out.
+- No code is mailed if the request is closed or the release is revoked before it goes out, however slow the relay is. It goes out with its last line, just after a last look at the request.
 - A mail has a link to its request's page if the copy that sends it has a `PUBLIC_URL`. The link never has the code. A `PUBLIC_URL` with a path is for a proxy that takes that path off, since the routes don't move. The page is served either way, and is the same for every id, whether or not a request has it. An id that isn't a number gets a 404 page, and a form that's posted from another site gets 403.
 - The link's page only asks for the code, since anyone can open it (rule 11). Continue, or Enter in that field, *looks* at the request, and neither approves nor declines. A wrong code gets the 403 that an answer would.
 - Looking shows the device's serial, the release's name, the oldest firmware that the device may install now and the warning about security flaws, as the record then stands. That firmware is the name of the release at the recorded floor, even a revoked one, or the floor's number if no release has it.

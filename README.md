@@ -103,6 +103,7 @@ A check-in's reply has `"token_waiting": true` if it leaves a token from the pag
 - **A check-in that's turned away unread reports nothing.** That's one with a bad key or body, a reused idempotency key, or over its rate. A higher counter in it kills no token.
 - **An owner enters their code before they see the request,** since anyone can guess a link. The page that they then see isn't updated, but their answer is checked afresh.
 - **Staff aren't told whether a mail arrived.** They get 202 even if it bounces or is never sent.
+- **It's too late to stop a mail once its last line is on its way to the relay.** However slow the relay has been, the service looks at the request again just before it sends that line, and drops the mail if the request is closed or its release is revoked. If that happens after the look, the mail still arrives, even if the relay has yet to read or accept it, but its code gets no token.
 - **The owner carries a token from the JSON route to the device,** before it expires. It's shown once and can't be collected, so a lost one takes a new request.
 - **Whoever has a device's key can collect its token.** A new owner leaves the key working, so replace it if the last one may have a copy.
 - **Cancelling doesn't undo a token that's been honored,** or stop that check-in's retry.
@@ -176,6 +177,7 @@ At each commit, Postgres refuses an update or a delete that would undo a revocat
 
 ## What's only tested
 - That a code goes only to the owner, expires, and approves only its own request.
+- That a mail is dropped if its request ends while the relay is slow, at any step up to the mail's text.
 - That the right device, token and release are read and locked, which reason is given for a refusal, and what the history shows. Generated steps on two devices are compared with a plain model, in each reply's status or verdict, both records and every history entry.
 - That only a token's newest text presents it, that a check-in only says `token_waiting` when a collection would get one, and that a device which follows its replies comes to rest.
 - The link and `PUBLIC_URL`, what each page says, that names on it are escaped, and that it has no script or token. Only a look's page has a code, which is the one just entered, and it's sent with `no-store`. The tests read the pages' HTML, and no browser has shown them.
@@ -192,4 +194,4 @@ At each commit, Postgres refuses an update or a delete that would undo a revocat
 - The rate limits, which routes share one, and that a call that's over one saves nothing.
 - Races, crashes and lost replies, in simulation and on two real copies. That includes a late check-in, which puts the recorded floor back up but leaves the token spent.
 
-Mail has only been sent to a simulated relay, to the log and, by hand, to a local test relay with TLS and a login.
+Mail has only been sent to a simulated relay, to the log and to local test relays with TLS. A relay's login has only been tried by hand.

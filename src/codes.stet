@@ -68,19 +68,22 @@ pub fn send_all(relay: mail.Relay, sender: smtp.Address, public_url: Text?) {
 
 data Wanted is Row { id: Int, serial: Text, owner: Text, release_name: Text }
 
-fn send(relay: mail.Relay, sender: smtp.Address, public_url: Text?, to: smtp.Address, code: Str) {
-  request_id =
-    to.as_str().trim_suffix(stand_in_suffix).to_int() else panic("only `queue` asks for codes")
-
-  // A change of owner removes the request, so this finds the owner whom it was made for, or nobody.
-  wanted = db.one<Wanted>("""
+// Returns none once the request is closed or its release is revoked, and neither can be undone. A
+// change of owner removes the request, so this finds the owner whom it was made for, or nobody.
+fn find_wanted(request_id: Int) -> Wanted? {
+  db.one<Wanted>("""
     select request.id, device.serial, device.owner, release.name as release_name
     from {device_store.requests()}
     join {device_store.devices()} on device.serial = request.serial
     join {releases.all()} on release.number = request.release
     where request.id = {request_id} and not release.is_revoked
     """)
-    else return
+}
+
+fn send(relay: mail.Relay, sender: smtp.Address, public_url: Text?, to: smtp.Address, code: Str) {
+  request_id =
+    to.as_str().trim_suffix(stand_in_suffix).to_int() else panic("only `queue` asks for codes")
+  wanted = find_wanted(request_id) else return
 
   owner = smtp.Address.parse(wanted.owner) else panic("an owner's address is checked as it's saved")
   message = smtp.Mail {
@@ -90,8 +93,16 @@ fn send(relay: mail.Relay, sender: smtp.Address, public_url: Text?, to: smtp.Add
     text: wanted.mail_text(code, public_url),
   }
 
-  // Each try has a new code, so no key marks them as the same mail.
-  jobs.require_sent(mail.try_send_smtp(relay, "", message))
+  // The relay may take minutes, so this looks again before the line that completes the mail. Each
+  // try has a new code, so no key marks them as the same mail.
+  var is_wanted = true
+  verdict = mail.try_send_smtp_if(relay, "", message, confirm: () => {
+    is_wanted = find_wanted(request_id) is not none
+    is_wanted
+  })
+
+  // Dropping a mail isn't the relay's failure, which would be retried and slow other mail down.
+  if is_wanted { jobs.require_sent(verdict) }
 }
 
 fn Wanted.mail_text(self, code: Str, public_url: Text?) -> Text {
