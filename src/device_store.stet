@@ -255,7 +255,9 @@ fn keep_rules<T: Owned>(
         and (old state).requests.has(token.release)
         and not state.requests.has(token.release)
         and state.device.owner_changes == (old state).device.owner_changes
-        and not (any issued: Text { is_newly_issued(old state, state, issued) }) {
+        and every other, issued in state.tokens {
+          if issued.release == token.release { (old state).tokens.has(other) }
+        } {
       token.is_spent or token.is_cancelled
     }
   }
