@@ -1,7 +1,8 @@
 # Notes
 
 ## Open questions
-None.
+- **Should a decline from before rule 20 count?** That rule says yes, but an upgrade is meant to end nothing. For now it counts: the upgrade cancels a token only if its owner had already declined its release after approving it.
+- **Should adding and removing a technician heed `idempotency-key`?** They ignore it, so a retried `POST /technicians` adds back one who was removed in between.
 
 ## Rules that must always hold
 1. No token is issued for my device until I've entered the code that was mailed to me for that device and that release.

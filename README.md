@@ -17,7 +17,7 @@ Build it with `stet build`, which writes tmp/main. It needs Postgres 14 or later
 | `HOST`, `PORT`, `HOSTS` | Where it listens (127.0.0.1:8080), and the names that it answers to |
 | `STET_BEHIND_PROXY` | The server has no TLS, so put it behind a proxy that does, and set this to `https`. Otherwise all callers share the proxy's rate limits, and one stranger's wrong codes can keep every owner from approving |
 
-When you upgrade, stop every older copy. One from before tokens could expire or be cancelled would take those for live ones. It can't be started again once this build has run.
+When you upgrade, stop every older copy. One from before tokens could expire or be cancelled would take those for live ones. It can't be started again once this build has run. Older builds also left a token alive when its owner later declined that release, so the upgrade applies those declines.
 
 This runs it on a development database:
 
@@ -62,7 +62,7 @@ It has tokens, requests and codes that may have been used or ended since. So tak
 
 Before it serves, that first start closes every request, ends every code and staff session, and cancels every unspent token. No earlier check-in is told `honored` again. None of this goes in the history, and new downgrades work as usual. An ordinary restart or upgrade ends nothing.
 
-**A restore that skips these steps isn't noticed,** and a token that was spent after the backup can then be honored again.
+**A restore that skips these steps isn't noticed,** beyond a possible warning in the log. A token that was spent after the backup can then be honored again.
 
 **Whatever was changed after the backup is lost, and has to be made again.** That includes revocations, sales, corrected counters, replaced or revoked keys, new passwords and removed staff. Make them before anyone asks for a downgrade, since until then a revoked release can be asked for, a former owner is mailed the code, and an old key or password works. Asks from after the backup are forgotten too, so a repeat of one counts as new.
 
@@ -95,6 +95,8 @@ Asking for a downgrade gets 202 and the request's `id`. Send it with a new `idem
 A check-in with a token gets 200 and a `verdict`. **A device may lower its floor only if that's `honored`,** and only to the `floor` in that reply. In any other reply, `floor` is just the service's record. The other verdicts are `unknown_token`, `already_used`, `owner_changed`, `counter_corrected`, `counter_advanced`, `release_revoked`, `expired`, `cancelled`, `counter_behind` and `not_below_floor`, and the first that applies is given. So that a lost reply doesn't cost it the token, a device should send a new `idempotency-key` header with each check-in, and the same one when it retries. It should retry before it sends any other check-in, since that ends the chance. Once it has the reply, it should check in again, so that nobody can repeat it.
 
 A check-in's reply has `"token_waiting": true` if it leaves a token from the page that would be honored with the recorded floor and counter. The device should then collect it, and present it in a new check-in. Once it's been collected, a reply only says so if it would also be honored with the floor and counter which that check-in reported. So a device that can't use its token leaves one refusal in the history and stops, and the token stays unspent. If a collection's reply is lost, it can collect again, and only the newest text works. A later approval on the page cancels such a token, and so does honoring any other.
+
+An owner who declines a release also cancels that device's unspent tokens for it, from the page or the JSON route.
 
 ## Limits
 - **A floor may drop past a revoked release.** Only a token's own release is checked, so with release 5 revoked, a token for 3 leaves the device able to install 5. A token for 5 is refused, even one that was issued before.
@@ -163,7 +165,7 @@ Read these with "Where the proofs stop", below. A floor or a counter is the one 
 - Approve is offered exactly when the release isn't revoked and is below the floor. If it's revoked, that's the reason given.
 - An owner's address is refused unless it's valid for mail, in the spelling that's to be saved. That's checked on every call.
 
-**Where the proofs stop.** They trust Stet's libraries, and that Postgres never gives out an id twice. These are only tested:
+**Where the proofs stop.** They trust Stet's libraries, and that Postgres never gives out an id twice. They say nothing about a restore. These are only tested:
 - **That a code works only for the request that it was mailed for.** The proofs show that a code is checked, but not what the check accepts.
 - **That what a check-in reports is saved in its device's record.** It has to be, before a higher counter kills a token or a later check-in ends a retry.
 - That a key, a password or a session is checked correctly, who counts as an admin, and that a device's key opens no staff route.
@@ -187,6 +189,7 @@ At each commit, Postgres refuses an update or a delete that would undo a revocat
 - That no code, token or device key reaches the database, the log, the history or a later reply to staff, on good requests and on bad ones. `SMTP=log` does print codes, so it's only for development.
 - That a wrong code gets the same reply for any request, and that a stranger or a device can't tell that there is one. How long a reply takes isn't compared.
 - That a token ends 14 days or `TOKEN_SECONDS` after its issue, as `expires_at` says, and one from an older build 14 days after the upgrade.
+- That the upgrade cancels just the unspent tokens whose release was declined after their issue.
 - That a correction is in the history, and that its route leaves the floor, the key and waiting requests alone.
 - That a removed admin's sessions and password fail on every copy, even for a request whose body is still arriving, that their name isn't added again, and that two copies that start at once leave an admin.
 - That a restore by the steps above ends every request, code, unspent token and retry of `honored`, and that a restart ends none. One test restores a real `pg_dump`, with this page's commands.
