@@ -85,11 +85,18 @@ test "a token that races a cancellation is honored only if it came first" {
 }
 
 test "a code that races a cancellation never gets a token that works" {
+  head_start = each(0ms, 20ms, 100ms)  // An approval takes longer, so it seldom wins without one.
   with_server(() => {
     world = set_up()
     mailed = mailed_code(world.tess, 5)
     (approved, _) = simulate(only: [], () => {
-      tasks.all(() => mailed.approve(), () => cancel_downgrades(world.tess))
+      tasks.all(
+        () => mailed.approve(),
+        () => {
+          wait(head_start)
+          cancel_downgrades(world.tess)
+        },
+      )
     })
 
     if approved.status() == 201 {

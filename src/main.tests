@@ -1,6 +1,6 @@
 // Scenes in which callers race, or in which the server, its database or a reply fails partway.
 import tasks
-import server/scenarios
+import server/scenarios { wait }
 import ./helpers {
   check_in, mailed_code, present, revoke_release, set_counter, set_owner, set_up, under_key,
   with_server,
@@ -82,11 +82,18 @@ test "a token that races a correction is honored only if it came first" {
 }
 
 test "a code that races a change of owner never gets a token that works" {
+  head_start = each(0ms, 20ms, 100ms)  // An approval takes longer, so it seldom wins without one.
   with_server(() => {
     world = set_up()
     mailed = mailed_code(world.tess, 5)
     (approved, _) = simulate(only: [], () => {
-      tasks.all(() => mailed.approve(), () => set_owner(world.admin, "S-1", "bo@example.com"))
+      tasks.all(
+        () => mailed.approve(),
+        () => {
+          wait(head_start)
+          set_owner(world.admin, "S-1", "bo@example.com")
+        },
+      )
     })
 
     if approved.status() == 201 {
