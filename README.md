@@ -17,7 +17,7 @@ Build it with `stet build`, which writes tmp/main. It needs Postgres 14 or later
 | `HOST`, `PORT`, `HOSTS` | Where it listens (127.0.0.1:8080), and the names that it answers to |
 | `STET_BEHIND_PROXY` | The server has no TLS, so put it behind a proxy that does, and set this to `https`. Otherwise all callers share the proxy's rate limits, and one stranger's wrong codes can keep every owner from approving |
 
-When you upgrade, stop every older copy. One from before tokens could expire or be cancelled would take those for live ones. It can't be started again once this build has run. Older builds also left a token alive when its owner later declined that release, so the upgrade applies those declines.
+When you upgrade, stop every older copy. One from before tokens could expire or be cancelled would take those for live ones. It can't be started again once this build has run. An upgrade ends only one thing: older builds left a token alive when its owner later declined that release, and the upgrade cancels those tokens.
 
 This runs it on a development database:
 
@@ -60,7 +60,7 @@ It has tokens, requests and codes that may have been used or ended since. So tak
 
 4. Start this build or a later one, even if the backup is older. An older build would use up the mark, and leave the tokens alive.
 
-Before it serves, that first start closes every request, ends every code and staff session, and cancels every unspent token. No earlier check-in is told `honored` again. None of this goes in the history, and new downgrades work as usual. An ordinary restart or upgrade ends nothing.
+Before it serves, that first start closes every request, ends every code and staff session, and cancels every unspent token. No earlier check-in is told `honored` again. None of this goes in the history, and new downgrades work as usual. An ordinary restart does none of it, and neither does an upgrade.
 
 **A restore that skips these steps isn't noticed,** beyond a possible warning in the log. A token that was spent after the backup can then be honored again.
 
@@ -92,7 +92,7 @@ Staff send the token from their login as a bearer token, and devices send their 
 
 Asking for a downgrade gets 202 and the request's `id`. Send it with a new `idempotency-key` header, and the same one when you retry. For a day, the same staff member's repeat gets that 202 and `id` again, opens no request and adds nothing to the history. It mails another code only while that request is still open. The same key with another device or release gets 409 `key_reused`.
 
-A check-in with a token gets 200 and a `verdict`. **A device may lower its floor only if that's `honored`,** and only to the `floor` in that reply. In any other reply, `floor` is just the service's record. The other verdicts are `unknown_token`, `already_used`, `owner_changed`, `counter_corrected`, `counter_advanced`, `release_revoked`, `expired`, `cancelled`, `counter_behind` and `not_below_floor`, and the first that applies is given. So that a lost reply doesn't cost it the token, a device should send a new `idempotency-key` header with each check-in, and the same one when it retries. It should retry before it sends any other check-in, since that ends the chance. Once it has the reply, it should check in again, so that nobody can repeat it.
+A check-in with a token gets 200 and a `verdict`. **A device may lower its floor only if that's `honored`,** and only to the `floor` in that reply. In any other reply, `floor` is just the service's record. The other verdicts are `unknown_token`, `already_used`, `owner_changed`, `counter_corrected`, `counter_advanced`, `release_revoked`, `expired`, `cancelled`, `counter_behind` and `not_below_floor`, and the first that applies is given. So that a lost reply doesn't cost it the token, a device should send a new `idempotency-key` header with each check-in, and the same one when it retries. For a day, a retry under the same device key gets the first reply again. But `honored` is only repeated until the device sends another check-in, changes hands or has its counter corrected, or the release is revoked or the database restored. After that the retry gets `already_used`. Once it has the reply, it should check in again, so that nobody can repeat it.
 
 A check-in's reply has `"token_waiting": true` if it leaves a token from the page that would be honored with the recorded floor and counter. The device should then collect it, and present it in a new check-in. Once it's been collected, a reply only says so if it would also be honored with the floor and counter which that check-in reported. So a device that can't use its token leaves one refusal in the history and stops, and the token stays unspent. If a collection's reply is lost, it can collect again, and only the newest text works. A later approval on the page cancels such a token, and so does honoring any other.
 
@@ -104,12 +104,17 @@ An owner who declines a release also cancels that device's unspent tokens for it
 - **Check-ins aren't numbered,** so a late one looks like an upgrade. It puts the recorded floor back up until another token lowers it, and it can raise a counter that was just corrected. A device that goes back and upgrades again, with no check-in between, can repeat its honored check-in for a day and be told `honored` again.
 - **A check-in that's turned away unread reports nothing.** That's one with a bad key or body, a reused idempotency key, or over its rate. A higher counter in it kills no token.
 - **An owner enters their code before they see the request,** since anyone can guess a link. The page that they then see isn't updated, but their answer is checked afresh.
+- **An approval comes to nothing if the device's counter was already ahead of the record,** and nobody is told. The device's next check-in kills the token, so the owner has to approve a new request.
 - **Staff aren't told whether a mail arrived.** They get 202 even if it bounces or is never sent.
+- **The limit on mails is for each request,** so asking and cancelling in turn gets round it. Each copy sends a request five mails at once, and then one every 12 minutes.
 - **It's too late to stop a mail once its last line is on its way to the relay.** However slow the relay has been, the service looks at the request again just before it sends that line, and drops the mail if the request is closed or its release is revoked. If that happens after the look, the mail still arrives, even if the relay has yet to read or accept it, but its code gets no token.
 - **The owner carries a token from the JSON route to the device,** before it expires. It's shown once and can't be collected, so a lost one takes a new request.
 - **Whoever has a device's key can collect its token.** A new owner leaves the key working, so replace it if the last one may have a copy.
 - **Cancelling doesn't undo a token that's been honored,** or stop that check-in's retry.
 - **There's one line of firmware.** Every release is taken to fit every device.
+- **A release's name can be a single space,** and can't be changed.
+- **`/healthz` says `ok` even when the database can't be reached.**
+- **Adding and removing a technician ignore `idempotency-key`.** So a retry of adding one adds them back if they were removed in between.
 - **Removing an admin doesn't undo what they did.** If you don't trust them, also replace the device keys that they saw, remove the technicians whose passwords they know, and check the owners that they set.
 
 ## What's proved
