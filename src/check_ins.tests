@@ -275,6 +275,18 @@ test "any other retry gets its first reply and changes nothing, and a key fits o
   })
 }
 
+test "a higher counter under a reused idempotency key isn't taken, and kills no token" {
+  with_server(() => {
+    world = set_up()
+    (token, retrying) = (world.new_token(5), under_key(world.device, "check-in 1"))
+    expect helpers.check_in(retrying).status() == 200
+    reused = helpers.check_in(retrying, counter: 41)
+    expect reused.status() == 409 and reused.text_at("code") == "key_reused"
+    expect world.admin.get("/devices/S-1").int_at("security_counter") == 40
+    expect present(world.device, token).text_at("verdict") == "honored"
+  })
+}
+
 test "a late report of the old floor puts the record back up, until another token lowers it" {
   with_server(() => {
     world = set_up()

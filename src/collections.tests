@@ -1,5 +1,6 @@
 import tasks
 import server/scenarios { anonymous, move_clock, start, wait }
+import ./browser
 import ./helpers {
   add_release, cancel_downgrades, check_in, collect, history_of, issue_key, mailed_code, new_device,
   present, revoke_release, set_counter, set_owner, set_up, under_key, with_key, with_server,
@@ -237,5 +238,27 @@ test "a device that does as it's told comes to rest, whatever it reports" {
     }
 
     expect world.outcomes().has(outcome)
+  })
+}
+
+test "a floor may drop past a revoked release" {
+  with_server(() => {
+    world = set_up()
+    _ = add_release(world.admin, 4, "4.0")
+    expect revoke_release(world.admin, 4).status() == 204
+    tab = browser.look(mailed_code(world.tess, 3))
+    expect tab.offers().has("Approve") and tab.press("Approve").reply.status() == 200
+    expect present(world.device, collect(world.device).text_at("token")).body
+      == `{"floor":3,"verdict":"honored"}`
+  })
+}
+
+test "a device that's sold keeps its key, which collects the new owner's token" {
+  with_server(() => {
+    world = set_up()
+    expect set_owner(world.admin, "S-1", "bo@example.com").status() == 204
+    expect mailed_code(world.tess, 5, owner: "bo@example.com").answer("approve").status() == 200
+    expect present(world.device, collect(world.device).text_at("token")).body
+      == `{"floor":5,"verdict":"honored"}`
   })
 }

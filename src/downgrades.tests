@@ -175,16 +175,6 @@ test "a code that's waiting isn't mailed once its release is revoked" {
   })
 }
 
-test "asking over and over doesn't flood the owner" {
-  with_server(() => {
-    world = set_up()
-    since = checkpoint()
-    for _ in 0..5 { _ = mailed_code(world.tess, 5) }
-    expect helpers.request_downgrade(world.tess, 5).status() == 202
-    expect consistently(20s, () => since.outgoing_calls("MAIL").size == 5)
-  })
-}
-
 test "a request and its history outlast the technician's account" {
   with_server(() => {
     world = set_up()
@@ -200,5 +190,36 @@ test "an owner at an IPv6 address is mailed their code" {
     world = set_up()
     expect set_owner(world.admin, "S-1", "ann@[IPv6:2001:db8::1]").status() == 204
     expect mailed_code(world.tess, 5, owner: "ann@[IPv6:2001:db8::1]").approve().status() == 201
+  })
+}
+
+test "asking over and over doesn't flood the owner" {
+  with_server(() => {
+    world = set_up()
+    since = checkpoint()
+    mails = List.filled_by(5, _ => mailed_code(world.tess, 5))
+    sixth = helpers.request_downgrade(world.tess, 5)
+    expect sixth.status() == 202 and sixth.int_at("id") == mails[0].id
+    expect consistently(13m, () => since.outgoing_calls("MAIL").size == 5)
+
+    // One more is allowed every 12 minutes.
+    expect mailed_code(world.tess, 5).id == mails[0].id
+    expect helpers.request_downgrade(world.tess, 5).status() == 202
+    expect consistently(20s, () => since.outgoing_calls("MAIL").size == 6)
+    expect mails[0].approve().status() == 201
+  })
+}
+
+test "the limit on mails starts again with each request" {
+  with_server(() => {
+    world = set_up()
+    since = checkpoint()
+    ids = List.filled_by(6, _ => {
+      mailed = mailed_code(world.tess, 5)
+      expect helpers.cancel_downgrades(world.tess).status() == 204
+      mailed.id
+    })
+
+    expect Set.of(ids).size == 6 and since.outgoing_calls("MAIL").size == 6
   })
 }

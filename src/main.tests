@@ -1,6 +1,6 @@
 // Scenes in which callers race, or in which the server, its database or a reply fails partway.
 import tasks
-import server/scenarios { wait }
+import server/scenarios { anonymous, set_peer, wait }
 import ./helpers {
   check_in, mailed_code, present, revoke_release, set_counter, set_owner, set_up, under_key,
   with_server,
@@ -155,5 +155,15 @@ test "whatever fails, a code gets exactly one token" {
     replies = [simulate(() => mailed.approve()), mailed.approve()]
     expect replies.count(reply => reply.end is :status(201)) <= 1
     expect world.outcomes()[2..] == ["requested", "token_issued"]
+  })
+}
+
+test "while the database can't be reached, /healthz says ok and a check-in gets 503" {
+  with_server(() => {
+    world = set_up()
+    set_peer("sql", :down)
+    health = anonymous().get("/healthz")
+    expect health.status() == 200 and health.body.trim() == "ok"
+    expect check_in(world.device).status() == 503
   })
 }

@@ -1,5 +1,6 @@
-import server/scenarios { anonymous }
-import ./helpers { new_technician, revoke_release, signed_in, with_server }
+import json
+import server/scenarios { Reply, anonymous }
+import ./helpers { new_technician, revoke_release, set_up, signed_in, with_server }
 
 with scenarios
 
@@ -34,5 +35,24 @@ test "a revoked release can't be added again, and a bad one is refused" {
     expect helpers.add_release(admin, -1, "0.1").status() == 400
     expect helpers.add_release(admin, 10, "").status() == 400
     expect helpers.add_release(admin, 10, "two\nlines").status() == 400
+  })
+}
+
+fn numbers_in(page: Reply) -> List<Int> {
+  List.filled_by(page.int_at("items.size"), at => page.int_at("items.{at}.number"))
+}
+
+test "releases are listed a page at a time, of 1 to 100" {
+  with_server(() => {
+    world = set_up()
+    _ = helpers.add_release(world.admin, 4, "4.0")
+    first = world.tess.get("/releases?limit=3")
+    expect numbers_in(first) == [3, 4, 5]
+    last = world.tess.get("/releases?limit=3&after={first.text_at("next")}")
+    expect numbers_in(last) == [7] and json.parse(last.body).at("next").opt_text() is none
+
+    for (limit, status) in [(100, 200), (0, 400), (101, 400)] {
+      expect world.tess.get("/releases?limit={limit}").status() == status
+    }
   })
 }

@@ -1,5 +1,7 @@
 import tasks
-import server/scenarios { checkpoint, main_host, run_command, start, start_command, wait }
+import server/scenarios {
+  checkpoint, main_host, move_clock, run_command, start, start_command, wait,
+}
 import ./helpers { new_technician, signed_in, try_login, with_server }
 
 with scenarios
@@ -59,6 +61,33 @@ test "logging out ends the session" {
     admin = signed_in("admin")
     expect admin.post("/logout", "").status() == 204
     expect helpers.add_technician(admin, "tess").status() == 401
+  })
+}
+
+test "a session lasts 12 hours, and a device's key outlasts it" {
+  with_server(() => {
+    world = helpers.set_up()
+    tess = signed_in("tess")
+    move_clock(11h + 58m)
+    expect tess.get("/releases").status() == 200
+    move_clock(4m)
+    expect tess.get("/releases").status() == 401
+    expect helpers.check_in(world.device).status() == 200
+  })
+}
+
+test "adding and removing a technician ignore the idempotency key" {
+  with_server(() => {
+    admin = signed_in("admin")
+    (adding, removing) =
+      (helpers.under_key(admin, "add tom"), helpers.under_key(admin, "remove tom"))
+    for _ in 0..2 {
+      expect helpers.add_technician(adding, "tom").status() == 201
+      expect helpers.add_technician(adding, "tom").status() == 409
+      expect try_login("tom", "the password of tom").status() == 200
+      expect removing.delete("/technicians/tom").status() == 204
+      expect try_login("tom", "the password of tom").status() == 401
+    }
   })
 }
 
