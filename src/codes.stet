@@ -2,24 +2,22 @@
 //
 // server/email_codes accepts any code that it has sent to an address. If it were given the owner's,
 // a code for one request would approve all the others, on any of that owner's devices. So it's
-// given a stand-in address for each request, and `send` delivers that address's mail to the owner.
+// given a stand-in address for each request, and code_mail.stet finds that request's owner.
 import error
 import smtp
-import sql { Row }
 import system
 import server/db { Tx }
 import server/email_codes
 import server/http
-import server/jobs
-import server/mail
-import ./approval_page
 import ./database { accounts }
-import ./device_store
-import ./releases
 
 const stand_in_suffix: Str = "@request.invalid"
 
 fn stand_in(request_id: Int) -> Text { "{request_id}{stand_in_suffix}" }
+
+fn request_id_of(address: smtp.Address) -> Int {
+  address.as_str().trim_suffix(stand_in_suffix).to_int() else panic("only `queue` asks for codes")
+}
 
 // This saves a job in a transaction of its own, so call it once the request has been committed.
 // By then it's too late to refuse the caller for their rate, so the route has to do that first.
@@ -57,71 +55,7 @@ pub fn verify(request_id: Int, code: Str) -> Viewer {
   Viewer { request_id }
 }
 
-// Mails the queued codes until the server stops.
-pub fn send_all(relay: mail.Relay, sender: smtp.Address, public_url: Text?) {
-  email_codes.send_codes(
-    accounts,
-    (to, code) => send(relay, sender, public_url, to, code),
-    lifetime: 1h,
-  )
-}
-
-data Wanted is Row { id: Int, serial: Text, owner: Text, release_name: Text }
-
-// Returns none once the request is closed or its release is revoked, and neither can be undone. A
-// change of owner removes the request, so this finds the owner whom it was made for, or nobody.
-fn find_wanted(request_id: Int) -> Wanted? {
-  db.one<Wanted>("""
-    select request.id, device.serial, device.owner, release.name as release_name
-    from {device_store.requests()}
-    join {device_store.devices()} on device.serial = request.serial
-    join {releases.all()} on release.number = request.release
-    where request.id = {request_id} and not release.is_revoked
-    """)
-}
-
-fn send(relay: mail.Relay, sender: smtp.Address, public_url: Text?, to: smtp.Address, code: Str) {
-  request_id =
-    to.as_str().trim_suffix(stand_in_suffix).to_int() else panic("only `queue` asks for codes")
-  wanted = find_wanted(request_id) else return
-
-  owner = smtp.Address.parse(wanted.owner) else panic("an owner's address is checked as it's saved")
-  message = smtp.Mail {
-    sender: smtp.Mailbox { name: "", address: sender },
-    to: [smtp.Mailbox { name: "", address: owner }],
-    subject: "Approve older firmware for device {wanted.serial}",
-    text: wanted.mail_text(code, public_url),
-  }
-
-  // The relay may take minutes, so this looks again before the line that completes the mail. Each
-  // try has a new code, so no key marks them as the same mail.
-  var is_wanted = true
-  verdict = mail.try_send_smtp_if(relay, "", message, confirm: () => {
-    is_wanted = find_wanted(request_id) is not none
-    is_wanted
-  })
-
-  // Dropping a mail isn't the relay's failure, which would be retried and slow other mail down.
-  if is_wanted { jobs.require_sent(verdict) }
-}
-
-fn Wanted.mail_text(self, code: Str, public_url: Text?) -> Text {
-  link_lines: Text = if public_url is some(base) {
-    "\nYou can enter the code on this page, to approve or to decline:\n\nLink: {approval_page.link(base, @id)}\n"
-  } else {
-    ""
-  }
-
-  """
-    Support has asked to let your device {@serial} go back to firmware {@release_name}.
-    Older firmware may have security flaws that have since been fixed.
-
-    To approve, enter these within an hour:
-
-    Request: {@id}
-    Code: {code}
-    {link_lines}
-    Whoever has this code can approve the downgrade, so don't give it to anyone,
-    even to support. If you don't want this, ignore this mail and nothing will change.
-    """
+// Makes each queued code and passes it to `send`, with its request's id, until the server stops.
+pub fn send_queued(send: concurrent fn(Int, Str) fails error.Error) {
+  email_codes.send_codes(accounts, (to, code) => send(request_id_of(to), code), lifetime: 1h)
 }

@@ -20,6 +20,7 @@ import server/session
 import server/session_sql
 import ./approval_page
 import ./check_ins
+import ./code_mail
 import ./codes
 import ./collections
 import ./database { accounts }
@@ -106,7 +107,7 @@ fn add_routes(
   collections.add_routes(edit router)
   downgrades.add_routes(edit router)
   approval_page.add_routes(edit router)
-  router.background(() => codes.send_all(relay, sender, public_url))
+  router.background(() => code_mail.send_all(relay, sender, public_url))
   router.health("/healthz", () => true)
 }
 
