@@ -9,9 +9,10 @@ import server/db { Tx }
 import server/http { Anyone, Request, Response }
 import server/page
 import server/verbs { Verbs }
+import ./answers { Approvals, Granted, Preview }
 import ./codes
 import ./device_store
-import ./downgrades { Approvals, Granted, Preview }
+import ./token_text
 
 pub fn add_routes(edit router: http.Router<Text>) {
   router.read("GET /approve/:id", show_form)
@@ -80,7 +81,7 @@ data Answered is http.Form { code: Text, answer: Answer }
 // Either way the code is checked first, so nobody without one can learn anything about a request.
 fn take_form(_: Anyone<Approvals>, id: Int, sent: Answered) -> Response {
   // Only approving issues a token, and it never shows one.
-  claim if sent.answer != :approve { downgrades.issue never called }
+  claim if sent.answer != :approve { answers.issue never called }
   claim Response.with_token never called
 
   // A look ends no code, and changes no device or request.
@@ -101,7 +102,7 @@ fn take_form(_: Anyone<Approvals>, id: Int, sent: Answered) -> Response {
 
 fn look(id: Int, code: Str) -> Response {
   // A request is only read once one of its own codes has been accepted, and nothing is written.
-  claim before downgrades.preview(_, viewer) {
+  claim before answers.preview(_, viewer) {
     viewer.request_id == id and codes.verify(id, code) returned viewer
   }
 
@@ -109,7 +110,7 @@ fn look(id: Int, code: Str) -> Response {
   claim never uses db.Db.commit
 
   viewer = codes.verify(id, code)
-  preview = db.snapshot(tx => downgrades.preview(edit tx, viewer))
+  preview = db.snapshot(tx => answers.preview(edit tx, viewer))
   ask_for_answer(preview, code).header("cache-control", "no-store")  // It has the code.
 }
 
@@ -159,11 +160,11 @@ fn take_answer(edit tx: Tx, id: Int, code: Str, approves: Bool) -> Response {
   claim every codes.use_up failed refusal { fails error.Error(given) and identical(given, refusal) }
 
   approval = codes.use_up(edit tx, id, code)
-  if not approves { return declined(downgrades.decline(edit tx, approval)) }
+  if not approves { return declined(answers.decline(edit tx, approval)) }
 
   // This text is thrown away. The device gets other text when it collects the token.
-  hash = codec.hex(downgrades.new_token().hash)
-  approved(downgrades.issue(edit tx, approval, hash, is_from_page: true))
+  hash = codec.hex(token_text.new().hash)
+  approved(answers.issue(edit tx, approval, hash, is_from_page: true))
 }
 
 fn approved(granted: Granted) -> Response {

@@ -9,9 +9,9 @@ import ./check_ins { CallingDevice }
 import ./database
 import ./device_state { State }
 import ./device_store { Facts }
-import ./downgrades
 import ./history { Event }
 import ./releases { Release }
+import ./token_text
 
 pub fn add_routes(edit router: http.Router<Text>) {
   // A token's text is never stored, so a retry gets new text like any other collection.
@@ -45,7 +45,7 @@ fn collect_token(caller: CallingDevice, edit tx: Tx) -> Response {
   state = device_store.lock(edit tx, serial)
   waiting = find_waiting(edit tx, state) else return http.empty(204)
 
-  text = downgrades.new_token()
+  text = token_text.new()
   collected_hash = codec.hex(text.hash)
   (_, saved) = device_store.update(
     edit tx,

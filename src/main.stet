@@ -18,6 +18,7 @@ import server/members
 import server/members_sql
 import server/session
 import server/session_sql
+import ./approval_json
 import ./approval_page
 import ./check_ins
 import ./code_mail
@@ -32,6 +33,7 @@ import ./downgrades
 import ./history
 import ./releases
 import ./staff
+import ./token_lifetime
 
 // Only these functions write to the app's tables, so no route can go around the rules that
 // `device_store.update` keeps.
@@ -106,6 +108,7 @@ fn add_routes(
   check_ins.add_routes(edit router)
   collections.add_routes(edit router)
   downgrades.add_routes(edit router)
+  approval_json.add_routes(edit router)
   approval_page.add_routes(edit router)
   router.background(() => code_mail.send_all(relay, sender, public_url))
   router.health("/healthz", () => true)
@@ -143,7 +146,7 @@ fn main() {
   relay = relay_from_settings()
   sender = settings.parsed("MAIL_FROM", text => smtp.Address.parse(text), "an email address")
     else fail settings.invalid("MAIL_FROM", "is required")
-  policy = downgrades.policy_from_settings()
+  lifetime = token_lifetime.from_settings()
   public_url = approval_page.public_url_from_settings()
 
   session.bearer_only()
@@ -154,7 +157,9 @@ fn main() {
   var opened = db.open_from_settings(db.all_serializable())
   opened.migrate<database.Migrations>()
 
-  with Db = opened, session.Sessions = session_sql.in_db(), settings.Given = settings.give(policy) {
+  with Db = opened,
+      session.Sessions = session_sql.in_db(),
+      settings.Given = settings.give(lifetime) {
     members.add_admin_from_env("ADMIN_NAME", "ADMIN_PASSWORD", accounts, staff.admin_role)
     staff.remove_admin_from_env()
     cores.each(config.core_count(port), _ => {
