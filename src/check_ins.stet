@@ -4,16 +4,16 @@ import json { Json }
 import sha256
 import server/api_keys_sql
 import server/db { Tx }
-import server/http { Response, SignedIn }
+import server/http { Response }
 import server/idempotency_sql
-import server/rate
 import server/verbs { Verbs }
-import ./collections
+import ./calling_device { CallingDevice }
 import ./database
 import ./device_state { Counter, Report, State, Verdict }
 import ./device_store { Facts }
 import ./history { Event }
 import ./releases { Release, ReleaseNumber }
+import ./token_search
 
 pub fn add_routes(edit router: http.Router<Text>) {
   router.with(http.Options { caller_kinds: ["device"] }, group => {
@@ -21,29 +21,12 @@ pub fn add_routes(edit router: http.Router<Text>) {
   })
 }
 
-// A check-in or a collection can add to the history, so this keeps a faulty device from filling the
-// database.
-const check_in_rate = rate.Rate { name: "check_ins", n: 600, per: 1h, burst: 600 }
-
-// A caller who is within that rate.
-pub check CallingDevice { pub readonly by: SignedIn<Text> }
-
-pub CallingDevice is verbs.Caller<Text> {
-  checks = ["rate"]
-
-  fn enter(by: SignedIn<Text>, _request: http.Request) { rate.enforce(check_in_rate, by.id) }
-
-  fn admit(take by: SignedIn<Text>, _given: (), edit _tx: verbs.NoDatabase) -> CallingDevice {
-    CallingDevice { by }
-  }
-}
-
 data CheckIn is Json { floor: ReleaseNumber, security_counter: Counter, token: Text? }
 data Answer is Json { floor: Int, verdict: Verdict? = none, token_waiting: Bool? = none }
 
 // The reply leaves the field out unless it's true.
 fn token_waiting(edit tx: Tx, saved: State, report: Report) -> Bool? {
-  waiting = try collections.find_waiting(edit tx, saved)
+  waiting = try token_search.find_waiting(edit tx, saved)
   if saved.announces(waiting.hash, waiting.release, waiting.now, report) { true } else { none }
 }
 

@@ -5,12 +5,10 @@ import server/api_keys_sql
 import server/db { Tx }
 import server/http { Response }
 import server/verbs { Verbs }
-import ./check_ins { CallingDevice }
-import ./database
-import ./device_state { State }
+import ./calling_device { CallingDevice }
 import ./device_store { Facts }
 import ./history { Event }
-import ./releases { Release }
+import ./token_search
 import ./token_text
 
 pub fn add_routes(edit router: http.Router<Text>) {
@@ -18,20 +16,6 @@ pub fn add_routes(edit router: http.Router<Text>) {
   router.with(http.Options { caller_kinds: ["device"] }, group => {
     group.change("POST /token-collections", collect_token, key: :ignored)
   })
-}
-
-pub data Waiting { hash: Text, release: Release, now: Moment }
-
-// `state` has to be locked. This reads nothing more for a device with no open token from the page.
-pub fn find_waiting(edit tx: Tx, state: State) -> Waiting? {
-  for hash, token in state.tokens {
-    if not token.is_open_from_page() { continue }
-    release = releases.hold(edit tx, token.release)
-    now = database.now(edit tx)
-    if state.is_waiting(hash, release, now) { return Waiting { hash, release, now } }
-  }
-
-  none
 }
 
 data Collected is Json { release: Int, security_counter: Int, expires_at: Moment }
@@ -43,7 +27,7 @@ fn collect_token(caller: CallingDevice, edit tx: Tx) -> Response {
   // The serial comes from the key, so a device can only ever collect its own token.
   serial = api_keys_sql.lock_device(edit tx, caller.by)
   state = device_store.lock(edit tx, serial)
-  waiting = find_waiting(edit tx, state) else return http.empty(204)
+  waiting = token_search.find_waiting(edit tx, state) else return http.empty(204)
 
   text = token_text.new()
   collected_hash = codec.hex(text.hash)
