@@ -11,6 +11,7 @@ import ./device_store { Facts }
 import ./history { Event }
 import ./releases { Release }
 import ./token_lifetime
+import ./token_text { TextHash }
 
 // The page and the JSON route share this limit.
 pub type Approvals {}
@@ -50,8 +51,8 @@ pub fn preview(edit tx: Tx, viewer: Viewer) -> Preview {
 
 pub data Granted { serial: Text, release: Release, security_counter: Int, expires_at: Moment }
 
-// Turns the approved request into a token that has this hash.
-pub fn issue(edit tx: Tx, approval: Approval, hash: Str, is_from_page: Bool) -> Granted {
+// Turns the approved request into a token whose text has this hash.
+pub fn issue(edit tx: Tx, approval: Approval, text_hash: TextHash, is_from_page: Bool) -> Granted {
   target = target_of(edit tx, approval.request_id)
   release = releases.hold(edit tx, target.release)
   expires_at = token_lifetime.end_after(database.now(edit tx))
@@ -62,7 +63,7 @@ pub fn issue(edit tx: Tx, approval: Approval, hash: Str, is_from_page: Bool) -> 
     (state, facts) => {
       Facts { release: some(held), approval: some(approved), .. } =
         facts else panic("both were given")
-      state.issue(approved, held, hash, expires_at, is_from_page)
+      state.issue(approved, held, text_hash, expires_at, is_from_page)
     },
   )
 

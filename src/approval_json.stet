@@ -1,5 +1,4 @@
 // The route by which an owner enters a code and is given the token, to carry to their device.
-import codec
 import error
 import json { Json }
 import server/db { Tx }
@@ -27,8 +26,8 @@ fn approve(_: Anyone<Approvals>, edit tx: Tx, id: Int, entered: Entered) -> http
   claim every codes.use_up failed refusal { fails error.Error(sent) and identical(sent, refusal) }
 
   approval = codes.use_up(edit tx, id, entered.code)
-  token = token_text.new()
-  granted = answers.issue(edit tx, approval, codec.hex(token.hash), is_from_page: false)
+  text = token_text.new()
+  granted = answers.issue(edit tx, approval, token_text.hash_of_new(text), is_from_page: false)
   issued = Issued {
     serial: granted.serial,
     release: granted.release.number,
@@ -36,5 +35,5 @@ fn approve(_: Anyone<Approvals>, edit tx: Tx, id: Int, entered: Entered) -> http
     expires_at: granted.expires_at,
   }
 
-  http.json(201, json.encode(issued)).with_token("token", token)
+  http.json(201, json.encode(issued)).with_token("token", text)
 }

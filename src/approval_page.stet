@@ -1,5 +1,4 @@
 // The page on which an owner looks at a request, and answers it.
-import codec
 import error
 import markup
 import settings
@@ -163,8 +162,8 @@ fn take_answer(edit tx: Tx, id: Int, code: Str, approves: Bool) -> Response {
   if not approves { return declined(answers.decline(edit tx, approval)) }
 
   // This text is thrown away. The device gets other text when it collects the token.
-  hash = codec.hex(token_text.new().hash)
-  approved(answers.issue(edit tx, approval, hash, is_from_page: true))
+  text_hash = token_text.hash_of_new(token_text.new())
+  approved(answers.issue(edit tx, approval, text_hash, is_from_page: true))
 }
 
 fn approved(granted: Granted) -> Response {

@@ -1,7 +1,5 @@
 // The route by which a device reports its floor and counter, and presents a token.
-import codec
 import json { Json }
-import sha256
 import server/api_keys_sql
 import server/db { Tx }
 import server/http { Response }
@@ -12,7 +10,7 @@ import ./database
 import ./device_state { Counter, Report, State, Verdict }
 import ./device_store { Facts }
 import ./history { Event }
-import ./releases { Release, ReleaseNumber }
+import ./releases { ReleaseNumber }
 import ./token_search
 
 pub fn add_routes(edit router: http.Router<Text>) {
@@ -27,7 +25,7 @@ data Answer is Json { floor: Int, verdict: Verdict? = none, token_waiting: Bool?
 // The reply leaves the field out unless it's true.
 fn token_waiting(edit tx: Tx, saved: State, report: Report) -> Bool? {
   waiting = try token_search.find_waiting(edit tx, saved)
-  if saved.announces(waiting.hash, waiting.release, waiting.now, report) { true } else { none }
+  if saved.announces(waiting.id, waiting.release, waiting.now, report) { true } else { none }
 }
 
 fn Answer.to_response(self) -> Response { http.json(200, json.encode(self)) }
@@ -116,10 +114,15 @@ fn present_token(edit tx: Tx, serial: Str, report: Report, token: Str) -> Answer
   // The answer is what `redeem` decided, and it's in this device's history.
   claim if succeeds { is_in_history(serial, result) }
   claim if succeeds {
-    any State.redeem(_, judged, hash, release, _) returned verdict {
-      judged == report
-        and look_up(_, serial, token) returned (hash, release)
-        and result.verdict == verdict
+    any State.redeem(_, judged, id, release, _) returned verdict {
+      any token_search.find_presented(_, holder, text) returned found {
+        judged == report
+          and holder == serial
+          and text == token
+          and id == found?.id
+          and release == found?.release
+          and result.verdict == verdict
+      }
     }
   }
 
@@ -129,19 +132,24 @@ fn present_token(edit tx: Tx, serial: Str, report: Report, token: Str) -> Answer
     }
   }
 
-  (hash, release) = look_up(edit tx, serial, token)
+  found = token_search.find_presented(edit tx, serial, token)
   now = database.now(edit tx)
   (verdict, saved) = device_store.update(
     edit tx,
     serial,
-    Facts { release, now },
+    Facts { release: found?.release, now },
     (state, facts) => {
-      state.redeem(report, hash, facts.release, facts.now else panic("it was given"))
+      state.redeem(report, found?.id, facts.release, facts.now else panic("it was given"))
     },
   )
 
-  request_id = saved.tokens.get(hash)?.request_id
-  event = Event { kind: :token_presented, request_id, release: release?.number, verdict }
+  event = Event {
+    kind: :token_presented,
+    request_id: found?.request_id,
+    release: found?.release.number,
+    verdict,
+  }
+
   history.record(edit tx, serial, saved.device, event)
   Answer {
     floor: saved.device.floor,
@@ -157,20 +165,19 @@ fn take_retry(edit tx: Tx, caller: CallingDevice, token: Str, reported_floor: In
   // a new owner, a revocation or a later check-in.
   claim if succeeds and result.verdict == :honored {
     any device_store.lock(_, serial) returned state {
-      any look_up(_, holder, presented) returned (hash, release) {
+      any token_search.find_presented(_, holder, text) returned some(found) {
         api_keys_sql.lock_device returned serial
           and holder == serial
-          and presented == token
-          and state.redemption_stands(hash, release)
-          and state.tokens.get(hash) is some(spent)
+          and text == token
+          and state.redemption_stands(found.id, found.release)
+          and state.tokens.get(found.id) is some(spent)
           and spent.is_spent
           and result.floor == spent.release
           and result.floor >= state.device.floor
           and state.device.security_counter <= spent.security_counter
           and state.device.counter_corrections == spent.counter_corrections
           and state.device.owner_changes == spent.owner_changes
-          and release is some(target)
-          and not target.is_revoked
+          and not found.release.is_revoked
       }
     }
   }
@@ -180,32 +187,25 @@ fn take_retry(edit tx: Tx, caller: CallingDevice, token: Str, reported_floor: In
   }
 
   serial = api_keys_sql.lock_device(edit tx, caller.by)
-  (hash, release) = look_up(edit tx, serial, token)
+  found = token_search.find_presented(edit tx, serial, token)
   state = device_store.lock(edit tx, serial)
 
   // The saved reply may be from an earlier build, which didn't compare these floors.
-  if state.redemption_stands(hash, release) and state.device.floor <= reported_floor {
+  if found is some(spent)
+      and state.redemption_stands(spent.id, spent.release)
+      and state.device.floor <= reported_floor {
     return Answer { floor: state.device.floor, verdict: :honored }
   }
 
-  request_id = state.tokens.get(hash)?.request_id
   event = Event {
     kind: :token_presented,
-    request_id,
-    release: release?.number,
+    request_id: found?.request_id,
+    release: found?.release.number,
     verdict: :already_used,
   }
 
   history.record(edit tx, serial, state.device, event)
   Answer { floor: state.device.floor, verdict: :already_used }
-}
-
-// Returns the hash that the device's token is kept by, and its release. If it has no such token,
-// the hash is one that finds none.
-fn look_up(edit tx: Tx, serial: Str, token: Str) -> (Text, Release?) {
-  hash = codec.hex(sha256.sha256(token))
-  found = device_store.find_token(edit tx, serial, hash) else return (hash, none)
-  (found.hash, releases.hold(edit tx, found.release))
 }
 
 spec fn is_in_history(serial: Str, answer: Answer) -> Bool {

@@ -1,3 +1,5 @@
+import codec
+import sha256
 import server/scenarios { kill, move_clock, start }
 import ./helpers {
   history_of, new_device, present, revoke_release, set_counter, set_owner, set_up, signed_in,

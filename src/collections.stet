@@ -1,5 +1,4 @@
 // The route by which a device collects a token that its owner approved on the page.
-import codec
 import json { Json }
 import server/api_keys_sql
 import server/db { Tx }
@@ -30,18 +29,18 @@ fn collect_token(caller: CallingDevice, edit tx: Tx) -> Response {
   waiting = token_search.find_waiting(edit tx, state) else return http.empty(204)
 
   text = token_text.new()
-  collected_hash = codec.hex(text.hash)
+  text_hash = token_text.hash_of_new(text)
   (_, saved) = device_store.update(
     edit tx,
     serial,
     Facts { release: waiting.release, now: waiting.now },
     (locked, facts) => {
       Facts { release: some(held), now: some(now), .. } = facts else panic("both were given")
-      locked.collect(waiting.hash, held, now, collected_hash)
+      locked.collect(waiting.id, held, now, text_hash)
     },
   )
 
-  token = saved.tokens[waiting.hash]
+  token = saved.tokens[waiting.id]
   event = Event { kind: :token_collected, request_id: token.request_id, release: token.release }
   history.record(edit tx, serial, saved.device, event)
   collected = Collected {

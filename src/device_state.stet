@@ -6,8 +6,13 @@ import maps
 import sql { Row }
 import ./codes { Approval }
 import ./releases { Release, ReleaseNumber }
+import ./token_text { TextHash }
 
 pub type Counter = Int where it >= 0
+
+// What a token is kept by, in the column `hash`. It's made from the text that the token is issued
+// with, and stays the same when a collection gives the token other text.
+pub type TokenId = Text
 
 pub data Device {
   owner: Text,  // the email address of the owner of record
@@ -16,9 +21,9 @@ pub data Device {
   security_counter: Counter,  // the highest since it was registered or last corrected
   counter_corrections: Int = 0,
 
-  // The hash of the token that it last spent, until it checks in again, changes hands or has its
+  // The token that it last spent, until it checks in again, changes hands or has its
   // counter corrected, or the database is restored.
-  just_honored: Text? = none,
+  just_honored: TokenId? = none,
 }
 
 pub Device is Row
@@ -51,7 +56,7 @@ pub Token is Row
 pub data State {
   device: Device,
   requests: Map<Int, Request> = Map(),  // by the number of the release that each asks for
-  tokens: Map<Text, Token> = Map(),     // by the hash of the text that each was issued with
+  tokens: Map<TokenId, Token> = Map(),
 }
 
 // Returns false if they own it already.
@@ -97,7 +102,7 @@ pub fn State.take_report(edit self, report: Report) -> Bool {
   claim identical(@tokens, old @tokens)
 
   // A device that has been heard from since can't be told `honored` again.
-  claim every hash: Text, release: Release? { not @redemption_stands(hash, release) }
+  claim every id: TokenId, release: Release { not @redemption_stands(id, release) }
 
   is_advance = report.floor > @device.floor or report.security_counter > @device.security_counter
   @device.floor = max(@device.floor, report.floor)
@@ -149,7 +154,7 @@ pub fn State.issue(
   edit self,
   approval: Approval,
   release: Release,
-  hash: Str,
+  text_hash: TextHash,
   expires_at: Moment,
   is_from_page: Bool,
 ) {
@@ -157,9 +162,9 @@ pub fn State.issue(
     == ((old @requests).get(release.number) == some(Request { id: approval.request_id })
       and not release.is_revoked
       and release.number < old @device.floor
-      and not (old @tokens).has(hash))
+      and not (old @tokens).has(text_hash.hex))
   claim if succeeds {
-    @tokens.get(hash) is some(token)
+    @tokens.get(text_hash.hex) is some(token)
       and token.expires_at == expires_at
       and token.is_from_page == is_from_page
   }
@@ -168,7 +173,7 @@ pub fn State.issue(
   if request.id != approval.request_id { fail request_closed() }
   @check_target(release)
   if is_from_page { @cancel_page_tokens() }
-  maps.insert(edit @tokens, hash, Token {
+  maps.insert(edit @tokens, text_hash.hex, Token {
     request_id: request.id,
     release: release.number,
     security_counter: @device.security_counter,
@@ -198,15 +203,15 @@ pub fn State.decline(edit self, approval: Approval, release: Int) {
   }
 
   claim @device == old @device
-  claim every hash: Text {
-    @tokens.get(hash)
-      == if (old @tokens).get(hash) is some(token)
+  claim every id: TokenId {
+    @tokens.get(id)
+      == if (old @tokens).get(id) is some(token)
           and succeeds
           and token.release == release
           and not token.is_spent {
             some(Token { ..token, is_cancelled: true })
           } else {
-            (old @tokens).get(hash)
+            (old @tokens).get(id)
           }
   }
 
@@ -222,8 +227,8 @@ pub fn State.cancel_downgrades(edit self) {
   claim @requests.is_empty() and every _, token in @tokens { token.is_spent or token.is_cancelled }
 
   // A retry is told what it would have been.
-  claim every hash: Text, release: Release? {
-    @redemption_stands(hash, release) == (old self).redemption_stands(hash, release)
+  claim every id: TokenId, release: Release {
+    @redemption_stands(id, release) == (old self).redemption_stands(id, release)
   }
 
   @requests.clear()
@@ -268,10 +273,10 @@ pub fn Token.is_open_from_page(self) -> Bool {
 }
 
 // Whether this token is from the page, and would be honored with the recorded floor and counter.
-pub fn State.is_waiting(self, hash: Str, release: Release, now: Moment) -> Bool {
+pub fn State.is_waiting(self, id: Str, release: Release, now: Moment) -> Bool {
   // These are the conditions in `redeem`'s first claim, for a report of what's recorded.
   claim result
-    == (@tokens.get(hash) is some(token)
+    == (@tokens.get(id) is some(token)
       and token.is_from_page
       and not token.is_spent
       and not token.is_cancelled
@@ -283,7 +288,7 @@ pub fn State.is_waiting(self, hash: Str, release: Release, now: Moment) -> Bool 
       and now < token.expires_at
       and token.release < @device.floor)
 
-  token = @tokens.get(hash) else return false
+  token = @tokens.get(id) else return false
   as_recorded = Report { floor: @device.floor, security_counter: @device.security_counter }
   token.is_from_page
     and token.release == release.number
@@ -293,43 +298,44 @@ pub fn State.is_waiting(self, hash: Str, release: Release, now: Moment) -> Bool 
 // Whether the check-in that reported this is told of the token. Until it's first collected, it's
 // enough that it's waiting, so that a device that can't use it leaves one refusal in the history.
 // After that it has to work for this report, or the device would collect and present it forever.
-pub fn State.announces(self, hash: Str, release: Release, now: Moment, report: Report) -> Bool {
+pub fn State.announces(self, id: Str, release: Release, now: Moment, report: Report) -> Bool {
   // A report that's been taken is never above the record. The last two conditions are those on the
   // report in `redeem`'s first claim.
   claim if report.security_counter <= @device.security_counter {
     result
-      == (@is_waiting(hash, release, now)
-        and @tokens.get(hash) is some(token)
+      == (@is_waiting(id, release, now)
+        and @tokens.get(id) is some(token)
         and (token.collected_hash is none
           or (report.security_counter == token.security_counter and token.release <= report.floor)))
   }
 
-  if not @is_waiting(hash, release, now) { return false }
-  token = @tokens[hash]
+  if not @is_waiting(id, release, now) { return false }
+  token = @tokens[id]
   token.collected_hash is none
     or token.verdict(@device, report, release.is_revoked, now) == :honored
 }
 
 // Gives a waiting token new text, in place of any that it had.
-pub fn State.collect(edit self, hash: Str, release: Release, now: Moment, collected_hash: Str) {
+pub fn State.collect(edit self, id: Str, release: Release, now: Moment, text_hash: TextHash) {
   claim @device == old @device and identical(@requests, old @requests)
 
-  if not @is_waiting(hash, release, now) { panic("only a waiting token is collected") }
-  @tokens[hash].collected_hash = collected_hash
+  if not @is_waiting(id, release, now) { panic("only a waiting token is collected") }
+  @tokens[id].collected_hash = text_hash.hex
 }
 
-// Takes a check-in that comes with a token. `release` is that token's, if the device has such a
-// token. A refusal isn't a failure, since the report has to be saved: a higher counter is what
-// kills tokens.
+// Takes a check-in that comes with a token. `presented` and `release` are that token's id and
+// release, or none if the device has no such token. A refusal isn't a failure, since the report has
+// to be saved: a higher counter is what kills tokens.
 pub fn State.redeem(
   edit self,
   report: Report,
-  hash: Str,
+  presented: TokenId?,
   release: Release?,
   now: Moment,
 ) -> Verdict {
   claim (result == :honored)
-    == ((old @tokens).get(hash) is some(token)
+    == (presented is some(id)
+      and (old @tokens).get(id) is some(token)
       and not token.is_spent
       and not token.is_cancelled
       and token.owner_changes == old @device.owner_changes
@@ -347,7 +353,10 @@ pub fn State.redeem(
 
   // The verdict tells the truth about what was done, and the report counts either way.
   claim if result == :honored {
-    @tokens.get(hash) is some(token) and token.is_spent and @device.floor == token.release
+    presented is some(id)
+      and @tokens.get(id) is some(token)
+      and token.is_spent
+      and @device.floor == token.release
   } else {
     identical(@tokens, old @tokens) and @device.floor == max(old @device.floor, report.floor)
   }
@@ -355,13 +364,17 @@ pub fn State.redeem(
   claim @device.security_counter == max(old @device.security_counter, report.security_counter)
 
   // `honored` can be repeated for the token that this check-in spent, and for no other.
-  claim if result == :honored { @redemption_stands(hash, release) }
-  claim every other: Text, its_release: Release? {
-    if @redemption_stands(other, its_release) { other == hash and result == :honored }
+  claim if result == :honored {
+    presented is some(id) and release is some(target) and @redemption_stands(id, target)
+  }
+
+  claim every other: TokenId, its_release: Release {
+    if @redemption_stands(other, its_release) { presented == some(other) and result == :honored }
   }
 
   _ = @take_report(report)
-  edit token = @tokens.get(hash) else return :unknown_token
+  id = presented else return :unknown_token
+  edit token = @tokens.get(id) else return :unknown_token
   target = release else panic("a token's release is looked up with it")
   if target.number != token.release { panic("that's another token's release") }
 
@@ -369,7 +382,7 @@ pub fn State.redeem(
   if verdict == :honored {
     token.is_spent = true
     @device.floor = token.release
-    @device.just_honored = hash
+    @device.just_honored = id
     @cancel_page_tokens()
   }
 
@@ -379,16 +392,15 @@ pub fn State.redeem(
 // Whether the device's latest check-in spent this token, the record is as that left it, and its
 // release isn't revoked. Only then may a device that missed the reply be told `honored` again.
 // Otherwise it could go back a second time, or past another counter or a new owner.
-pub fn State.redemption_stands(self, hash: Str, release: Release?) -> Bool {
-  token = @tokens.get(hash) else return false
-  target = release else return false
+pub fn State.redemption_stands(self, id: Str, release: Release) -> Bool {
+  token = @tokens.get(id) else return false
   token.is_spent
     and @device.just_honored is some(latest)
-    and latest == hash
+    and latest == id
     and @device.floor == token.release
     and @device.security_counter == token.security_counter
     and @device.counter_corrections == token.counter_corrections
     and @device.owner_changes == token.owner_changes
-    and target.number == token.release
-    and not target.is_revoked
+    and release.number == token.release
+    and not release.is_revoked
 }

@@ -6,9 +6,10 @@ import server/db { Tx }
 import server/db_group
 import server/tables
 import ./codes { Approval }
-import ./device_state { Counter, Device, Request, State, Token }
+import ./device_state { Counter, Device, Request, State, Token, TokenId }
 import ./releases { Release }
 import ./staff { Admin }
+import ./token_text { TextHash }
 
 pub type Devices {}
 
@@ -23,14 +24,14 @@ Requests is tables.Shared { name = "request" }
 type Tokens {}
 Tokens is tables.Shared { name = "token" }
 
-pub data FoundToken { hash: Text, release: Int }
+pub data FoundToken { id: TokenId, request_id: Int, release: Int }
 FoundToken is sql.Row
 
 // Returns none unless this device has a token whose present text has this hash.
-pub fn find_token(edit tx: Tx, serial: Str, text_hash: Str) -> FoundToken? {
+pub fn find_token(edit tx: Tx, serial: Str, text_hash: TextHash) -> FoundToken? {
   tx.one<FoundToken>("""
-    select hash, release from {Tokens.rows()}
-    where serial = {serial} and coalesce(collected_hash, hash) = {text_hash}
+    select hash as id, request_id, release from {Tokens.rows()}
+    where serial = {serial} and coalesce(collected_hash, hash) = {text_hash.hex}
     """)
 }
 
@@ -146,18 +147,16 @@ fn keep_rules<T: Owned>(
   }
 
   // A dead token is never spent, and nothing brings it back.
-  claim every hash: Text {
-    if is_dead(old state, hash) {
-      is_dead(state, hash) and not is_newly_spent(old state, state, hash)
+  claim every id: TokenId {
+    if is_dead(old state, id) {
+      is_dead(state, id) and not is_newly_spent(old state, state, id)
     }
   }
 
   // A token is only issued for a request that was waiting and whose code was entered, and never for
   // a revoked release.
-  claim every hash: Text {
-    if succeeds
-        and is_newly_issued(old state, state, hash)
-        and state.tokens.get(hash) is some(token) {
+  claim every id: TokenId {
+    if succeeds and is_newly_issued(old state, state, id) and state.tokens.get(id) is some(token) {
       facts.approval is some(approval)
         and approval.request_id == token.request_id
         and (old state).requests.get(token.release) == some(Request { id: token.request_id })
@@ -171,12 +170,10 @@ fn keep_rules<T: Owned>(
   }
 
   // A new token is unspent and closes its request, and no change issues two.
-  claim every hash: Text {
-    if succeeds
-        and is_newly_issued(old state, state, hash)
-        and state.tokens.get(hash) is some(token) {
-      not token.is_spent and not state.requests.has(token.release) and every other: Text {
-        if is_newly_issued(old state, state, other) { other == hash }
+  claim every id: TokenId {
+    if succeeds and is_newly_issued(old state, state, id) and state.tokens.get(id) is some(token) {
+      not token.is_spent and not state.requests.has(token.release) and every other: TokenId {
+        if is_newly_issued(old state, state, other) { other == id }
       }
     }
   }
@@ -188,22 +185,22 @@ fn keep_rules<T: Owned>(
 
   // A token is never removed or changed, except to be collected, spent or cancelled. Once it's
   // spent or cancelled, it stays as it is.
-  claim every hash: Text {
-    if (old state).tokens.get(hash) is some(token) {
-      state.tokens.get(hash) == some(token)
+  claim every id: TokenId {
+    if (old state).tokens.get(id) is some(token) {
+      state.tokens.get(id) == some(token)
         or (not token.is_spent
           and not token.is_cancelled
-          and (state.tokens.get(hash) == some(Token { ..token, is_spent: true })
-            or state.tokens.get(hash) == some(Token { ..token, is_cancelled: true })
-            or state.tokens.get(hash) is some(after)
+          and (state.tokens.get(id) == some(Token { ..token, is_spent: true })
+            or state.tokens.get(id) == some(Token { ..token, is_cancelled: true })
+            or state.tokens.get(id) is some(after)
               and after == Token { ..token, collected_hash: after.collected_hash }))
     }
   }
 
   // A token is only spent if the counter and the owner are as they were at issue, with no
   // correction since, and its release isn't revoked. The floor is then exactly that release.
-  claim every hash: Text {
-    if is_newly_spent(old state, state, hash) and state.tokens.get(hash) is some(token) {
+  claim every id: TokenId {
+    if is_newly_spent(old state, state, id) and state.tokens.get(id) is some(token) {
       state.device.security_counter == token.security_counter
         and state.device.counter_corrections == token.counter_corrections
         and state.device.owner_changes == token.owner_changes
@@ -215,32 +212,32 @@ fn keep_rules<T: Owned>(
   }
 
   // Nor is it spent once it has expired.
-  claim every hash: Text {
-    if is_newly_spent(old state, state, hash) and state.tokens.get(hash) is some(token) {
+  claim every id: TokenId {
+    if is_newly_spent(old state, state, id) and state.tokens.get(id) is some(token) {
       facts.now is some(now) and now < token.expires_at
     }
   }
 
   // A token only gets new text if it's from the page, and could be honored as things stand.
-  claim every hash: Text {
-    if (old state).tokens.get(hash) is some(token)
-        and state.tokens.get(hash) is some(after)
+  claim every id: TokenId {
+    if (old state).tokens.get(id) is some(token)
+        and state.tokens.get(id) is some(after)
         and after.collected_hash != token.collected_hash {
       facts.release is some(release)
         and facts.now is some(now)
-        and (old state).is_waiting(hash, release, now)
+        and (old state).is_waiting(id, release, now)
         and token.is_from_page
-        and not is_dead(old state, hash)
+        and not is_dead(old state, id)
     }
   }
 
   // An approval on the page doesn't linger once there's a later one, or a token has been spent.
-  claim every hash: Text, other: Text {
+  claim every id: TokenId, other: TokenId {
     if succeeds
-        and other != hash
-        and state.tokens.get(hash) is some(token)
-        and (is_newly_spent(old state, state, hash)
-          or (is_newly_issued(old state, state, hash) and token.is_from_page))
+        and other != id
+        and state.tokens.get(id) is some(token)
+        and (is_newly_spent(old state, state, id)
+          or (is_newly_issued(old state, state, id) and token.is_from_page))
         and state.tokens.get(other) is some(overtaken)
         and overtaken.is_from_page {
       overtaken.is_spent or overtaken.is_cancelled
@@ -249,9 +246,9 @@ fn keep_rules<T: Owned>(
 
   // If an owner's request closes without a token, as when they decline it, no earlier token for
   // that release can still be spent. A change of owner kills those in its own way.
-  claim every hash: Text {
+  claim every id: TokenId {
     if succeeds
-        and state.tokens.get(hash) is some(token)
+        and state.tokens.get(id) is some(token)
         and (old state).requests.has(token.release)
         and not state.requests.has(token.release)
         and state.device.owner_changes == (old state).device.owner_changes
@@ -264,14 +261,14 @@ fn keep_rules<T: Owned>(
 
   // Only spending a token lowers the floor.
   claim if state.device.floor < (old state).device.floor {
-    any hash: Text { is_newly_spent(old state, state, hash) }
+    any id: TokenId { is_newly_spent(old state, state, id) }
   }
 
   // Only spending a token lets `honored` be repeated for it. Once that has ended, it's over for
   // good.
-  claim every hash: Text, release: Release? {
-    if state.redemption_stands(hash, release) {
-      (old state).redemption_stands(hash, release) or is_newly_spent(old state, state, hash)
+  claim every id: TokenId, release: Release {
+    if state.redemption_stands(id, release) {
+      (old state).redemption_stands(id, release) or is_newly_spent(old state, state, id)
     }
   }
 
@@ -298,9 +295,9 @@ spec fn has_one_use_of_each_id(state: State) -> Bool {
 }
 
 spec fn is_unused(state: State, new_id: NewId?) -> Bool {
-  if new_id is some(id) {
-    (every _, token in state.tokens { token.request_id != id.value })
-      and every _, request in state.requests { request.id != id.value }
+  if new_id is some(fresh) {
+    (every _, token in state.tokens { token.request_id != fresh.value })
+      and every _, request in state.requests { request.id != fresh.value }
   } else {
     true
   }
@@ -308,8 +305,8 @@ spec fn is_unused(state: State, new_id: NewId?) -> Bool {
 
 // It's spent or cancelled, or since its issue the device has changed hands, had its counter
 // corrected or reported a higher one.
-spec fn is_dead(state: State, hash: Text) -> Bool {
-  state.tokens.get(hash) is some(token)
+spec fn is_dead(state: State, id: TokenId) -> Bool {
+  state.tokens.get(id) is some(token)
     and (token.is_spent
       or token.is_cancelled
       or state.device.owner_changes > token.owner_changes
@@ -317,13 +314,13 @@ spec fn is_dead(state: State, hash: Text) -> Bool {
         > (token.counter_corrections, token.security_counter))
 }
 
-spec fn is_newly_issued(was: State, now: State, hash: Text) -> Bool {
-  not was.tokens.has(hash) and now.tokens.has(hash)
+spec fn is_newly_issued(was: State, now: State, id: TokenId) -> Bool {
+  not was.tokens.has(id) and now.tokens.has(id)
 }
 
-spec fn is_newly_spent(was: State, now: State, hash: Text) -> Bool {
-  was.tokens.get(hash) is some(before)
+spec fn is_newly_spent(was: State, now: State, id: TokenId) -> Bool {
+  was.tokens.get(id) is some(before)
     and not before.is_spent
-    and now.tokens.get(hash) is some(after)
+    and now.tokens.get(id) is some(after)
     and after.is_spent
 }
