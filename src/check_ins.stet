@@ -20,7 +20,7 @@ pub fn add_routes(edit router: http.Router<Text>) {
 }
 
 data CheckIn is Json { floor: ReleaseNumber, security_counter: Counter, token: Text? }
-data Answer is Json { floor: Int, verdict: Verdict? = none, token_waiting: Bool? = none }
+data CheckInReply is Json { floor: Int, verdict: Verdict? = none, token_waiting: Bool? = none }
 
 // The reply leaves the field out unless it's true.
 fn token_waiting(edit tx: Tx, saved: State, report: Report) -> Bool? {
@@ -28,7 +28,7 @@ fn token_waiting(edit tx: Tx, saved: State, report: Report) -> Bool? {
   if saved.announces(waiting.id, waiting.release, waiting.now, report) { true } else { none }
 }
 
-fn Answer.to_response(self) -> Response { http.json(200, json.encode(self)) }
+fn CheckInReply.to_response(self) -> Response { http.json(200, json.encode(self)) }
 
 // A retry under the same idempotency key gets the first reply, unless that was `honored`. That one
 // lets the device lower its floor, so it's checked against the record as it is now.
@@ -39,54 +39,54 @@ fn check_in(caller: CallingDevice, request: http.Request, sent: CheckIn) -> Resp
       identical(result, first)
         and (not first.is_repeat
           or first.status != 200
-          or answer_in(first) is some(kept) and kept.verdict != :honored)
+          or reply_in(first) is some(kept) and kept.verdict != :honored)
     })
-      or any take_retry(_, _, token, _) returned answer {
+      or any take_retry(_, _, token, _) returned reply {
         sent.token == some(token)
-          and any Answer.to_response(shown) returned made {
-            shown == answer and identical(result, made)
+          and any CheckInReply.to_response(shown) returned made {
+            shown == reply and identical(result, made)
           }
       }
   }
 
   // A retry never gives a device a floor above the one that it reports.
-  claim every take_retry returned answer {
-    if answer.verdict == :honored { answer.floor <= sent.floor }
+  claim every take_retry returned reply {
+    if reply.verdict == :honored { reply.floor <= sent.floor }
   }
 
-  reply = idempotency_sql.write(request, caller.by, tx => {
+  response = idempotency_sql.write(request, caller.by, tx => {
     take_check_in(edit tx, caller, sent).to_response().any_repeat()
   })
 
-  if not reply.is_repeat or not says_honored(reply) { return reply }
+  if not response.is_repeat or not says_honored(response) { return response }
   token = sent.token else panic("only a check-in with a token is honored")
-  answer = db.beside_the_request(
+  reply = db.beside_the_request(
     () => db.transaction(tx => take_retry(edit tx, caller, token, sent.floor))
   )
-  answer.to_response()
+  reply.to_response()
 }
 
-fn says_honored(reply: Response) -> Bool {
-  if reply.status != 200 { return false }
-  answer = answer_in(reply) else panic("a check-in's 200 is an Answer")
-  answer.verdict == :honored
+fn says_honored(response: Response) -> Bool {
+  if response.status != 200 { return false }
+  reply = reply_in(response) else panic("a check-in's 200 is a CheckInReply")
+  reply.verdict == :honored
 }
 
-fn answer_in(reply: Response) -> Answer? {
-  body = try reply.bytes()
-  json.try_decode<Answer>(try body.utf8())
+fn reply_in(response: Response) -> CheckInReply? {
+  body = try response.bytes()
+  json.try_decode<CheckInReply>(try body.utf8())
 }
 
-fn take_check_in(edit tx: Tx, caller: CallingDevice, sent: CheckIn) -> Answer {
+fn take_check_in(edit tx: Tx, caller: CallingDevice, sent: CheckIn) -> CheckInReply {
   // Any token is judged, as the calling device's and with the floor and counter that it sent.
   // Without one, those are still taken.
   claim if succeeds {
     if sent.token is some(token) {
-      any present_token(_, serial, report, judged) returned answer {
+      any present_token(_, serial, report, judged) returned reply {
         api_keys_sql.lock_device returned serial
           and report == Report { floor: sent.floor, security_counter: sent.security_counter }
           and judged == token
-          and result == answer
+          and result == reply
       }
     } else {
       result.verdict is none
@@ -107,14 +107,14 @@ fn take_check_in(edit tx: Tx, caller: CallingDevice, sent: CheckIn) -> Answer {
     history.record(edit tx, serial, saved.device, Event { kind: :advanced })
   }
 
-  Answer { floor: saved.device.floor, token_waiting: token_waiting(edit tx, saved, report) }
+  CheckInReply { floor: saved.device.floor, token_waiting: token_waiting(edit tx, saved, report) }
 }
 
-fn present_token(edit tx: Tx, serial: Str, report: Report, token: Str) -> Answer {
-  // The answer is what `redeem` decided, and it's in this device's history.
+fn present_token(edit tx: Tx, serial: Str, report: Report, token: Str) -> CheckInReply {
+  // The reply is what `judge` decided, and it's in this device's history.
   claim if succeeds { is_in_history(serial, result) }
   claim if succeeds {
-    any State.redeem(_, judged, id, release, _) returned verdict {
+    any State.judge(_, judged, id, release, _) returned verdict {
       any token_search.find_presented(_, holder, text) returned found {
         judged == report
           and holder == serial
@@ -139,7 +139,7 @@ fn present_token(edit tx: Tx, serial: Str, report: Report, token: Str) -> Answer
     serial,
     Facts { release: found?.release, now },
     (state, facts) => {
-      state.redeem(report, found?.id, facts.release, facts.now else panic("it was given"))
+      state.judge(report, found?.id, facts.release, facts.now else panic("it was given"))
     },
   )
 
@@ -151,7 +151,7 @@ fn present_token(edit tx: Tx, serial: Str, report: Report, token: Str) -> Answer
   }
 
   history.record(edit tx, serial, saved.device, event)
-  Answer {
+  CheckInReply {
     floor: saved.device.floor,
     verdict,
     token_waiting: token_waiting(edit tx, saved, report),
@@ -159,8 +159,8 @@ fn present_token(edit tx: Tx, serial: Str, report: Report, token: Str) -> Answer
 }
 
 // The report isn't taken again, since it's from before the downgrade and would undo that in the
-// record. The history has the first answer already, so only a refusal is added to it.
-fn take_retry(edit tx: Tx, caller: CallingDevice, token: Str, reported_floor: Int) -> Answer {
+// record. The history has the first reply already, so only a refusal is added to it.
+fn take_retry(edit tx: Tx, caller: CallingDevice, token: Str, reported_floor: Int) -> CheckInReply {
   // A retry never sends a device below its recorded floor, or past a higher counter, a correction,
   // a new owner, a revocation or a later check-in.
   claim if succeeds and result.verdict == :honored {
@@ -169,7 +169,7 @@ fn take_retry(edit tx: Tx, caller: CallingDevice, token: Str, reported_floor: In
         api_keys_sql.lock_device returned serial
           and holder == serial
           and text == token
-          and state.redemption_stands(found.id, found.release)
+          and state.spending_stands(found.id, found.release)
           and state.tokens.get(found.id) is some(spent)
           and spent.is_spent
           and result.floor == spent.release
@@ -192,9 +192,9 @@ fn take_retry(edit tx: Tx, caller: CallingDevice, token: Str, reported_floor: In
 
   // The saved reply may be from an earlier build, which didn't compare these floors.
   if found is some(spent)
-      and state.redemption_stands(spent.id, spent.release)
+      and state.spending_stands(spent.id, spent.release)
       and state.device.floor <= reported_floor {
-    return Answer { floor: state.device.floor, verdict: :honored }
+    return CheckInReply { floor: state.device.floor, verdict: :honored }
   }
 
   event = Event {
@@ -205,14 +205,14 @@ fn take_retry(edit tx: Tx, caller: CallingDevice, token: Str, reported_floor: In
   }
 
   history.record(edit tx, serial, state.device, event)
-  Answer { floor: state.device.floor, verdict: :already_used }
+  CheckInReply { floor: state.device.floor, verdict: :already_used }
 }
 
-spec fn is_in_history(serial: Str, answer: Answer) -> Bool {
+spec fn is_in_history(serial: Str, reply: CheckInReply) -> Bool {
   any history.record(_, recorded_for, device, event) returned _ {
     recorded_for == serial
       and event.kind == :token_presented
-      and event.verdict == answer.verdict
-      and device.floor == answer.floor
+      and event.verdict == reply.verdict
+      and device.floor == reply.floor
   }
 }

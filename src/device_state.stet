@@ -1,5 +1,8 @@
 // What's known about one device, and each change that can be made to it. Nothing here reads the
 // database: device_store.stet locks, loads and saves a State.
+//
+// A device *presents* a token, which is then *judged*. If the verdict is `honored`, the token is
+// *spent*. That happens once, though a retry of the check-in may be told `honored` again.
 import error
 import json { Json }
 import maps
@@ -23,10 +26,10 @@ pub data Device {
 
   // The token that it last spent, until it checks in again, changes hands or has its
   // counter corrected, or the database is restored.
-  just_honored: TokenId? = none,
+  just_spent: TokenId? = none,
 }
 
-pub Device is Row
+pub Device is Row { just_spent as "just_honored" }
 
 // A downgrade that's waiting for the owner's approval. Its codes belong to its id, which is never
 // used again, so they die with it.
@@ -66,7 +69,7 @@ pub fn State.change_owner(edit self, owner: Str) -> Bool {
   if @device.owner == owner { return false }
   @device.owner = owner
   @device.owner_changes += 1
-  @device.just_honored = none
+  @device.just_spent = none
   @requests.clear()
   true
 }
@@ -85,7 +88,7 @@ pub fn State.correct_counter(edit self, counter: Counter) -> Bool {
   if @device.security_counter == counter { return false }
   @device.security_counter = counter
   @device.counter_corrections += 1
-  @device.just_honored = none
+  @device.just_spent = none
   true
 }
 
@@ -98,16 +101,16 @@ pub data Report { floor: ReleaseNumber, security_counter: Counter }
 pub fn State.take_report(edit self, report: Report) -> Bool {
   claim @device.floor == max(old @device.floor, report.floor)
   claim @device.security_counter == max(old @device.security_counter, report.security_counter)
-  claim result == (@device != Device { ..old @device, just_honored: none })
+  claim result == (@device != Device { ..old @device, just_spent: none })
   claim identical(@tokens, old @tokens)
 
   // A device that has been heard from since can't be told `honored` again.
-  claim every id: TokenId, release: Release { not @redemption_stands(id, release) }
+  claim every id: TokenId, release: Release { not @spending_stands(id, release) }
 
   is_advance = report.floor > @device.floor or report.security_counter > @device.security_counter
   @device.floor = max(@device.floor, report.floor)
   @device.security_counter = max(@device.security_counter, report.security_counter)
-  @device.just_honored = none
+  @device.just_spent = none
   is_advance
 }
 
@@ -228,7 +231,7 @@ pub fn State.cancel_downgrades(edit self) {
 
   // A retry is told what it would have been.
   claim every id: TokenId, release: Release {
-    @redemption_stands(id, release) == (old self).redemption_stands(id, release)
+    @spending_stands(id, release) == (old self).spending_stands(id, release)
   }
 
   @requests.clear()
@@ -274,7 +277,7 @@ pub fn Token.is_open_from_page(self) -> Bool {
 
 // Whether this token is from the page, and would be honored with the recorded floor and counter.
 pub fn State.is_waiting(self, id: Str, release: Release, now: Moment) -> Bool {
-  // These are the conditions in `redeem`'s first claim, for a report of what's recorded.
+  // These are the conditions in `judge`'s first claim, for a report of what's recorded.
   claim result
     == (@tokens.get(id) is some(token)
       and token.is_from_page
@@ -300,7 +303,7 @@ pub fn State.is_waiting(self, id: Str, release: Release, now: Moment) -> Bool {
 // After that it has to work for this report, or the device would collect and present it forever.
 pub fn State.announces(self, id: Str, release: Release, now: Moment, report: Report) -> Bool {
   // A report that's been taken is never above the record. The last two conditions are those on the
-  // report in `redeem`'s first claim.
+  // report in `judge`'s first claim.
   claim if report.security_counter <= @device.security_counter {
     result
       == (@is_waiting(id, release, now)
@@ -326,7 +329,7 @@ pub fn State.collect(edit self, id: Str, release: Release, now: Moment, text_has
 // Takes a check-in that comes with a token. `presented` and `release` are that token's id and
 // release, or none if the device has no such token. A refusal isn't a failure, since the report has
 // to be saved: a higher counter is what kills tokens.
-pub fn State.redeem(
+pub fn State.judge(
   edit self,
   report: Report,
   presented: TokenId?,
@@ -365,11 +368,11 @@ pub fn State.redeem(
 
   // `honored` can be repeated for the token that this check-in spent, and for no other.
   claim if result == :honored {
-    presented is some(id) and release is some(target) and @redemption_stands(id, target)
+    presented is some(id) and release is some(target) and @spending_stands(id, target)
   }
 
   claim every other: TokenId, its_release: Release {
-    if @redemption_stands(other, its_release) { presented == some(other) and result == :honored }
+    if @spending_stands(other, its_release) { presented == some(other) and result == :honored }
   }
 
   _ = @take_report(report)
@@ -382,7 +385,7 @@ pub fn State.redeem(
   if verdict == :honored {
     token.is_spent = true
     @device.floor = token.release
-    @device.just_honored = id
+    @device.just_spent = id
     @cancel_page_tokens()
   }
 
@@ -392,10 +395,10 @@ pub fn State.redeem(
 // Whether the device's latest check-in spent this token, the record is as that left it, and its
 // release isn't revoked. Only then may a device that missed the reply be told `honored` again.
 // Otherwise it could go back a second time, or past another counter or a new owner.
-pub fn State.redemption_stands(self, id: Str, release: Release) -> Bool {
+pub fn State.spending_stands(self, id: Str, release: Release) -> Bool {
   token = @tokens.get(id) else return false
   token.is_spent
-    and @device.just_honored is some(latest)
+    and @device.just_spent is some(latest)
     and latest == id
     and @device.floor == token.release
     and @device.security_counter == token.security_counter

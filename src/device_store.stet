@@ -267,8 +267,8 @@ fn keep_rules<T: Owned>(
   // Only spending a token lets `honored` be repeated for it. Once that has ended, it's over for
   // good.
   claim every id: TokenId, release: Release {
-    if state.redemption_stands(id, release) {
-      (old state).redemption_stands(id, release) or is_newly_spent(old state, state, id)
+    if state.spending_stands(id, release) {
+      (old state).spending_stands(id, release) or is_newly_spent(old state, state, id)
     }
   }
 

@@ -46,7 +46,7 @@ claim never uses Db.write except [
 ]
 
 // Tokens are only judged by the function that's proved to put each verdict in the history.
-claim never uses device_state.State.redeem except [check_ins.present_token]
+claim never uses device_state.State.judge except [check_ins.present_token]
 
 // Only a device's own route gives a token new text.
 claim never uses device_state.State.collect except [collections.collect_token]

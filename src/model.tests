@@ -97,7 +97,7 @@ data Token {
 
 data CheckIn is Json { floor: Int, security_counter: Int, token: Text? = none }
 data Sent { key: Text, body: CheckIn }
-data Answer is Json { floor: Int, verdict: Text? = none, token_waiting: Bool? = none }
+data CheckInReply is Json { floor: Int, verdict: Text? = none, token_waiting: Bool? = none }
 
 data Entry is Json {
   kind: Text,
@@ -124,8 +124,8 @@ data Device {
   texts: List<Text> = [],  // all that it has been given, by its owner or in a collection
   sent: List<Sent> = [],
   last_honored: Sent? = none,
-  newest_key: Text = "",               // of the last check-in that wasn't a retry
-  answers: Map<Text, Answer> = Map(),  // by idempotency key
+  newest_key: Text = "",                     // of the last check-in that wasn't a retry
+  replies: Map<Text, CheckInReply> = Map(),  // by idempotency key
   history: List<Entry> = [],
 }
 
@@ -312,7 +312,7 @@ fn Device.token_in(self, body: CheckIn) -> Token? {
   @tokens.first_where(token => body.token == token.text)
 }
 
-fn Device.answer(edit self, body: CheckIn, verdict: Str) -> Answer {
+fn Device.reply(edit self, body: CheckIn, verdict: Str) -> CheckInReply {
   token = @token_in(body)
   @record(Entry {
     kind: "token_presented",
@@ -321,7 +321,7 @@ fn Device.answer(edit self, body: CheckIn, verdict: Str) -> Answer {
     verdict,
   })
 
-  Answer { floor: @floor, verdict }
+  CheckInReply { floor: @floor, verdict }
 }
 
 fn Device.verdict(self, maker: Maker, token: Token, body: CheckIn) -> Text {
@@ -336,7 +336,7 @@ fn Device.verdict(self, maker: Maker, token: Token, body: CheckIn) -> Text {
   if token.release >= @floor or token.release > body.floor { "not_below_floor" } else { "honored" }
 }
 
-fn Device.first_answer(edit self, maker: Maker, body: CheckIn) -> Answer {
+fn Device.first_reply(edit self, maker: Maker, body: CheckIn) -> CheckInReply {
   was = (@floor, @counter)
   @floor = max(@floor, body.floor)
   @counter = max(@counter, body.security_counter)
@@ -346,10 +346,10 @@ fn Device.first_answer(edit self, maker: Maker, body: CheckIn) -> Answer {
 
   if body.token is none {
     if (@floor, @counter) != was { @record(Entry { kind: "advanced" }) }
-    return Answer { floor: @floor }
+    return CheckInReply { floor: @floor }
   }
 
-  verdict = @verdict(maker, @token_in(body) else return @answer(body, "unknown_token"), body)
+  verdict = @verdict(maker, @token_in(body) else return @reply(body, "unknown_token"), body)
   if verdict == "honored" { @cancel_those_from_page() }
   for edit token in @tokens {
     if verdict == "honored" and body.token == token.text {
@@ -358,36 +358,36 @@ fn Device.first_answer(edit self, maker: Maker, body: CheckIn) -> Answer {
     }
   }
 
-  @answer(body, verdict)
+  @reply(body, verdict)
 }
 
 // Only the newest check-in can be one whose reply the device is still waiting for.
-fn Device.retry_answer(edit self, maker: Maker, sent: Sent, first: Answer) -> Answer {
+fn Device.retry_reply(edit self, maker: Maker, sent: Sent, first: CheckInReply) -> CheckInReply {
   if first.verdict != "honored" { return first }
   token = @token_in(sent.body) else panic("it was honored")
   is_dead =
     token.was_sold or token.was_corrected or token.was_overtaken or maker.revoked.has(token.release)
-  if is_dead or @newest_key != sent.key { @answer(sent.body, "already_used") } else { first }
+  if is_dead or @newest_key != sent.key { @reply(sent.body, "already_used") } else { first }
 }
 
 fn Device.send(edit self, maker: Maker, sent: Sent) {
-  first = copy @answers.get(sent.key)
+  first = copy @replies.get(sent.key)
   expected = if first is some(kept) {
-    @retry_answer(maker, sent, kept)
+    @retry_reply(maker, sent, kept)
   } else {
     @newest_key = sent.key
-    answer = @first_answer(maker, sent.body)
+    reply = @first_reply(maker, sent.body)
     if @tells_of_token(maker, sent.body) {
-      Answer { ..answer, token_waiting: true }
+      CheckInReply { ..reply, token_waiting: true }
     } else {
-      answer
+      reply
     }
   }
 
   expect under_key(@client, sent.key).post("/check-ins", json.encode(sent.body)).body
     == json.encode(expected)
   if expected.verdict == "honored" { @last_honored = sent }
-  _ = @answers.get_or_insert(sent.key, expected)
+  _ = @replies.get_or_insert(sent.key, expected)
 }
 
 fn Device.check_in(edit self, maker: Maker, floor: Int, counter: Int, token: Text? = none) {
@@ -487,7 +487,7 @@ fn take_step(edit maker: Maker, edit device: Device, edit other: Device, step: S
     }
     :replace_key => {
       device.client = with_key(device.serial, issue_key(maker.admin, device.serial).text_at("key"))
-      device.answers.clear()
+      device.replies.clear()
       device.record(Entry { kind: "key_issued", staff_name: "admin" })
     }
     :restart => {
@@ -516,7 +516,7 @@ fn Device.age(edit self, passed: Duration) {
   for edit code in @codes { code.is_ended = true }
   for edit token in @tokens { token.age += passed }
   if passed >= 24h {
-    @answers.clear()
+    @replies.clear()
     @asked.clear()
   }
 }
