@@ -7,7 +7,7 @@ import server/rate
 import ./codes { Approval, Viewer }
 import ./database
 import ./device_state { Obstacle }
-import ./device_store { Facts }
+import ./device_store { Facts, given }
 import ./history { Event }
 import ./releases { Release }
 import ./token_lifetime
@@ -60,11 +60,13 @@ pub fn issue(edit tx: Tx, approval: Approval, text_hash: TextHash, is_from_page:
     edit tx,
     target.serial,
     Facts { release, approval },
-    (state, facts) => {
-      Facts { release: some(held), approval: some(approved), .. } =
-        facts else panic("both were given")
-      state.issue(approved, held, text_hash, expires_at, is_from_page)
-    },
+    (state, facts) => state.issue(
+      given(facts.approval),
+      given(facts.release),
+      text_hash,
+      expires_at,
+      is_from_page,
+    ),
   )
 
   event = Event { kind: :token_issued, request_id: target.id, release: release.number }

@@ -8,7 +8,7 @@ import server/verbs { Verbs }
 import ./calling_device { CallingDevice }
 import ./database
 import ./device_state { Counter, Report, State, Verdict }
-import ./device_store { Facts }
+import ./device_store { Facts, given }
 import ./history { Event }
 import ./releases { ReleaseNumber }
 import ./token_search
@@ -138,9 +138,7 @@ fn present_token(edit tx: Tx, serial: Str, report: Report, token: Str) -> CheckI
     edit tx,
     serial,
     Facts { release: found?.release, now },
-    (state, facts) => {
-      state.judge(report, found?.id, facts.release, facts.now else panic("it was given"))
-    },
+    (state, facts) => state.judge(report, found?.id, facts.release, given(facts.now)),
   )
 
   event = Event {

@@ -5,7 +5,7 @@ import server/db { Tx }
 import server/http { Response }
 import server/verbs { Verbs }
 import ./calling_device { CallingDevice }
-import ./device_store { Facts }
+import ./device_store { Facts, given }
 import ./history { Event }
 import ./token_search
 import ./token_text
@@ -34,10 +34,12 @@ fn collect_token(caller: CallingDevice, edit tx: Tx) -> Response {
     edit tx,
     serial,
     Facts { release: waiting.release, now: waiting.now },
-    (locked, facts) => {
-      Facts { release: some(held), now: some(now), .. } = facts else panic("both were given")
-      locked.collect(waiting.id, held, now, text_hash)
-    },
+    (locked, facts) => locked.collect(
+      waiting.id,
+      given(facts.release),
+      given(facts.now),
+      text_hash,
+    ),
   )
 
   token = saved.tokens[waiting.id]

@@ -67,14 +67,22 @@ pub fn add(edit tx: Tx, serial: Str, device: Device) {
   }
 }
 
-// What a change has found out elsewhere in its transaction. Most changes need none. A change has
-// to read these from its argument, since the proof doesn't know what it has captured.
+// What a change relies on from elsewhere in its transaction. `keep_rules` states its rules in these
+// terms, and main.stet claims that each one came from the function that finds it.
+//
+// `keep_rules` is proved for any values that a change may have captured, even if it's inlined, so
+// it can't tell that a captured release is the one here. That's why a caller passes these to
+// `update`, and its change takes them back with `given`.
 pub data Facts {
   release: Release? = none,
   approval: Approval? = none,
   new_id: NewId? = none,
   correction: Correction? = none,
   now: Moment? = none,
+}
+
+pub fn given<T>(take fact: T?) -> T {
+  fact else panic("a change only takes the facts it was passed")
 }
 
 // Locks the device until the transaction ends. Returns what `change` returns, and the state as it's
@@ -85,13 +93,15 @@ pub fn update<T: Owned>(
   facts: Facts = Facts {},
   change: pure fn(edit State, Facts) -> T fails error.Error,
 ) -> (T, State) {
+  // The library needs a value to load the rows into. No change ever sees this device, since the
+  // call fails if there's no row to put in its place.
   unloaded = State { device: Device { owner: "", owner_changes: 0, floor: 0, security_counter: 0 } }
   db_group.update(
     edit tx,
     db_group.key([serial]),
     unloaded,
     tables_of,
-    _ => true,
+    _ => true,  // It needn't test the new state, since `keep_rules` is proved of every change.
     state => keep_rules(edit state, facts, change),
   )
 }

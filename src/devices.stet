@@ -7,7 +7,7 @@ import server/http
 import server/owned
 import server/verbs { Verbs }
 import ./device_state { Counter, Device }
-import ./device_store { Facts }
+import ./device_store { Facts, given }
 import ./history { Event }
 import ./releases { ReleaseNumber }
 import ./staff { Admin, Technician }
@@ -91,10 +91,7 @@ fn correct_counter(admin: Admin, edit tx: Tx, serial: Serial, new: NewCounter) {
     edit tx,
     serial,
     Facts { correction },
-    (state, facts) => {
-      given = facts.correction else panic("it was given")
-      state.correct_counter(given.counter)
-    },
+    (state, facts) => state.correct_counter(given(facts.correction).counter),
   )
 
   if is_changed {

@@ -7,7 +7,7 @@ import server/rate
 import server/repeats
 import server/verbs { Verbs }
 import ./codes
-import ./device_store { Facts }
+import ./device_store { Facts, given }
 import ./devices { Serial }
 import ./history { Event }
 import ./releases { ReleaseNumber }
@@ -65,10 +65,7 @@ fn save_request(edit tx: Tx, technician: Technician, serial: Str, number: Int) -
     edit tx,
     serial,
     Facts { release, new_id },
-    (state, facts) => {
-      Facts { release: some(held), new_id: some(unused), .. } = facts else panic("both were given")
-      state.request(held, unused.value)
-    },
+    (state, facts) => state.request(given(facts.release), given(facts.new_id).value),
   )
 
   event = Event { kind: :requested, staff_id: technician.id, request_id, release: release.number }
