@@ -117,21 +117,37 @@ fn tables_of(edit state: State, edit group: db_group.Tables) {
   group.rows_by_text("token (serial, hash)", edit state.tokens)
 }
 
+// Makes the change, and claims what no change may break. After the device's own record, the claims
+// follow a downgrade from its request to its token's end.
 fn keep_rules<T: Owned>(
   edit state: State,
   facts: Facts,
   change: pure fn(edit State, Facts) -> T fails error.Error,
 ) -> T {
+  // --- 1. The device's record ---
+
   // Every change of owner is counted, and the count never falls.
   claim state.device.owner_changes >= (old state).device.owner_changes
   claim if state.device.owner != (old state).device.owner {
     state.device.owner_changes > (old state).device.owner_changes
   }
 
-  // No request outlasts a change of owner.
-  claim if state.device.owner_changes != (old state).device.owner_changes {
-    state.requests.is_empty()
+  // The counter only falls in a correction. Each of those is counted, and sets it to what an admin
+  // gave.
+  claim if state.device.counter_corrections == (old state).device.counter_corrections {
+    state.device.security_counter >= (old state).device.security_counter
+  } else {
+    state.device.counter_corrections > (old state).device.counter_corrections
+      and facts.correction is some(correction)
+      and state.device.security_counter == correction.counter
   }
+
+  // Only spending a token lowers the floor.
+  claim if state.device.floor < (old state).device.floor {
+    any id: TokenId { is_newly_spent(old state, state, id) }
+  }
+
+  // --- 2. Requests ---
 
   // A request is either as it was, or has a new id. So a closed one never comes back, and a waiting
   // one never moves to another release. A new one is for a release that isn't revoked.
@@ -146,22 +162,12 @@ fn keep_rules<T: Owned>(
     }
   }
 
-  // The counter only falls in a correction. Each of those is counted, and sets it to what an admin
-  // gave.
-  claim if state.device.counter_corrections == (old state).device.counter_corrections {
-    state.device.security_counter >= (old state).device.security_counter
-  } else {
-    state.device.counter_corrections > (old state).device.counter_corrections
-      and facts.correction is some(correction)
-      and state.device.security_counter == correction.counter
+  // No request outlasts a change of owner.
+  claim if state.device.owner_changes != (old state).device.owner_changes {
+    state.requests.is_empty()
   }
 
-  // A dead token is never spent, and nothing brings it back.
-  claim every id: TokenId {
-    if is_dead(old state, id) {
-      is_dead(state, id) and not is_newly_spent(old state, state, id)
-    }
-  }
+  // --- 3. Issuing a token ---
 
   // A token is only issued for a request that was waiting and whose code was entered, and never for
   // a revoked release.
@@ -193,6 +199,8 @@ fn keep_rules<T: Owned>(
     has_one_use_of_each_id(state)
   }
 
+  // --- 4. What can become of a token ---
+
   // A token is never removed or changed, except to be collected, spent or cancelled. Once it's
   // spent or cancelled, it stays as it is.
   claim every id: TokenId {
@@ -206,6 +214,30 @@ fn keep_rules<T: Owned>(
               and after == Token { ..token, collected_hash: after.collected_hash }))
     }
   }
+
+  // A dead token is never spent, and nothing brings it back.
+  claim every id: TokenId {
+    if is_dead(old state, id) {
+      is_dead(state, id) and not is_newly_spent(old state, state, id)
+    }
+  }
+
+  // --- 5. Collecting it ---
+
+  // A token only gets new text if it's from the page, and could be honored as things stand.
+  claim every id: TokenId {
+    if (old state).tokens.get(id) is some(token)
+        and state.tokens.get(id) is some(after)
+        and after.collected_hash != token.collected_hash {
+      facts.release is some(release)
+        and facts.now is some(now)
+        and (old state).is_waiting(id, release, now)
+        and token.is_from_page
+        and not is_dead(old state, id)
+    }
+  }
+
+  // --- 6. Spending it ---
 
   // A token is only spent if the counter and the owner are as they were at issue, with no
   // correction since, and its release isn't revoked. The floor is then exactly that release.
@@ -228,18 +260,15 @@ fn keep_rules<T: Owned>(
     }
   }
 
-  // A token only gets new text if it's from the page, and could be honored as things stand.
-  claim every id: TokenId {
-    if (old state).tokens.get(id) is some(token)
-        and state.tokens.get(id) is some(after)
-        and after.collected_hash != token.collected_hash {
-      facts.release is some(release)
-        and facts.now is some(now)
-        and (old state).is_waiting(id, release, now)
-        and token.is_from_page
-        and not is_dead(old state, id)
+  // Only spending a token lets `honored` be repeated for it. Once that has ended, it's over for
+  // good.
+  claim every id: TokenId, release: Release {
+    if state.spending_stands(id, release) {
+      (old state).spending_stands(id, release) or is_newly_spent(old state, state, id)
     }
   }
+
+  // --- 7. Cancelling it ---
 
   // An approval on the page doesn't linger once there's a later one, or a token has been spent.
   claim every id: TokenId, other: TokenId {
@@ -266,19 +295,6 @@ fn keep_rules<T: Owned>(
           if issued.release == token.release { (old state).tokens.has(other) }
         } {
       token.is_spent or token.is_cancelled
-    }
-  }
-
-  // Only spending a token lowers the floor.
-  claim if state.device.floor < (old state).device.floor {
-    any id: TokenId { is_newly_spent(old state, state, id) }
-  }
-
-  // Only spending a token lets `honored` be repeated for it. Once that has ended, it's over for
-  // good.
-  claim every id: TokenId, release: Release {
-    if state.spending_stands(id, release) {
-      (old state).spending_stands(id, release) or is_newly_spent(old state, state, id)
     }
   }
 
