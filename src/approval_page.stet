@@ -94,8 +94,8 @@ fn take_form(_: Anyone<Approvals>, id: Int, sent: Answered) -> Response {
 
   match sent.answer {
     :look => look(id, sent.code)
-    :approve => db.transaction(tx => take_answer(edit tx, id, sent.code, approves: true))
-    :decline => db.transaction(tx => take_answer(edit tx, id, sent.code, approves: false))
+    :approve => db.transaction(tx => approve(edit tx, id, sent.code))
+    :decline => db.transaction(tx => decline(edit tx, id, sent.code))
   }
 }
 
@@ -153,13 +153,12 @@ fn answer_form(code: Str, buttons: List<Html>) -> Html {
     """
 }
 
-fn take_answer(edit tx: Tx, id: Int, code: Str, approves: Bool) -> Response {
+fn approve(edit tx: Tx, id: Int, code: Str) -> Response {
   // Every call has its code checked, and a wrong one gets that check's refusal and no other reply.
   claim codes.use_up(_, id, code) called
   claim every codes.use_up failed refusal { fails error.Error(given) and identical(given, refusal) }
 
   approval = codes.use_up(edit tx, id, code)
-  if not approves { return declined(answers.decline(edit tx, approval)) }
 
   // This text is thrown away. The device gets other text when it collects the token.
   text_hash = token_text.hash_of_new(token_text.new())
@@ -179,6 +178,15 @@ fn approved(granted: Granted) -> Response {
       <p>If you change your mind before then, ask support to cancel it.</p>
       """,
   )
+}
+
+fn decline(edit tx: Tx, id: Int, code: Str) -> Response {
+  // It takes a right code, just as approving does.
+  claim codes.use_up(_, id, code) called
+  claim every codes.use_up failed refusal { fails error.Error(given) and identical(given, refusal) }
+
+  approval = codes.use_up(edit tx, id, code)
+  declined(answers.decline(edit tx, approval))
 }
 
 fn declined(serial: Str) -> Response {

@@ -7,11 +7,11 @@ import server/idempotency_sql
 import server/verbs { Verbs }
 import ./calling_device { CallingDevice }
 import ./database
-import ./device_state { Counter, Report, State, Verdict }
+import ./device_state { Counter, Device, Report, State, Verdict }
 import ./device_store { Facts, given }
 import ./history { Event }
 import ./releases { ReleaseNumber }
-import ./token_search
+import ./token_search { Presented }
 
 pub fn add_routes(edit router: http.Router<Text>) {
   router.with(http.Options { caller_kinds: ["device"] }, group => {
@@ -141,14 +141,7 @@ fn present_token(edit tx: Tx, serial: Str, report: Report, token: Str) -> CheckI
     (state, facts) => state.judge(report, found?.id, facts.release, given(facts.now)),
   )
 
-  event = Event {
-    kind: :token_presented,
-    request_id: found?.request_id,
-    release: found?.release.number,
-    verdict,
-  }
-
-  history.record(edit tx, serial, saved.device, event)
+  record_verdict(edit tx, serial, saved.device, found, verdict)
   CheckInReply {
     floor: saved.device.floor,
     verdict,
@@ -195,15 +188,17 @@ fn take_retry(edit tx: Tx, caller: CallingDevice, token: Str, reported_floor: In
     return CheckInReply { floor: state.device.floor, verdict: :honored }
   }
 
-  event = Event {
+  record_verdict(edit tx, serial, state.device, found, :already_used)
+  CheckInReply { floor: state.device.floor, verdict: :already_used }
+}
+
+fn record_verdict(edit tx: Tx, serial: Str, device: Device, found: Presented?, verdict: Verdict) {
+  history.record(edit tx, serial, device, Event {
     kind: :token_presented,
     request_id: found?.request_id,
     release: found?.release.number,
-    verdict: :already_used,
-  }
-
-  history.record(edit tx, serial, state.device, event)
-  CheckInReply { floor: state.device.floor, verdict: :already_used }
+    verdict,
+  })
 }
 
 spec fn is_in_history(serial: Str, reply: CheckInReply) -> Bool {

@@ -48,6 +48,8 @@ pub fn verify(request_id: Int, code: Str) -> Viewer {
       and email_codes.is_valid(stand_in(request_id), code) returned true
   }
 
+  // The library only gives its own refusal from `use_up`, which needs a transaction that writes. So
+  // this is a copy of it, and secrets.tests checks that an owner can't tell the two apart.
   if not email_codes.is_valid(stand_in(request_id), code, accounts) {
     fail error.new(403, "That code is wrong, or has ended.", code: "bad_code")
   }

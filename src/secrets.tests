@@ -166,6 +166,17 @@ test "a wrong code gets one reply, whatever has become of the request" {
   })
 }
 
+test "a wrong code gets the same page, whether it's sent to look, approve or decline" {
+  with_server(() => {
+    id = mailed_code(set_up().tess, 5).id
+    looked = helpers.post_form(id, "k7qm-2x9d-ht4b", "look")
+    for answer in ["approve", "decline"] {
+      reply = helpers.post_form(id, "k7qm-2x9d-ht4b", answer)
+      expect (reply.status(), reply.body) == (looked.status(), looked.body)
+    }
+  })
+}
+
 test "neither a stranger nor a device can tell that a downgrade has been asked for" {
   set_time_limit(120s)
   two_worlds.run(with_server, worlds => {
