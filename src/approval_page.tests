@@ -1,7 +1,10 @@
 import tasks
-import server/scenarios { Reply, anonymous, move_clock, run_command, set_peer, start }
+import server/scenarios { Reply, anonymous, move_clock, run_command, set_peer, start, wait }
 import server/test_db
-import ./helpers { add_release, history_of, mailed_code, post_form, set_up, with_server }
+import ./helpers {
+  cancel_downgrades, history_of, mailed_code, post_form, post_release, present, revoke_release,
+  set_up, with_server,
+}
 
 with scenarios
 
@@ -9,7 +12,7 @@ test "anyone gets the same form for any id, and opening it changes nothing" {
   with_server(() => {
     world = set_up()
     mailed = mailed_code(world.tess, 5)
-    scenarios.wait(10s)  // The mail's job has ended by then.
+    wait(10s)  // The mail's job has ended by then.
     earlier = test_db.read_rows()
     form = anonymous().get("/approve/{mailed.id}")
     expect form.status() == 200 and form.header("content-type") == "text/html; charset=utf-8"
@@ -32,7 +35,7 @@ test "anyone gets the same form for any id, and opening it changes nothing" {
 test "approving names the device, the release and the token's end, but not the token" {
   with_server(() => {
     world = set_up()
-    _ = add_release(world.admin, 4, "<b>2.0</b> & up")
+    _ = post_release(world.admin, 4, "<b>2.0</b> & up")
     mailed = mailed_code(world.tess, 4)
     move_clock(5m)
     shown = mailed.answer("approve")
@@ -106,9 +109,9 @@ test "a request that can no longer be approved can still be declined" {
   with_server(() => {
     world = set_up()
     (revoked, reached) = (mailed_code(world.tess, 3), mailed_code(world.tess, 5))
-    _ = add_release(world.admin, 4, "4.0")
-    expect helpers.present(world.device, world.new_token(4)).text_at("verdict") == "honored"
-    _ = helpers.revoke_release(world.admin, 3)
+    _ = post_release(world.admin, 4, "4.0")
+    expect present(world.device, world.new_token(4)).text_at("verdict") == "honored"
+    _ = revoke_release(world.admin, 3)
     for mailed in [revoked, reached] {
       expect mailed.answer("approve").status() == 409 and mailed.answer("decline").status() == 200
     }
@@ -119,7 +122,7 @@ test "a closed request's code can't decline the one that took its place" {
   with_server(() => {
     world = set_up()
     stale = mailed_code(world.tess, 5)
-    _ = helpers.cancel_downgrades(world.tess)
+    _ = cancel_downgrades(world.tess)
     fresh = mailed_code(world.tess, 5)
     expect stale.answer("decline").status() == 409 and stale.answer("approve").status() == 409
     expect fresh.answer("approve").status() == 200
@@ -162,12 +165,12 @@ test "a refused approval gets the JSON route's status, on a page that says why" 
   with_server(() => {
     world = set_up()
     (revoked, reached) = (mailed_code(world.tess, 3), mailed_code(world.tess, 5))
-    _ = add_release(world.admin, 4, "4.0")
-    _ = helpers.present(world.device, world.new_token(4))
-    _ = helpers.revoke_release(world.admin, 3)
+    _ = post_release(world.admin, 4, "4.0")
+    _ = present(world.device, world.new_token(4))
+    _ = revoke_release(world.admin, 3)
     expect is_page(revoked.answer("approve"), revoked.approve().status(), "withdrawn")
     expect is_page(reached.answer("approve"), reached.approve().status(), "already allowed")
-    _ = helpers.cancel_downgrades(world.tess)
+    _ = cancel_downgrades(world.tess)
     expect is_page(reached.answer("approve"), reached.approve().status(), "for a new request")
   })
 }

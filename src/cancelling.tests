@@ -3,7 +3,7 @@ import tasks
 import server/scenarios { anonymous, checkpoint, consistently, set_peer, wait }
 import ./helpers {
   cancel_downgrades, check_in, collect, history_of, mailed_code, new_device, present,
-  request_downgrade, set_up, under_key, with_server,
+  request_downgrade, revoke_release, set_up, under_key, with_server,
 }
 
 with scenarios
@@ -145,7 +145,7 @@ test "nothing else that an owner answers cancels a token from the page" {
     _ = world.new_token(5)
     expect mailed_code(world.tess, 3).answer("decline").status() == 200
     refused = mailed_code(world.tess, 3)
-    _ = helpers.revoke_release(world.admin, 3)
+    _ = revoke_release(world.admin, 3)
     expect refused.answer("approve").status() == 409
     expect collect(world.device).int_at("release") == 5
   })

@@ -15,7 +15,7 @@ import ./token_search { Presented }
 
 pub fn add_routes(edit router: http.Router<Text>) {
   router.with(http.Options { caller_kinds: ["device"] }, group => {
-    group.write("POST /check-ins", check_in)
+    group.write("POST /check-ins", receive_check_in)
   })
 }
 
@@ -32,7 +32,7 @@ fn CheckInReply.to_response(self) -> Response { http.json(200, json.encode(self)
 
 // A retry under the same idempotency key gets the first reply, unless that was `honored`. That one
 // lets the device lower its floor, so it's checked against the record as it is now.
-fn check_in(caller: CallingDevice, request: http.Request, sent: CheckIn) -> Response {
+fn receive_check_in(caller: CallingDevice, request: http.Request, sent: CheckIn) -> Response {
   // It sends a first reply, a kept one that doesn't say `honored`, or what `take_retry` decided.
   claim if succeeds {
     (any idempotency_sql.write<Text> returned first {

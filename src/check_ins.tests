@@ -2,8 +2,8 @@ import codec
 import sha256
 import server/scenarios { kill, move_clock, start }
 import ./helpers {
-  history_of, new_device, present, revoke_release, set_counter, set_owner, set_up, signed_in,
-  under_key, with_server,
+  World, check_in, history_of, issue_key, mailed_code, new_device, present, revoke_release,
+  set_counter, set_owner, set_up, signed_in, under_key, with_key, with_server,
 }
 
 with scenarios
@@ -12,10 +12,10 @@ test "a check-in can raise the floor and the counter, but can't lower them" {
   with_server(() => {
     admin = signed_in("admin")
     device = new_device(admin, "S-1", "ann@example.com")
-    expect helpers.check_in(device, 7, 40).body == `{"floor":7}`
-    expect helpers.check_in(device, 8, 41).body == `{"floor":8}`
-    expect helpers.check_in(device, 2, 3).body == `{"floor":8}`
-    expect helpers.check_in(device, 8, -1).status() == 400
+    expect check_in(device, 7, 40).body == `{"floor":7}`
+    expect check_in(device, 8, 41).body == `{"floor":8}`
+    expect check_in(device, 2, 3).body == `{"floor":8}`
+    expect check_in(device, 8, -1).status() == 400
 
     shown = admin.get("/devices/S-1")
     expect shown.int_at("floor") == 8 and shown.int_at("security_counter") == 41
@@ -53,7 +53,7 @@ test "a higher counter kills every token, whatever the device reports later" {
     }
 
     third = world.new_token(5)
-    _ = helpers.check_in(world.device, counter: 42)
+    _ = check_in(world.device, counter: 42)
     expect present(world.device, third, counter: 41).text_at("verdict") == "counter_advanced"
     expect present(world.device, world.new_token(5), counter: 42).text_at("verdict") == "honored"
   })
@@ -63,7 +63,7 @@ test "a correction doesn't bring back a token that a higher counter killed" {
   with_server(() => {
     world = set_up()
     token = world.new_token(5)
-    _ = helpers.check_in(world.device, 7, 41)
+    _ = check_in(world.device, 7, 41)
     expect set_counter(world.admin, "S-1", 40).status() == 204
     expect present(world.device, token).body == `{"floor":7,"verdict":"counter_corrected"}`
   })
@@ -142,7 +142,7 @@ test "a token outlasts its device's key, but only the new key can present it" {
   with_server(() => {
     world = set_up()
     token = world.new_token(5)
-    rekeyed = helpers.with_key("S-1", helpers.issue_key(world.admin, "S-1").text_at("key"))
+    rekeyed = with_key("S-1", issue_key(world.admin, "S-1").text_at("key"))
     expect present(world.device, token).status() == 401
     expect present(rekeyed, token).text_at("verdict") == "honored"
   })
@@ -159,7 +159,7 @@ test "a retry is told `honored` again while nothing has changed, and adds nothin
     move_clock(23h)
     expect present(retrying, token).body == `{"floor":5,"verdict":"honored"}`
 
-    world_now = helpers.World { ..world, admin: signed_in("admin") }
+    world_now = World { ..world, admin: signed_in("admin") }
     expect world_now.outcomes()[4..] == ["honored"] and world_now.floor() == 5
   })
 }
@@ -184,8 +184,8 @@ test "a retry is refused once anything has changed, and the history says so" {
     (token, retrying) = (world.new_token(5), under_key(world.device, "check-in 1"))
     expect present(retrying, token).text_at("verdict") == "honored"
     _ = match since {
-      :higher_counter => helpers.check_in(world.device, 5, 41)
-      :higher_floor | :the_old_floor => helpers.check_in(world.device, since.floor, 40)
+      :higher_counter => check_in(world.device, 5, 41)
+      :higher_floor | :the_old_floor => check_in(world.device, since.floor, 40)
       :lower_floor => present(world.device, world.new_token(3), floor: 5)
       :corrected_and_back => {
         _ = set_counter(world.admin, "S-1", 41)
@@ -198,7 +198,7 @@ test "a retry is refused once anything has changed, and the history says so" {
       }
       :revocation => revoke_release(world.admin, 5)
       :the_device_moved_on_and_was_sold => {
-        _ = helpers.check_in(world.device, 9, 41)
+        _ = check_in(world.device, 9, 41)
         set_owner(world.admin, "S-1", "bo@example.com")
       }
     }
@@ -215,7 +215,7 @@ test "a device that has reported its lowered floor can't have the token honored 
     world = set_up()
     (token, retrying) = (world.new_token(5), under_key(world.device, "check-in 1"))
     expect present(retrying, token).text_at("verdict") == "honored"
-    expect helpers.check_in(world.device, 5, 40).body == `{"floor":5}`
+    expect check_in(world.device, 5, 40).body == `{"floor":5}`
 
     // It upgrades to 7 again, and then sends the same check-in as before.
     expect present(retrying, token).text_at("verdict") == "already_used"
@@ -228,7 +228,7 @@ test "a second downgrade to the same release doesn't revive the first one's retr
     world = set_up()
     (first, retrying) = (world.new_token(5), under_key(world.device, "check-in 1"))
     expect present(retrying, first).text_at("verdict") == "honored"
-    _ = helpers.check_in(world.device, 7, 40)
+    _ = check_in(world.device, 7, 40)
     expect present(retrying, first).text_at("verdict") == "already_used"
 
     (second, retrying_second) = (world.new_token(5), under_key(world.device, "check-in 2"))
@@ -251,10 +251,10 @@ test "a retry counts as a new check-in after a day, under a new key, or from ano
     expect present(retrying, token).body == `{"floor":7,"verdict":"already_used"}`
 
     admin = signed_in("admin")
-    second = helpers.mailed_code(admin, 5).approve().text_at("token")
+    second = mailed_code(admin, 5).approve().text_at("token")
     retrying_second = under_key(world.device, "check-in 2")
     expect present(retrying_second, second).text_at("verdict") == "honored"
-    rekeyed = helpers.with_key("S-1", helpers.issue_key(admin, "S-1").text_at("key"))
+    rekeyed = with_key("S-1", issue_key(admin, "S-1").text_at("key"))
     expect present(retrying_second, second).status() == 401
     expect present(under_key(rekeyed, "check-in 2"), second).body
       == `{"floor":7,"verdict":"already_used"}`
@@ -266,12 +266,12 @@ test "any other retry gets its first reply and changes nothing, and a key fits o
     world = set_up()
     token = world.new_token(5)
     (plain, refused) = (under_key(world.device, "plain"), under_key(world.device, "refused"))
-    expect helpers.check_in(plain).body == `{"floor":7}`
+    expect check_in(plain).body == `{"floor":7}`
     expect present(refused, token, counter: 39).text_at("verdict") == "counter_behind"
     expect present(refused, token).text_at("code") == "key_reused"
     expect present(world.device, token).text_at("verdict") == "honored"
 
-    expect helpers.check_in(plain).body == `{"floor":7}`
+    expect check_in(plain).body == `{"floor":7}`
     expect present(refused, token, counter: 39).text_at("verdict") == "counter_behind"
     expect world.outcomes()[4..] == ["counter_behind", "honored"] and world.floor() == 5
   })
@@ -281,8 +281,8 @@ test "a higher counter under a reused idempotency key isn't taken, and kills no 
   with_server(() => {
     world = set_up()
     (token, retrying) = (world.new_token(5), under_key(world.device, "check-in 1"))
-    expect helpers.check_in(retrying).status() == 200
-    reused = helpers.check_in(retrying, counter: 41)
+    expect check_in(retrying).status() == 200
+    reused = check_in(retrying, counter: 41)
     expect reused.status() == 409 and reused.text_at("code") == "key_reused"
     expect world.admin.get("/devices/S-1").int_at("security_counter") == 40
     expect present(world.device, token).text_at("verdict") == "honored"
@@ -294,8 +294,8 @@ test "a late report of the old floor puts the record back up, until another toke
     world = set_up()
     token = world.new_token(5)
     expect present(world.device, token).text_at("verdict") == "honored"
-    expect helpers.check_in(world.device, 7, 40).body == `{"floor":7}`
-    expect helpers.check_in(world.device, 5, 40).body == `{"floor":7}`
+    expect check_in(world.device, 7, 40).body == `{"floor":7}`
+    expect check_in(world.device, 5, 40).body == `{"floor":7}`
     expect present(world.device, token, floor: 5).body == `{"floor":7,"verdict":"already_used"}`
     expect world.outcomes()[4..] == ["honored", "advanced", "already_used"]
     expect present(world.device, world.new_token(5), floor: 5).body
@@ -308,7 +308,7 @@ test "a token isn't honored above the floor that's reported with it, and stays u
     world = set_up()
     (lower, higher) = (world.new_token(3), world.new_token(5))
     expect present(world.device, lower).body == `{"floor":3,"verdict":"honored"}`
-    expect helpers.check_in(world.device, 7, 40).body == `{"floor":7}`  // This one was late.
+    expect check_in(world.device, 7, 40).body == `{"floor":7}`  // This one was late.
     expect present(world.device, higher, floor: 3).body == `{"floor":7,"verdict":"not_below_floor"}`
     expect present(world.device, higher, floor: 5).body == `{"floor":5,"verdict":"honored"}`
     expect world.outcomes()[6..] == ["honored", "advanced", "not_below_floor", "honored"]

@@ -1,9 +1,10 @@
 import tasks
 import server/scenarios { anonymous, move_clock, start, wait }
-import ./browser
+import ./browser { look }
 import ./helpers {
-  add_release, cancel_downgrades, check_in, collect, history_of, issue_key, mailed_code, new_device,
-  present, revoke_release, set_counter, set_owner, set_up, under_key, with_key, with_server,
+  cancel_downgrades, check_in, collect, history_of, issue_key, mailed_code, new_device,
+  post_release, present, revoke_release, set_counter, set_owner, set_up, under_key, with_key,
+  with_server,
 }
 
 with scenarios
@@ -86,7 +87,7 @@ test "a token from the JSON route is never collected" {
 test "a collected token ends TOKEN_SECONDS after its approval" {
   with_server(() => {
     world = set_up()
-    _ = add_release(world.admin, 4, "<b>2.0</b> & up")
+    _ = post_release(world.admin, 4, "<b>2.0</b> & up")
     start(["TOKEN_SECONDS=5"])
     world.approve_on_page(4)
     token = collect(world.device).text_at("token")
@@ -244,9 +245,9 @@ test "a device that does as it's told comes to rest, whatever it reports" {
 test "a floor may drop past a revoked release" {
   with_server(() => {
     world = set_up()
-    _ = add_release(world.admin, 4, "4.0")
+    _ = post_release(world.admin, 4, "4.0")
     expect revoke_release(world.admin, 4).status() == 204
-    tab = browser.look(mailed_code(world.tess, 3))
+    tab = look(mailed_code(world.tess, 3))
     expect tab.offers().has("Approve") and tab.press("Approve").reply.status() == 200
     expect present(world.device, collect(world.device).text_at("token")).body
       == `{"floor":3,"verdict":"honored"}`

@@ -3,7 +3,9 @@ import sql
 import server/db
 import server/scenarios
 import server/test_db
-import ./helpers { mailed_code, present, revoke_release, set_up, with_server }
+import ./helpers {
+  cancel_downgrades, mailed_code, present, register_device, revoke_release, set_up, with_server,
+}
 
 with scenarios
 
@@ -62,7 +64,7 @@ test "a cancelled token can't come back or be spent" {
   with_server(() => {
     world = set_up()
     _ = world.new_token(5)
-    _ = helpers.cancel_downgrades(world.tess)
+    _ = cancel_downgrades(world.tess)
     expect send("update token set is_cancelled = false").contains("ended_token_is_final")
     expect send("update token set is_spent = true").contains("ended_token_is_final")
   })
@@ -72,7 +74,7 @@ test "a live token's terms can't change" {
   with_server(() => {
     world = set_up()
     _ = world.new_token(5)
-    _ = helpers.register_device(world.admin, "S-2", "bo@example.com")
+    _ = register_device(world.admin, "S-2", "bo@example.com")
     refusals = [
       send("update token set hash = 'other'"),
       send("update token set serial = 'S-2'"),

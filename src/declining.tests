@@ -5,8 +5,8 @@ import server/db { Schema }
 import server/scenarios
 import ./database
 import ./helpers {
-  check_in, collect, history_of, issue_key, mailed_code, present, set_up, signed_in, under_key,
-  with_key, with_server,
+  check_in, collect, history_of, issue_key, mailed_code, new_device, present, set_up, signed_in,
+  under_key, with_key, with_server, with_server_on,
 }
 
 with scenarios
@@ -14,7 +14,7 @@ with scenarios
 test "declining cancels that release's tokens of both kinds, and no others" {
   with_server(() => {
     world = set_up()
-    other = helpers.new_device(world.admin, "S-2", "ann@example.com")
+    other = new_device(world.admin, "S-2", "ann@example.com")
     others_token = mailed_code(world.tess, 5, "S-2").approve().text_at("token")
     (carried, lower) = (world.new_token(5), world.new_token(3))
     world.approve_on_page(5)
@@ -92,7 +92,7 @@ test "a decline that an older build recorded cancels the tokens from before it, 
       """,
   ]
 
-  helpers.with_server_on(old_steps, old_rows, () => {
+  with_server_on(old_steps, old_rows, () => {
     device = with_key("S-1", issue_key(signed_in("admin"), "S-1").text_at("key"))
     texts = ["spent", "earlier", "later", "lower"]
     expect texts.map(text => present(device, text).text_at("verdict"))

@@ -1,7 +1,8 @@
 import tasks
-import server/scenarios { anonymous }
+import server/scenarios { anonymous, served_routes }
 import ./helpers {
-  check_in, history_of, issue_key, new_device, new_technician, signed_in, with_key, with_server,
+  check_in, history_of, issue_key, new_device, new_technician, register_device, set_up, signed_in,
+  with_key, with_server,
 }
 
 with scenarios
@@ -51,7 +52,7 @@ test "a key is only for checking in, and nothing else can check in" {
 // route that's added later.
 test "every other route turns a device's key away" {
   with_server(() => {
-    device = helpers.set_up().device
+    device = set_up().device
     others = [
       "POST /check-ins",
       "POST /token-collections",
@@ -61,7 +62,7 @@ test "every other route turns a device's key away" {
       "POST /approve/:id",
       "GET /healthz",
     ]
-    for (method, pattern) in scenarios.served_routes() {
+    for (method, pattern) in served_routes() {
       if others.has("{method} {pattern}") { continue }
       path = pattern.replace(":serial", "S-1").replace(":number", "5").replace(":name", "tess")
       expect device.call(method, path, "").status() == 401
@@ -72,7 +73,7 @@ test "every other route turns a device's key away" {
 test "of two keys that are issued at once, only one works" {
   with_server(() => {
     admin = signed_in("admin")
-    _ = helpers.register_device(admin, "S-1", "ann@example.com")
+    _ = register_device(admin, "S-1", "ann@example.com")
     keys = tasks.map_index(2, _ => issue_key(admin, "S-1").text_at("key"))
     expect keys.map(key => check_in(with_key("S-1", key)).status()).sorted() == [200, 401]
   })

@@ -14,8 +14,8 @@ import ./releases { ReleaseNumber }
 import ./staff { Technician }
 
 pub fn add_routes(edit router: http.Router<Text>) {
-  router.write("POST /devices/:serial/downgrades", request_downgrade)
-  router.change("DELETE /devices/:serial/downgrades", cancel_downgrades)
+  router.write("POST /devices/:serial/downgrades", ask)
+  router.change("DELETE /devices/:serial/downgrades", cancel)
 }
 
 const request_rate = rate.Rate { name: "requests", n: 600, per: 1h, burst: 600 }
@@ -26,7 +26,7 @@ data Requested is Json { id: Int }
 // Asking again finds the same request and mails another code. A repeat under the same idempotency
 // key only gets the first id, but it queues a code too, since the first try may have failed between
 // saving the request and queueing one. No code is sent for a request that has closed.
-fn request_downgrade(
+fn ask(
   technician: Technician,
   call: http.Request,
   serial: Serial,
@@ -73,7 +73,7 @@ fn save_request(edit tx: Tx, technician: Technician, serial: Str, number: Int) -
   request_id
 }
 
-fn cancel_downgrades(technician: Technician, edit tx: Tx, serial: Serial) {
+fn cancel(technician: Technician, edit tx: Tx, serial: Serial) {
   (_, saved) = device_store.update(edit tx, serial, (state, _) => state.cancel_downgrades())
   history.record(edit tx, serial, saved.device, Event { kind: :cancelled, staff_id: technician.id })
 }

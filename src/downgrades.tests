@@ -4,7 +4,8 @@ import server/scenarios {
   set_peer, start,
 }
 import ./helpers {
-  check_in, enter_code, history_of, mailed_code, revoke_release, set_owner, set_up, with_server,
+  cancel_downgrades, check_in, enter_code, history_of, mailed_code, register_device,
+  request_downgrade, revoke_release, set_owner, set_up, with_server,
 }
 
 with scenarios
@@ -39,12 +40,12 @@ test "only staff may ask, and only for an older release that isn't revoked" {
     world = set_up()
     since = checkpoint()
     _ = revoke_release(world.admin, 3)
-    expect helpers.request_downgrade(world.tess, 3).text_at("code") == "release_revoked"
-    expect helpers.request_downgrade(world.tess, 7).text_at("code") == "not_below_floor"
-    expect helpers.request_downgrade(world.tess, 4).text_at("code") == "unknown_release"
-    expect helpers.request_downgrade(world.tess, 5, "S-2").status() == 404
-    expect helpers.request_downgrade(world.device, 5).status() == 401
-    expect helpers.request_downgrade(anonymous(), 5).status() == 401
+    expect request_downgrade(world.tess, 3).text_at("code") == "release_revoked"
+    expect request_downgrade(world.tess, 7).text_at("code") == "not_below_floor"
+    expect request_downgrade(world.tess, 4).text_at("code") == "unknown_release"
+    expect request_downgrade(world.tess, 5, "S-2").status() == 404
+    expect request_downgrade(world.device, 5).status() == 401
+    expect request_downgrade(anonymous(), 5).status() == 401
     expect not history_of(world.admin, "S-1").has("requested")
 
     _ = mailed_code(world.tess, 5)
@@ -55,10 +56,10 @@ test "only staff may ask, and only for an older release that isn't revoked" {
 test "a code waits out a mail outage and a restart, unless the device changes hands" {
   with_server(() => {
     world = set_up()
-    _ = helpers.register_device(world.admin, "S-2", "bo@example.com")
+    _ = register_device(world.admin, "S-2", "bo@example.com")
     set_peer("smtp", :down)
-    expect helpers.request_downgrade(world.tess, 5, "S-1").status() == 202
-    expect helpers.request_downgrade(world.tess, 5, "S-2").status() == 202
+    expect request_downgrade(world.tess, 5, "S-1").status() == 202
+    expect request_downgrade(world.tess, 5, "S-2").status() == 202
     _ = set_owner(world.admin, "S-2", "cy@example.com")
     kill()
 
@@ -91,7 +92,7 @@ test "a code gets one token, bound to the counter at that moment" {
 test "a code approves only its own request, even among one owner's" {
   with_server(() => {
     world = set_up()
-    _ = helpers.register_device(world.admin, "S-2", "ann@example.com")
+    _ = register_device(world.admin, "S-2", "ann@example.com")
     all = [
       mailed_code(world.tess, 5),
       mailed_code(world.tess, 3),
@@ -162,7 +163,7 @@ test "a code that's waiting isn't mailed once its release is revoked" {
     world = set_up()
     set_peer("smtp", :down)
     for release in [3, 5] {
-      expect helpers.request_downgrade(world.tess, release).status() == 202
+      expect request_downgrade(world.tess, release).status() == 202
     }
 
     _ = revoke_release(world.admin, 3)
@@ -198,13 +199,13 @@ test "asking over and over doesn't flood the owner" {
     world = set_up()
     since = checkpoint()
     mails = List.filled_by(5, _ => mailed_code(world.tess, 5))
-    sixth = helpers.request_downgrade(world.tess, 5)
+    sixth = request_downgrade(world.tess, 5)
     expect sixth.status() == 202 and sixth.int_at("id") == mails[0].id
     expect consistently(13m, () => since.outgoing_calls("MAIL").size == 5)
 
     // One more is allowed every 12 minutes.
     expect mailed_code(world.tess, 5).id == mails[0].id
-    expect helpers.request_downgrade(world.tess, 5).status() == 202
+    expect request_downgrade(world.tess, 5).status() == 202
     expect consistently(20s, () => since.outgoing_calls("MAIL").size == 6)
     expect mails[0].approve().status() == 201
   })
@@ -216,7 +217,7 @@ test "the limit on mails starts again with each request" {
     since = checkpoint()
     ids = List.filled_by(6, _ => {
       mailed = mailed_code(world.tess, 5)
-      expect helpers.cancel_downgrades(world.tess).status() == 204
+      expect cancel_downgrades(world.tess).status() == 204
       mailed.id
     })
 

@@ -5,7 +5,8 @@ import server/db { Schema }
 import server/scenarios { move_clock, run_command, start, wait }
 import ./database
 import ./helpers {
-  issue_key, mailed_code, present, set_up, signed_in, under_key, with_key, with_server,
+  World, collect, issue_key, mailed_code, new_device, present, set_up, signed_in, under_key,
+  with_key, with_server, with_server_on,
 }
 
 with scenarios
@@ -35,7 +36,7 @@ test "a token expires, but the retry of one that was honored in time doesn't" {
     expect present(retrying, used).body == `{"floor":5,"verdict":"honored"}`
     expect present(world.device, unused, floor: 9).body == `{"floor":9,"verdict":"expired"}`
 
-    world_now = helpers.World { ..world, admin: signed_in("admin") }
+    world_now = World { ..world, admin: signed_in("admin") }
     expect world_now.outcomes()[6..] == ["honored", "expired"]
   })
 }
@@ -49,9 +50,9 @@ test "a token from before tokens had an end lasts 14 days from the upgrade" {
     "insert into token values (encode(sha256('downgrade_old'), 'hex'), 'S-1', 1, 5, 40, 0, false)",
   ]
 
-  helpers.with_server_on(old_steps, old_rows, () => {
+  with_server_on(old_steps, old_rows, () => {
     device = with_key("S-1", issue_key(signed_in("admin"), "S-1").text_at("key"))
-    expect helpers.collect(device).status() == 204
+    expect collect(device).status() == 204
     move_clock(waited)
     expect present(device, "downgrade_old").text_at("verdict") == verdict
   })
@@ -60,7 +61,7 @@ test "a token from before tokens had an end lasts 14 days from the upgrade" {
 test "TOKEN_SECONDS sets the lifetime of new tokens, and never moves an old one's end" {
   with_server(() => {
     world = set_up()
-    other = helpers.new_device(world.admin, "S-2", "ann@example.com")
+    other = new_device(world.admin, "S-2", "ann@example.com")
     earlier = world.new_token(3)
     start(["TOKEN_SECONDS=5"])
     unused = mailed_code(world.tess, 5, "S-2").approve().text_at("token")

@@ -1,11 +1,13 @@
 // The steps that the scenes share. A scene runs the real server beside an empty database, on a
 // simulated network and clock.
+//
+// Import these by name. x.tests also sees all of x.stet, so none shares a name with a handler.
 import json
 import sql
 import server/db { Schema }
 import server/scenarios {
   Reply, TestClient, anonymous, as_user, becomes_true, checkpoint, last_as_reply,
-  mail_relay_address,
+  mail_relay_address, send_sigterm, start,
 }
 import server/test_db
 import ./database
@@ -26,9 +28,9 @@ pub fn with_server_on(migrations: [db.Step], inserts: [Sql], scene: fn()) {
 
 // Takes README.md's steps for restoring, as if from a backup that was taken just now.
 pub fn restore() {
-  scenarios.send_sigterm()
+  send_sigterm()
   mark_as_restored()
-  scenarios.start([])
+  start([])
 }
 
 pub fn mark_as_restored() {
@@ -45,17 +47,17 @@ pub fn signed_in(name: Str) -> TestClient {
   as_user(name).with_login(try_login(name, "the password of {name}"))
 }
 
-pub fn add_technician(admin: TestClient, name: Str) -> Reply {
+pub fn post_technician(admin: TestClient, name: Str) -> Reply {
   body = json.object().put("name", name).put("password", "the password of {name}").finish()
   admin.post("/technicians", body)
 }
 
 pub fn new_technician(admin: TestClient, name: Str) -> TestClient {
-  expect add_technician(admin, name).status() == 201
+  expect post_technician(admin, name).status() == 201
   signed_in(name)
 }
 
-pub fn add_release(admin: TestClient, number: Int, name: Str) -> Reply {
+pub fn post_release(admin: TestClient, number: Int, name: Str) -> Reply {
   admin.post("/releases", json.object().put("number", number).put("name", name).finish())
 }
 
@@ -108,7 +110,7 @@ pub data World { admin: TestClient, tess: TestClient, device: TestClient }
 pub fn set_up() -> World {
   admin = signed_in("admin")
   for number in [3, 5, 7] {
-    expect add_release(admin, number, "{number}.0").status() == 201
+    expect post_release(admin, number, "{number}.0").status() == 201
   }
 
   tess = new_technician(admin, "tess")

@@ -1,11 +1,12 @@
 // What an owner is shown before they answer.
 import json
 import tasks
-import server/scenarios { checkpoint, move_clock, wait }
+import server/scenarios { anonymous, checkpoint, move_clock, wait }
 import server/test_db
 import ./browser { Tab, follow_link, look }
 import ./helpers {
-  World, add_release, check_in, history_of, mailed_code, new_device, new_technician, signed_in,
+  World, cancel_downgrades, check_in, collect, history_of, mailed_code, new_device, new_technician,
+  post_release, present, register_device, revoke_release, set_owner, signed_in, under_key,
   with_server,
 }
 
@@ -15,7 +16,7 @@ with scenarios
 fn set_up_named() -> World {
   admin = signed_in("admin")
   for (number, name) in [(3, "2.2.0"), (5, "2.4.1"), (7, "3.0.0")] {
-    expect add_release(admin, number, name).status() == 201
+    expect post_release(admin, number, name).status() == 201
   }
 
   tess = new_technician(admin, "tess")
@@ -54,7 +55,7 @@ test "an owner sees what they're approving as often as they like, and that chang
 test "each of two tabs answers the request that it shows" {
   with_server(() => {
     world = set_up_named()
-    _ = helpers.register_device(world.admin, "S-2", "ann@example.com")
+    _ = register_device(world.admin, "S-2", "ann@example.com")
     (first, second) = (look(mailed_code(world.tess, 3)), look(mailed_code(world.tess, 5, "S-2")))
     expect_details(first, "S-1", "2.2.0", "3.0.0")
     expect_details(second, "S-2", "2.4.1", "3.0.0")
@@ -69,7 +70,7 @@ test "a tab that was left open can't answer the request that took its place" {
   with_server(() => {
     world = set_up_named()
     stale = look(mailed_code(world.tess, 5))
-    _ = helpers.cancel_downgrades(world.tess)
+    _ = cancel_downgrades(world.tess)
     fresh = look(mailed_code(world.tess, 5))
     for label in stale.offers() { expect stale.press(label).reply.status() == 409 }
     expect fresh.press("Approve").reply.status() == 200
@@ -79,15 +80,15 @@ test "a tab that was left open can't answer the request that took its place" {
 test "names are shown as they're written, and a floor that no release has as its number" {
   with_server(() => {
     world = set_up_named()
-    _ = add_release(world.admin, 4, "<b>2.0</b> & up")
+    _ = post_release(world.admin, 4, "<b>2.0</b> & up")
     device = json.object().put("serial", "S-2").put("owner", "ann@example.com")
     _ = world.admin.post("/devices", device.put("floor", 9).put("security_counter", 40).finish())
     mailed = mailed_code(world.tess, 4, "S-2")
     expect_details(look(mailed), "S-2", "<b>2.0</b> & up", "9")
 
     // A release at the floor gives it a name from then on, even once it's revoked.
-    _ = add_release(world.admin, 9, ` "4.0"  &amp; </dd>`)
-    _ = helpers.revoke_release(world.admin, 9)
+    _ = post_release(world.admin, 9, ` "4.0"  &amp; </dd>`)
+    _ = revoke_release(world.admin, 9)
     tab = look(mailed)
     expect_details(tab, "S-2", "<b>2.0</b> & up", ` "4.0"  &amp; </dd>`)
     expect tab.offers() == ["Approve", "Decline"]
@@ -99,8 +100,8 @@ test "a release that's no longer below the floor can only be declined" {
     world = set_up_named()
     mailed = mailed_code(world.tess, 5)
     world.approve_on_page(3)
-    token = helpers.collect(world.device).text_at("token")
-    expect helpers.present(world.device, token).text_at("verdict") == "honored"
+    token = collect(world.device).text_at("token")
+    expect present(world.device, token).text_at("verdict") == "honored"
 
     tab = look(mailed)
     expect_details(tab, "S-1", "2.4.1", "2.2.0")
@@ -120,8 +121,8 @@ test "a release that's been revoked is said to be withdrawn, and can only be dec
     token = world.new_token(3)
     mailed = mailed_code(world.tess, 3)
     earlier = look(mailed)
-    if is_at_floor_too { _ = helpers.present(world.device, token) }
-    _ = helpers.revoke_release(world.admin, 3)
+    if is_at_floor_too { _ = present(world.device, token) }
+    _ = revoke_release(world.admin, 3)
 
     tab = look(mailed)
     expect_details(tab, "S-1", "2.2.0", if is_at_floor_too { "2.2.0" } else { "3.0.0" })
@@ -139,9 +140,9 @@ test "a request that was cancelled, or whose device was sold, is closed and show
     world = set_up_named()
     mailed = mailed_code(world.tess, 5)
     if is_sold {
-      _ = helpers.set_owner(world.admin, "S-1", "bo@example.com")
+      _ = set_owner(world.admin, "S-1", "bo@example.com")
     } else {
-      _ = helpers.cancel_downgrades(world.tess)
+      _ = cancel_downgrades(world.tess)
     }
 
     tab = look(mailed)
@@ -199,7 +200,7 @@ test "the code that a look sends back isn't logged, or kept by a cache or for a 
     world = set_up_named()
     mailed = mailed_code(world.tess, 5)
     since = checkpoint()
-    (owner, path) = (helpers.under_key(scenarios.anonymous(), "look 1"), "/approve/{mailed.id}")
+    (owner, path) = (under_key(anonymous(), "look 1"), "/approve/{mailed.id}")
     reply = owner.post(path, "code={mailed.code}&answer=look", :form)
     expect reply.status() == 200 and reply.header("cache-control") == "no-store"
     expect reply.body.count(mailed.code) == 1

@@ -3,11 +3,11 @@
 // histories. The model calls none of the server's code.
 import json { Json }
 import server/scenarios { TestClient, move_clock, start }
-import ./browser
+import ./browser { follow_link, look }
 import ./helpers {
-  cancel_downgrades, collect, enter_code, issue_key, post_form, mailed_code, new_device,
-  request_downgrade, revoke_release, set_counter, set_owner, set_up, signed_in, under_key, with_key,
-  with_server,
+  cancel_downgrades, collect, enter_code, issue_key, mailed_code, new_device, post_form, present,
+  request_downgrade, restore, revoke_release, set_counter, set_owner, set_up, signed_in, under_key,
+  with_key, with_server,
 }
 
 with scenarios
@@ -196,7 +196,7 @@ fn Device.repeat_ask(edit self, edit maker: Maker, ask: Ask) {
 // Looking changes nothing in the model, so later steps show if it changed anything on the server.
 fn Device.look(self, maker: Maker, age: Age) {
   code = by_age(@codes, age) else return
-  tab = browser.follow_link(code.id).type_and_enter(code.text)
+  tab = follow_link(code.id).type_and_enter(code.text)
   if code.is_ended or code.is_closed {
     expect tab.reply.status() == if code.is_ended { 403 } else { 409 }
     expect tab.details.is_empty() and not tab.offers().any(label => label is "Approve" | "Decline")
@@ -496,7 +496,7 @@ fn take_step(edit maker: Maker, edit device: Device, edit other: Device, step: S
       other.restart()
     }
     :restore => {
-      helpers.restore()
+      restore()
       maker.sign_in_again()
       device.restore()
       other.restore()

@@ -1,8 +1,9 @@
 // Each route that has a limit allows what NOTES.md says, and a call past it leaves no trace.
-import server/scenarios { Reply, wait }
+import server/scenarios { Reply, StoredRow, wait }
 import server/test_db
 import ./helpers {
-  Mailed, World, enter_code, mailed_code, post_form, request_downgrade, set_up, with_server,
+  Mailed, World, check_in, collect, enter_code, mailed_code, post_form, request_downgrade, set_up,
+  with_server,
 }
 
 with scenarios
@@ -16,8 +17,8 @@ fn spend(world: World, route: Limited) -> Reply {
     :approval => enter_code(0, "")
     :look => post_form(0, "", "look")
     :answer => post_form(0, "")
-    :check_in => helpers.check_in(world.device)
-    :collection => helpers.collect(world.device)
+    :check_in => check_in(world.device)
+    :collection => collect(world.device)
   }
 }
 
@@ -27,13 +28,13 @@ fn change(world: World, mailed: Mailed, route: Limited) -> Reply {
     :request => request_downgrade(world.tess, 3)
     :approval => mailed.approve()
     :look | :answer => mailed.answer("approve")
-    :check_in => helpers.check_in(world.device, counter: 41)
-    :collection => helpers.collect(world.device)
+    :check_in => check_in(world.device, counter: 41)
+    :collection => collect(world.device)
   }
 }
 
 // The library's tables are left out, since mail is sent in the background.
-fn app_rows() -> List<scenarios.StoredRow> {
+fn app_rows() -> List<StoredRow> {
   test_db.read_rows().filter(row => not row.table.starts_with("st_"))
 }
 

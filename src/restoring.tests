@@ -2,7 +2,8 @@
 // restores a real backup.
 import server/scenarios { checkpoint, consistently, kill, set_peer, start, wait }
 import ./helpers {
-  mailed_code, mark_as_restored, present, request_downgrade, set_up, signed_in, with_server,
+  check_in, mailed_code, mark_as_restored, present, request_downgrade, restore, set_up, signed_in,
+  with_server,
 }
 
 with scenarios
@@ -13,7 +14,7 @@ test "a mail that was waiting in the backup isn't sent" {
     set_peer("smtp", :down)
     expect request_downgrade(world.tess, 3).status() == 202
     wait(5s)  // The first try fails in this time.
-    helpers.restore()
+    restore()
 
     since = checkpoint()
     set_peer("smtp", :ok)
@@ -25,9 +26,9 @@ test "a mail that was waiting in the backup isn't sent" {
 test "a restore ends staff's sessions, and leaves devices' keys" {
   with_server(() => {
     world = set_up()
-    helpers.restore()
+    restore()
     for staff in [world.admin, world.tess] { expect staff.get("/releases").status() == 401 }
-    expect helpers.check_in(world.device).status() == 200
+    expect check_in(world.device).status() == 200
   })
 }
 

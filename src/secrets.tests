@@ -1,12 +1,14 @@
 // Where codes, tokens and keys may go, and what someone without a code can learn.
 import codec
 import json
-import server/scenarios { Reply, anonymous, checkpoint, count_writes_containing, set_peer, wait }
+import server/scenarios {
+  Reply, anonymous, checkpoint, count_writes_containing, served_routes, set_peer, wait,
+}
 import server/test_db
 import server/two_worlds
 import ./helpers {
-  check_in, enter_code, issue_key, mailed_code, present, register_device, request_downgrade,
-  revoke_release, set_owner, set_up, under_key, with_key, with_server,
+  check_in, collect, enter_code, issue_key, mailed_code, post_form, present, register_device,
+  request_downgrade, revoke_release, set_owner, set_up, under_key, with_key, with_server,
 }
 
 with scenarios
@@ -62,7 +64,7 @@ test "a code, a token or a key is never stored, logged or shown to staff" {
     replies += [set_owner(world.admin, "S-1", "bo@example.com"), present(retrying, token)]
 
     // This includes any route that's added later.
-    for (method, pattern) in scenarios.served_routes() {
+    for (method, pattern) in served_routes() {
       if method != "GET" { continue }
       filled = pattern.replace(":serial", "S-1").replace(":id", "{used.id}").replace(":number", "5")
       for staff in [world.admin, world.tess] {
@@ -105,13 +107,13 @@ test "a code that's sent to the page, or a collected token, is never stored, log
     (owner, path) = (under_key(anonymous(), "answer 1"), "/approve/{used.id}")
     var replies = List.filled_by(2, _ => owner.post(path, "code={used.code}&answer=approve", :form))
     retrying = under_key(world.device, "collection 1")
-    texts = List.filled_by(2, _ => helpers.collect(retrying).text_at("token"))
+    texts = List.filled_by(2, _ => collect(retrying).text_at("token"))
 
     secrets = texts + [used.code, unused.code]
     for secret in secrets {
-      replies.push(helpers.post_form(used.id, secret))
-      replies.push(helpers.post_form(used.id, secret, "look"))
-      replies.push(helpers.post_form(unused.id, secret, answer: secret))
+      replies.push(post_form(used.id, secret))
+      replies.push(post_form(used.id, secret, "look"))
+      replies.push(post_form(unused.id, secret, answer: secret))
       replies.push(anonymous().get("{path}?code={secret}"))
       replies.push(present(under_key(world.device, "try {replies.size}"), secret, counter: 39))
     }
@@ -138,7 +140,7 @@ test "a code that's sent to the page, or a collected token, is never stored, log
 type Way = as_json | look | approve | decline
 
 fn send_code(way: Way, id: Int, code: Str) -> Reply {
-  if way is :as_json { enter_code(id, code) } else { helpers.post_form(id, code, way.name) }
+  if way is :as_json { enter_code(id, code) } else { post_form(id, code, way.name) }
 }
 
 test "a wrong code gets one reply, whatever has become of the request" {
@@ -169,9 +171,9 @@ test "a wrong code gets one reply, whatever has become of the request" {
 test "a wrong code gets the same page, whether it's sent to look, approve or decline" {
   with_server(() => {
     id = mailed_code(set_up().tess, 5).id
-    looked = helpers.post_form(id, "k7qm-2x9d-ht4b", "look")
+    looked = post_form(id, "k7qm-2x9d-ht4b", "look")
     for answer in ["approve", "decline"] {
-      reply = helpers.post_form(id, "k7qm-2x9d-ht4b", answer)
+      reply = post_form(id, "k7qm-2x9d-ht4b", answer)
       expect (reply.status(), reply.body) == (looked.status(), looked.body)
     }
   })
@@ -189,9 +191,9 @@ test "neither a stranger nor a device can tell that a downgrade has been asked f
 
     _ = enter_code(asked.int_at("id"), "k7qm-2x9d-ht4b")
     _ = anonymous().get("/approve/{asked.int_at("id")}")
-    _ = helpers.post_form(asked.int_at("id"), "k7qm-2x9d-ht4b", "look")
-    _ = helpers.post_form(asked.int_at("id"), "k7qm-2x9d-ht4b", "decline")
-    _ = helpers.collect(world.device)
+    _ = post_form(asked.int_at("id"), "k7qm-2x9d-ht4b", "look")
+    _ = post_form(asked.int_at("id"), "k7qm-2x9d-ht4b", "decline")
+    _ = collect(world.device)
     _ = check_in(world.device)
     _ = present(world.device, "downgrade_made_up")
   })

@@ -1,8 +1,11 @@
 import tasks
 import server/scenarios {
-  checkpoint, main_host, move_clock, run_command, start, start_command, wait,
+  as_user, checkpoint, main_host, move_clock, run_command, start, start_command, wait,
 }
-import ./helpers { new_technician, signed_in, try_login, with_server }
+import ./helpers {
+  check_in, history_of, issue_key, new_technician, post_release, post_technician, request_downgrade,
+  set_counter, set_up, signed_in, try_login, under_key, with_server,
+}
 
 with scenarios
 
@@ -18,8 +21,8 @@ test "only an admin adds and removes technicians" {
   with_server(() => {
     admin = signed_in("admin")
     tess = new_technician(admin, "tess")
-    expect helpers.add_technician(admin, "tess").status() == 409
-    expect helpers.add_technician(tess, "tom").status() == 403
+    expect post_technician(admin, "tess").status() == 409
+    expect post_technician(tess, "tom").status() == 403
     expect tess.delete("/technicians/tess").status() == 403
     expect admin.delete("/technicians/admin").status() == 403
 
@@ -34,9 +37,9 @@ test "a technician can be removed whatever their name, even an email address" {
   name = each("tess@maker.example", "Tess@Maker.example", "Tess O'Neil", "zoë?")
   with_server(() => {
     admin = signed_in("admin")
-    expect helpers.add_technician(admin, name).status() == 201
+    expect post_technician(admin, name).status() == 201
     password = "the password of {name}"
-    tess = scenarios.as_user("tess").with_login(try_login(name, password))
+    tess = as_user("tess").with_login(try_login(name, password))
     expect tess.get("/releases").status() == 200
 
     expect admin.delete("/technicians/{name.percent_encode()}").status() == 204
@@ -60,30 +63,29 @@ test "logging out ends the session" {
   with_server(() => {
     admin = signed_in("admin")
     expect admin.post("/logout", "").status() == 204
-    expect helpers.add_technician(admin, "tess").status() == 401
+    expect post_technician(admin, "tess").status() == 401
   })
 }
 
 test "a session lasts 12 hours, and a device's key outlasts it" {
   with_server(() => {
-    world = helpers.set_up()
+    world = set_up()
     tess = signed_in("tess")
     move_clock(11h + 58m)
     expect tess.get("/releases").status() == 200
     move_clock(4m)
     expect tess.get("/releases").status() == 401
-    expect helpers.check_in(world.device).status() == 200
+    expect check_in(world.device).status() == 200
   })
 }
 
 test "adding and removing a technician ignore the idempotency key" {
   with_server(() => {
     admin = signed_in("admin")
-    (adding, removing) =
-      (helpers.under_key(admin, "add tom"), helpers.under_key(admin, "remove tom"))
+    (adding, removing) = (under_key(admin, "add tom"), under_key(admin, "remove tom"))
     for _ in 0..2 {
-      expect helpers.add_technician(adding, "tom").status() == 201
-      expect helpers.add_technician(adding, "tom").status() == 409
+      expect post_technician(adding, "tom").status() == 201
+      expect post_technician(adding, "tom").status() == 409
       expect try_login("tom", "the password of tom").status() == 200
       expect removing.delete("/technicians/tom").status() == 204
       expect try_login("tom", "the password of tom").status() == 401
@@ -99,14 +101,14 @@ const with_root: Str = "ADMIN_NAME=root ADMIN_PASSWORD='the password of root'"
 test "a removed admin is shut out of every copy for good, and what they did stays" {
   spelling = each("admin", "Admin")
   with_server(() => {
-    world = helpers.set_up()
+    world = set_up()
     start_copy("{with_root} REMOVE_ADMIN={spelling}")
-    expect helpers.add_release(world.admin, 8, "8.0").status() == 401
+    expect post_release(world.admin, 8, "8.0").status() == 401
     expect world.admin.with_port(9001).get("/releases").status() == 401
     expect try_login("admin", "the password of admin").status() == 401
-    expect helpers.add_release(signed_in("root"), 8, "8.0").status() == 201
+    expect post_release(signed_in("root"), 8, "8.0").status() == 201
 
-    expect helpers.check_in(world.device).status() == 200
+    expect check_in(world.device).status() == 200
     expect world.tess.get("/devices/S-1/history").text_at("items.1.staff_name") == "admin"
 
     start(["ADMIN_NAME={spelling}"])
@@ -128,14 +130,14 @@ type Write = counter | technician | key | request
 test "a write that began before its admin was removed isn't saved" {
   write = each(Write.all)
   with_server(() => {
-    world = helpers.set_up()
+    world = set_up()
     slow = world.admin.with_slow_body(4s)
     (reply, _) = tasks.all(
       () => match write {
-        :counter => helpers.set_counter(slow, "S-1", 4)
-        :technician => helpers.add_technician(slow, "tom")
-        :key => helpers.issue_key(slow, "S-1")
-        :request => helpers.request_downgrade(slow, 5)
+        :counter => set_counter(slow, "S-1", 4)
+        :technician => post_technician(slow, "tom")
+        :key => issue_key(slow, "S-1")
+        :request => request_downgrade(slow, 5)
       },
       () => {
         wait(1s)
@@ -145,7 +147,7 @@ test "a write that began before its admin was removed isn't saved" {
 
     // That's how the library drops a request whose caller has gone by the time its body arrives.
     expect reply.status() == 503 and reply.contains("nothing was done")
-    expect helpers.history_of(world.tess, "S-1") == ["registered", "key_issued"]
+    expect history_of(world.tess, "S-1") == ["registered", "key_issued"]
     expect try_login("tom", "the password of tom").status() == 401
   })
 }
@@ -153,7 +155,7 @@ test "a write that began before its admin was removed isn't saved" {
 test "a name that's no admin's changes nothing, and logs a warning" {
   name = each("tess", "nobody", "no/body")
   with_server(() => {
-    world = helpers.set_up()
+    world = set_up()
     since = checkpoint()
     start(["REMOVE_ADMIN={name}"])
     expect since.was_logged("warning: REMOVE_ADMIN")
@@ -165,10 +167,10 @@ test "a name that's no admin's changes nothing, and logs a warning" {
 test "a copy that would remove the last admin removes nobody, and doesn't start" {
   adding = each("ADMIN_NAME=admin", "ADMIN_NAME=tess", "ADMIN_NAME=root ADMIN_PASSWORD=short")
   with_server(() => {
-    world = helpers.set_up()
+    world = set_up()
     ended = run_command("PORT=9001 {adding} REMOVE_ADMIN=admin")
     expect ended.exit_code == 2 and ended.stderr.contains("last admin")
-    expect helpers.add_release(world.admin, 8, "8.0").status() == 201
+    expect post_release(world.admin, 8, "8.0").status() == 201
     expect try_login("admin", "the password of admin").status() == 200
   })
 }
