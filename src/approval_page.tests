@@ -64,7 +64,7 @@ test "any other answer gets 400, and uses no code" {
     }
 
     expect anonymous().post("/approve/{mailed.id}", "code={mailed.code}", :form).status() == 400
-    expect history_of(world.tess, "S-1")[2..] == ["requested"]
+    expect history_of(world.tess)[2..] == ["requested"]
     expect mailed.answer("approve").status() == 200
   })
 }
@@ -78,7 +78,7 @@ test "a code that's entered on the page and as JSON at once gets one token" {
     })
 
     expect statuses == (200, 403) or statuses == (403, 201)
-    expect world.outcomes()[2..] == ["requested", "token_issued"]
+    expect history_of(world.admin)[2..] == ["requested", "token_issued"]
   })
 }
 
@@ -137,7 +137,7 @@ test "of an approval and a decline that are sent at once, only one counts" {
       tasks.all(() => first.answer("approve").status(), () => second.answer("decline").status())
     })
 
-    ending = (statuses, copy world.outcomes()[4..])
+    ending = (statuses, copy history_of(world.admin)[4..])
     expect ending == ((200, 403), ["token_issued"]) or ending == ((403, 200), ["declined"])
   })
 }

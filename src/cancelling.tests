@@ -40,7 +40,7 @@ test "cancelling takes staff and a real device, and is in the history even if no
     expect cancel_downgrades(world.device).status() == 401
     expect cancel_downgrades(world.tess, "S-2").status() == 404
     expect cancel_downgrades(world.tess).status() == 204
-    expect history_of(world.tess, "S-1")[2..] == ["cancelled"]
+    expect history_of(world.tess)[2..] == ["cancelled"]
     expect world.tess.get("/devices/S-1/history").text_at("items.2.staff_name") == "tess"
   })
 }
@@ -79,8 +79,9 @@ test "a token that races a cancellation is honored only if it came first" {
       tasks.all(() => present(world.device, token), () => cancel_downgrades(world.tess))
     })
 
-    ending = (copy world.outcomes()[4..], world.floor())
-    expect ending == (["honored", "cancelled"], 5) or ending == (["cancelled", "cancelled"], 7)
+    ending = (copy history_of(world.admin)[4..], world.floor())
+    expect ending == (["honored", "cancelled"], 5)
+      or ending == (["cancelled", "refused: cancelled"], 7)
   })
 }
 
@@ -120,7 +121,7 @@ test "a later approval on the page cancels the earlier one's token" {
     expect later.int_at("release") == 5
     expect present(world.device, later.text_at("token")).body == `{"floor":5,"verdict":"honored"}`
     expect collect(world.device).status() == 204
-    expect not history_of(world.tess, "S-1").has("cancelled")
+    expect not history_of(world.tess).has("cancelled")
   })
 }
 

@@ -19,7 +19,7 @@ test "a check-in can raise the floor and the counter, but can't lower them" {
 
     shown = admin.get("/devices/S-1")
     expect shown.int_at("floor") == 8 and shown.int_at("security_counter") == 41
-    expect history_of(admin, "S-1") == ["registered", "key_issued", "advanced"]
+    expect history_of(admin) == ["registered", "key_issued", "advanced"]
   })
 }
 
@@ -33,12 +33,10 @@ test "a token lowers the floor to its release, once, and the history says so" {
     expect present(world.device, token, floor: 7).body == `{"floor":7,"verdict":"already_used"}`
 
     page = world.tess.get("/devices/S-1/history")
-    expect history_of(world.tess, "S-1")[2..]
-      == ["requested", "token_issued", "token_presented", "token_presented", "token_presented"]
-    expect page.text_at("items.4.verdict") == "honored" and page.int_at("items.4.floor") == 5
+    expect history_of(world.tess)[2..]
+      == ["requested", "token_issued", "honored", "refused: already_used", "refused: already_used"]
+    expect page.int_at("items.4.floor") == 5 and page.int_at("items.4.release") == 5
     expect page.int_at("items.4.request_id") == page.int_at("items.2.request_id")
-    expect page.int_at("items.4.release") == 5
-    expect page.text_at("items.5.verdict") == "already_used"
   })
 }
 
@@ -133,7 +131,7 @@ test "another device can neither use a token nor spend it" {
       expect present(other, sent).body == `{"floor":7,"verdict":"unknown_token"}`
     }
 
-    expect history_of(world.admin, "S-2").count(kind => kind == "token_presented") == 4
+    expect history_of(world.admin, "S-2").count(entry => entry == "refused: unknown_token") == 4
     expect present(world.device, token).text_at("verdict") == "honored"
   })
 }
@@ -160,7 +158,7 @@ test "a retry is told `honored` again while nothing has changed, and adds nothin
     expect present(retrying, token).body == `{"floor":5,"verdict":"honored"}`
 
     world_now = World { ..world, admin: signed_in("admin") }
-    expect world_now.outcomes()[4..] == ["honored"] and world_now.floor() == 5
+    expect history_of(world_now.admin)[4..] == ["honored"] and world_now.floor() == 5
   })
 }
 
@@ -203,10 +201,11 @@ test "a retry is refused once anything has changed, and the history says so" {
       }
     }
 
-    earlier = world.outcomes()
+    earlier = history_of(world.admin)
     reply = present(retrying, token)
     expect reply.text_at("verdict") == "already_used" and reply.int_at("floor") == since.floor
-    expect world.outcomes() == earlier + ["already_used"] and world.floor() == since.floor
+    expect history_of(world.admin) == earlier + ["refused: already_used"]
+      and world.floor() == since.floor
   })
 }
 
@@ -219,7 +218,7 @@ test "a device that has reported its lowered floor can't have the token honored 
 
     // It upgrades to 7 again, and then sends the same check-in as before.
     expect present(retrying, token).text_at("verdict") == "already_used"
-    expect world.outcomes()[4..] == ["honored", "already_used"]
+    expect history_of(world.admin)[4..] == ["honored", "refused: already_used"]
   })
 }
 
@@ -273,7 +272,8 @@ test "any other retry gets its first reply and changes nothing, and a key fits o
 
     expect check_in(plain).body == `{"floor":7}`
     expect present(refused, token, counter: 39).text_at("verdict") == "counter_behind"
-    expect world.outcomes()[4..] == ["counter_behind", "honored"] and world.floor() == 5
+    expect history_of(world.admin)[4..] == ["refused: counter_behind", "honored"]
+      and world.floor() == 5
   })
 }
 
@@ -297,7 +297,7 @@ test "a late report of the old floor puts the record back up, until another toke
     expect check_in(world.device, 7, 40).body == `{"floor":7}`
     expect check_in(world.device, 5, 40).body == `{"floor":7}`
     expect present(world.device, token, floor: 5).body == `{"floor":7,"verdict":"already_used"}`
-    expect world.outcomes()[4..] == ["honored", "advanced", "already_used"]
+    expect history_of(world.admin)[4..] == ["honored", "advanced", "refused: already_used"]
     expect present(world.device, world.new_token(5), floor: 5).body
       == `{"floor":5,"verdict":"honored"}`
   })
@@ -311,6 +311,7 @@ test "a token isn't honored above the floor that's reported with it, and stays u
     expect check_in(world.device, 7, 40).body == `{"floor":7}`  // This one was late.
     expect present(world.device, higher, floor: 3).body == `{"floor":7,"verdict":"not_below_floor"}`
     expect present(world.device, higher, floor: 5).body == `{"floor":5,"verdict":"honored"}`
-    expect world.outcomes()[6..] == ["honored", "advanced", "not_below_floor", "honored"]
+    expect history_of(world.admin)[6..]
+      == ["honored", "advanced", "refused: not_below_floor", "honored"]
   })
 }

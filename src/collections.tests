@@ -37,9 +37,8 @@ test "a device collects its own token as often as it likes, and it's honored onc
     expect present(other, token).body == `{"floor":7,"verdict":"unknown_token"}`
     expect present(world.device, token).body == `{"floor":5,"verdict":"honored"}`
     expect collect(world.device).status() == 204
-    expect history_of(world.tess, "S-1")[3..] == [
-      "token_issued", "token_collected", "token_collected", "token_presented", "token_presented",
-    ]
+    expect history_of(world.tess)[3..]
+      == ["token_issued", "token_collected", "token_collected", "refused: unknown_token", "honored"]
 
     entry = world.tess.get("/devices/S-1/history")
     expect entry.int_at("items.4.request_id") == mailed.id and entry.int_at("items.4.release") == 5
@@ -71,7 +70,7 @@ test "a token that wouldn't be honored isn't collected" {
     }
 
     expect collect(world.device).status() == 204 and check_in(world.device).body == `{"floor":7}`
-    expect not history_of(world.tess, "S-1").has("token_collected")
+    expect not history_of(world.tess).has("token_collected")
   })
 }
 
@@ -193,7 +192,7 @@ test "a device whose counter is behind is told of its token until it has collect
     expect present(device, collect(device).text_at("token")).body
       == `{"floor":7,"verdict":"counter_behind"}`
     expect check_in(device).body == `{"floor":7}`
-    expect history_of(world.tess, "S-2")[4..] == ["token_collected", "token_presented"]
+    expect history_of(world.tess, "S-2")[4..] == ["token_collected", "refused: counter_behind"]
 
     expect check_in(device, counter: 400).body == `{"floor":7,"token_waiting":true}`
     expect present(device, collect(device).text_at("token"), counter: 400).body
@@ -233,12 +232,12 @@ test "a device that does as it's told comes to rest, whatever it reports" {
 
     // Support can see what came of the approval.
     outcome: Text = match counter {
-      39 => "counter_behind"
-      40 => if floor < 5 { "not_below_floor" } else { "honored" }
+      39 => "refused: counter_behind"
+      40 => if floor < 5 { "refused: not_below_floor" } else { "honored" }
       else => "advanced"
     }
 
-    expect world.outcomes().has(outcome)
+    expect history_of(world.admin).has(outcome)
   })
 }
 

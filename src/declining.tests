@@ -21,7 +21,7 @@ test "declining cancels that release's tokens of both kinds, and no others" {
     collected = collect(world.device).text_at("token")
     expect mailed_code(world.tess, 5).answer("decline").status() == 200
 
-    history = history_of(world.tess, "S-1")
+    history = history_of(world.tess)
     expect history.last() == "declined" and not history.has("cancelled")
     expect check_in(world.device).body == `{"floor":7}` and collect(world.device).status() == 204
     for token in [carried, collected] {
@@ -65,8 +65,9 @@ test "a token that races a decline is honored only if it came first" {
       tasks.all(() => present(world.device, token), () => mailed.answer("decline"))
     })
 
-    ending = (copy world.outcomes()[5..], world.floor())
-    expect ending == (["honored", "declined"], 5) or ending == (["declined", "cancelled"], 7)
+    ending = (copy history_of(world.admin)[5..], world.floor())
+    expect ending == (["honored", "declined"], 5)
+      or ending == (["declined", "refused: cancelled"], 7)
   })
 }
 

@@ -19,7 +19,7 @@ test "a device's key works until it's replaced or revoked" {
 
     expect admin.delete("/devices/S-1/key").status() == 204
     expect check_in(second).status() == 401 and check_in(other).status() == 200
-    expect history_of(admin, "S-1") == ["registered", "key_issued", "key_issued", "key_revoked"]
+    expect history_of(admin) == ["registered", "key_issued", "key_issued", "key_revoked"]
   })
 }
 

@@ -54,7 +54,7 @@ test "the history says who changed the owner" {
     _ = register_device(admin, "S-2", "cy@example.com")
     _ = set_owner(admin, "S-1", "ANN@example.com")  // This is no change.
     _ = set_owner(admin, "S-1", "bo@example.com")
-    expect history_of(admin, "S-1") == ["registered", "owner_changed"]
+    expect history_of(admin) == ["registered", "owner_changed"]
 
     page = admin.get("/devices/S-1/history")
     expect page.text_at("items.0.owner") == "ann@example.com"
@@ -75,7 +75,7 @@ test "an admin's correction unblocks a device whose counter was recorded too hig
 
     expect set_counter(world.tess, "S-2", 40).status() == 403
     for _ in 0..2 { expect set_counter(world.admin, "S-2", 40).status() == 204 }
-    expect history_of(world.admin, "S-2")[5..] == ["token_presented", "counter_corrected"]
+    expect history_of(world.admin, "S-2")[5..] == ["refused: counter_behind", "counter_corrected"]
     page = world.admin.get("/devices/S-2/history")
     expect page.int_at("items.6.security_counter") == 40 and page.int_at("items.6.floor") == 7
     expect page.text_at("items.6.staff_name") == "admin"
@@ -97,7 +97,7 @@ test "a correction needs a real device, and a counter that could be registered" 
       expect admin.put("/devices/S-1/counter", "\{\"security_counter\": {value}}").status() == 400
     }
 
-    expect history_of(admin, "S-1") == ["registered"]
+    expect history_of(admin) == ["registered"]
     for counter in [Int.max_value(), 0] {
       expect set_counter(admin, "S-1", counter).status() == 204
       expect admin.get("/devices/S-1").int_at("security_counter") == counter

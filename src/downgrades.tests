@@ -46,7 +46,7 @@ test "only staff may ask, and only for an older release that isn't revoked" {
     expect request_downgrade(world.tess, 5, "S-2").status() == 404
     expect request_downgrade(world.device, 5).status() == 401
     expect request_downgrade(anonymous(), 5).status() == 401
-    expect not history_of(world.admin, "S-1").has("requested")
+    expect not history_of(world.admin).has("requested")
 
     _ = mailed_code(world.tess, 5)
     expect consistently(5s, () => since.outgoing_calls("MAIL").size == 1)
@@ -84,7 +84,7 @@ test "a code gets one token, bound to the counter at that moment" {
 
     expect mailed.approve().text_at("code") == "bad_code"
     expect again.approve().text_at("code") == "bad_code"
-    expect history_of(world.admin, "S-1").count(kind => kind == "token_issued") == 1
+    expect history_of(world.admin).count(kind => kind == "token_issued") == 1
     expect world.admin.get("/devices/S-1").int_at("floor") == 7
   })
 }
@@ -128,7 +128,7 @@ test "no token is issued for a release that was revoked after the code was sent"
     mailed = mailed_code(world.tess, 5)
     _ = revoke_release(world.admin, 5)
     expect mailed.approve().text_at("code") == "release_revoked"
-    expect not history_of(world.admin, "S-1").has("token_issued")
+    expect not history_of(world.admin).has("token_issued")
   })
 }
 

@@ -5,7 +5,7 @@ import server/db { Schema }
 import server/scenarios { move_clock, run_command, start, wait }
 import ./database
 import ./helpers {
-  World, collect, issue_key, mailed_code, new_device, present, set_up, signed_in, under_key,
+  collect, history_of, issue_key, mailed_code, new_device, present, set_up, signed_in, under_key,
   with_key, with_server, with_server_on,
 }
 
@@ -36,8 +36,7 @@ test "a token expires, but the retry of one that was honored in time doesn't" {
     expect present(retrying, used).body == `{"floor":5,"verdict":"honored"}`
     expect present(world.device, unused, floor: 9).body == `{"floor":9,"verdict":"expired"}`
 
-    world_now = World { ..world, admin: signed_in("admin") }
-    expect world_now.outcomes()[6..] == ["honored", "expired"]
+    expect history_of(signed_in("admin"))[6..] == ["honored", "refused: expired"]
   })
 }
 

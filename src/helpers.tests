@@ -79,10 +79,16 @@ pub fn set_counter(admin: TestClient, serial: Str, counter: Int) -> Reply {
   admin.put("/devices/{serial}/counter", json.object().put("security_counter", counter).finish())
 }
 
-// The kind of each entry in the device's history, oldest first.
-pub fn history_of(staff: TestClient, serial: Str) -> List<Text> {
+// The kind of each entry in the device's history, oldest first. A token that was presented is
+// "honored", or "refused: " and its verdict, since some verdicts are also kinds.
+pub fn history_of(staff: TestClient, serial: Str = "S-1") -> List<Text> {
   page = staff.get("/devices/{serial}/history")
-  List.filled_by(page.int_at("items.size"), at => page.text_at("items.{at}.kind"))
+  List.filled_by(page.int_at("items.size"), at => {
+    kind = page.text_at("items.{at}.kind")
+    if kind != "token_presented" { return kind }
+    verdict = page.text_at("items.{at}.verdict")
+    if verdict == "honored" { verdict } else { "refused: {verdict}" }
+  })
 }
 
 pub fn issue_key(admin: TestClient, serial: Str, password: Str = "the password of admin") -> Reply {
@@ -178,15 +184,6 @@ pub fn present(device: TestClient, token: Str, floor: Int = 7, counter: Int = 40
 // The same client, sending this idempotency key with every call.
 pub fn under_key(client: TestClient, key: Str) -> TestClient {
   client.with_header("idempotency-key", key)
-}
-
-// Each entry of S-1's history, as its verdict if it has one, and otherwise as its kind.
-pub fn World.outcomes(self) -> List<Text> {
-  page = @admin.get("/devices/S-1/history")
-  List.filled_by(page.int_at("items.size"), at => {
-    kind = page.text_at("items.{at}.kind")
-    if kind == "token_presented" { page.text_at("items.{at}.verdict") } else { kind }
-  })
 }
 
 pub fn World.floor(self) -> Int { @admin.get("/devices/S-1").int_at("floor") }

@@ -43,7 +43,7 @@ test "an owner sees what they're approving as often as they like, and that chang
     expect_details(tab, "S-1", "2.4.1", "3.0.0")
     expect tab.offers() == ["Approve", "Decline"]
     expect look(mailed).reply.body == tab.reply.body
-    expect test_db.read_rows() == earlier and world.outcomes()[2..] == ["requested"]
+    expect test_db.read_rows() == earlier and history_of(world.admin)[2..] == ["requested"]
 
     approved = tab.press("Approve").reply
     expect approved.status() == 200 and approved.contains("You've approved")
@@ -61,7 +61,7 @@ test "each of two tabs answers the request that it shows" {
     expect_details(second, "S-2", "2.4.1", "3.0.0")
     expect first.press("Decline").reply.status() == 200
     expect second.press("Approve").reply.status() == 200
-    expect history_of(world.tess, "S-1").last() == "declined"
+    expect history_of(world.tess).last() == "declined"
     expect history_of(world.tess, "S-2").last() == "token_issued"
   })
 }
@@ -130,7 +130,8 @@ test "a release that's been revoked is said to be withdrawn, and can only be dec
     expect tab.offers() == ["Decline"]
     expect mailed.answer("approve").status() == 409
     expect earlier.press("Approve").reply.status() == 409
-    expect tab.press("Decline").reply.status() == 200 and world.outcomes().last() == "declined"
+    expect tab.press("Decline").reply.status() == 200
+      and history_of(world.admin).last() == "declined"
   })
 }
 
@@ -163,9 +164,9 @@ test "Enter in the code field neither approves nor declines, on any page that ha
       expect_details(tab.type_and_enter(mailed.code), "S-1", "2.4.1", "3.0.0")
     }
 
-    expect world.outcomes()[2..] == ["requested"]
+    expect history_of(world.admin)[2..] == ["requested"]
     expect mailed.answer("approve").status() == 200
-    expect world.outcomes()[2..] == ["requested", "token_issued"]
+    expect history_of(world.admin)[2..] == ["requested", "token_issued"]
   })
 }
 
@@ -225,7 +226,8 @@ test "a look that races an answer, and another look, never gets in its way" {
 
     // It's 409 if the answer comes between checking the code and reading the request.
     for reply in [first, second] { expect reply.status() is 200 | 403 | 409 }
-    expect approved.status() == 200 and world.outcomes()[2..] == ["requested", "token_issued"]
+    expect approved.status() == 200
+      and history_of(world.admin)[2..] == ["requested", "token_issued"]
   })
 }
 
@@ -241,6 +243,6 @@ test "whatever fails, looking leaves the code working, and approving gets exactl
 
     second = mailed.answer("approve")
     expect [first, second].count(reply => reply.end is :status(200)) <= 1
-    expect world.outcomes()[2..] == ["requested", "token_issued"]
+    expect history_of(world.admin)[2..] == ["requested", "token_issued"]
   })
 }

@@ -2,8 +2,8 @@
 import tasks
 import server/scenarios { anonymous, set_peer, wait }
 import ./helpers {
-  check_in, mailed_code, present, revoke_release, set_counter, set_owner, set_up, under_key,
-  with_server,
+  check_in, history_of, mailed_code, present, revoke_release, set_counter, set_owner, set_up,
+  under_key, with_server,
 }
 
 with scenarios
@@ -26,8 +26,9 @@ test "a token that races a higher counter is honored only if it came first" {
       tasks.all(() => present(world.device, token), () => check_in(world.device, 0, 41))
     })
 
-    ending = (copy world.outcomes()[4..], world.floor())
-    expect ending == (["honored", "advanced"], 5) or ending == (["advanced", "counter_advanced"], 7)
+    ending = (copy history_of(world.admin)[4..], world.floor())
+    expect ending == (["honored", "advanced"], 5)
+      or ending == (["advanced", "refused: counter_advanced"], 7)
   })
 }
 
@@ -40,8 +41,11 @@ test "a report of the old floor that races a token never gets it honored twice" 
     })
 
     expect presented.body == `{"floor":5,"verdict":"honored"}` and reported.body == `{"floor":7}`
-    ending =
-      (copy world.outcomes()[4..], world.floor(), present(retrying, token).text_at("verdict"))
+    ending = (
+      copy history_of(world.admin)[4..],
+      world.floor(),
+      present(retrying, token).text_at("verdict"),
+    )
     expect ending == (["honored"], 5, "honored")
       or ending == (["honored", "advanced"], 7, "already_used")
     expect present(world.device, token).text_at("verdict") == "already_used"
@@ -59,9 +63,9 @@ test "a token that races a change of owner is honored only if it came first" {
       )
     })
 
-    ending = (copy world.outcomes()[4..], world.floor())
+    ending = (copy history_of(world.admin)[4..], world.floor())
     expect ending == (["honored", "owner_changed"], 5)
-      or ending == (["owner_changed", "owner_changed"], 7)
+      or ending == (["owner_changed", "refused: owner_changed"], 7)
   })
 }
 
@@ -75,9 +79,9 @@ test "a token that races a correction is honored only if it came first" {
 
     // A check-in that comes second raises the counter again.
     counter = world.admin.get("/devices/S-1").int_at("security_counter")
-    ending = (copy world.outcomes()[4..], world.floor(), counter)
+    ending = (copy history_of(world.admin)[4..], world.floor(), counter)
     expect ending == (["honored", "counter_corrected"], 5, 39)
-      or ending == (["counter_corrected", "counter_corrected"], 7, 40)
+      or ending == (["counter_corrected", "refused: counter_corrected"], 7, 40)
   })
 }
 
@@ -114,12 +118,14 @@ test "once a revocation has been answered, no token is issued or honored" {
         () => mailed.approve(),
         () => {
           expect revoke_release(world.admin, 3).status() == 204
-          world.outcomes()
+          history_of(world.admin)
         },
       )
     })
 
-    for outcome in world.outcomes()[at_revocation.size..] { expect outcome == "release_revoked" }
+    for outcome in history_of(world.admin)[at_revocation.size..] {
+      expect outcome == "refused: release_revoked"
+    }
   })
 }
 
@@ -130,7 +136,7 @@ test "a retry that races its first try gets the same answer, and the token is sp
     retrying = under_key(world.device, "check-in 1")
     replies = simulate(only: [], () => tasks.map_index(3, _ => present(retrying, token)))
     for reply in replies { expect reply.body == `{"floor":5,"verdict":"honored"}` }
-    expect world.outcomes()[4..] == ["honored"]
+    expect history_of(world.admin)[4..] == ["honored"]
   })
 }
 
@@ -143,7 +149,7 @@ test "whatever fails, a device that retries under one key is honored exactly onc
     _ = simulate(() => present(retrying, token))
     expect present(retrying, token).body == `{"floor":5,"verdict":"honored"}`
     expect present(world.device, token, floor: 5).text_at("verdict") == "already_used"
-    expect world.outcomes()[4..] == ["honored", "already_used"]
+    expect history_of(world.admin)[4..] == ["honored", "refused: already_used"]
   })
 }
 
@@ -154,7 +160,7 @@ test "whatever fails, a code gets exactly one token" {
     mailed = mailed_code(world.tess, 5)
     replies = [simulate(() => mailed.approve()), mailed.approve()]
     expect replies.count(reply => reply.end is :status(201)) <= 1
-    expect world.outcomes()[2..] == ["requested", "token_issued"]
+    expect history_of(world.admin)[2..] == ["requested", "token_issued"]
   })
 }
 

@@ -27,7 +27,7 @@ test "a repeated ask doesn't undo whatever closed its request" {
     again = request_downgrade(retrying, 5)
     expect again.status() == 202 and again.int_at("id") == mailed.id
     expect consistently(20s, () => since.outgoing_calls("MAIL").is_empty())
-    expect history_of(world.tess, "S-1")[2..] == ["requested", ending.name]
+    expect history_of(world.tess)[2..] == ["requested", ending.name]
 
     owner: Text = if ending == :owner_changed { "bo@example.com" } else { "ann@example.com" }
     fresh = mailed_code(under_key(world.tess, "ask 2"), 5, owner: owner)
@@ -46,7 +46,7 @@ test "an ask that's repeated at once is one request, and its key fits no other" 
       expect reply.status() == 409 and reply.text_at("code") == "key_reused"
     }
 
-    expect history_of(world.tess, "S-1")[2..] == ["requested"]
+    expect history_of(world.tess)[2..] == ["requested"]
     expect history_of(world.tess, "S-2") == ["registered"]
     expect becomes_true(20s, () => not since.outgoing_calls("MAIL ann@example.com").is_empty())
     code = code_in(last_as_reply(since.outgoing_calls("MAIL ann@example.com")))
@@ -80,8 +80,7 @@ test "a key is still free after a refusal, and for a cancellation, and an empty 
       expect request_downgrade(under_key(world.tess, ""), release).status() == 202
     }
 
-    expect history_of(world.tess, "S-1")[2..]
-      == ["requested", "cancelled", "requested", "requested"]
+    expect history_of(world.tess)[2..] == ["requested", "cancelled", "requested", "requested"]
   })
 }
 
@@ -100,7 +99,7 @@ test "repeats that race their first try and a cancellation ask once" {
       expect reply.status() == 202 and reply.body == replies[0].body
     }
 
-    expect history_of(world.tess, "S-1")[2..].sorted() == ["cancelled", "requested"]
+    expect history_of(world.tess)[2..].sorted() == ["cancelled", "requested"]
   })
 }
 
@@ -111,7 +110,7 @@ test "whatever fails, an ask that's repeated opens one request, and its owner ge
     (retrying, since) = (under_key(world.tess, "ask 1"), checkpoint())
     _ = simulate(() => request_downgrade(retrying, 5))
     id = request_downgrade(retrying, 5).int_at("id")
-    expect history_of(world.tess, "S-1")[2..] == ["requested"]
+    expect history_of(world.tess)[2..] == ["requested"]
     expect becomes_true(2m, () => not since.outgoing_calls("MAIL ann@example.com").is_empty())
     code = code_in(last_as_reply(since.outgoing_calls("MAIL ann@example.com")))
     expect enter_code(id, code).status() == 201

@@ -147,7 +147,7 @@ test "a write that began before its admin was removed isn't saved" {
 
     // That's how the library drops a request whose caller has gone by the time its body arrives.
     expect reply.status() == 503 and reply.contains("nothing was done")
-    expect history_of(world.tess, "S-1") == ["registered", "key_issued"]
+    expect history_of(world.tess) == ["registered", "key_issued"]
     expect try_login("tom", "the password of tom").status() == 401
   })
 }
