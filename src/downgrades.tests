@@ -15,7 +15,7 @@ test "the code goes to the owner alone, in a mail that names the device and the 
     world = set_up()
     since = checkpoint()
     mailed = mailed_code(world.tess, 5)
-    expect mailed.mail.contains("your device S-1 go back to firmware 5.0.")
+    expect mailed.mail.contains("your device S-1 go back to firmware 2.4.1.")
     expect mailed.mail.contains("Request: {mailed.id}")
     expect since.places_reached(mailed.code) == [:mail("ann@example.com")]
     expect count_writes_containing(mailed.code) == 0
@@ -172,7 +172,7 @@ test "a code that's waiting isn't mailed once its release is revoked" {
     set_peer("smtp", :ok)
     expect becomes_true(1m, () => not since.outgoing_calls("MAIL").is_empty())
     expect consistently(1m, () => since.outgoing_calls("MAIL").size == 1)
-    expect since.outgoing_calls("MAIL")[0].contains("firmware 5.0")
+    expect since.outgoing_calls("MAIL")[0].contains("firmware 2.4.1")
   })
 }
 

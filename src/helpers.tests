@@ -6,7 +6,7 @@ import json
 import sql
 import server/db { Schema }
 import server/scenarios {
-  Reply, TestClient, anonymous, as_user, becomes_true, checkpoint, last_as_reply,
+  Checkpoint, Reply, TestClient, anonymous, as_user, becomes_true, checkpoint, last_as_reply,
   mail_relay_address, send_sigterm, start,
 }
 import server/test_db
@@ -112,12 +112,13 @@ pub fn check_in(device: TestClient, floor: Int = 7, counter: Int = 40) -> Reply 
 
 pub data World { admin: TestClient, tess: TestClient, device: TestClient }
 
-// Makes releases 3, 5 and 7, the technician tess, and ann@example.com's device S-1.
+// By number. No release's name could be taken for its number.
+pub const release_names: Map<Int, Text> = Map.of_pairs([(3, "2.2.0"), (5, "2.4.1"), (7, "3.0.0")])
+
+// Makes those releases, the technician tess, and ann@example.com's device S-1.
 pub fn set_up() -> World {
   admin = signed_in("admin")
-  for number in [3, 5, 7] {
-    expect post_release(admin, number, "{number}.0").status() == 201
-  }
+  for number, name in release_names { expect post_release(admin, number, name).status() == 201 }
 
   tess = new_technician(admin, "tess")
   World { admin, tess, device: new_device(admin, "S-1", "ann@example.com") }
@@ -142,14 +143,20 @@ pub fn mailed_code(
 ) -> Mailed {
   since = checkpoint()
   id = request_downgrade(staff, release, serial).int_at("id")
-  expect becomes_true(20s, () => not since.outgoing_calls("MAIL {owner}").is_empty())
-  mail = last_as_reply(since.outgoing_calls("MAIL {owner}"))
-  Mailed { id, code: code_in(mail), mail }
+  wait_for_mail(since, id, owner)
 }
 
-pub fn code_in(mail: Reply) -> Text {
+// Waits until the owner has had a mail since then, and takes the newest for this request's.
+pub fn wait_for_mail(
+  since: Checkpoint,
+  id: Int,
+  owner: Str = "ann@example.com",
+  patience: Duration = 20s,
+) -> Mailed {
+  expect becomes_true(patience, () => not since.outgoing_calls("MAIL {owner}").is_empty())
+  mail = last_as_reply(since.outgoing_calls("MAIL {owner}"))
   rest = mail.body.cut_text("Code: ").1 else panic("the mail has no code")
-  rest.cut('\n').0.trim()
+  Mailed { id, code: rest.cut('\n').0.trim(), mail }
 }
 
 pub fn enter_code(id: Int, code: Str) -> Reply {

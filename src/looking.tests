@@ -5,23 +5,11 @@ import server/scenarios { anonymous, checkpoint, move_clock, wait }
 import server/test_db
 import ./browser { Tab, follow_link, look }
 import ./helpers {
-  World, cancel_downgrades, check_in, collect, history_of, mailed_code, new_device, new_technician,
-  post_release, present, register_device, revoke_release, set_owner, signed_in, under_key,
-  with_server,
+  cancel_downgrades, check_in, collect, history_of, mailed_code, post_release, present,
+  register_device, revoke_release, set_owner, set_up, under_key, with_server,
 }
 
 with scenarios
-
-// Like `set_up`, but no release's name could be taken for its number.
-fn set_up_named() -> World {
-  admin = signed_in("admin")
-  for (number, name) in [(3, "2.2.0"), (5, "2.4.1"), (7, "3.0.0")] {
-    expect post_release(admin, number, name).status() == 201
-  }
-
-  tess = new_technician(admin, "tess")
-  World { admin, tess, device: new_device(admin, "S-1", "ann@example.com") }
-}
 
 fn expect_details(tab: Tab, serial: Str, release: Str, oldest: Str) {
   expected: List<(Text, Text)> = [
@@ -35,7 +23,7 @@ fn expect_details(tab: Tab, serial: Str, release: Str, oldest: Str) {
 
 test "an owner sees what they're approving as often as they like, and that changes nothing" {
   with_server(() => {
-    world = set_up_named()
+    world = set_up()
     mailed = mailed_code(world.tess, 5)
     wait(10s)  // The mail's job has ended by then.
     earlier = test_db.read_rows()
@@ -54,7 +42,7 @@ test "an owner sees what they're approving as often as they like, and that chang
 
 test "each of two tabs answers the request that it shows" {
   with_server(() => {
-    world = set_up_named()
+    world = set_up()
     _ = register_device(world.admin, "S-2", "ann@example.com")
     (first, second) = (look(mailed_code(world.tess, 3)), look(mailed_code(world.tess, 5, "S-2")))
     expect_details(first, "S-1", "2.2.0", "3.0.0")
@@ -68,7 +56,7 @@ test "each of two tabs answers the request that it shows" {
 
 test "a tab that was left open can't answer the request that took its place" {
   with_server(() => {
-    world = set_up_named()
+    world = set_up()
     stale = look(mailed_code(world.tess, 5))
     _ = cancel_downgrades(world.tess)
     fresh = look(mailed_code(world.tess, 5))
@@ -79,7 +67,7 @@ test "a tab that was left open can't answer the request that took its place" {
 
 test "names are shown as they're written, and a floor that no release has as its number" {
   with_server(() => {
-    world = set_up_named()
+    world = set_up()
     _ = post_release(world.admin, 4, "<b>2.0</b> & up")
     device = json.object().put("serial", "S-2").put("owner", "ann@example.com")
     _ = world.admin.post("/devices", device.put("floor", 9).put("security_counter", 40).finish())
@@ -97,7 +85,7 @@ test "names are shown as they're written, and a floor that no release has as its
 
 test "a release that's no longer below the floor can only be declined" {
   with_server(() => {
-    world = set_up_named()
+    world = set_up()
     mailed = mailed_code(world.tess, 5)
     world.approve_on_page(3)
     token = collect(world.device).text_at("token")
@@ -117,7 +105,7 @@ test "a release that's no longer below the floor can only be declined" {
 test "a release that's been revoked is said to be withdrawn, and can only be declined" {
   is_at_floor_too = each(false, true)
   with_server(() => {
-    world = set_up_named()
+    world = set_up()
     token = world.new_token(3)
     mailed = mailed_code(world.tess, 3)
     earlier = look(mailed)
@@ -138,7 +126,7 @@ test "a release that's been revoked is said to be withdrawn, and can only be dec
 test "a request that was cancelled, or whose device was sold, is closed and shows nothing" {
   is_sold = each(false, true)
   with_server(() => {
-    world = set_up_named()
+    world = set_up()
     mailed = mailed_code(world.tess, 5)
     if is_sold {
       _ = set_owner(world.admin, "S-1", "bo@example.com")
@@ -154,7 +142,7 @@ test "a request that was cancelled, or whose device was sold, is closed and show
 
 test "Enter in the code field neither approves nor declines, on any page that has one" {
   with_server(() => {
-    world = set_up_named()
+    world = set_up()
     mailed = mailed_code(world.tess, 5)
     form = follow_link(mailed.id)
     again = form.type_and_enter("k7qm-2x9d-ht4b")
@@ -172,7 +160,7 @@ test "Enter in the code field neither approves nor declines, on any page that ha
 
 test "a code only shows its own request, and looking doesn't make it last longer" {
   with_server(() => {
-    world = set_up_named()
+    world = set_up()
     (mailed, other) = (mailed_code(world.tess, 5), mailed_code(world.tess, 3))
     expect follow_link(mailed.id).type_and_enter(other.code).reply.status() == 403
 
@@ -188,7 +176,7 @@ test "a code only shows its own request, and looking doesn't make it last longer
 // The library ignores punctuation in a code, so a right one may come with markup.
 test "a code that's typed with markup is carried to the answer as text" {
   with_server(() => {
-    world = set_up_named()
+    world = set_up()
     mailed = mailed_code(world.tess, 5)
     tab = follow_link(mailed.id).type_and_enter(`"><!--&` + mailed.code)
     expect not tab.reply.body.contains("<!--") and tab.offers() == ["Approve", "Decline"]
@@ -198,7 +186,7 @@ test "a code that's typed with markup is carried to the answer as text" {
 
 test "the code that a look sends back isn't logged, or kept by a cache or for a retry" {
   with_server(() => {
-    world = set_up_named()
+    world = set_up()
     mailed = mailed_code(world.tess, 5)
     since = checkpoint()
     (owner, path) = (under_key(anonymous(), "look 1"), "/approve/{mailed.id}")
@@ -214,7 +202,7 @@ test "the code that a look sends back isn't logged, or kept by a cache or for a 
 
 test "a look that races an answer, and another look, never gets in its way" {
   with_server(() => {
-    world = set_up_named()
+    world = set_up()
     mailed = mailed_code(world.tess, 5)
     (first, approved, second) = simulate(only: [], () => {
       tasks.all(
@@ -234,7 +222,7 @@ test "a look that races an answer, and another look, never gets in its way" {
 test "whatever fails, looking leaves the code working, and approving gets exactly one token" {
   set_time_limit(120s)
   with_server(() => {
-    world = set_up_named()
+    world = set_up()
     mailed = mailed_code(world.tess, 5)
     first = simulate(() => {
       _ = mailed.answer("look")

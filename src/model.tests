@@ -6,8 +6,8 @@ import server/scenarios { TestClient, move_clock, start }
 import ./browser { follow_link, look }
 import ./helpers {
   cancel_downgrades, collect, enter_code, issue_key, mailed_code, new_device, post_form, present,
-  request_downgrade, restore, revoke_release, set_counter, set_owner, set_up, signed_in, under_key,
-  with_key, with_server,
+  release_names, request_downgrade, restore, revoke_release, set_counter, set_owner, set_up,
+  signed_in, under_key, with_key, with_server,
 }
 
 with scenarios
@@ -203,8 +203,8 @@ fn Device.look(self, maker: Maker, age: Age) {
     return
   }
 
-  oldest = if @floor is 3 | 5 | 7 { "{@floor}.0" } else { "{@floor}" }
-  expect tab.details.map(detail => detail.1) == [@serial, "{code.release}.0", oldest]
+  oldest = release_names.get(@floor) else "{@floor}"
+  expect tab.details.map(detail => detail.1) == [@serial, release_names[code.release], oldest]
   objection = @objection_to(maker, code.release)
   expect tab.reply.contains("withdrawn") == (objection == "release_revoked")
   expect tab.reply.contains("nothing to approve") == (objection == "not_below_floor")

@@ -1,9 +1,9 @@
 // Asks for a downgrade that are sent again under the same idempotency key.
 import tasks
-import server/scenarios { becomes_true, checkpoint, consistently, last_as_reply, move_clock }
+import server/scenarios { checkpoint, consistently, move_clock }
 import ./helpers {
-  cancel_downgrades, code_in, enter_code, history_of, mailed_code, register_device,
-  request_downgrade, set_owner, set_up, signed_in, under_key, with_server,
+  cancel_downgrades, history_of, mailed_code, register_device, request_downgrade, set_owner, set_up,
+  signed_in, under_key, wait_for_mail, with_server,
 }
 
 with scenarios
@@ -48,9 +48,7 @@ test "an ask that's repeated at once is one request, and its key fits no other" 
 
     expect history_of(world.tess)[2..] == ["requested"]
     expect history_of(world.tess, "S-2") == ["registered"]
-    expect becomes_true(20s, () => not since.outgoing_calls("MAIL ann@example.com").is_empty())
-    code = code_in(last_as_reply(since.outgoing_calls("MAIL ann@example.com")))
-    expect enter_code(first.int_at("id"), code).status() == 201
+    expect wait_for_mail(since, first.int_at("id")).approve().status() == 201
   })
 }
 
@@ -111,8 +109,6 @@ test "whatever fails, an ask that's repeated opens one request, and its owner ge
     _ = simulate(() => request_downgrade(retrying, 5))
     id = request_downgrade(retrying, 5).int_at("id")
     expect history_of(world.tess)[2..] == ["requested"]
-    expect becomes_true(2m, () => not since.outgoing_calls("MAIL ann@example.com").is_empty())
-    code = code_in(last_as_reply(since.outgoing_calls("MAIL ann@example.com")))
-    expect enter_code(id, code).status() == 201
+    expect wait_for_mail(since, id, patience: 2m).approve().status() == 201
   })
 }

@@ -2,7 +2,7 @@
 import codec
 import json
 import server/scenarios {
-  Reply, anonymous, checkpoint, count_writes_containing, served_routes, set_peer, wait,
+  Checkpoint, Reply, anonymous, checkpoint, count_writes_containing, served_routes, set_peer, wait,
 }
 import server/test_db
 import server/two_worlds
@@ -17,6 +17,23 @@ with scenarios
 fn spellings(secret: Str) -> List<Text> {
   bare = secret.trim_prefix("device_").trim_prefix("downgrade_").replace("-", "")
   [copy secret, bare, codec.hex(secret), codec.hex(bare), codec.base64(secret)]
+}
+
+// Searches the disk, the log, the database and these replies. `saved` is something that the
+// scene has saved and been shown, and that is no secret.
+fn expect_no_leaks(since: Checkpoint, secrets: [Text], replies: [Reply], saved: Str) {
+  wait(10s)  // Some of the log is written a little later.
+  rows = test_db.read_rows().map(row => "{row.key} {row.value}")
+  for text in secrets.flat_map(secret => spellings(secret)) {
+    expect count_writes_containing(text) == 0 and not since.was_logged(text)
+    expect not rows.any(row => row.contains(text))
+    expect not replies.any(reply => reply.contains(text))
+  }
+
+  // Each search does find what's there.
+  expect count_writes_containing(saved) > 0 and rows.any(row => row.contains(saved))
+  expect replies.any(reply => reply.contains(saved))
+  expect since.places_reached("/check-ins") == [:log]
 }
 
 test "a code, a token or a key is never stored, logged or shown to staff" {
@@ -74,28 +91,13 @@ test "a code, a token or a key is never stored, logged or shown to staff" {
       }
     }
 
-    wait(10s)  // Some of the log is written a little later.
-    rows = test_db.read_rows().map(row => "{row.key} {row.value}")
-    for secret in [key, token, used.code, unused.code] {
-      for text in spellings(secret) {
-        expect count_writes_containing(text) == 0 and not since.was_logged(text)
-        expect not rows.any(row => row.contains(text))
-        expect not replies.any(reply => reply.contains(text))
-      }
-    }
-
+    expect_no_leaks(since, [key, token, used.code, unused.code], replies, saved: "bo@example.com")
     marked = [("a key", key), ("a token", token), ("a code", used.code), ("a code", unused.code)]
     since.check_places_reached(marked.map(pair => (pair.0, pair.1[..])), """
       a key: nowhere
       a token: nowhere
       a code: mail to ann@example.com
       """)
-
-    // Each search does find what's there.
-    expect count_writes_containing("bo@example.com") > 0
-    expect rows.any(row => row.contains("bo@example.com"))
-    expect replies.any(reply => reply.contains("bo@example.com"))
-    expect since.places_reached("/check-ins") == [:log]
   })
 }
 
@@ -124,16 +126,7 @@ test "a code that's sent to the page, or a collected token, is never stored, log
     wait(10s)
     replies += [present(world.device, texts[1]), world.admin.get("/devices/S-1/history")]
     expect world.floor() == 5
-
-    wait(10s)  // Some of the log is written a little later.
-    rows = test_db.read_rows().map(row => "{row.key} {row.value}")
-    for secret in secrets {
-      for text in spellings(secret) {
-        expect count_writes_containing(text) == 0 and not since.was_logged(text)
-        expect not rows.any(row => row.contains(text))
-        expect not replies.any(reply => reply.contains(text))
-      }
-    }
+    expect_no_leaks(since, secrets, replies, saved: "ann@example.com")
   })
 }
 
