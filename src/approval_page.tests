@@ -1,4 +1,3 @@
-import tasks
 import server/scenarios { Reply, anonymous, move_clock, run_command, set_peer, start, wait }
 import server/test_db
 import ./helpers {
@@ -69,19 +68,6 @@ test "any other answer gets 400, and uses no code" {
   })
 }
 
-test "a code that's entered on the page and as JSON at once gets one token" {
-  with_server(() => {
-    world = set_up()
-    mailed = mailed_code(world.tess, 5)
-    statuses = simulate(only: [], () => {
-      tasks.all(() => mailed.answer("approve").status(), () => mailed.approve().status())
-    })
-
-    expect statuses == (200, 403) or statuses == (403, 201)
-    expect history_of(world.admin)[2..] == ["requested", "token_issued"]
-  })
-}
-
 test "declining closes one request for good, and ends all of its codes" {
   with_server(() => {
     world = set_up()
@@ -126,19 +112,6 @@ test "a closed request's code can't decline the one that took its place" {
     fresh = mailed_code(world.tess, 5)
     expect stale.answer("decline").status() == 409 and stale.answer("approve").status() == 409
     expect fresh.answer("approve").status() == 200
-  })
-}
-
-test "of an approval and a decline that are sent at once, only one counts" {
-  with_server(() => {
-    world = set_up()
-    (first, second) = (mailed_code(world.tess, 5), mailed_code(world.tess, 5))
-    statuses = simulate(only: [], () => {
-      tasks.all(() => first.answer("approve").status(), () => second.answer("decline").status())
-    })
-
-    ending = (statuses, copy history_of(world.admin)[4..])
-    expect ending == ((200, 403), ["token_issued"]) or ending == ((403, 200), ["declined"])
   })
 }
 

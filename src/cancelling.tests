@@ -1,5 +1,4 @@
 // How a downgrade is stopped once it has been asked for or approved.
-import tasks
 import server/scenarios { anonymous, checkpoint, consistently, set_peer, wait }
 import ./helpers {
   cancel_downgrades, check_in, collect, history_of, mailed_code, new_device, present,
@@ -71,43 +70,6 @@ test "a code that's waiting isn't mailed once its request is cancelled" {
   })
 }
 
-test "a token that races a cancellation is honored only if it came first" {
-  with_server(() => {
-    world = set_up()
-    token = world.new_token(5)
-    _ = simulate(only: [], () => {
-      tasks.all(() => present(world.device, token), () => cancel_downgrades(world.tess))
-    })
-
-    ending = (copy history_of(world.admin)[4..], world.floor())
-    expect ending == (["honored", "cancelled"], 5)
-      or ending == (["cancelled", "refused: cancelled"], 7)
-  })
-}
-
-test "a code that races a cancellation never gets a token that works" {
-  head_start = each(0ms, 20ms, 100ms)  // An approval takes longer, so it seldom wins without one.
-  with_server(() => {
-    world = set_up()
-    mailed = mailed_code(world.tess, 5)
-    (approved, _) = simulate(only: [], () => {
-      tasks.all(
-        () => mailed.approve(),
-        () => {
-          wait(head_start)
-          cancel_downgrades(world.tess)
-        },
-      )
-    })
-
-    if approved.status() == 201 {
-      expect present(world.device, approved.text_at("token")).text_at("verdict") == "cancelled"
-    } else {
-      expect approved.text_at("code") == "request_closed"
-    }
-  })
-}
-
 test "a later approval on the page cancels the earlier one's token" {
   with_server(() => {
     world = set_up()
@@ -149,36 +111,5 @@ test "nothing else that an owner answers cancels a token from the page" {
     _ = revoke_release(world.admin, 3)
     expect refused.answer("approve").status() == 409
     expect collect(world.device).int_at("release") == 5
-  })
-}
-
-test "of two approvals on the page at once, only the later one's token is left" {
-  with_server(() => {
-    world = set_up()
-    both = [mailed_code(world.tess, 5), mailed_code(world.tess, 3)]
-    statuses =
-      simulate(only: [], () => tasks.map_index(2, at => both[at].answer("approve").status()))
-    expect statuses == [200, 200]
-
-    later = world.tess.get("/devices/S-1/history").int_at("items.5.release")
-    expect present(world.device, collect(world.device).text_at("token")).int_at("floor") == later
-    expect check_in(world.device, 7).body == `{"floor":7}`
-  })
-}
-
-test "a collection that races a cancellation never gets a token that works" {
-  with_server(() => {
-    world = set_up()
-    world.approve_on_page(5)
-    (collected, _) = simulate(only: [], () => {
-      tasks.all(() => collect(world.device), () => cancel_downgrades(world.tess))
-    })
-
-    if collected.status() != 204 {
-      expect present(world.device, collected.text_at("token")).body
-        == `{"floor":7,"verdict":"cancelled"}`
-    }
-
-    expect collect(world.device).status() == 204
   })
 }

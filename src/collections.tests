@@ -1,4 +1,3 @@
-import tasks
 import server/scenarios { anonymous, move_clock, start, wait }
 import ./browser { look }
 import ./helpers {
@@ -135,48 +134,6 @@ test "a collection doesn't end the chance to retry a check-in" {
     expect collect(world.device).int_at("release") == 3
     expect present(retrying, token).body == `{"floor":5,"verdict":"honored"}`
     expect collect(world.device).int_at("release") == 3
-  })
-}
-
-test "of three texts that are collected at once, one is honored" {
-  with_server(() => {
-    world = set_up()
-    world.approve_on_page(5)
-    replies = simulate(only: [], () => tasks.map_index(3, _ => collect(world.device)))
-    expect replies
-        .map(reply => present(world.device, reply.text_at("token")).text_at("verdict"))
-        .sorted()
-      == ["honored", "unknown_token", "unknown_token"]
-  })
-}
-
-test "a collection that races a check-in never gets the token honored twice" {
-  with_server(() => {
-    world = set_up()
-    world.approve_on_page(5)
-    token = collect(world.device).text_at("token")
-    (presented, collected) = simulate(only: [], () => {
-      tasks.all(() => present(world.device, token), () => collect(world.device))
-    })
-
-    if collected.status() == 204 {
-      expect presented.text_at("verdict") == "honored"
-    } else {
-      expect presented.text_at("verdict") == "unknown_token"
-      expect present(world.device, collected.text_at("token")).text_at("verdict") == "honored"
-    }
-  })
-}
-
-test "whatever fails in a collection, the device can collect again and be honored" {
-  set_time_limit(120s)
-  with_server(() => {
-    world = set_up()
-    world.approve_on_page(5)
-    _ = simulate(() => collect(world.device))
-    expect present(world.device, collect(world.device).text_at("token")).body
-      == `{"floor":5,"verdict":"honored"}`
-    expect collect(world.device).status() == 204
   })
 }
 

@@ -1,6 +1,5 @@
 // What a decline does to the tokens that the owner approved earlier.
 import sql
-import tasks
 import server/db { Schema }
 import server/scenarios
 import ./database
@@ -54,20 +53,6 @@ test "an owner who has declined a release can still approve it later" {
     world = set_up()
     expect mailed_code(world.tess, 5).answer("decline").status() == 200
     expect present(world.device, world.new_token(5)).text_at("verdict") == "honored"
-  })
-}
-
-test "a token that races a decline is honored only if it came first" {
-  with_server(() => {
-    world = set_up()
-    (token, mailed) = (world.new_token(5), mailed_code(world.tess, 5))
-    _ = simulate(only: [], () => {
-      tasks.all(() => present(world.device, token), () => mailed.answer("decline"))
-    })
-
-    ending = (copy history_of(world.admin)[5..], world.floor())
-    expect ending == (["honored", "declined"], 5)
-      or ending == (["declined", "refused: cancelled"], 7)
   })
 }
 

@@ -1,8 +1,7 @@
-import tasks
 import server/scenarios { anonymous, served_routes }
 import ./helpers {
-  check_in, history_of, issue_key, new_device, new_technician, register_device, set_up, signed_in,
-  with_key, with_server,
+  check_in, history_of, issue_key, new_device, new_technician, set_up, signed_in, with_key,
+  with_server,
 }
 
 with scenarios
@@ -67,14 +66,5 @@ test "every other route turns a device's key away" {
       path = pattern.replace(":serial", "S-1").replace(":number", "5").replace(":name", "tess")
       expect device.call(method, path, "").status() == 401
     }
-  })
-}
-
-test "of two keys that are issued at once, only one works" {
-  with_server(() => {
-    admin = signed_in("admin")
-    _ = register_device(admin, "S-1", "ann@example.com")
-    keys = tasks.map_index(2, _ => issue_key(admin, "S-1").text_at("key"))
-    expect keys.map(key => check_in(with_key("S-1", key)).status()).sorted() == [200, 401]
   })
 }

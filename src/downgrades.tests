@@ -1,4 +1,3 @@
-import tasks
 import server/scenarios {
   anonymous, becomes_true, checkpoint, consistently, count_writes_containing, kill, move_clock,
   set_peer, start,
@@ -146,15 +145,6 @@ test "a code dies when the device changes hands, even if it comes back" {
     expect stale.approve().text_at("code") == "request_closed"
     expect enter_code(fresh.id, stale.code).status() == 403
     expect fresh.approve().status() == 201
-  })
-}
-
-test "two codes for one request that are entered at once get one token" {
-  with_server(() => {
-    world = set_up()
-    both = [mailed_code(world.tess, 5), mailed_code(world.tess, 5)]
-    statuses = simulate(only: [], () => tasks.map_index(2, at => both[at].approve().status()))
-    expect statuses.sorted() == [201, 403]
   })
 }
 

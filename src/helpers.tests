@@ -7,7 +7,7 @@ import sql
 import server/db { Schema }
 import server/scenarios {
   Checkpoint, Reply, TestClient, anonymous, as_user, becomes_true, checkpoint, last_as_reply,
-  mail_relay_address, send_sigterm, start,
+  mail_relay_address, main_host, send_sigterm, start,
 }
 import server/test_db
 import ./database
@@ -194,3 +194,8 @@ pub fn under_key(client: TestClient, key: Str) -> TestClient {
 }
 
 pub fn World.floor(self) -> Int { @admin.get("/devices/S-1").int_at("floor") }
+
+// Starts a second copy with these settings, and leaves it serving.
+pub fn start_copy(variables: Str) { main_host().start_service("PORT=9001 {variables}") }
+
+pub const with_root: Str = "ADMIN_NAME=root ADMIN_PASSWORD='the password of root'"

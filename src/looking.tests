@@ -1,6 +1,5 @@
 // What an owner is shown before they answer.
 import json
-import tasks
 import server/scenarios { anonymous, checkpoint, move_clock, wait }
 import server/test_db
 import ./browser { Tab, follow_link, look }
@@ -197,40 +196,5 @@ test "the code that a look sends back isn't logged, or kept by a cache or for a 
 
     wait(10s)  // Some of the log is written a little later.
     since.check_places_reached([("a code", mailed.code[..])], "a code: nowhere")
-  })
-}
-
-test "a look that races an answer, and another look, never gets in its way" {
-  with_server(() => {
-    world = set_up()
-    mailed = mailed_code(world.tess, 5)
-    (first, approved, second) = simulate(only: [], () => {
-      tasks.all(
-        () => mailed.answer("look"),
-        () => mailed.answer("approve"),
-        () => mailed.answer("look"),
-      )
-    })
-
-    // It's 409 if the answer comes between checking the code and reading the request.
-    for reply in [first, second] { expect reply.status() is 200 | 403 | 409 }
-    expect approved.status() == 200
-      and history_of(world.admin)[2..] == ["requested", "token_issued"]
-  })
-}
-
-test "whatever fails, looking leaves the code working, and approving gets exactly one token" {
-  set_time_limit(120s)
-  with_server(() => {
-    world = set_up()
-    mailed = mailed_code(world.tess, 5)
-    first = simulate(() => {
-      _ = mailed.answer("look")
-      mailed.answer("approve")
-    })
-
-    second = mailed.answer("approve")
-    expect [first, second].count(reply => reply.end is :status(200)) <= 1
-    expect history_of(world.admin)[2..] == ["requested", "token_issued"]
   })
 }

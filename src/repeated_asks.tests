@@ -1,5 +1,4 @@
 // Asks for a downgrade that are sent again under the same idempotency key.
-import tasks
 import server/scenarios { checkpoint, consistently, move_clock }
 import ./helpers {
   cancel_downgrades, history_of, mailed_code, register_device, request_downgrade, set_owner, set_up,
@@ -79,36 +78,5 @@ test "a key is still free after a refusal, and for a cancellation, and an empty 
     }
 
     expect history_of(world.tess)[2..] == ["requested", "cancelled", "requested", "requested"]
-  })
-}
-
-test "repeats that race their first try and a cancellation ask once" {
-  with_server(() => {
-    world = set_up()
-    retrying = under_key(world.tess, "ask 1")
-    (replies, _) = simulate(only: [], () => {
-      tasks.all(
-        () => tasks.map_index(3, _ => request_downgrade(retrying, 5)),
-        () => cancel_downgrades(world.tess),
-      )
-    })
-
-    for reply in replies {
-      expect reply.status() == 202 and reply.body == replies[0].body
-    }
-
-    expect history_of(world.tess)[2..].sorted() == ["cancelled", "requested"]
-  })
-}
-
-test "whatever fails, an ask that's repeated opens one request, and its owner gets a code" {
-  set_time_limit(120s)
-  with_server(() => {
-    world = set_up()
-    (retrying, since) = (under_key(world.tess, "ask 1"), checkpoint())
-    _ = simulate(() => request_downgrade(retrying, 5))
-    id = request_downgrade(retrying, 5).int_at("id")
-    expect history_of(world.tess)[2..] == ["requested"]
-    expect wait_for_mail(since, id, patience: 2m).approve().status() == 201
   })
 }

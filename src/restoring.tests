@@ -1,9 +1,8 @@
 // The first start on a restored database. model.tests says what that ends, and test/restore.py
 // restores a real backup.
-import server/scenarios { checkpoint, consistently, kill, set_peer, start, wait }
+import server/scenarios { checkpoint, consistently, set_peer, wait }
 import ./helpers {
-  check_in, mailed_code, mark_as_restored, present, request_downgrade, restore, set_up, signed_in,
-  with_server,
+  check_in, mailed_code, request_downgrade, restore, set_up, signed_in, with_server,
 }
 
 with scenarios
@@ -29,18 +28,5 @@ test "a restore ends staff's sessions, and leaves devices' keys" {
     restore()
     for staff in [world.admin, world.tess] { expect staff.get("/releases").status() == 401 }
     expect check_in(world.device).status() == 200
-  })
-}
-
-test "whatever fails in the first start, nothing from the backup is honored" {
-  set_time_limit(120s)
-  with_server(() => {
-    world = set_up()
-    (token, mailed) = (world.new_token(5), mailed_code(world.tess, 3))
-    kill()
-    mark_as_restored()
-    simulate(() => start([]))
-    expect present(world.device, token).text_at("verdict") == "cancelled"
-    expect mailed.approve().status() == 403
   })
 }

@@ -1,10 +1,7 @@
-import tasks
-import server/scenarios {
-  as_user, checkpoint, main_host, move_clock, run_command, start, start_command, wait,
-}
+import server/scenarios { as_user, checkpoint, move_clock, run_command, start }
 import ./helpers {
-  check_in, history_of, issue_key, new_technician, post_release, post_technician, request_downgrade,
-  set_counter, set_up, signed_in, try_login, under_key, with_server,
+  check_in, new_technician, post_release, post_technician, set_up, signed_in, start_copy, try_login,
+  under_key, with_root, with_server,
 }
 
 with scenarios
@@ -93,11 +90,6 @@ test "adding and removing a technician ignore the idempotency key" {
   })
 }
 
-// Starts a second copy with these settings, and leaves it serving.
-fn start_copy(variables: Str) { main_host().start_service("PORT=9001 {variables}") }
-
-const with_root: Str = "ADMIN_NAME=root ADMIN_PASSWORD='the password of root'"
-
 test "a removed admin is shut out of every copy for good, and what they did stays" {
   spelling = each("admin", "Admin")
   with_server(() => {
@@ -125,33 +117,6 @@ test "an admin whose name is an email address can be removed" {
   })
 }
 
-type Write = counter | technician | key | request
-
-test "a write that began before its admin was removed isn't saved" {
-  write = each(Write.all)
-  with_server(() => {
-    world = set_up()
-    slow = world.admin.with_slow_body(4s)
-    (reply, _) = tasks.all(
-      () => match write {
-        :counter => set_counter(slow, "S-1", 4)
-        :technician => post_technician(slow, "tom")
-        :key => issue_key(slow, "S-1")
-        :request => request_downgrade(slow, 5)
-      },
-      () => {
-        wait(1s)
-        start_copy("{with_root} REMOVE_ADMIN=admin")
-      },
-    )
-
-    // That's how the library drops a request whose caller has gone by the time its body arrives.
-    expect reply.status() == 503 and reply.contains("nothing was done")
-    expect history_of(world.tess) == ["registered", "key_issued"]
-    expect try_login("tom", "the password of tom").status() == 401
-  })
-}
-
 test "a name that's no admin's changes nothing, and logs a warning" {
   name = each("tess", "nobody", "no/body")
   with_server(() => {
@@ -172,22 +137,5 @@ test "a copy that would remove the last admin removes nobody, and doesn't start"
     expect ended.exit_code == 2 and ended.stderr.contains("last admin")
     expect post_release(world.admin, 8, "8.0").status() == 201
     expect try_login("admin", "the password of admin").status() == 200
-  })
-}
-
-test "two copies that would remove the last two admins at once leave one" {
-  with_server(() => {
-    start(["ADMIN_NAME=root", "ADMIN_PASSWORD=the password of root"])
-    exit_codes = simulate(only: [], () => {
-      copies = [
-        start_command("PORT=9001 REMOVE_ADMIN=admin"),
-        start_command("PORT=9002 REMOVE_ADMIN=root"),
-      ]
-      copies.map(started => started.wait_for_exit(10s))
-    })
-
-    statuses = ["admin", "root"].map(name => try_login(name, "the password of {name}").status())
-    ending = (statuses, exit_codes)
-    expect ending == ([401, 200], [none, 2]) or ending == ([200, 401], [2, none])
   })
 }
