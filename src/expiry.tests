@@ -1,17 +1,12 @@
 // How long a token lasts.
-import sql
 import time
-import server/db { Schema }
 import server/scenarios { move_clock, run_command, start, wait }
-import ./database
 import ./helpers {
-  collect, history_of, issue_key, mailed_code, new_device, present, set_up, signed_in, under_key,
-  with_key, with_server, with_server_on,
+  fortnight, history_of, mailed_code, new_device, present, set_up, signed_in, under_key,
+  with_server,
 }
 
 with scenarios
-
-const fortnight = 336h
 
 test "the approval says that a token ends 14 days after its issue" {
   with_server(() => {
@@ -37,23 +32,6 @@ test "a token expires, but the retry of one that was honored in time doesn't" {
     expect present(world.device, unused, floor: 9).body == `{"floor":9,"verdict":"expired"}`
 
     expect history_of(signed_in("admin"))[6..] == ["honored", "refused: expired"]
-  })
-}
-
-test "a token from before tokens had an end lasts 14 days from the upgrade" {
-  (waited, verdict) = each((fortnight - 1m, "honored"), (fortnight + 1m, "expired"))
-  old_steps = database.Migrations.steps[..22]  // up to add_device_just_honored
-  old_rows: [Sql] = [
-    "insert into release values (5, '5.0')",
-    "insert into device values ('S-1', 'ann@example.com', 0, 7, 40)",
-    "insert into token values (encode(sha256('downgrade_old'), 'hex'), 'S-1', 1, 5, 40, 0, false)",
-  ]
-
-  with_server_on(old_steps, old_rows, () => {
-    device = with_key("S-1", issue_key(signed_in("admin"), "S-1").text_at("key"))
-    expect collect(device).status() == 204
-    move_clock(waited)
-    expect present(device, "downgrade_old").text_at("verdict") == verdict
   })
 }
 

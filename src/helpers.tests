@@ -199,3 +199,6 @@ pub fn World.floor(self) -> Int { @admin.get("/devices/S-1").int_at("floor") }
 pub fn start_copy(variables: Str) { main_host().start_service("PORT=9001 {variables}") }
 
 pub const with_root: Str = "ADMIN_NAME=root ADMIN_PASSWORD='the password of root'"
+
+// A token's usual lifetime.
+pub const fortnight = 336h
