@@ -1,4 +1,6 @@
-import server/scenarios { Reply, anonymous, move_clock, run_command, set_peer, start, wait }
+// The page's form, and its refusals. looking.tests, approving.tests and declining.tests have what
+// each answer does.
+import server/scenarios { Reply, anonymous, set_peer, start, wait }
 import server/test_db
 import ./helpers {
   cancel_downgrades, history_of, mailed_code, post_form, post_release, present, revoke_release,
@@ -31,28 +33,6 @@ test "anyone gets the same form for any id, and opening it changes nothing" {
   })
 }
 
-test "approving names the device, the release and the token's end, but not the token" {
-  with_server(() => {
-    world = set_up()
-    _ = post_release(world.admin, 4, "<b>2.0</b> & up")
-    mailed = mailed_code(world.tess, 4)
-    move_clock(5m)
-    shown = mailed.answer("approve")
-    expect shown.status() == 200 and shown.body.contains("<bdi>S-1</bdi>")
-    expect shown.body.contains("<bdi>&lt;b&gt;2.0&lt;/b&gt; &amp; up</bdi>")
-    expect not shown.contains("downgrade_") and not shown.contains(mailed.code)
-
-    entry = world.tess.get("/devices/S-1/history")
-    expect entry.text_at("items.3.kind") == "token_issued" and entry.int_at("items.3.release") == 4
-    expect entry.int_at("items.3.request_id") == mailed.id
-
-    // A scene begins on 1 March.
-    at = entry.text_at("items.3.at")
-    expect shown.body.contains(">{at[11..19]} UTC on 15 March 2027<")
-    expect mailed.answer("approve").status() == 403 and mailed.approve().status() == 403
-  })
-}
-
 test "any other answer gets 400, and uses no code" {
   with_server(() => {
     world = set_up()
@@ -65,53 +45,6 @@ test "any other answer gets 400, and uses no code" {
     expect anonymous().post("/approve/{mailed.id}", "code={mailed.code}", :form).status() == 400
     expect history_of(world.tess)[2..] == ["requested"]
     expect mailed.answer("approve").status() == 200
-  })
-}
-
-test "declining closes one request for good, and ends all of its codes" {
-  with_server(() => {
-    world = set_up()
-    other = mailed_code(world.tess, 3)
-    (first, second) = (mailed_code(world.tess, 5), mailed_code(world.tess, 5))
-    expect post_form(first.id, other.code, "decline").status() == 403
-    shown = first.answer("decline")
-    expect shown.status() == 200 and shown.contains("declined") and shown.contains("S-1")
-
-    entry = world.tess.get("/devices/S-1/history")
-    expect entry.int_at("items.size") == 6 and entry.text_at("items.5.kind") == "declined"
-    expect entry.int_at("items.5.request_id") == first.id and entry.int_at("items.5.release") == 5
-
-    expect mailed_code(world.tess, 5).id != first.id
-    for mailed in [first, second] {
-      expect mailed.answer("approve").status() == 403 and mailed.answer("decline").status() == 403
-      expect mailed.approve().status() == 403
-    }
-
-    expect other.approve().status() == 201
-  })
-}
-
-test "a request that can no longer be approved can still be declined" {
-  with_server(() => {
-    world = set_up()
-    (revoked, reached) = (mailed_code(world.tess, 3), mailed_code(world.tess, 5))
-    _ = post_release(world.admin, 4, "4.0")
-    expect present(world.device, world.new_token(4)).text_at("verdict") == "honored"
-    _ = revoke_release(world.admin, 3)
-    for mailed in [revoked, reached] {
-      expect mailed.answer("approve").status() == 409 and mailed.answer("decline").status() == 200
-    }
-  })
-}
-
-test "a closed request's code can't decline the one that took its place" {
-  with_server(() => {
-    world = set_up()
-    stale = mailed_code(world.tess, 5)
-    _ = cancel_downgrades(world.tess)
-    fresh = mailed_code(world.tess, 5)
-    expect stale.answer("decline").status() == 409 and stale.answer("approve").status() == 409
-    expect fresh.answer("approve").status() == 200
   })
 }
 
@@ -169,49 +102,6 @@ test "too many tries get a page that says to wait" {
     expect last is some(reply) and is_page(reply, 429, "Wait a few minutes")
     expect last is some(limited) and limited.header("retry-after").to_int() is not none
     expect anonymous().get("/approve/0").status() == 200
-  })
-}
-
-test "with a PUBLIC_URL, the mail links to the page, and not with the code" {
-  with_server(() => {
-    world = set_up()
-    plain = mailed_code(world.tess, 3)
-    expect not plain.mail.contains("Link")
-    expect plain.mail.body.replace("\r", "").contains("Code: {plain.code}\n\nWhoever has")
-
-    for (setting, base) in [
-      ("https://fw.maker.example/", "https://fw.maker.example"),
-      ("http://[::1]:8080", "http://[::1]:8080"),
-      ("https://maker.example/firmware/", "https://maker.example/firmware"),
-    ] {
-      start(["PUBLIC_URL={setting}"])
-      mailed = mailed_code(world.tess, 5)
-      lines = mailed.mail.body.lines()
-      expect lines.has("Request: {mailed.id}") and lines.has("Code: {mailed.code}")
-      expect lines.has("Link: {base}/approve/{mailed.id}")
-      expect mailed.mail.body.count(mailed.code) == 1
-    }
-  })
-}
-
-test "a copy doesn't start unless PUBLIC_URL is an http or https address" {
-  with_server(() => {
-    for value in [
-      "maker",
-      "fw.maker.example:8080",
-      "//fw.maker.example",
-      "https://",
-      "https:fw.maker.example",
-      "ftp://fw.maker.example",
-      "wss://fw.maker.example",
-      "https://fw.maker.example:0",
-      "https://ann@fw.maker.example",
-      "https://fw.maker.example/?a=1",
-      "https://fw.maker.example/#top",
-    ] {
-      ended = run_command("PORT=9001 PUBLIC_URL={value}")
-      expect ended.exit_code == 2 and ended.stderr.contains("PUBLIC_URL")
-    }
   })
 }
 

@@ -219,3 +219,17 @@ test "a device that's sold keeps its key, which collects the new owner's token" 
       == `{"floor":5,"verdict":"honored"}`
   })
 }
+
+test "honoring another token cancels the one from the page, but none from the JSON route" {
+  with_server(() => {
+    world = set_up()
+    (higher, lower) = (world.new_token(5), world.new_token(3))
+    expect collect(world.device).status() == 204
+    world.approve_on_page(3)
+    expect present(world.device, higher).body == `{"floor":5,"verdict":"honored"}`
+    expect collect(world.device).status() == 204
+
+    expect check_in(world.device, 7).body == `{"floor":7}`
+    expect present(world.device, lower).body == `{"floor":3,"verdict":"honored"}`
+  })
+}

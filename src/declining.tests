@@ -1,10 +1,58 @@
-// What a decline does to the tokens that the owner approved earlier.
+// What a decline does to its request, and to the tokens that the owner approved earlier.
 import server/scenarios
 import ./helpers {
-  check_in, collect, history_of, mailed_code, new_device, present, set_up, under_key, with_server,
+  cancel_downgrades, check_in, collect, history_of, mailed_code, new_device, post_form,
+  post_release, present, revoke_release, set_up, under_key, with_server,
 }
 
 with scenarios
+
+test "declining closes one request for good, and ends all of its codes" {
+  with_server(() => {
+    world = set_up()
+    other = mailed_code(world.tess, 3)
+    (first, second) = (mailed_code(world.tess, 5), mailed_code(world.tess, 5))
+    expect post_form(first.id, other.code, "decline").status() == 403
+    shown = first.answer("decline")
+    expect shown.status() == 200 and shown.contains("declined") and shown.contains("S-1")
+
+    entry = world.tess.get("/devices/S-1/history")
+    expect entry.int_at("items.size") == 6 and entry.text_at("items.5.kind") == "declined"
+    expect entry.int_at("items.5.request_id") == first.id and entry.int_at("items.5.release") == 5
+
+    expect mailed_code(world.tess, 5).id != first.id
+    for mailed in [first, second] {
+      expect mailed.answer("approve").status() == 403 and mailed.answer("decline").status() == 403
+      expect mailed.approve().status() == 403
+    }
+
+    expect other.approve().status() == 201
+  })
+}
+
+test "a request that can no longer be approved can still be declined" {
+  with_server(() => {
+    world = set_up()
+    (revoked, reached) = (mailed_code(world.tess, 3), mailed_code(world.tess, 5))
+    _ = post_release(world.admin, 4, "4.0")
+    expect present(world.device, world.new_token(4)).text_at("verdict") == "honored"
+    _ = revoke_release(world.admin, 3)
+    for mailed in [revoked, reached] {
+      expect mailed.answer("approve").status() == 409 and mailed.answer("decline").status() == 200
+    }
+  })
+}
+
+test "a closed request's code can't decline the one that took its place" {
+  with_server(() => {
+    world = set_up()
+    stale = mailed_code(world.tess, 5)
+    _ = cancel_downgrades(world.tess)
+    fresh = mailed_code(world.tess, 5)
+    expect stale.answer("decline").status() == 409 and stale.answer("approve").status() == 409
+    expect fresh.answer("approve").status() == 200
+  })
+}
 
 test "declining cancels that release's tokens of both kinds, and no others" {
   with_server(() => {

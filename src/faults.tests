@@ -1,8 +1,8 @@
 // Scenes in which the server, its database or a reply fails partway through a step.
 import server/scenarios { anonymous, checkpoint, kill, set_peer, start }
 import ./helpers {
-  check_in, collect, history_of, mailed_code, mark_as_restored, present, request_downgrade, set_up,
-  under_key, wait_for_mail, with_server,
+  check_in, code_in, collect, enter_code, history_of, mailed_code, mark_as_restored, present,
+  request_downgrade, set_up, under_key, wait_for_mail, with_server,
 }
 
 with scenarios
@@ -15,7 +15,7 @@ test "whatever fails, an ask that's repeated opens one request, and its owner ge
     _ = simulate(() => request_downgrade(retrying, 5))
     id = request_downgrade(retrying, 5).int_at("id")
     expect history_of(world.tess)[2..] == ["requested"]
-    expect wait_for_mail(since, id, patience: 2m).approve().status() == 201
+    expect enter_code(id, code_in(wait_for_mail(since, patience: 2m))).status() == 201
   })
 }
 

@@ -143,20 +143,23 @@ pub fn mailed_code(
 ) -> Mailed {
   since = checkpoint()
   id = request_downgrade(staff, release, serial).int_at("id")
-  wait_for_mail(since, id, owner)
+  mail = wait_for_mail(since, owner)
+  Mailed { id, code: code_in(mail), mail }
 }
 
-// Waits until the owner has had a mail since then, and takes the newest for this request's.
+// Waits until the owner has had a mail since then, and returns the newest.
 pub fn wait_for_mail(
   since: Checkpoint,
-  id: Int,
   owner: Str = "ann@example.com",
   patience: Duration = 20s,
-) -> Mailed {
+) -> Reply {
   expect becomes_true(patience, () => not since.outgoing_calls("MAIL {owner}").is_empty())
-  mail = last_as_reply(since.outgoing_calls("MAIL {owner}"))
+  last_as_reply(since.outgoing_calls("MAIL {owner}"))
+}
+
+pub fn code_in(mail: Reply) -> Text {
   rest = mail.body.cut_text("Code: ").1 else panic("the mail has no code")
-  Mailed { id, code: rest.cut('\n').0.trim(), mail }
+  rest.cut('\n').0.trim()
 }
 
 pub fn enter_code(id: Int, code: Str) -> Reply {

@@ -1,11 +1,49 @@
-// Asks for a downgrade that are sent again under the same idempotency key.
-import server/scenarios { checkpoint, consistently, move_clock }
+// How a technician asks for a downgrade, and what comes of repeating an ask.
+import server/scenarios { anonymous, checkpoint, consistently, move_clock }
 import ./helpers {
-  cancel_downgrades, history_of, mailed_code, register_device, request_downgrade, set_owner, set_up,
-  signed_in, under_key, wait_for_mail, with_server,
+  cancel_downgrades, code_in, enter_code, history_of, mailed_code, register_device,
+  request_downgrade, revoke_release, set_owner, set_up, signed_in, under_key, wait_for_mail,
+  with_server,
 }
 
 with scenarios
+
+test "only staff may ask, and only for an older release that isn't revoked" {
+  with_server(() => {
+    world = set_up()
+    since = checkpoint()
+    _ = revoke_release(world.admin, 3)
+    expect request_downgrade(world.tess, 3).text_at("code") == "release_revoked"
+    expect request_downgrade(world.tess, 7).text_at("code") == "not_below_floor"
+    expect request_downgrade(world.tess, 4).text_at("code") == "unknown_release"
+    expect request_downgrade(world.tess, 5, "S-2").status() == 404
+    expect request_downgrade(world.device, 5).status() == 401
+    expect request_downgrade(anonymous(), 5).status() == 401
+    expect not history_of(world.admin).has("requested")
+
+    _ = mailed_code(world.tess, 5)
+    expect consistently(5s, () => since.outgoing_calls("MAIL").size == 1)
+  })
+}
+
+test "asking again mails another code for the same request" {
+  with_server(() => {
+    world = set_up()
+    (first, second) = (mailed_code(world.tess, 5), mailed_code(world.tess, 5))
+    expect first.id == second.id and first.code != second.code
+    expect mailed_code(world.tess, 3).id != first.id
+  })
+}
+
+test "a request and its history outlast the technician's account" {
+  with_server(() => {
+    world = set_up()
+    mailed = mailed_code(world.tess, 5)
+    expect world.admin.delete("/technicians/tess").status() == 204
+    expect mailed.approve().status() == 201
+    expect world.admin.get("/devices/S-1/history").text_at("items.2.staff_name") == "tess"
+  })
+}
 
 type Ending = declined | cancelled | owner_changed | token_issued
 
@@ -47,7 +85,7 @@ test "an ask that's repeated at once is one request, and its key fits no other" 
 
     expect history_of(world.tess)[2..] == ["requested"]
     expect history_of(world.tess, "S-2") == ["registered"]
-    expect wait_for_mail(since, first.int_at("id")).approve().status() == 201
+    expect enter_code(first.int_at("id"), code_in(wait_for_mail(since))).status() == 201
   })
 }
 
