@@ -1,5 +1,6 @@
 # Starts and calls copies of the built server, for the scripts beside this file.
 # A script is given the program's path in PROGRAM, free ports from PORT, and an empty database in DATABASE_URL.
+# `copy` is 0 or 1, and says which copy is started or called.
 import http.client
 import json
 import os
@@ -79,6 +80,11 @@ def start_both(**extra):
     wait_for("both copies", lambda: is_up(0) and is_up(1))
 
 
+def restart_both(**extra):
+    kill_both()
+    start_both(**extra)
+
+
 def kill_both():
     while servers:
         server = servers.pop()
@@ -93,3 +99,69 @@ def read_log():
 
 def mailed_codes():
     return re.findall(r"Code: ([a-z0-9-]+)", read_log())
+
+
+def log_in():
+    return must(200, 0, "POST", "/login", {"name": "admin", "password": PASSWORD})["token"]
+
+
+def add_release(admin, number, name):
+    must(201, 0, "POST", "/releases", {"number": number, "name": name}, admin)
+
+
+def enter_code(copy, request, code):
+    return call(copy, "POST", f"/downgrades/{request}/approval", {"code": code})
+
+
+def token_for(copy, request, code):
+    status, body = enter_code(copy, request, code)
+    assert status == 201, (status, body)
+    return body["token"]
+
+
+class Device:
+    """Registers a device. It always reports the floor and counter that it was registered with."""
+
+    def __init__(self, admin, serial, owner="ann@example.com", floor=7, counter=40, copy=0):
+        self.admin, self.serial, self.path = admin, serial, f"/devices/{serial}"
+        self.report = {"floor": floor, "security_counter": counter}
+        must(201, copy, "POST", "/devices", {"serial": serial, "owner": owner, **self.report}, admin)
+
+    def with_key(self):
+        self.key = must(201, 0, "POST", f"{self.path}/key", {"password": PASSWORD}, self.admin)["key"]
+        return self
+
+    def ask(self, copy, release, retry_key=None):
+        """Returns the request's id."""
+        return must(202, copy, "POST", f"{self.path}/downgrades", {"release": release}, self.admin, retry_key)["id"]
+
+    def ask_for_code(self, copy, release):
+        """Returns the request's id, and the code from the log."""
+        earlier = len(mailed_codes())
+        request = self.ask(copy, release)
+        [code] = wait_for("the mail", lambda: mailed_codes()[earlier:])
+        return request, code
+
+    def cancel(self, copy):
+        must(204, copy, "DELETE", f"{self.path}/downgrades", None, self.admin)
+
+    def sell(self, copy):
+        must(204, copy, "PUT", f"{self.path}/owner", {"owner": "bo@example.com"}, self.admin)
+
+    def check_in(self, copy):
+        return call(copy, "POST", "/check-ins", self.report, self.key)
+
+    def present(self, copy, token, retry_key=None):
+        return must(200, copy, "POST", "/check-ins", {**self.report, "token": token}, self.key, retry_key)
+
+    def collect(self, copy):
+        return call(copy, "POST", "/token-collections", None, self.key)
+
+    def history(self, copy):
+        entries, after = [], ""
+        while True:
+            page = must(200, copy, "GET", f"{self.path}/history?limit=10{after}", None, self.admin)
+            entries += page["items"]
+            if not page.get("next"):
+                return entries
+            after = f"&after={page['next']}"

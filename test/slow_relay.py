@@ -10,7 +10,7 @@ import subprocess
 import threading
 import time
 
-from served import PASSWORD, is_up, kill_both, must, post_form, start, wait_for
+from served import Device, add_release, is_up, kill_both, log_in, must, post_form, start, token_for, wait_for
 
 STAGES = ["greeting", "EHLO", "STARTTLS", "MAIL", "RCPT", "DATA"]
 ENDINGS = ["cancellation", "sale", "revocation", "approval", "decline"]
@@ -65,16 +65,14 @@ class Relay(socketserver.BaseRequestHandler):
 
 def new_device_and_release():
     number = next(numbers)
-    must(201, 0, "POST", "/releases", {"number": number, "name": f"{number}.0"}, admin)
-    device = {"serial": f"V-{number}", "owner": "ann@example.com", "floor": 1000, "security_counter": 40}
-    must(201, 0, "POST", "/devices", device, admin)
-    return device["serial"], number
+    add_release(admin, number, f"{number}.0")
+    return Device(admin, f"V-{number}", floor=1000), number
 
 
-def ask(serial, release, stage=None):
+def ask(device, release, stage=None):
     global slow_stage
     slow_stage = stage
-    return must(202, 0, "POST", f"/devices/{serial}/downgrades", {"release": release}, admin)["id"]
+    return device.ask(0, release)
 
 
 def next_code():
@@ -96,27 +94,27 @@ numbers = itertools.count(1)
 try:
     start(0, SMTP=f"127.0.0.1:{relay.server_address[1]}", SSL_CERT_FILE="relay.pem")
     wait_for("the server", lambda: is_up(0))
-    admin = must(200, 0, "POST", "/login", {"name": "admin", "password": PASSWORD})["token"]
+    admin = log_in()
 
     # A request that's left alone is mailed, and its code works.
     request = ask(*new_device_and_release(), "greeting")
     go_on = held.get(timeout=60)
     time.sleep(5)
     go_on.set()
-    must(201, 0, "POST", f"/downgrades/{request}/approval", {"code": next_code()})
+    token_for(0, request, next_code())
 
     for stage, ending in itertools.product(STAGES, ENDINGS):
-        serial, release = new_device_and_release()
+        device, release = new_device_and_release()
         if ending in ["approval", "decline"]:
-            ask(serial, release)
+            ask(device, release)
             earlier_code = next_code()
 
-        request = ask(serial, release, stage)
+        request = ask(device, release, stage)
         go_on = held.get(timeout=60)
         if ending == "cancellation":
-            must(204, 0, "DELETE", f"/devices/{serial}/downgrades", None, admin)
+            device.cancel(0)
         elif ending == "sale":
-            must(204, 0, "PUT", f"/devices/{serial}/owner", {"owner": "bo@example.com"}, admin)
+            device.sell(0)
         elif ending == "revocation":
             must(204, 0, "POST", f"/releases/{release}/revocation", None, admin)
         else:
@@ -127,7 +125,7 @@ try:
 
     # The mails that were dropped aren't tried again, and don't hold up another.
     request = ask(*new_device_and_release())
-    must(201, 0, "POST", f"/downgrades/{request}/approval", {"code": next_code()})
+    token_for(0, request, next_code())
     assert finished.empty()
 finally:
     kill_both()
