@@ -1,28 +1,36 @@
 #!/usr/bin/env python3
 # Runs two copies of the built server on one database, with the largest values that each route takes.
+# Each check has its own device and releases, and starts on two fresh copies.
+import itertools
 import re
 import time
 from concurrent.futures import ThreadPoolExecutor
 from datetime import datetime, timedelta
 
-from served import PASSWORD, call, is_up, kill_both, mailed_codes, must, post_form, read_log, start, start_both, wait_for
+from served import (
+    PASSWORD, Device, add_release, call, enter_code, is_up, kill_both, log_in, must, post_form, read_log,
+    restart_both, start, start_both, token_for, wait_for,
+)
 
 LARGEST = 2**63 - 1
-SERIAL = "S" * 100
+ROOT = "r" * 64  # the longest name that an admin can have
+serial_numbers = itertools.count()
+release_numbers = itertools.count(LARGEST - 1, -1)
 
 
-def moment(text):
-    return datetime.strptime(text, "%Y-%m-%dT%H:%M:%S.%fZ")
+def new_device(admin):
+    serial = f"{next(serial_numbers):S>100}"
+    return Device(admin, serial, "a" * 64 + "@example.com", floor=LARGEST, counter=LARGEST, copy=1).with_key()
 
 
-def whole_history():
-    entries, query = [], ""
-    while True:
-        page = must(200, 0, "GET", f"/devices/{SERIAL}/history{query}", None, admin)
-        entries += page["items"]
-        if not page.get("next"):
-            return entries
-        query = f"?after={page['next']}"
+def new_release(admin, name=None):
+    number = next(release_numbers)
+    add_release(admin, number, name or f"{number:é>100}")
+    return number
+
+
+def set_counter(device, copy, counter):
+    return call(copy, "PUT", f"{device.path}/counter", {"security_counter": counter}, device.admin)[0]
 
 
 def at_once(count, send):
@@ -30,146 +38,149 @@ def at_once(count, send):
         return list(pool.map(lambda at: send(at % 2), range(count)))
 
 
-try:
-    start_both()
-    admin = must(200, 0, "POST", "/login", {"name": "admin", "password": PASSWORD})["token"]
-    target = LARGEST - 1
-    must(201, 0, "POST", "/releases", {"number": target, "name": "é" * 100}, admin)
+def moment(text):
+    return datetime.strptime(text, "%Y-%m-%dT%H:%M:%S.%fZ")
+
+
+def values_past_the_largest_are_refused(admin):
+    device = new_device(admin)
+    add_release(admin, 1, "é" * 100)
     must(400, 0, "POST", "/releases", {"number": LARGEST + 1, "name": "too high"}, admin)
+    assert set_counter(device, 0, LARGEST + 1) == 400
 
-    report = {"floor": LARGEST, "security_counter": LARGEST}
-    must(201, 1, "POST", "/devices", {"serial": SERIAL, "owner": "a" * 64 + "@example.com", **report}, admin)
-    key = must(201, 0, "POST", f"/devices/{SERIAL}/key", {"password": PASSWORD}, admin)["key"]
-    request = must(202, 1, "POST", f"/devices/{SERIAL}/downgrades", {"release": target}, admin)["id"]
+    assert device.present(0, "x" * 65_000)["verdict"] == "unknown_token"
+    must(413, 0, "POST", "/check-ins", {**device.report, "token": "x" * 66_000}, device.key)
 
-    # One code gets one token.
-    [code] = wait_for("the mail", mailed_codes)
-    replies = at_once(16, lambda copy: call(copy, "POST", f"/downgrades/{request}/approval", {"code": code}))
-    assert sorted(status for status, _ in replies) == [201] + [403] * 15, replies
-    [token] = [body["token"] for status, body in replies if status == 201]
+    request, _ = device.ask_for_code(1, new_release(admin))
+    assert post_form(1, LARGEST, "x" * 65_000, "look")[0] == 403
+    assert post_form(0, LARGEST, "x" * 65_000, "decline")[0] == 403
+    assert post_form(0, request, "x" * 66_000, "decline")[0] == 413
+    device.cancel(0)  # If it were left open, a restart could mail it again in the middle of another check.
 
-    # One token is honored once, and stays spent after a crash.
-    def present(copy, sent=token):
-        return must(200, copy, "POST", "/check-ins", {**report, "token": sent}, key)
 
-    answers = at_once(16, present)
-    assert sorted(answer["verdict"] for answer in answers) == ["already_used"] * 15 + ["honored"], answers
-    assert {"floor": target, "verdict": "honored"} in answers
-    kill_both()
-    start_both()
-    assert present(0)["verdict"] == "already_used"
-    history = must(200, 1, "GET", f"/devices/{SERIAL}/history", None, admin)["items"]
+def one_code_gets_one_token_which_is_spent_once_and_for_good(admin):
+    device, release = new_device(admin), new_release(admin)
+    request, code = device.ask_for_code(1, release)
+    approvals = at_once(16, lambda copy: enter_code(copy, request, code))
+    assert sorted(status for status, _ in approvals) == [201] + [403] * 15, approvals
+    [token] = [body["token"] for status, body in approvals if status == 201]
+
+    replies = at_once(16, lambda copy: device.present(copy, token))
+    assert sorted(reply["verdict"] for reply in replies) == ["already_used"] * 15 + ["honored"], replies
+    assert {"floor": release, "verdict": "honored"} in replies
+
+    restart_both()
+    assert device.present(0, token)["verdict"] == "already_used"
+    history = device.history(1)
     assert [entry["verdict"] for entry in history[4:]] == ["honored"] + ["already_used"] * 16, history
+    assert device.key not in read_log() and token not in read_log()
 
-    assert present(0, "x" * 65_000)["verdict"] == "unknown_token"
-    must(413, 0, "POST", "/check-ins", {**report, "token": "x" * 66_000}, key)
 
-    # Either copy tells a retry `honored` again, but only until something has changed.
-    request = must(202, 0, "POST", f"/devices/{SERIAL}/downgrades", {"release": target}, admin)["id"]
-    [code] = wait_for("the second mail", lambda: mailed_codes()[1:])
-    second = must(201, 1, "POST", f"/downgrades/{request}/approval", {"code": code})["token"]
+def either_copy_repeats_honored_until_something_changes(admin):
+    device, release = new_device(admin), new_release(admin)
+    token = token_for(1, *device.ask_for_code(0, release))
 
     def retry(copy):
-        return must(200, copy, "POST", "/check-ins", {**report, "token": second}, key, "one check-in")
+        return device.present(copy, token, "one check-in")
 
-    assert at_once(16, retry) == [{"floor": target, "verdict": "honored"}] * 16
-    must(204, 0, "POST", f"/releases/{target}/revocation", None, admin)
-    assert at_once(16, retry) == [{"floor": target, "verdict": "already_used"}] * 16
-    assert not any(secret in read_log() for secret in [key, token, second])
+    assert at_once(16, retry) == [{"floor": release, "verdict": "honored"}] * 16
+    must(204, 0, "POST", f"/releases/{release}/revocation", None, admin)
+    assert at_once(16, retry) == [{"floor": release, "verdict": "already_used"}] * 16
+    assert device.key not in read_log() and token not in read_log()
 
-    # A device that checks in without pause is held off. A restart gives it a full allowance.
-    kill_both()
-    start_both()
-    statuses = [call(1, "POST", "/check-ins", report, key)[0] for _ in range(700)]
+
+def a_device_that_never_pauses_is_held_off_until_a_restart(admin):
+    device = new_device(admin)
+    statuses = [device.check_in(1)[0] for _ in range(700)]
     assert set(statuses[:600]) == {200} and set(statuses[600:]) <= {200, 429} and 429 in statuses, statuses
 
-    # A token ends by the database's clock, on the copy that didn't issue it too.
+    restart_both()
+    assert {device.check_in(1)[0] for _ in range(600)} == {200}
+
+
+def a_token_ends_by_the_databases_clock_on_either_copy(admin):
     kill_both()
     start(0, TOKEN_SECONDS="1")
     start(1, TOKEN_SECONDS="31536000")
     wait_for("both copies", lambda: is_up(0) and is_up(1))
-    must(201, 0, "POST", "/releases", {"number": 5, "name": "5.0"}, admin)
+    device, release = new_device(admin), new_release(admin)
 
     def new_token(copy, seconds):
-        earlier = len(mailed_codes())
-        request = must(202, copy, "POST", f"/devices/{SERIAL}/downgrades", {"release": 5}, admin)["id"]
-        [code] = wait_for("another mail", lambda: mailed_codes()[earlier:])
-        issued = must(201, copy, "POST", f"/downgrades/{request}/approval", {"code": code})
-        at = must(200, copy, "GET", f"/devices/{SERIAL}/history", None, admin)["items"][-1]["at"]
+        status, issued = enter_code(copy, *device.ask_for_code(copy, release))
+        assert status == 201, issued
+        at = device.history(copy)[-1]["at"]
         assert moment(issued["expires_at"]) - moment(at) == timedelta(seconds=seconds), (issued, at)
         return issued["token"]
 
     brief, lasting = new_token(0, 1), new_token(1, 31536000)
     time.sleep(1)
-    assert present(1, brief)["verdict"] == "expired"
+    assert device.present(1, brief)["verdict"] == "expired"
+    assert device.present(0, lasting)["verdict"] == "honored"
 
-    # A correction there and back leaves a token dead.
-    counter = f"/devices/{SERIAL}/counter"
-    must(400, 0, "PUT", counter, {"security_counter": LARGEST + 1}, admin)
-    must(204, 0, "PUT", counter, {"security_counter": 0}, admin)
-    must(204, 1, "PUT", counter, {"security_counter": LARGEST}, admin)
-    assert present(0, lasting)["verdict"] == "counter_corrected"
 
-    # One approval on the page lowers the floor once, however many collections race its check-ins.
-    kill_both()
-    start_both(PUBLIC_URL="https://fw.maker.example/")
-    must(201, 0, "POST", "/releases", {"number": target - 1, "name": "<" * 100}, admin)
-    downgrades = f"/devices/{SERIAL}/downgrades"
+def a_correction_there_and_back_leaves_a_token_dead(admin):
+    device = new_device(admin)
+    token = token_for(1, *device.ask_for_code(1, new_release(admin)))
+    assert set_counter(device, 0, 0) == set_counter(device, 1, LARGEST) == 204
+    assert device.present(0, token)["verdict"] == "counter_corrected"
 
-    def ask(copy):
-        earlier = len(mailed_codes())
-        request = must(202, copy, "POST", downgrades, {"release": target - 1}, admin)["id"]
-        wait_for("the link", lambda: f'"Link: https://fw.maker.example/approve/{request}"' in read_log())
-        [code] = mailed_codes()[earlier:]
-        return request, code
 
-    def collect(copy):
-        return call(copy, "POST", "/token-collections", None, key)
+def one_approval_on_the_page_lowers_the_floor_once(admin):
+    restart_both(PUBLIC_URL="https://fw.maker.example/")
+    device = new_device(admin)
+    request, code = device.ask_for_code(0, new_release(admin, "<" * 100))
+    wait_for("the link", lambda: f'"Link: https://fw.maker.example/approve/{request}"' in read_log())
 
     # Looking leaves the code working, however often it's done. Hyphens in a code don't matter.
-    request, code = ask(0)
     [(status, page)] = set(at_once(16, lambda copy: post_form(copy, request, code, "look")))
-    assert status == 200 and re.findall("<bdi>(.*)</bdi>", page) == [SERIAL, "&lt;" * 100, str(LARGEST)], page
+    assert status == 200 and re.findall("<bdi>(.*)</bdi>", page) == [device.serial, "&lt;" * 100, str(LARGEST)], page
     assert post_form(1, request, code + "-" * 65_000, "look")[0] == 200
-    assert post_form(1, LARGEST, "x" * 65_000, "look")[0] == 403
 
     pages = at_once(16, lambda copy: post_form(copy, request, code, "approve"))
     assert sorted(status for status, _ in pages) == [200] + [403] * 15, pages
-    assert SERIAL in min(pages)[1] and "&lt;" * 100 in min(pages)[1]
-    assert must(200, 1, "POST", "/check-ins", report, key) == {"floor": LARGEST, "token_waiting": True}
+    assert device.serial in min(pages)[1] and "&lt;" * 100 in min(pages)[1]
+    assert device.check_in(1) == (200, {"floor": LARGEST, "token_waiting": True})
 
     def collect_and_present(copy):
-        status, body = collect(copy)
+        status, body = device.collect(copy)
         if status == 204:
             return "nothing"
         assert status == 200 and body["security_counter"] == LARGEST, (status, body)
-        return present(1 - copy, body["token"])["verdict"]
+        return device.present(1 - copy, body["token"])["verdict"]
 
     verdicts = at_once(32, collect_and_present)
     assert verdicts.count("honored") == 1 and set(verdicts) <= {"honored", "unknown_token", "nothing"}, verdicts
+    assert device.check_in(0)[0] == 200
 
-    # What one copy has declined or cancelled is dead on the other.
-    must(200, 0, "POST", "/check-ins", report, key)
-    request, code = ask(1)
-    assert post_form(0, LARGEST, "x" * 65_000, "decline")[0] == 403
-    assert post_form(0, request, "x" * 66_000, "decline")[0] == 413
+
+def what_one_copy_declines_or_cancels_is_dead_on_the_other(admin):
+    device, release = new_device(admin), new_release(admin)
+    request, code = device.ask_for_code(1, release)
     assert [post_form(0, request, code, "decline")[0], post_form(1, request, code, "approve")[0]] == [200, 403]
-    assert post_form(1, *ask(0), "approve")[0] == 200
-    collected = collect(0)[1]["token"]
-    must(204, 1, "DELETE", downgrades, None, admin)
-    assert collect(0)[0] == 204 and present(0, collected) == {"floor": LARGEST, "verdict": "cancelled"}
-    assert collected not in read_log()
 
-    # Repeats of an ask open one request between both copies, and don't open another once it's closed.
+    assert post_form(1, *device.ask_for_code(0, release), "approve")[0] == 200
+    token = device.collect(0)[1]["token"]
+    device.cancel(1)
+    assert device.collect(0)[0] == 204 and device.present(0, token) == {"floor": LARGEST, "verdict": "cancelled"}
+    assert token not in read_log()
+
+
+def repeats_of_an_ask_open_one_request_between_both_copies(admin):
+    device, release = new_device(admin), new_release(admin)
+
     def repeat_ask(copy):
-        return must(202, copy, "POST", downgrades, {"release": target - 1}, admin, "k" * 30_000)["id"]
+        return device.ask(copy, release, "k" * 30_000)
 
     [request] = set(at_once(16, repeat_ask))
-    must(204, 1, "DELETE", downgrades, None, admin)
+    device.cancel(1)
     assert at_once(16, repeat_ask) == [request] * 16
-    assert [entry["kind"] for entry in whole_history()[-3:]] == ["token_presented", "requested", "cancelled"]
+    assert [entry["kind"] for entry in device.history(0)[2:]] == ["requested", "cancelled"]
 
-    # An admin who keeps writing on one copy can't hold off their removal by another.
+
+def an_admin_who_keeps_writing_cant_hold_off_their_removal(admin):
+    device = new_device(admin)
+    token = token_for(0, *device.ask_for_code(0, new_release(admin)))
+    assert set_counter(device, 0, 0) == 204
     kill_both()
     start(0)
     wait_for("the first copy", lambda: is_up(0))
@@ -177,25 +188,50 @@ try:
 
     def write_until_removed(_):
         while time.monotonic() < deadline:
-            if call(0, "PUT", counter, {"security_counter": time.monotonic_ns()}, admin)[0] == 401:
+            if set_counter(device, 0, time.monotonic_ns()) == 401:
                 return True
         return False
 
-    root = "r" * 64
-    start(1, ADMIN_NAME=root, REMOVE_ADMIN="admin")
+    start(1, ADMIN_NAME=ROOT, REMOVE_ADMIN="admin")
     assert all(at_once(8, write_until_removed))
     wait_for("the second copy", lambda: is_up(1))
-    assert present(0, lasting)["verdict"] == "counter_corrected"
+    assert device.present(0, token)["verdict"] == "counter_corrected"
 
-    # Of two copies that would remove the last two admins, one doesn't start.
+
+def of_two_copies_that_would_remove_the_last_two_admins_one_doesnt_start():
+    names = [ROOT, "other"]
+    for name in names:
+        restart_both(ADMIN_NAME=name, REMOVE_ADMIN="admin")
     kill_both()
-    start_both(ADMIN_NAME="other", REMOVE_ADMIN="admin")
-    kill_both()
-    names = [root, "other"]
     copies = [start(copy, REMOVE_ADMIN=name) for copy, name in enumerate(names)]
     [refused] = wait_for("a refusal", lambda: [copy for copy in (0, 1) if copies[copy].poll() == 2])
     wait_for("the other copy", lambda: is_up(1 - refused))
     for name in ["admin", *names]:
         must(200 if name == names[refused] else 401, 1 - refused, "POST", "/login", {"name": name, "password": PASSWORD})
+
+
+def main():
+    start_both()
+    admin = log_in()
+    for check in [
+        values_past_the_largest_are_refused,
+        one_code_gets_one_token_which_is_spent_once_and_for_good,
+        either_copy_repeats_honored_until_something_changes,
+        a_device_that_never_pauses_is_held_off_until_a_restart,
+        a_token_ends_by_the_databases_clock_on_either_copy,
+        a_correction_there_and_back_leaves_a_token_dead,
+        one_approval_on_the_page_lowers_the_floor_once,
+        what_one_copy_declines_or_cancels_is_dead_on_the_other,
+        repeats_of_an_ask_open_one_request_between_both_copies,
+        an_admin_who_keeps_writing_cant_hold_off_their_removal,  # This removes the admin, so it's the last.
+    ]:
+        check(admin)
+        restart_both()
+
+    of_two_copies_that_would_remove_the_last_two_admins_one_doesnt_start()
+
+
+try:
+    main()
 finally:
     kill_both()
