@@ -30,7 +30,7 @@ These are the ones that neither SPEC.md nor README.md gives.
 - Owners' addresses are ASCII, and ignore case.
 - Giving a device the owner or the counter that it has is no change.
 - An admin can correct a counter up or down. That goes in the history with their name, and leaves the device's floor, key and waiting requests alone.
-- A device has one key at a time, which is shown once. A new key leaves its tokens alive.
+- A device's key is shown once. A new key leaves its tokens alive.
 - A page of a list has 1 to 100 items, and any other `limit` gets 400.
 
 ### Asking and cancelling
@@ -53,7 +53,8 @@ These are the ones that neither SPEC.md nor README.md gives.
 - Declining works even if the release is revoked or isn't below the floor. It ends the request's codes, and the history gets only `declined`. Requests and tokens for other releases stay, as do spent tokens and their retries.
 
 ### Check-ins and collections
-- A check-in raises the recorded floor and counter to what it reports, even if its token is refused. One that's turned away unread isn't in the history.
+- A check-in raises the recorded floor and counter to what it reports, even if its token is refused. So a token's counter is the highest that the device had reported or been given since it was registered or last corrected.
+- A check-in that's turned away unread, as for its key or its rate, presents no token and isn't in the history.
 - A collection keeps the token's counter and end, and adds `token_collected` to the history. It gives new text even under the same idempotency key, and earlier text then gets `unknown_token`.
 - A collection isn't a check-in. It reports nothing, and doesn't end the chance to retry one.
 - When a later approval or another token cancels a token from the page, that adds nothing to the history. A retry that's told `honored` again cancels nothing.
