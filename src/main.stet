@@ -1,5 +1,30 @@
 // A service that lets one device go back to older firmware, once its owner has approved. Any number
 // of copies can share the database. NOTES.md lists the rules that must always hold.
+//
+// Each module imports only those above it, so start at the bottom for a route, or at the top for a
+// rule.
+//
+//   database         the tables, and their migrations
+//   staff, releases  the maker's people and firmware, with their routes
+//   codes            queues and checks an owner's codes
+//   token_text       a token's text, and its hash
+//   token_lifetime   the TOKEN_SECONDS setting
+//   device_state     one device's record, and each change to it, with no database
+//   device_store     locks and saves a device, and claims what no change may break
+//   history          what has happened to each device
+//
+//   devices, device_keys  staff's routes for a device's record and its key
+//   downgrades            a technician's routes, to ask and to cancel
+//
+//   answers                       the steps by which an owner looks, approves or declines
+//   approval_page, approval_json  an owner's routes
+//   code_mail                     the mail with the code, and the link to that page
+//
+//   calling_device, token_search  what a device's routes share
+//   check_ins, collections        a device's routes
+//
+// Tests are filed by subject, as in declining.tests, except that every race is in races.tests, and
+// every simulated failure in faults.tests.
 
 import cores
 import error
