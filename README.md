@@ -21,9 +21,8 @@ You need `stet`, Postgres 14 or later, `curl` and `python3`. Run these commands 
 Then take a device through a whole downgrade, on a throwaway database:
 
     # Start the server. With SMTP=log, it prints mail to its log.
-    export DATA=$(mktemp -d)
     ADMIN_NAME=admin ADMIN_PASSWORD='a long password' SMTP=log MAIL_FROM=support@maker.example \
-      kit/bin/with-database tmp/main > server.log 2>&1 &
+      DATABASE_URL= DATA=$(mktemp -d) kit/bin/with-database tmp/main > server.log 2>&1 &
     server=$!
     url=http://127.0.0.1:8080
     until curl -s -o /dev/null $url/healthz; do sleep 1; done

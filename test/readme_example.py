@@ -13,7 +13,7 @@ example, after = readme.split("on a throwaway database:\n")[1].split("\nIt print
 expected = after.split("`")[1]
 assert expected == '{"floor":5,"verdict":"honored"}'
 
-commands = textwrap.dedent(example).replace("tmp/main", '"$PROGRAM"').replace(":8080", ":$PORT")
+commands = textwrap.dedent(example).replace("tmp/main", '"$PROGRAM"').replace(":8080", ":$PORT").replace("DATABASE_URL= ", "")
 Path("kit").symlink_to(project / "kit")
 shell = subprocess.Popen(
     ["sh", "-ec", commands], env={**os.environ, "TMPDIR": os.getcwd()}, stdout=subprocess.PIPE, text=True,
